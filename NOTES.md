@@ -1,0 +1,44 @@
+# Notes
+
+## Open questions
+- **What is rounded down, and to what?** The final score is, to a whole point. So 30.5 with 1.25 earned back is 31, and a ceiling of 85% on a 50-point test stops at 42. Rounding never takes a score below its original.
+- **Is the ceiling a score, or a limit on the points earned back?** It's a score, given as a percentage of the test, since the brief speaks of scores that begin above it.
+- **May a student send a correction that would add nothing?** Yes, for practice. They're told first, and the teacher sees that it adds nothing.
+- **Can an acceptance be undone?** No. A teacher can still mend the points that they entered.
+
+## Rules that must always hold
+
+### Who may see and do what
+- A visitor can only sign in, create an account or reset a password. A new account is a student's.
+- A student joins a class with its code. Nobody else can put them in one.
+- A student sees only their own scores and corrections, and nothing about their classmates.
+- A student sees nothing of a test until it's handed back, and no score until all their points are entered.
+- Only a teacher can start a class. Only that class's teacher sees its code, its students and their work, sets its tests, enters points and decides on corrections.
+- An admin is a teacher who also gives out roles. That doesn't open other teachers' classes to them.
+
+### Scores
+- Nobody gets more points on a question than it's worth, or fewer than none.
+- An accepted correction earns back the test's share of the points lost on that question. Any other correction earns nothing.
+- Each question earns points back once.
+- Rounding down happens only on the total.
+- Recovery stops at the ceiling.
+- Recovery never lowers a score, even one that began above the ceiling.
+- A student is told that more corrections would add nothing exactly when that's true.
+
+### Corrections
+- Only the student writes their correction, and only for a question on which they lost points.
+- Nobody can change or remove what a student has sent, or what the teacher answered.
+- A correction is only sent back with a note.
+- An accepted correction stays accepted.
+- No correction is begun after the deadline, and none is sent while the test is closed.
+- Once a test has a correction, its share and ceiling can only go up, its questions keep their points, and it can't be hidden or deleted.
+
+## Other rules
+- A test has 1 to 100 questions, each worth 1 to 1,000 whole points. A student's points may have two decimal places.
+- A correction that was sent back can be revised after the deadline, until the teacher closes the test. One that's waiting can't be edited.
+- The teacher can decide on waiting corrections after the deadline, and after closing.
+- The teacher can mend a student's points at any time, and the recovered score follows. Points can't be left blank once that student has sent a correction.
+- Removing a question removes the points entered for it. A question can't be made worth less than a student in the class has on it.
+- A student who is removed from a class loses sight of it, and drops out of its results and the review desk. Their work comes back if they join again, which the old code allows until the teacher changes it.
+- A class can be deleted only while it has no tests.
+- A teacher who is made a student loses their classes until they're a teacher again.
