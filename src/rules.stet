@@ -1,0 +1,13 @@
+// The rules about how saved rows may change. `State.rules` holds every change to each of them.
+import ./roles { Actor }
+import ./state { State }
+
+pub fn sets_own_name(before: State, after: State, actor: Actor) -> Bool {
+  actor.is_teacher() or after.names.all_changes(before.names, (id, _, _) => id == actor.id)
+}
+
+pub fn changes_own_classes(before: State, after: State, actor: Actor) -> Bool {
+  after.classes.all_changes(before.classes, (_, old_class, new_class) => {
+    old_class?.is_taught_by(actor) != false and new_class?.is_taught_by(actor) != false
+  })
+}

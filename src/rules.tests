@@ -1,0 +1,40 @@
+// These tests break each rule on purpose. The mutations never do, so nothing else would notice if a
+// rule were weakened or removed.
+import server/saved_state
+import ./roles { Role }
+import ./state { Class }
+
+// Tess teaches Algebra, and Theo is another teacher.
+fn school() -> State {
+  var db = State {}
+  db.classes.insert("algebra", class_of("tess"))
+  db
+}
+
+fn class_of(teacher_id: Str) -> Class { Class { name: "Algebra", teacher_id } }
+
+// Returns whether the rules let `user_id` make this edit.
+fn allows(before: State, user_id: Str, make_edit: fn(edit State)) -> Bool {
+  role: Role = if user_id is "tess" | "theo" { :teacher } else { :student }
+  var after = copy before, tx = saved_state.fake_tx(user_id, Moment.epoch(), role.rank())
+  make_edit(edit after)
+  saved_state.run_rules(before, after, edit tx)
+  tx.broken_rule is none
+}
+
+test "only a teacher can set someone else's name" {
+  expect allows(school(), each("ann", "tess"), db => db.names.put("ann", "Ann"))
+  expect not allows(school(), "bo", db => db.names.put("ann", "Ann"))
+}
+
+test "only its teacher can start or change a class" {
+  expect allows(school(), "theo", db => db.classes.put("new", class_of("theo")))
+  expect not allows(school(), "ann", db => db.classes.put("new", class_of("ann")))
+  expect not allows(school(), "theo", db => db.classes.put("new", class_of("tess")))
+  expect not allows(
+    school(),
+    each("tess", "theo"),
+    db => db.classes.put("algebra", class_of("theo")),
+  )
+  expect not allows(school(), "theo", db => db.classes.remove("algebra"))
+}
