@@ -9,12 +9,19 @@
 }
 
 .brand { font: 700 1.2rem var(--font-heading) }
+.back { display: flex; align-items: center; gap: 0.35rem; width: fit-content; color: var(--muted-foreground); text-decoration: none }
+.back:hover { color: var(--foreground) }
+.with-aside { display: grid; grid-template-columns: minmax(0, 1fr); gap: 1.5rem; align-items: start }
+@media (min-width: 56rem) { .with-aside { grid-template-columns: minmax(0, 1fr) 21rem } }
 
 /* Forms */
 .short-form { max-width: 28rem }
 .one-field { display: flex; flex-flow: row wrap; align-items: end; gap: 0.75rem; max-width: 32rem }
 .one-field > div { flex: 1 1 10rem }
 .one-field > .form-error { flex-basis: 100% }
+
+/* A class */
+.class-code { font: 700 2rem var(--font-mono, monospace); letter-spacing: 0.08em; color: var(--primary-text) }
 
 /* Signing in */
 .sign-in { width: 100%; max-width: 24rem; margin-inline: auto }

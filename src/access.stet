@@ -3,7 +3,7 @@
 import calls
 import server/backend { User }
 import ./roles { Actor }
-import ./state { Class, State }
+import ./state { Class, Seat, State }
 
 fn actor(user: User) -> Actor { Actor { id: user.id, rank: user.role } }
 
@@ -15,5 +15,36 @@ pub fn check_may_start_class(user: User) {
 
 // Returns them by id, oldest first.
 pub fn taught_classes(db: State, user: User) -> List<(Text, Class)> {
-  db.classes.all().to_list().filter(((_, class)) => class.is_taught_by(actor(user)))
+  started = db.classes.all_with_key(it => it.teacher, user.id).to_list()
+  started.filter(((_, class)) => class.is_taught_by(actor(user)))
+}
+
+pub fn joined_classes(db: State, user: User) -> List<(Text, Class)> {
+  seats = db.seats.all_with_key(it => it.student, user.id).keys()
+  seats.filter_map(((class_id, _)) => some((class_id, try db.classes.get(class_id))))
+}
+
+// Anyone but its teacher is told that it isn't there, so that they can't tell what exists.
+pub fn taught_class(db: State, user: User, id: Str) -> Class {
+  claim succeeds == db.teaches(actor(user), id)
+
+  if db.classes.get(id) is some(class) and class.is_taught_by(actor(user)) { return class }
+  fail calls.not_found("That isn't a class that you teach. It may have been deleted.")
+}
+
+// Returns the id of the class that has this code.
+pub fn class_to_join(db: State, user: User, code: Str) -> Text {
+  (id, class) = db.classes.find(it => it.code, code)
+    else fail calls.invalid("No class has that code. Check it with your teacher.", field: "code")
+  if class.teacher_id == user.id {
+    fail calls.invalid("You can't join a class that you started.", field: "code")
+  }
+
+  id
+}
+
+// Returns them by student id, but only to the class's teacher.
+pub fn seats(db: State, user: User, class_id: Str) -> List<(Text, Seat)> {
+  _ = taught_class(db, user, class_id)
+  db.seats.all().under(class_id).map(row => (row.key().1, row.value()))
 }

@@ -11,3 +11,15 @@ pub fn changes_own_classes(before: State, after: State, actor: Actor) -> Bool {
     old_class?.is_taught_by(actor) != false and new_class?.is_taught_by(actor) != false
   })
 }
+
+pub fn seats_are_chosen(before: State, after: State, actor: Actor) -> Bool {
+  after.seats.all_changes(before.seats, (key, _, new_seat) => {
+    (class_id, student_id) = key
+    if new_seat is none { return before.teaches(actor, class_id) }
+
+    // A teacher with a seat in their own class could accept their own corrections.
+    student_id == actor.id
+      and after.classes.get(class_id) is some(class)
+      and class.teacher_id != actor.id
+  })
+}

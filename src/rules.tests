@@ -2,16 +2,21 @@
 // rule were weakened or removed.
 import server/saved_state
 import ./roles { Role }
-import ./state { Class }
+import ./state { Class, Seat }
 
-// Tess teaches Algebra, and Theo is another teacher.
+// Tess teaches Algebra to Ann, and Theo is another teacher.
 fn school() -> State {
   var db = State {}
-  db.classes.insert("algebra", class_of("tess"))
+  db.classes.insert("algebra", class_of("tess", code: "OLD"))
+  db.seats.insert(("algebra", "ann"), seat)
   db
 }
 
-fn class_of(teacher_id: Str) -> Class { Class { name: "Algebra", teacher_id } }
+const seat = Seat { email: "someone@example.com" }
+
+fn class_of(teacher_id: Str, code: Str = "NEW") -> Class {
+  Class { name: "Algebra", teacher_id, code }
+}
 
 // Returns whether the rules let `user_id` make this edit.
 fn allows(before: State, user_id: Str, make_edit: fn(edit State)) -> Bool {
@@ -37,4 +42,12 @@ test "only its teacher can start or change a class" {
     db => db.classes.put("algebra", class_of("theo")),
   )
   expect not allows(school(), "theo", db => db.classes.remove("algebra"))
+}
+
+test "students join by themselves, and only the teacher removes them" {
+  expect allows(school(), "bo", db => db.seats.put(("algebra", "bo"), seat))
+  expect not allows(school(), each("ann", "tess"), db => db.seats.put(("algebra", "bo"), seat))
+  expect not allows(school(), "tess", db => db.seats.put(("algebra", "tess"), seat))
+  expect allows(school(), "tess", db => db.seats.remove(("algebra", "ann")))
+  expect not allows(school(), each("ann", "bo", "theo"), db => db.seats.remove(("algebra", "ann")))
 }

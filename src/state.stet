@@ -13,7 +13,17 @@ pub type UserName = Text
 pub type Title = Text
   where not it.is_blank() and it.char_count() <= 80, "Enter a name of up to 80 characters."
 
-pub data Class { name: Title, teacher_id: Text }
+// Students join with its `code`.
+pub data Class { name: Title, teacher_id: Text, code: Text }
+
+pub data ClassIndexes { teacher: store.Index<Text>, code: store.Index<Text> }
+
+pub ClassIndexes is store.Indexes<Text, Class> {
+  fn add_keys(edit self, _id: Text, class: Class) {
+    @teacher.add(class.teacher_id)
+    @code.add_unique(class.code)
+  }
+}
 
 pub fn Class.is_taught_by(self, actor: Actor) -> Bool {
   claim result == (@teacher_id == actor.id and actor.rank >= 1)
@@ -21,12 +31,26 @@ pub fn Class.is_taught_by(self, actor: Actor) -> Bool {
   actor.is_teacher() and @teacher_id == actor.id
 }
 
+// A student's place in a class. Its key is the class's id and theirs.
+pub data Seat { email: Text }
+
+pub data SeatIndexes { student: store.Index<Text> }
+
+pub SeatIndexes is store.Indexes<(Text, Text), Seat> {
+  fn add_keys(edit self, key: (Text, Text), _seat: Seat) { @student.add(key.1) }
+}
+
 pub type State {
   pub names: store.Table<Text, UserName> = store.Table(),  // by user id
-  pub classes: store.Table<Text, Class> = store.Table(),
+  pub classes: store.Table<Text, Class, store.InMemory, ClassIndexes> = store.Table(),
+  pub seats: store.Table<(Text, Text), Seat, store.InMemory, SeatIndexes> = store.Table(),
 }
 
 pub State is store.Tables
+
+pub fn State.teaches(self, actor: Actor, class_id: Str) -> Bool {
+  @classes.get(class_id) is some(class) and class.is_taught_by(actor)
+}
 
 pub const database = saved_state.Database<State>.new()
 
@@ -50,7 +74,7 @@ pub State is saved_state.Stored {
   // nothing is saved. Each `proved require` also shows that no mutation ever tries to break it.
   fn rules(before: State, after: State, edit tx: saved_state.Tx) {
     // A new table won't compile until it's listed here, which is the time to give it a rule.
-    State { names: _, classes: _ } = after
+    State { names: _, classes: _, seats: _ } = after
     actor = Actor { id: tx.user_id, rank: tx.role }
 
     names_kept = tx.keeps_rule(
@@ -64,5 +88,11 @@ pub State is saved_state.Stored {
       rules.changes_own_classes(before, after, actor),
     )
     proved require classes_kept
+
+    seats_kept = tx.keeps_rule(
+      "students join by themselves, and only the teacher removes them",
+      rules.seats_are_chosen(before, after, actor),
+    )
+    proved require seats_kept
   }
 }

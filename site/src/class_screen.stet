@@ -1,0 +1,115 @@
+// A class's code and students, for its teacher.
+import editing { Draft }
+import icons { Icon }
+import router
+import extra/data_table
+import widgets/dialog
+import widgets/toasts
+import ../../src/classes { Title }
+import ../../src/roster { Student }
+import ./layout { BackLink, Field, Shell }
+
+view ClassScreen(id: Text) at "/classes/{id}" in Shell {
+  live class = await Server.roster.show(id)
+
+  <title>{@class.class_name}</title>
+  <BackLink href="/">"Your classes"</BackLink>
+  <hgroup>
+    <h1>{@class.class_name}</h1>
+    <p>{@class.students.size.with_noun("student", "students")}</p>
+  </hgroup>
+  <div class="with-aside">
+    <StudentTable class_id={id} students={@class.students}/>
+    <aside class="stack">
+      <CodeCard class_id={id} code={@class.code}/>
+      <ClassSettings id={id} name={@class.class_name}/>
+    </aside>
+  </div>
+}
+
+view StudentTable(class_id: Text, students: List<Student>) {
+  live columns = [
+    data_table.column("name", "Name"),
+    data_table.column("email", "Confirmed email"),
+    data_table.actions_column("Remove"),
+  ]
+  live table = data_table.table(students, student => student.id, @columns, is_paged: false)
+
+  fn remove(student: Student) {
+    detail = "Their work is kept, and comes back if they join again. To keep them out, change the class code too."
+    if await dialog.confirm(
+      "Remove {student.name}?",
+      detail,
+      accept: "Remove",
+      is_destructive: true,
+    ) {
+      await Server.roster.remove(class_id, student.id)
+    }
+  }
+
+  <data_table.Table
+    table={@table}
+    label="Students"
+    empty="Nobody has joined yet. Give your students the class code."
+  >
+    view cell(student, field) {
+      if field == "actions" {
+        <button
+          class="ghost icon small"
+          aria-label="Remove {student.name}"
+          on.click={await remove(student)}
+        >
+          <Icon name={icons.user_minus}/>
+        </button>
+      } else {
+        "{@table.cell_text(student, field)}"
+      }
+    }
+  </data_table.Table>
+}
+
+view CodeCard(class_id: Text, code: Text) {
+  fn copy_code() {
+    if await Clipboard.write(code) {
+      toasts.show("Code copied")
+    } else {
+      toasts.show("The browser wouldn't copy it.", kind: :error)
+    }
+  }
+
+  fn change_code() {
+    detail = "The old code will stop working. Students who have joined will stay."
+    if await dialog.confirm("Change the code?", detail, accept: "Change it") {
+      await Server.classes.change_code(class_id)
+    }
+  }
+
+  <div class="card stack">
+    <h2>"Class code"</h2>
+    <p class="class-code">{code}</p>
+    <p class="muted">"Students create an account on this site, and then enter this code."</p>
+    <div class="row">
+      <button on.click={await copy_code()}><Icon name={icons.clipboard}/>"Copy"</button>
+      <button class="ghost" on.click={await change_code()}>"Change code"</button>
+    </div>
+  </div>
+}
+
+view ClassSettings(id: Text, name: Title) {
+  var draft = Draft.of(name)
+
+  fn delete() {
+    if await dialog.confirm("Delete {name}?", accept: "Delete", is_destructive: true) {
+      await Server.classes.delete(id)
+      router.push("/")
+    }
+  }
+
+  <form class="card" edits={edit @draft} key={id} on.submit={await Server.classes.rename(id, form)}>
+    <Field label="Class name" value={edit @draft} required/>
+    <div class="row">
+      <button>"Rename"</button>
+      <button type="button" class="ghost" on.click={await delete()}>"Delete class"</button>
+    </div>
+  </form>
+}

@@ -1,0 +1,49 @@
+// Who is in a class.
+import calls
+import fields
+import extra/text_order
+import server/backend { Tx, User }
+import ./access
+import ./account
+import ./class_code
+import ./state { Seat, State }
+
+// Anyone can give any name, so a teacher is also shown the address that the student has confirmed.
+pub data Student { key id: Text, name: Text, email: Text }
+
+pub Student is fields.Fields
+
+pub data Roster { class_name: state.Title, code: Text, students: List<Student> }
+
+// Returns them in order of name.
+pub fn students(db: State, user: User, class_id: Str) -> List<Student> {
+  var found = access.seats(db, user, class_id)
+    .map(((id, seat)) => Student { id, name: account.name_of(db, id), email: seat.email })
+  text_order.sort_by(edit found, student => student.name)
+  found
+}
+
+export query show(user: User, db: State, class_id: Text) -> Roster {
+  class = access.taught_class(db, user, class_id)
+  Roster {
+    class_name: class.name,
+    code: class_code.for_reading(class.code),
+    students: students(db, user, class_id),
+  }
+}
+
+export mutation join(user: User, edit db: State, edit tx: Tx, code: Text) {
+  class_id = access.class_to_join(db, user, class_code.from_typed(code))
+  if db.seats.has((class_id, user.id)) {
+    fail calls.invalid("You're already in that class.", field: "code")
+  }
+
+  email = tx.members.get(user.id)?.name else panic("whoever is signed in has an account")
+  db.seats.insert((class_id, user.id), Seat { email })
+}
+
+// Their work is kept, so that removing the wrong student loses nothing.
+export mutation remove(user: User, edit db: State, class_id: Text, student_id: Text) {
+  _ = access.taught_class(db, user, class_id)
+  db.seats.remove((class_id, student_id))
+}
