@@ -1,0 +1,32 @@
+// The numbers that a test is scored in. They're all exact decimals.
+
+pub type Points = Decimal(2)
+
+// A percentage of some Points, which needs two more places if it isn't to be rounded.
+pub type ExactPoints = Decimal(4)
+
+pub type Percent = Int where 1 <= it <= 100, "Enter a whole number from 1 to 100."
+
+// What a question is out of.
+pub type Worth = Int where 1 <= it <= 1_000, "Enter a whole number from 1 to 1,000."
+
+// What a student got on a question.
+pub type Mark = Points where 0 <= it <= 1_000, "Enter points from 0 to 1,000."
+
+pub fn whole(count: Int) -> Points {
+  claim result.units == count * 100
+
+  Points.units(count * 100)
+}
+
+pub fn percent_of(amount: Points, percent: Percent) -> ExactPoints {
+  claim result.units == amount.units * percent
+
+  ExactPoints.units(amount.units * percent)
+}
+
+// Writes 2.50 as 2.5, and 3.00 as 3.
+pub fn plain<D: Decimal>(amount: D) -> Text { amount.text().without_trailing_zeros() }
+
+expect plain(percent_of(2.5, 33)) == "0.825"
+expect plain(whole(100)) == "100"

@@ -1,0 +1,53 @@
+// Each answer here was worked out by hand.
+
+// Scores a paper whose questions are worth 10 points each, at half back up to 85%.
+fn scored(questions: [(Mark, Progress)]) -> Score {
+  Score(Terms { share: 50, ceiling: 85 }, questions.map(((mark, progress)) => Answer {
+    worth: 10,
+    mark,
+    progress,
+  }))
+}
+
+test "only the total is rounded down" {
+  // Each earns 1.5, so rounding them one at a time would give 24.
+  score = scored([(7, :accepted), (7, :accepted), (7, :accepted)])
+  expect score.original == 21 and score.credit == 4.5 and score.recovered == 25
+}
+
+test "only an accepted correction earns anything" {
+  score = scored([(8, :accepted), (6, :waiting), (2, :sent_back), (0, :not_started)])
+  expect score.original == 16
+    and score.recovered == 17
+    and score.hoped_for == 19
+    and score.best == 28
+  expect score.outlook() == :can_gain
+}
+
+test "recovery stops at the ceiling" {
+  score = scored([(10, :not_started), (6, :accepted)])
+  expect score.recovered == 17 and score.outlook() == :nothing_to_gain(:reached_ceiling)
+}
+
+test "a score that began above the ceiling stays where it was" {
+  score = scored([(10, :not_started), (8.5, :accepted)])
+  expect score.recovered == 18.5 and score.outlook() == :nothing_to_gain(:began_at_ceiling)
+}
+
+test "rounding never takes away part of an original score" {
+  expect scored([(9.5, :accepted), (2, :not_started)]).recovered == 11.5
+}
+
+test "the corrections that are waiting may be enough by themselves" {
+  expect scored([(10, :not_started), (5, :waiting), (8, :not_started)]).outlook() == :enough_waiting
+  expect scored([(10, :not_started), (5, :sent_back), (8, :not_started)]).outlook() == :can_gain
+}
+
+test "half a point adds nothing, but two halves do" {
+  expect scored([(0, :accepted), (9, :not_started)]).outlook()
+    == :nothing_to_gain(:no_whole_point_left)
+  expect scored([(0, :accepted), (9, :not_started), (9, :not_started)]).outlook() == :can_gain
+}
+
+expect scored([(10, :not_started)]).outlook() == :nothing_to_gain(:full_marks)
+expect scored([]).recovered == 0
