@@ -3,7 +3,7 @@
 import calls
 import server/backend { User }
 import ./roles { Actor }
-import ./state { Class, Seat, State }
+import ./state { Class, Exam, Seat, State }
 
 fn actor(user: User) -> Actor { Actor { id: user.id, rank: user.role } }
 
@@ -47,4 +47,11 @@ pub fn class_to_join(db: State, user: User, code: Str) -> Text {
 pub fn seats(db: State, user: User, class_id: Str) -> List<(Text, Seat)> {
   _ = taught_class(db, user, class_id)
   db.seats.all().under(class_id).map(row => (row.key().1, row.value()))
+}
+
+// ## Tests
+
+pub fn taught_exam(db: State, user: User, id: Str) -> Exam {
+  if db.exams.get(id) is some(exam) and db.teaches(actor(user), exam.class_id) { return exam }
+  fail calls.not_found("That isn't one of your tests. It may have been deleted.")
 }

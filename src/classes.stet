@@ -55,6 +55,10 @@ export mutation rename(user: User, edit db: State, id: Text, change: Edit<Title>
 
 export mutation delete(user: User, edit db: State, id: Text) {
   _ = access.taught_class(db, user, id)
+  if db.exams.count_by(it => it.class, id) > 0 {
+    fail calls.invalid("This class has tests, so it can't be deleted.")
+  }
+
   for key in db.seats.all().under(id).keys() { db.seats.remove(key) }
   db.classes.remove(id)
 }

@@ -1,9 +1,12 @@
 // The class that most scenes begin with.
+import calls { Edit, Seen }
 import server/scenarios { TestClient }
 import ./account { joined }
 import ./classes
 import ./people { invited }
+import ./exams { Stage }
 import ./roster
+import ./setup { Question, Setup }
 
 pub data Classroom {
   id: Text,
@@ -26,3 +29,30 @@ pub fn Classroom.new() -> Classroom {
 }
 
 pub fn Classroom.code(self) -> Text { @tess.send(Server.roster.show(@id)).code }
+
+// It's out of 40, and gives half back up to 85%, which is 34.
+pub fn quiz() -> Setup {
+  Setup {
+    title: "Quadratics",
+    questions: [
+      Question { id: 1, label: "1", topic: "Factoring", worth: 5 },
+      Question { id: 2, label: "2", topic: "The vertex", worth: 10 },
+      Question { id: 3, label: "3", topic: "The formula", worth: 10 },
+      Question { id: 4, label: "4", worth: 15 },
+    ],
+  }
+}
+
+pub fn Classroom.add_quiz(self) -> Text { @tess.send(Server.exams.add(@id, quiz())) }
+
+pub fn Classroom.change_setup(self, exam_id: Str, change: fn(edit Setup)) {
+  saved = @tess.send(Server.exams.show(exam_id)).setup
+  var changed = copy saved
+  change(edit changed)
+  _ = @tess.send(Server.exams.update(exam_id, Edit.of(saved, changed)))
+}
+
+pub fn Classroom.set_stage(self, exam_id: Str, stage: Stage) {
+  seen = Seen.of(@tess.send(Server.exams.show(exam_id)).stage)
+  @tess.send(Server.exams.set_stage(exam_id, seen, stage))
+}

@@ -23,3 +23,12 @@ pub fn seats_are_chosen(before: State, after: State, actor: Actor) -> Bool {
       and class.teacher_id != actor.id
   })
 }
+
+pub fn changes_own_exams(before: State, after: State, actor: Actor) -> Bool {
+  after.exams.all_old_rows(before.exams, exam => before.teaches(actor, exam.class_id))
+    and after.exams.all_new_values(
+      before.exams,
+      exam => exam.class_id,
+      id => after.teaches(actor, id),
+    )
+}

@@ -2,14 +2,24 @@
 // rule were weakened or removed.
 import server/saved_state
 import ./roles { Role }
-import ./state { Class, Seat }
+import ./setup { Question, Setup }
+import ./state { Class, Exam, Seat }
 
 // Tess teaches Algebra to Ann, and Theo is another teacher.
 fn school() -> State {
   var db = State {}
   db.classes.insert("algebra", class_of("tess", code: "OLD"))
   db.seats.insert(("algebra", "ann"), seat)
+  db.exams.insert("quiz", quiz())
   db
+}
+
+fn quiz() -> Exam {
+  questions: List<Question> = [
+    Question { id: 1, label: "1", worth: 10 },
+    Question { id: 2, label: "2", worth: 5 },
+  ]
+  Exam { class_id: "algebra", setup: Setup { title: "Quiz", questions }, stage: :open }
 }
 
 const seat = Seat { email: "someone@example.com" }
@@ -50,4 +60,10 @@ test "students join by themselves, and only the teacher removes them" {
   expect not allows(school(), "tess", db => db.seats.put(("algebra", "tess"), seat))
   expect allows(school(), "tess", db => db.seats.remove(("algebra", "ann")))
   expect not allows(school(), each("ann", "bo", "theo"), db => db.seats.remove(("algebra", "ann")))
+}
+
+test "only a class's teacher sets its tests" {
+  expect allows(school(), "tess", db => db.exams.put("another", quiz()))
+  expect not allows(school(), each("ann", "theo"), db => db.exams.put("another", quiz()))
+  expect not allows(school(), each("ann", "theo"), db => db.exams.remove("quiz"))
 }

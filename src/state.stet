@@ -5,6 +5,7 @@ import server/saved_state
 import server/store
 import ./roles { Actor, Role }
 import ./rules
+import ./setup { Setup }
 
 // A form shows the message that follows each `where`.
 pub type UserName = Text
@@ -40,10 +41,22 @@ pub SeatIndexes is store.Indexes<(Text, Text), Seat> {
   fn add_keys(edit self, key: (Text, Text), _seat: Seat) { @student.add(key.1) }
 }
 
+// Students can't see a draft. An open test has been handed back, and takes corrections.
+pub type Stage = draft | open | closed
+
+pub data Exam { class_id: Text, setup: Setup, stage: Stage = :draft }
+
+pub data ExamIndexes { class: store.Index<Text> }
+
+pub ExamIndexes is store.Indexes<Text, Exam> {
+  fn add_keys(edit self, _id: Text, exam: Exam) { @class.add(exam.class_id) }
+}
+
 pub type State {
   pub names: store.Table<Text, UserName> = store.Table(),  // by user id
   pub classes: store.Table<Text, Class, store.InMemory, ClassIndexes> = store.Table(),
   pub seats: store.Table<(Text, Text), Seat, store.InMemory, SeatIndexes> = store.Table(),
+  pub exams: store.Table<Text, Exam, store.InMemory, ExamIndexes> = store.Table(),
 }
 
 pub State is store.Tables
@@ -74,7 +87,7 @@ pub State is saved_state.Stored {
   // nothing is saved. Each `proved require` also shows that no mutation ever tries to break it.
   fn rules(before: State, after: State, edit tx: saved_state.Tx) {
     // A new table won't compile until it's listed here, which is the time to give it a rule.
-    State { names: _, classes: _, seats: _ } = after
+    State { names: _, classes: _, seats: _, exams: _ } = after
     actor = Actor { id: tx.user_id, rank: tx.role }
 
     names_kept = tx.keeps_rule(
@@ -94,5 +107,8 @@ pub State is saved_state.Stored {
       rules.seats_are_chosen(before, after, actor),
     )
     proved require seats_kept
+
+    exams_kept = tx.keeps_rule("only a class's teacher sets its tests", rules.changes_own_exams(before, after, actor))
+    proved require exams_kept
   }
 }

@@ -1,0 +1,75 @@
+// Setting up a test, handing it back and closing it.
+import calls { Edit, Seen }
+import server/backend { Tx, User }
+import ./access
+import ./setup { Setup }
+import ./state { Exam, State }
+
+pub type Stage = state.Stage
+
+pub data ExamDetails { key id: Text, class_id: Text, class_name: Text, setup: Setup, stage: Stage }
+
+export query show(user: User, db: State, id: Text) -> ExamDetails {
+  Exam { class_id, setup, stage } = access.taught_exam(db, user, id)
+  ExamDetails {
+    id,
+    class_id,
+    class_name: access.taught_class(db, user, class_id).name,
+    setup,
+    stage,
+  }
+}
+
+export mutation add(user: User, edit db: State, edit tx: Tx, class_id: Text, setup: Setup) -> Text {
+  _ = access.taught_class(db, user, class_id)
+  check_questions(setup)
+  check_deadline(setup, tx.now)
+  id = tx.new_id()
+  db.exams.insert(id, Exam { class_id, setup })
+  id
+}
+
+export mutation update(
+  user: User,
+  edit db: State,
+  edit tx: Tx,
+  id: Text,
+  change: Edit<Setup>,
+) -> Setup {
+  exam = access.taught_exam(db, user, id)
+  setup = change.over(exam.setup)
+  check_questions(setup)
+  if setup.deadline != exam.setup.deadline { check_deadline(setup, tx.now) }
+  db.exams.put(id, Exam { ..exam, setup })
+  setup
+}
+
+fn check_questions(setup: Setup) {
+  var ids = Set<Int>(), labels = Set<Text>()
+  for question in setup.questions {
+    label = question.label.trim()
+    if ids.has(question.id) or labels.has(label) {
+      fail calls.invalid("Question {label} is on this test twice.")
+    }
+
+    ids.add(question.id)
+    labels.add(label)
+  }
+}
+
+fn check_deadline(setup: Setup, now: Moment) {
+  if setup.is_overdue(now) {
+    fail calls.invalid("That time has already passed.", field: "deadline")
+  }
+}
+
+export mutation set_stage(user: User, edit db: State, id: Text, seen: Seen<Stage>, stage: Stage) {
+  exam = access.taught_exam(db, user, id)
+  seen.check_unchanged(exam.stage)
+  db.exams.put(id, Exam { ..exam, stage })
+}
+
+export mutation delete(user: User, edit db: State, id: Text) {
+  _ = access.taught_exam(db, user, id)
+  db.exams.remove(id)
+}

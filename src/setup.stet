@@ -1,0 +1,26 @@
+// What a teacher decides about a test. In the code a test is an exam, since `test` is Stet's word.
+import ../share/points { Worth }
+import ../share/scoring { Terms }
+import ./state { Title }
+
+pub type Label = Text
+  where not it.is_blank() and it.char_count() <= 5, "Enter a number such as 4 or 4b."
+
+pub type Topic = Text where it.char_count() <= 300, "Keep this to 300 characters."
+
+// Marks and corrections go by `id`, so a question can be renumbered without losing them.
+pub data Question { key id: Int, label: Label, topic: Topic = "", worth: Worth }
+
+pub type Questions = List<Question> where 1 <= it.size <= 100, "A test has 1 to 100 questions."
+
+pub data Setup { title: Title, terms: Terms = Terms {}, deadline: Moment? = none, questions: Questions }
+
+pub fn Setup.question(self, id: Int) -> Question? {
+  @questions.first_where(question => question.id == id)
+}
+
+pub fn Setup.possible(self) -> Int { @questions.sum(question => Int(question.worth)) }
+
+pub fn Setup.is_overdue(self, now: Moment) -> Bool {
+  @deadline is some(deadline) and now > deadline
+}
