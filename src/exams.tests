@@ -1,3 +1,4 @@
+import test_tabs { css }
 import server/scenarios { wait }
 import ./classroom { Classroom }
 import ./main { play }
@@ -47,5 +48,51 @@ test "a class isn't deleted while it has tests" {
       and e.message == "This class has tests, so it can't be deleted."
     class.tess.send(Server.exams.delete(id))
     class.tess.send(Server.classes.delete(class.id))
+  })
+}
+
+// ## Through the page
+
+test "a teacher sets up a test, and sees what its terms would give" with test_tabs {
+  play(() => {
+    class = Classroom()
+    tab = class.tess.open_tab("/classes/{class.id}/new-test")
+    expect tab.texts(css(".terms-preview li")) == ["50% → 75%", "70% → 85%", "90% → 90%"]
+    tab.type("Test name", "Circles")
+    tab.type("Points in row 5", "7")
+    tab.click("Add a question")
+    tab.click("Remove row 1")
+    expect tab.is_visible("44 points in all") and tab.value("Number in row 5") == "6"
+
+    tab.type("Share of lost points restored (%)", "25")
+    tab.type("Ceiling (% of the test)", "175")
+    tab.click("Create test")
+    expect tab.is_visible("Enter a whole number from 1 to 100.")
+    tab.type("Ceiling (% of the test)", "75")
+    expect tab.texts(css(".terms-preview li")) == ["50% → 62%", "70% → 75%", "90% → 90%"]
+    tab.click("Create test")
+    expect tab.texts(css("h1")) == ["Circles"]
+    expect tab.is_visible("25% of lost points back, up to a score of 75%")
+  })
+}
+
+test "a teacher hands a test back, closes it, hides it and deletes it" with test_tabs {
+  play(() => {
+    class = Classroom()
+    id = class.add_quiz()
+    tab = class.tess.open_tab("/tests/{id}")
+    tab.click("Hand back to students")
+    tab.click("Hand it back")
+    expect tab.is_visible("Handed back")
+    tab.click("Close corrections")
+    expect tab.is_visible("Closed")
+    tab.click("More")
+    tab.click("Hide from students")
+    expect tab.is_visible("Not handed back")
+    tab.click("More")
+    tab.click("Delete test")
+    tab.click("Delete")
+    expect tab.address() == "/"
+    expect class.tess.send(Server.exams.show(id)) fails e and e.kind is :not_found
   })
 }

@@ -13,7 +13,12 @@ pub data Question { key id: Int, label: Label, topic: Topic = "", worth: Worth }
 
 pub type Questions = List<Question> where 1 <= it.size <= 100, "A test has 1 to 100 questions."
 
-pub data Setup { title: Title, terms: Terms = Terms {}, deadline: Moment? = none, questions: Questions }
+pub data Setup {
+  title: Title,
+  terms: Terms = Terms {},
+  deadline: Moment? = none,
+  questions: Questions,
+}
 
 pub fn Setup.question(self, id: Int) -> Question? {
   @questions.first_where(question => question.id == id)

@@ -108,7 +108,10 @@ pub State is saved_state.Stored {
     )
     proved require seats_kept
 
-    exams_kept = tx.keeps_rule("only a class's teacher sets its tests", rules.changes_own_exams(before, after, actor))
+    exams_kept = tx.keeps_rule(
+      "only a class's teacher sets its tests",
+      rules.changes_own_exams(before, after, actor),
+    )
     proved require exams_kept
   }
 }

@@ -5,9 +5,11 @@ import site
 import ./layout { Layout }
 import ./account_screen
 import ./class_screen
+import ./exam_screen
 import ./home_screen
 import ./people_screen
 import ./reset_screens
+import ./setup_form
 import ./sign_in { SignInForm }
 
 // The page's settings, which an ordinary app leaves as they are.

@@ -14,10 +14,13 @@ view ClassScreen(id: Text) at "/classes/{id}" in Shell {
 
   <title>{@class.class_name}</title>
   <BackLink href="/">"Your classes"</BackLink>
-  <hgroup>
-    <h1>{@class.class_name}</h1>
-    <p>{@class.students.size.with_noun("student", "students")}</p>
-  </hgroup>
+  <header>
+    <hgroup>
+      <h1>{@class.class_name}</h1>
+      <p>{@class.students.size.with_noun("student", "students")}</p>
+    </hgroup>
+    <a class="button primary" href="/classes/{id}/new-test"><Icon name={icons.plus}/>"New test"</a>
+  </header>
   <div class="with-aside">
     <StudentTable class_id={id} students={@class.students}/>
     <aside class="stack">

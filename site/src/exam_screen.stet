@@ -1,0 +1,68 @@
+// One test, for its teacher.
+import calls
+import icons { Icon }
+import router
+import widgets/dialog
+import widgets/menus
+import ../../src/exams { ExamDetails, Stage }
+import ./layout { BackLink, Shell }
+import ./setup_form { SetupEditor }
+import ./wording { StageBadge, terms_line }
+
+view ExamScreen(id: Text) at "/tests/{id}" in Shell {
+  live exam = await Server.exams.show(id)
+
+  <title>{@exam.setup.title}</title>
+  <BackLink href="/">{@exam.class_name}</BackLink>
+  <header>
+    <hgroup>
+      <div class="row"><h1>{@exam.setup.title}</h1><StageBadge stage={@exam.stage}/></div>
+      <p>{terms_line(@exam.setup)}</p>
+    </hgroup>
+    <StageButtons exam={@exam}/>
+  </header>
+  <SetupEditor exam={@exam}/>
+}
+
+view StageButtons(exam: ExamDetails) {
+  live decision = calls.deciding_on(exam.stage)
+
+  fn move_to(stage: Stage) { await Server.exams.set_stage(exam.id, @decision.seen, stage) }
+
+  fn hand_back() {
+    detail = "Each student whose points are all entered will see their score, and can start correcting. You can enter the others later."
+    if await dialog.confirm("Hand back {exam.setup.title}?", detail, accept: "Hand it back") {
+      await move_to(:open)
+    }
+  }
+
+  fn delete() {
+    detail = "The points that you've entered will go with it."
+    if await dialog.confirm(
+      "Delete {exam.setup.title}?",
+      detail,
+      accept: "Delete",
+      is_destructive: true,
+    ) {
+      await Server.exams.delete(exam.id)
+      router.push("/")
+    }
+  }
+
+  <div class="row">
+    match exam.stage {
+      :draft => <button class="primary" on.click={await hand_back()}>
+        "Hand back to students"
+      </button>
+      :open => <button on.click={await move_to(:closed)}>"Close corrections"</button>
+      :closed => <button on.click={await move_to(:open)}>"Reopen corrections"</button>
+    }
+    <menus.Menu class="ghost icon" aria-label="More">
+      view label() { <Icon name={icons.ellipsis}/> }
+      if exam.stage is not :draft {
+        <menus.MenuItem on.click={await move_to(:draft)}>"Hide from students"</menus.MenuItem>
+      }
+      <menus.MenuItem on.click={await delete()}>"Delete test"</menus.MenuItem>
+    </menus.Menu>
+  </div>
+}
