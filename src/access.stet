@@ -2,8 +2,10 @@
 // test the user themselves.
 import calls
 import server/backend { User }
+import server/private_rows
+import ../share/points { Mark }
 import ./roles { Actor }
-import ./state { Class, Exam, Seat, State }
+import ./state { AnswerKey, Class, Exam, Seat, State }
 
 fn actor(user: User) -> Actor { Actor { id: user.id, rank: user.role } }
 
@@ -54,4 +56,36 @@ pub fn seats(db: State, user: User, class_id: Str) -> List<(Text, Seat)> {
 pub fn taught_exam(db: State, user: User, id: Str) -> Exam {
   if db.exams.get(id) is some(exam) and db.teaches(actor(user), exam.class_id) { return exam }
   fail calls.not_found("That isn't one of your tests. It may have been deleted.")
+}
+
+fn is_handed_back_to(db: State, user: User, exam: Exam) -> Bool {
+  exam.stage is not :draft and db.seats.has((exam.class_id, user.id))
+}
+
+// ## Students' work
+
+fn may_see_work(db: State, user: User, exam_id: Str, student_id: Str) -> Bool {
+  // Nobody sees another's work, unless they're a teacher and the class is theirs.
+  claim if result and student_id != user.id {
+    user.role >= 1
+      and db.exams.get(exam_id) is some(it)
+      and db.classes.get(it.class_id)?.teacher_id == user.id
+  }
+
+  // A student sees nothing before the test is handed back.
+  claim if result and user.role < 1 { db.exams.get(exam_id) is some(it) and it.stage != :draft }
+
+  exam = db.exams.get(exam_id) else return false
+  db.teaches(actor(user), exam.class_id)
+    or (student_id == user.id and is_handed_back_to(db, user, exam))
+}
+
+// Returns none if it hasn't been entered, or if the user may not see it.
+pub fn mark(db: State, user: User, key: AnswerKey) -> Mark? {
+  claim if result is not none { may_see_work(db, user, key.0, key.1) }
+
+  (exam_id, student_id, _) = key
+  if not may_see_work(db, user, exam_id, student_id) { return none }
+  stored = try db.marks.get(key)
+  stored.read(private_rows.read_as(student_id))
 }

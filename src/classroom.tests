@@ -1,8 +1,10 @@
 // The class that most scenes begin with.
 import calls { Edit, Seen }
 import server/scenarios { TestClient }
+import ../share/points { Mark }
 import ./account { joined }
 import ./classes
+import ./marks { Entry }
 import ./people { invited }
 import ./exams { Stage }
 import ./roster
@@ -55,4 +57,20 @@ pub fn Classroom.change_setup(self, exam_id: Str, change: fn(edit Setup)) {
 pub fn Classroom.set_stage(self, exam_id: Str, stage: Stage) {
   seen = Seen.of(@tess.send(Server.exams.show(exam_id)).stage)
   @tess.send(Server.exams.set_stage(exam_id, seen, stage))
+}
+
+// Enters a student's points, from the first question on.
+pub fn Classroom.enter(self, exam_id: Str, student_id: Str, entered: [Mark]) {
+  entries = List.filled_by(entered.size, index => Entry {
+    student_id,
+    question_id: index + 1,
+    was: none,
+    now: entered[index],
+  })
+
+  @tess.send(Server.marks.enter(exam_id, entries))
+}
+
+pub fn Classroom.mend_anns(self, exam_id: Str, question_id: Int, was: Mark?, now: Mark?) {
+  @tess.send(Server.marks.enter(exam_id, [Entry { student_id: @ann_id, question_id, was, now }]))
 }

@@ -2,6 +2,7 @@
 import calls { Edit, Seen }
 import server/backend { Tx, User }
 import ./access
+import ./marks
 import ./setup { Setup }
 import ./state { Exam, State }
 
@@ -40,7 +41,9 @@ export mutation update(
   setup = change.over(exam.setup)
   check_questions(setup)
   if setup.deadline != exam.setup.deadline { check_deadline(setup, tx.now) }
-  db.exams.put(id, Exam { ..exam, setup })
+  edited = Exam { ..exam, setup }
+  marks.refit(edit db, user, id, edited)
+  db.exams.put(id, edited)
   setup
 }
 
@@ -71,5 +74,6 @@ export mutation set_stage(user: User, edit db: State, id: Text, seen: Seen<Stage
 
 export mutation delete(user: User, edit db: State, id: Text) {
   _ = access.taught_exam(db, user, id)
+  for key in db.marks.all().under(id).keys() { db.marks.remove(key) }
   db.exams.remove(id)
 }

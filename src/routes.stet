@@ -5,6 +5,7 @@ import ./account
 import ./account_mail
 import ./classes
 import ./exams
+import ./marks
 import ./people
 import ./roster
 import ./reset
@@ -22,6 +23,7 @@ pub fn add(edit router: backend.Router) {
   account.add_routes(edit router)
   classes.add_routes(edit router)
   exams.add_routes(edit router)
+  marks.add_routes(edit router)
   people.add_routes(edit router)
   roster.add_routes(edit router)
   reset.add_routes(edit router)

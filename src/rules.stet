@@ -1,6 +1,8 @@
 // The rules about how saved rows may change. `State.rules` holds every change to each of them.
+import server/private_rows { Private }
+import ../share/points { whole }
 import ./roles { Actor }
-import ./state { State }
+import ./state { AnswerKey, State }
 
 pub fn sets_own_name(before: State, after: State, actor: Actor) -> Bool {
   actor.is_teacher() or after.names.all_changes(before.names, (id, _, _) => id == actor.id)
@@ -31,4 +33,30 @@ pub fn changes_own_exams(before: State, after: State, actor: Actor) -> Bool {
       exam => exam.class_id,
       id => after.teaches(actor, id),
     )
+}
+
+// ## Marks
+
+pub fn marks_own_exams(before: State, after: State, actor: Actor) -> Bool {
+  after.marks.all_changes(before.marks, (key, _, _) => before.teaches_exam(actor, key.0))
+}
+
+// Either a new mark or an edit of its question could break this.
+pub fn marks_fit(before: State, after: State) -> Bool {
+  after.marks.all_changes(before.marks, (key, _, _) => mark_fits(after, key))
+    and after.exams.all_changes(before.exams, (id, _, _) => {
+      after.marks.all().under(id).keys().all(key => mark_fits(after, key))
+    })
+}
+
+fn mark_fits(db: State, key: AnswerKey) -> Bool {
+  (exam_id, student_id, question_id) = key
+  stored = db.marks.get(key) else return true
+  question = db.exams.get(exam_id)?.setup.question(question_id) else return false
+  stored.owner == student_id and contents(stored) <= whole(question.worth)
+}
+
+// A rule may look inside anyone's row. main.stet makes sure that no query can call this.
+fn contents<T: Copy + Owned>(stored: Private<T>) -> T {
+  stored.read(private_rows.read_as(stored.owner)) else panic("its owner can read it")
 }

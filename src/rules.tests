@@ -1,17 +1,24 @@
 // These tests break each rule on purpose. The mutations never do, so nothing else would notice if a
 // rule were weakened or removed.
 import server/saved_state
+import ../share/points { Mark }
 import ./roles { Role }
 import ./setup { Question, Setup }
 import ./state { Class, Exam, Seat }
 
-// Tess teaches Algebra to Ann, and Theo is another teacher.
+// Tess teaches Algebra to Ann, who has 6 of 10 and 5 of 5 on a quiz. Theo is another teacher.
 fn school() -> State {
   var db = State {}
   db.classes.insert("algebra", class_of("tess", code: "OLD"))
   db.seats.insert(("algebra", "ann"), seat)
   db.exams.insert("quiz", quiz())
+  put_mark(edit db, 1, 6)
+  put_mark(edit db, 2, 5)
   db
+}
+
+fn put_mark(edit db: State, question_id: Int, mark: Mark) {
+  db.marks.put(("quiz", "ann", question_id), Private("ann", mark))
 }
 
 fn quiz() -> Exam {
@@ -66,4 +73,27 @@ test "only a class's teacher sets its tests" {
   expect allows(school(), "tess", db => db.exams.put("another", quiz()))
   expect not allows(school(), each("ann", "theo"), db => db.exams.put("another", quiz()))
   expect not allows(school(), each("ann", "theo"), db => db.exams.remove("quiz"))
+}
+
+test "only a test's teacher enters its points" {
+  expect allows(school(), "tess", db => put_mark(edit db, 1, 10))
+  expect not allows(school(), each("ann", "theo"), db => put_mark(edit db, 1, 10))
+}
+
+fn edit_quiz(edit db: State, change: fn(edit Exam)) {
+  var exam = quiz()
+  change(edit exam)
+  db.exams.put("quiz", exam)
+}
+
+test "nobody has more points than a question is worth" {
+  expect not allows(school(), "tess", db => put_mark(edit db, 1, 10.01))
+  expect not allows(school(), "tess", db => put_mark(edit db, 3, 0))
+  expect allows(school(), "tess", db => edit_quiz(edit db, it => {
+    it.setup.questions[0].worth = 6
+  }))
+
+  expect not allows(school(), "tess", db => edit_quiz(edit db, it => {
+    it.setup.questions[0].worth = 5
+  }))
 }

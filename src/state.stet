@@ -1,8 +1,10 @@
 // What the server saves, and the rules that it follows. Rows are held in memory, and each change is
 // synced to a log on disk before the reply is sent.
 import server/members
+import server/private_rows { Private }
 import server/saved_state
 import server/store
+import ../share/points { Mark }
 import ./roles { Actor, Role }
 import ./rules
 import ./setup { Setup }
@@ -52,17 +54,27 @@ pub ExamIndexes is store.Indexes<Text, Exam> {
   fn add_keys(edit self, _id: Text, exam: Exam) { @class.add(exam.class_id) }
 }
 
+// The ids of a test, a student and a question.
+pub type AnswerKey = (Text, Text, Int)
+
 pub type State {
   pub names: store.Table<Text, UserName> = store.Table(),  // by user id
   pub classes: store.Table<Text, Class, store.InMemory, ClassIndexes> = store.Table(),
   pub seats: store.Table<(Text, Text), Seat, store.InMemory, SeatIndexes> = store.Table(),
   pub exams: store.Table<Text, Exam, store.InMemory, ExamIndexes> = store.Table(),
+
+  // These rows belong to the student, and only access.stet can show what's in them.
+  pub marks: store.Table<AnswerKey, Private<Mark>> = store.Table(),
 }
 
 pub State is store.Tables
 
 pub fn State.teaches(self, actor: Actor, class_id: Str) -> Bool {
   @classes.get(class_id) is some(class) and class.is_taught_by(actor)
+}
+
+pub fn State.teaches_exam(self, actor: Actor, exam_id: Str) -> Bool {
+  @exams.get(exam_id) is some(exam) and @teaches(actor, exam.class_id)
 }
 
 pub const database = saved_state.Database<State>.new()
@@ -87,7 +99,7 @@ pub State is saved_state.Stored {
   // nothing is saved. Each `proved require` also shows that no mutation ever tries to break it.
   fn rules(before: State, after: State, edit tx: saved_state.Tx) {
     // A new table won't compile until it's listed here, which is the time to give it a rule.
-    State { names: _, classes: _, seats: _, exams: _ } = after
+    State { names: _, classes: _, seats: _, exams: _, marks: _ } = after
     actor = Actor { id: tx.user_id, rank: tx.role }
 
     names_kept = tx.keeps_rule(
@@ -113,5 +125,13 @@ pub State is saved_state.Stored {
       rules.changes_own_exams(before, after, actor),
     )
     proved require exams_kept
+
+    marks_kept = tx.keeps_rule(
+      "only a test's teacher enters its points",
+      rules.marks_own_exams(before, after, actor),
+    )
+    proved require marks_kept
+
+    tx.guard_rule("nobody has more points than a question is worth", rules.marks_fit(before, after))
   }
 }

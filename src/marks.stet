@@ -1,0 +1,84 @@
+// Entering each student's points, question by question.
+import calls
+import server/backend { User }
+import server/private_rows { Private }
+import ../share/points { Mark, plain, whole }
+import ./access
+import ./account
+import ./roster { Student }
+import ./setup { Question }
+import ./state { Exam, State }
+
+// `marks` is in the order of the sheet's questions.
+pub data SheetRow { student: Student, marks: List<Mark?> }
+pub data Sheet { questions: List<Question>, rows: List<SheetRow> }
+
+export query sheet(user: User, db: State, exam_id: Text) -> Sheet {
+  exam = access.taught_exam(db, user, exam_id)
+  rows = roster.students(db, user, exam.class_id).map(student => SheetRow {
+    student,
+    marks: exam.setup.questions.map(
+      question => access.mark(db, user, (exam_id, student.id, question.id))
+    ),
+  })
+
+  Sheet { questions: exam.setup.questions, rows }
+}
+
+// A change to one cell of the sheet. `was` is what the teacher saw there.
+pub data Entry { student_id: Text, question_id: Int, was: Mark?, now: Mark? }
+
+// If any entry is refused, none is saved.
+export mutation enter(user: User, edit db: State, exam_id: Text, entries: List<Entry>) {
+  exam = access.taught_exam(db, user, exam_id)
+  for entry in entries {
+    check_entry(db, user, exam_id, exam, entry)
+    key = (copy exam_id, copy entry.student_id, entry.question_id)
+    if entry.now is some(mark) {
+      db.marks.put(key, Private(entry.student_id, mark))
+    } else {
+      db.marks.remove(key)
+    }
+  }
+}
+
+fn check_entry(db: State, user: User, exam_id: Str, exam: Exam, entry: Entry) {
+  if not db.seats.has((exam.class_id, entry.student_id)) {
+    fail calls.invalid("That student isn't in this class.")
+  }
+
+  name = account.name_of(db, entry.student_id)
+  question = exam.setup.question(entry.question_id)
+    else fail calls.invalid("That question is no longer on this test.")
+  if entry.now is some(mark) and mark > whole(question.worth) {
+    fail calls.invalid(
+      "{name} can't have {plain(mark)} on question {question.label}, which is worth {question.worth}."
+    )
+  }
+
+  saved = access.mark(db, user, (exam_id, entry.student_id, entry.question_id))
+  if saved != entry.was and saved != entry.now {
+    fail calls.invalid(
+      "{name}'s points for question {question.label} have changed since you saw them. Check them, and try again."
+    )
+  }
+}
+
+// Brings the marks into line with a test whose questions have been edited. A removed student's
+// can't be mended on the sheet, so one of theirs that no longer fits is dropped.
+pub fn refit(edit db: State, user: User, exam_id: Str, exam: Exam) {
+  for key in db.marks.all().under(exam_id).keys() {
+    (_, student_id, question_id) = key
+    if exam.setup.question(question_id) is some(question) {
+      if access.mark(db, user, key) is some(mark) and mark <= whole(question.worth) { continue }
+      if db.seats.has((exam.class_id, student_id)) {
+        name = account.name_of(db, student_id)
+        fail calls.invalid(
+          "{name} has more than {question.worth} on question {question.label}. Lower that first."
+        )
+      }
+    }
+
+    db.marks.remove(key)
+  }
+}
