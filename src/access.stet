@@ -54,6 +54,8 @@ pub fn seats(db: State, user: User, class_id: Str) -> List<(Text, Seat)> {
 // ## Tests
 
 pub fn taught_exam(db: State, user: User, id: Str) -> Exam {
+  claim succeeds == db.teaches_exam(actor(user), id)
+
   if db.exams.get(id) is some(exam) and db.teaches(actor(user), exam.class_id) { return exam }
   fail calls.not_found("That isn't one of your tests. It may have been deleted.")
 }

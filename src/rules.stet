@@ -1,20 +1,21 @@
 // The rules about how saved rows may change. `State.rules` holds every change to each of them.
+// They're inline so that the prover can follow them through a mutation's loops.
 import server/private_rows { Private }
 import ../share/points { whole }
 import ./roles { Actor }
 import ./state { AnswerKey, State }
 
-pub fn sets_own_name(before: State, after: State, actor: Actor) -> Bool {
+pub inline fn sets_own_name(before: State, after: State, actor: Actor) -> Bool {
   actor.is_teacher() or after.names.all_changes(before.names, (id, _, _) => id == actor.id)
 }
 
-pub fn changes_own_classes(before: State, after: State, actor: Actor) -> Bool {
+pub inline fn changes_own_classes(before: State, after: State, actor: Actor) -> Bool {
   after.classes.all_changes(before.classes, (_, old_class, new_class) => {
     old_class?.is_taught_by(actor) != false and new_class?.is_taught_by(actor) != false
   })
 }
 
-pub fn seats_are_chosen(before: State, after: State, actor: Actor) -> Bool {
+pub inline fn seats_are_chosen(before: State, after: State, actor: Actor) -> Bool {
   after.seats.all_changes(before.seats, (key, _, new_seat) => {
     (class_id, student_id) = key
     if new_seat is none { return before.teaches(actor, class_id) }
@@ -26,7 +27,7 @@ pub fn seats_are_chosen(before: State, after: State, actor: Actor) -> Bool {
   })
 }
 
-pub fn changes_own_exams(before: State, after: State, actor: Actor) -> Bool {
+pub inline fn changes_own_exams(before: State, after: State, actor: Actor) -> Bool {
   after.exams.all_old_rows(before.exams, exam => before.teaches(actor, exam.class_id))
     and after.exams.all_new_values(
       before.exams,
@@ -37,12 +38,12 @@ pub fn changes_own_exams(before: State, after: State, actor: Actor) -> Bool {
 
 // ## Marks
 
-pub fn marks_own_exams(before: State, after: State, actor: Actor) -> Bool {
+pub inline fn marks_own_exams(before: State, after: State, actor: Actor) -> Bool {
   after.marks.all_changes(before.marks, (key, _, _) => before.teaches_exam(actor, key.0))
 }
 
 // Either a new mark or an edit of its question could break this.
-pub fn marks_fit(before: State, after: State) -> Bool {
+pub inline fn marks_fit(before: State, after: State) -> Bool {
   after.marks.all_changes(before.marks, (key, _, _) => mark_fits(after, key))
     and after.exams.all_changes(before.exams, (id, _, _) => {
       after.marks.all().under(id).keys().all(key => mark_fits(after, key))
