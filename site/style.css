@@ -23,6 +23,9 @@
 /* A class */
 .class-code { font: 700 2rem var(--font-mono, monospace); letter-spacing: 0.08em; color: var(--primary-text) }
 
+.student { display: grid; line-height: 1.25 }
+.student small { color: var(--muted-foreground); font-weight: 400; overflow: hidden; text-overflow: ellipsis }
+
 /* Signing in */
 .sign-in { width: 100%; max-width: 24rem; margin-inline: auto }
 .signed-out { visibility: hidden }

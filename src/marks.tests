@@ -1,4 +1,5 @@
-import server/scenarios
+import test_tabs { BrowserTab, css }
+import server/scenarios { wait }
 import ./classroom { Classroom }
 import ./main { play }
 import ./people { invited }
@@ -55,5 +56,55 @@ test "points follow their question when the test is edited, and have to fit it" 
       and e.message == "bo has more than 8 on question 2. Lower that first."
     class.tess.send(Server.roster.remove(class.id, class.bo_id))
     class.change_setup(id, setup => { setup.questions[0].worth = 8 })
+  })
+}
+
+// ## Through the page
+
+fn open_sheet(class: Classroom, exam_id: Str) -> BrowserTab {
+  tab = class.tess.open_tab("/tests/{exam_id}")
+  tab.click(css("small", text: "ann@example.com"))
+  tab.press("right")
+  tab
+}
+
+fn press_each(tab: BrowserTab, keys: Str) {
+  for key in keys.words() { tab.press(key) }
+}
+
+test "a teacher types across a row without waiting for a slow network" with test_tabs {
+  play(() => {
+    class = Classroom()
+    id = class.add_quiz()
+    tab = open_sheet(class, id)
+    tab.set_network(:late_request(2s))
+    press_each(tab, "4 tab 7 . 5 tab 0 tab 1 2 enter")
+    expect tab.texts(css("td b")) == ["23.5"] and tab.is_visible("1 of 2 entered · Saving…")
+    wait(20s)
+    expect tab.is_visible("1 of 2 entered · Saved")
+    expect anns_marks(class, id) == ["4", "7.5", "0", "12"]
+  })
+}
+
+test "a teacher pastes the whole class from a spreadsheet" with test_tabs {
+  play(() => {
+    class = Classroom()
+    tab = open_sheet(class, class.add_quiz())
+    tab.paste(css("[role=grid]"), "1\t2\t3\t4\n5\t10\t10\t14.25\n")
+    tab.reload()
+    expect tab.texts(css("td b")) == ["10", "39.25"]
+  })
+}
+
+test "a slip in a cell is explained, and isn't saved" with test_tabs {
+  play(() => {
+    class = Classroom()
+    id = class.add_quiz()
+    tab = open_sheet(class, id)
+    press_each(tab, "6 tab")
+    expect tab.has_text(css("body"), "ann can't have 6 on question 1, which is worth 5.")
+    press_each(tab, "x enter")
+    expect tab.has_text(css("body"), "Enter points such as 4 or 3.5.")
+    expect anns_marks(class, id) == ["", "", "", ""]
   })
 }

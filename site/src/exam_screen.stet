@@ -4,13 +4,22 @@ import icons { Icon }
 import router
 import widgets/dialog
 import widgets/menus
+import widgets/tabs
 import ../../src/exams { ExamDetails, Stage }
+import ../../src/marks
 import ./layout { BackLink, Shell }
+import ./score_sheet { ScoreSheet }
 import ./setup_form { SetupEditor }
 import ./wording { StageBadge, terms_line }
 
-view ExamScreen(id: Text) at "/tests/{id}" in Shell {
+table Part | label: Str {
+  points   | "Enter points"
+  settings | "Settings"
+}
+
+view ExamScreen(id: Text, edit part: Part = :points) at "/tests/{id}" in Shell {
   live exam = await Server.exams.show(id)
+  live sheet = await Server.marks.sheet(id)
 
   <title>{@exam.setup.title}</title>
   <BackLink href="/">{@exam.class_name}</BackLink>
@@ -21,7 +30,21 @@ view ExamScreen(id: Text) at "/tests/{id}" in Shell {
     </hgroup>
     <StageButtons exam={@exam}/>
   </header>
-  <SetupEditor exam={@exam}/>
+  <tabs.Tabs
+    id="parts"
+    aria-label="This test"
+    items={Part.all}
+    selected={@part}
+    on.select={@part = value}
+  >
+    view label(item) { {item.label} }
+  </tabs.Tabs>
+  <tabs.Panel id="parts" class="stack">
+    match @part {
+      :points => <ScoreSheet exam_id={id} sheet={@sheet}/>
+      :settings => <SetupEditor exam={@exam}/>
+    }
+  </tabs.Panel>
 }
 
 view StageButtons(exam: ExamDetails) {

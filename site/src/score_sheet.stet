@@ -1,0 +1,117 @@
+// The spreadsheet where a teacher enters points. Each cell is saved as it's entered.
+import fields
+import extra/data_table
+import extra/data_table/grid
+import ../../share/points { Mark, Points, plain }
+import ../../src/marks { Entry, Sheet, SheetRow }
+import ../../src/roster { Student }
+import ../../src/setup { Question }
+import ./score_cells { Cells }
+
+// `total` is none until every cell is filled in.
+data GridRow { student: Student, cells: Cells, total: Points? }
+
+GridRow is fields.Fields { writes_null = true }
+
+fn GridRow.new(row: SheetRow) -> GridRow {
+  entered = row.marks.filter_map(mark => mark)
+  total: Points? = if entered.size == row.marks.size {
+    Points.units(entered.sum(mark => mark.units))
+  } else {
+    none
+  }
+
+  GridRow { student: row.student, cells: score_cells.from_marks(row.marks), total }
+}
+
+fn field_at(index: Int) -> Text { "cells.{score_cells.field_at(index)}" }
+
+fn columns_for(questions: [Question]) -> List<data_table.Column> {
+  var columns: List<data_table.Column> = [data_table.column("student.name", "Student", width: 200)]
+  for index, question in questions {
+    label = "Q{question.label} /{question.worth}"
+    columns.push(
+      data_table.column(field_at(index), label, sortable: false, width: 88, numeric: true)
+    )
+  }
+
+  columns.push(data_table.column("total", "Total", sortable: false, width: 110))
+  columns
+}
+
+// Entries show before they're saved, so that typing never waits for the server.
+fn with_entries(take row: SheetRow, questions: [Question], entries: [Entry]) -> SheetRow {
+  for entry in entries {
+    if entry.student_id != row.student.id { continue }
+    index = questions.find_where(question => question.id == entry.question_id) else continue
+    row.marks[index] = entry.now
+  }
+
+  row
+}
+
+fn entries_in(change: grid.Edit<GridRow>, questions: [Question]) -> List<Entry> {
+  var entries = List<Entry>()
+  for index, question in questions {
+    was = score_cells.mark_at(change.before.cells, index)
+    now = score_cells.mark_at(change.after.cells, index)
+    if now != was {
+      entries.push(Entry {
+        student_id: change.before.student.id,
+        question_id: question.id,
+        was,
+        now,
+      })
+    }
+  }
+
+  entries
+}
+
+pub view ScoreSheet(exam_id: Text, sheet: Sheet) {
+  live unsaved = Server.marks.enter.pending
+    .filter(call => call.args.exam_id == exam_id)
+    .flat_map(call => call.args.entries)
+  live rows = sheet.rows.map(row => GridRow(with_entries(row, sheet.questions, @unsaved)))
+  live columns = columns_for(sheet.questions)
+  live table = data_table.table(@rows, row => row.student.id, @columns, is_paged: false)
+  live cursor =
+    grid.cursor(@table, can_edit: (_, field) => field.starts_with("cells."), on.edit: save(value))
+
+  fn save(changes: [grid.Edit<GridRow>]) {
+    entries = changes.flat_map(change => entries_in(change, sheet.questions))
+    if not entries.is_empty() { Server.marks.enter(exam_id, entries) }
+  }
+
+  <div class="row muted">
+    <p>
+      "Type the points that each student earned, or paste them from a spreadsheet. Tab goes across, and Enter goes down."
+    </p>
+    <p class="end" role="status">
+      "{@rows.count(row => row.total is not none)} of {@rows.size} entered · "
+      if @unsaved.is_empty() { "Saved" } else { "Saving…" }
+    </p>
+  </div>
+  <grid.Grid
+    table={@table}
+    cursor={@cursor}
+    label="Points by question"
+    empty="Nobody has joined this class yet."
+    class="pin-first score-sheet"
+    style.max-height="70vh"
+  >
+    view cell(row, field) {
+      match field {
+        "student.name" => <span class="student">
+          {row.student.name}<small>{row.student.email}</small>
+        </span>
+        "total" => if row.total is some(total) {
+          <b>{plain(total)}</b>
+        } else {
+          <span class="muted">"Incomplete"</span>
+        }
+        else => "{@table.cell_text(row, field)}"
+      }
+    }
+  </grid.Grid>
+}
