@@ -4,6 +4,7 @@ import calls
 import server/backend { User }
 import server/private_rows
 import ../share/points { Mark }
+import ./correction { Correction }
 import ./roles { Actor }
 import ./state { AnswerKey, Class, Exam, Seat, State }
 
@@ -64,6 +65,11 @@ fn is_handed_back_to(db: State, user: User, exam: Exam) -> Bool {
   exam.stage is not :draft and db.seats.has((exam.class_id, user.id))
 }
 
+pub fn taken_exam(db: State, user: User, id: Str) -> Exam {
+  if db.exams.get(id) is some(exam) and is_handed_back_to(db, user, exam) { return exam }
+  fail calls.not_found("That test hasn't been handed back to you.")
+}
+
 // ## Students' work
 
 fn may_see_work(db: State, user: User, exam_id: Str, student_id: Str) -> Bool {
@@ -89,5 +95,15 @@ pub fn mark(db: State, user: User, key: AnswerKey) -> Mark? {
   (exam_id, student_id, _) = key
   if not may_see_work(db, user, exam_id, student_id) { return none }
   stored = try db.marks.get(key)
+  stored.read(private_rows.read_as(student_id))
+}
+
+// Returns none if there isn't one, or if the user may not see it.
+pub fn correction(db: State, user: User, key: AnswerKey) -> Correction? {
+  claim if result is not none { may_see_work(db, user, key.0, key.1) }
+
+  (exam_id, student_id, _) = key
+  if not may_see_work(db, user, exam_id, student_id) { return none }
+  stored = try db.corrections.get(key)
   stored.read(private_rows.read_as(student_id))
 }

@@ -6,6 +6,8 @@ import ./account { joined }
 import ./classes
 import ./marks { Entry }
 import ./people { invited }
+import ./correction { Mistake, Work }
+import ./corrections
 import ./exams { Stage }
 import ./roster
 import ./setup { Question, Setup }
@@ -73,4 +75,23 @@ pub fn Classroom.enter(self, exam_id: Str, student_id: Str, entered: [Mark]) {
 
 pub fn Classroom.mend_anns(self, exam_id: Str, question_id: Int, was: Mark?, now: Mark?) {
   @tess.send(Server.marks.enter(exam_id, [Entry { student_id: @ann_id, question_id, was, now }]))
+}
+
+// Ann has 23, and lost 0, 3, 5 and 9. Bo has 36, which is above the ceiling.
+pub fn Classroom.hand_back_quiz(self) -> Text {
+  exam_id = @add_quiz()
+  @enter(exam_id, @ann_id, [5, 7, 5, 6])
+  @enter(exam_id, @bo_id, [5, 10, 6, 15])
+  @set_stage(exam_id, :open)
+  exam_id
+}
+
+pub fn sending(
+  exam_id: Str,
+  question_id: Int,
+  seen_attempts: Int = 0,
+  mistake: Mistake = :slip,
+) -> calls.ExportCall<()> {
+  work = Work { mistake, explanation: "I dropped a sign.", solution: "x = -3" }
+  Server.corrections.send(exam_id, question_id, Seen.of(seen_attempts), work)
 }

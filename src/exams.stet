@@ -41,6 +41,7 @@ export mutation update(
   setup = change.over(exam.setup)
   check_questions(setup)
   if setup.deadline != exam.setup.deadline { check_deadline(setup, tx.now) }
+  if db.has_corrections(id) { check_no_worse(exam.setup, setup) }
   edited = Exam { ..exam, setup }
   marks.refit(edit db, user, id, edited)
   db.exams.put(id, edited)
@@ -66,14 +67,37 @@ fn check_deadline(setup: Setup, now: Moment) {
   }
 }
 
+// Students have begun work on the strength of the old terms.
+fn check_no_worse(was: Setup, now: Setup) {
+  if now.terms.share < was.terms.share or now.terms.ceiling < was.terms.ceiling {
+    fail calls.invalid(
+      "Students have sent corrections, so the share and the ceiling can only go up."
+    )
+  }
+
+  if now.worths() != was.worths() {
+    fail calls.invalid(
+      "Students have sent corrections, so the questions and their points are fixed."
+    )
+  }
+}
+
 export mutation set_stage(user: User, edit db: State, id: Text, seen: Seen<Stage>, stage: Stage) {
   exam = access.taught_exam(db, user, id)
   seen.check_unchanged(exam.stage)
+  if stage is :draft and db.has_corrections(id) {
+    fail calls.invalid("Students have sent corrections, so this test can't be hidden.")
+  }
+
   db.exams.put(id, Exam { ..exam, stage })
 }
 
 export mutation delete(user: User, edit db: State, id: Text) {
   _ = access.taught_exam(db, user, id)
+  if db.has_corrections(id) {
+    fail calls.invalid("Students have sent corrections, so this test can't be deleted.")
+  }
+
   for key in db.marks.all().under(id).keys() { db.marks.remove(key) }
   db.exams.remove(id)
 }

@@ -18,7 +18,7 @@ import ./routes
 import ./state { database }
 
 // Only these functions can look inside a student's saved work. This doesn't cover a copy of it.
-claim never uses private_rows.read_as except [access.mark, state.State.rules]
+claim never uses private_rows.read_as except [access.mark, access.correction, state.State.rules]
 
 fn main() {
   system.private_file_modes()  // so that this machine's other users can't read what it saves

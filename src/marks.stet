@@ -56,6 +56,10 @@ fn check_entry(db: State, user: User, exam_id: Str, exam: Exam, entry: Entry) {
     )
   }
 
+  if entry.now is none and db.corrections.count_under((exam_id, entry.student_id)) > 0 {
+    fail calls.invalid("{name} has sent a correction, so their points can't be left blank.")
+  }
+
   saved = access.mark(db, user, (exam_id, entry.student_id, entry.question_id))
   if saved != entry.was and saved != entry.now {
     fail calls.invalid(

@@ -2,6 +2,7 @@
 // They're inline so that the prover can follow them through a mutation's loops.
 import server/private_rows { Private }
 import ../share/points { whole }
+import ./correction { Correction, Round }
 import ./roles { Actor }
 import ./state { AnswerKey, State }
 
@@ -60,4 +61,64 @@ fn mark_fits(db: State, key: AnswerKey) -> Bool {
 // A rule may look inside anyone's row. main.stet makes sure that no query can call this.
 fn contents<T: Copy + Owned>(stored: Private<T>) -> T {
   stored.read(private_rows.read_as(stored.owner)) else panic("its owner can read it")
+}
+
+// ## Corrections
+
+pub inline fn keeps_history(before: State, after: State) -> Bool {
+  after.corrections.all_changes(before.corrections, (_, old_row, new_row) => {
+    match (old_row, new_row) {
+      (_, none) => false
+      (none, some(now)) => contents(now).earlier.is_empty() and contents(now).review is none
+      (some(was), some(now)) => is_next_step(contents(was), contents(now))
+    }
+  })
+}
+
+// One that's waiting can get a review, and one that was sent back can get another attempt. Nothing
+// follows an acceptance.
+fn is_next_step(was: Correction, now: Correction) -> Bool {
+  review = was.review else return now.earlier == was.earlier and now.latest == was.latest
+  review.verdict is :sent_back
+    and now.review is none
+    and now.earlier == was.earlier + [Round { attempt: was.latest, review }]
+}
+
+pub inline fn has_right_authors(before: State, after: State, actor: Actor) -> Bool {
+  after.corrections.all_changes(before.corrections, (key, _, new_row) => {
+    (exam_id, student_id, _) = key
+    row = new_row else return true
+    if row.owner != student_id { return false }
+    if contents(row).review is none {
+      actor.id == student_id
+    } else {
+      before.teaches_exam(actor, exam_id)
+    }
+  })
+}
+
+pub inline fn sends_when_allowed(before: State, after: State, now: Moment) -> Bool {
+  after.corrections.all_changes(before.corrections, (key, old_row, new_row) => {
+    row = new_row else return true
+    if contents(row).review is not none { return true }
+
+    (exam_id, _, question_id) = key
+    exam = before.exams.get(exam_id) else return false
+    question = exam.setup.question(question_id) else return false
+    mark = before.marks.get(key) else return false
+    is_late = old_row is none and exam.setup.deadline is some(deadline) and now > deadline
+    exam.stage is :open and not is_late and contents(mark) < whole(question.worth)
+  })
+}
+
+pub inline fn keeps_terms(before: State, after: State) -> Bool {
+  after.exams.all_changes(before.exams, (id, old_exam, new_exam) => {
+    was = old_exam else return true
+    if not before.has_corrections(id) { return true }
+    now = new_exam else return false
+    (now.stage is not :draft or was.stage is :draft)
+      and now.setup.terms.share >= was.setup.terms.share
+      and now.setup.terms.ceiling >= was.setup.terms.ceiling
+      and now.setup.worths() == was.setup.worths()
+  })
 }

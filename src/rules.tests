@@ -2,6 +2,7 @@
 // rule were weakened or removed.
 import server/saved_state
 import ../share/points { Mark }
+import ./correction { Attempt, Review, Verdict, Work }
 import ./roles { Role }
 import ./setup { Question, Setup }
 import ./state { Class, Exam, Seat }
@@ -96,4 +97,83 @@ test "nobody has more points than a question is worth" {
   expect not allows(school(), "tess", db => edit_quiz(edit db, it => {
     it.setup.questions[0].worth = 5
   }))
+}
+
+// ## Corrections
+
+fn attempt(solution: Str) -> Attempt {
+  Attempt {
+    work: Work { mistake: :slip, explanation: "A sign", solution },
+    sent_at: Moment.epoch(),
+  }
+}
+
+fn review_of(verdict: Verdict) -> Review {
+  Review { verdict, note: "Look again.", at: Moment.epoch() }
+}
+
+fn first_try(verdict: Verdict? = none) -> Correction {
+  Correction { latest: attempt("x = 1"), review: verdict.map(review_of) }
+}
+
+fn second_try(first_verdict: Verdict) -> Correction {
+  Correction {
+    earlier: [Round { attempt: attempt("x = 1"), review: review_of(first_verdict) }],
+    latest: attempt("x = 2"),
+  }
+}
+
+fn put(edit db: State, saved: Correction, question_id: Int = 1) {
+  db.corrections.put(("quiz", "ann", question_id), Private("ann", saved))
+}
+
+fn school_with(saved: Correction) -> State {
+  var db = school()
+  put(edit db, saved)
+  db
+}
+
+test "what's been sent or decided is never changed" {
+  anyone = each("ann", "tess")
+  (waiting, sent_back, accepted) = (
+    school_with(first_try()),
+    school_with(first_try(:sent_back)),
+    school_with(first_try(:accepted)),
+  )
+  rewritten = Correction { latest: attempt("x = 2") }
+  expect allows(sent_back, "ann", db => put(edit db, second_try(:sent_back)))
+  expect not allows(sent_back, anyone, db => put(edit db, rewritten))
+  expect not allows(waiting, anyone, db => put(edit db, rewritten))
+  expect not allows(accepted, anyone, db => put(edit db, second_try(:accepted)))
+  expect not allows(accepted, anyone, db => put(edit db, first_try(:sent_back)))
+  expect not allows(accepted, anyone, db => db.corrections.remove(("quiz", "ann", 1)))
+}
+
+test "only the student writes a correction, and only their teacher decides on it" {
+  expect allows(school(), "ann", db => put(edit db, first_try()))
+  expect not allows(school(), each("bo", "tess"), db => put(edit db, first_try()))
+  waiting = school_with(first_try())
+  expect allows(waiting, "tess", db => put(edit db, first_try(:accepted)))
+  expect not allows(waiting, each("ann", "theo"), db => put(edit db, first_try(:accepted)))
+}
+
+test "a correction is for lost points, and is sent in time" {
+  expect not allows(school(), "ann", db => put(edit db, first_try(), question_id: 2))
+  var overdue = school(), closed = school()
+  edit_quiz(edit overdue, it => { it.setup.deadline = Moment.epoch() - 1ms })
+  edit_quiz(edit closed, it => { it.stage = :closed })
+  expect not allows(overdue, "ann", db => put(edit db, first_try()))
+  expect not allows(closed, "ann", db => put(edit db, first_try()))
+}
+
+fn allows_after_correction(change: fn(edit Exam)) -> Bool {
+  allows(school_with(first_try()), "tess", db => edit_quiz(edit db, change))
+}
+
+test "a test that has corrections never gets worse for its students" {
+  expect allows_after_correction(it => { it.setup.terms.share = 51 })
+  expect not allows_after_correction(it => { it.setup.terms.share = 49 })
+  expect not allows_after_correction(it => { it.setup.terms.ceiling = 84 })
+  expect not allows_after_correction(it => { it.setup.questions[0].worth = 9 })
+  expect not allows_after_correction(it => { it.stage = :draft })
 }

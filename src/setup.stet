@@ -29,3 +29,8 @@ pub fn Setup.possible(self) -> Int { @questions.sum(question => Int(question.wor
 pub fn Setup.is_overdue(self, now: Moment) -> Bool {
   @deadline is some(deadline) and now > deadline
 }
+
+// All that scores depend on in the questions, which is each one's id and worth.
+pub fn Setup.worths(self) -> List<(Int, Worth)> {
+  @questions.map(question => (question.id, question.worth))
+}

@@ -5,6 +5,7 @@ import server/private_rows { Private }
 import server/saved_state
 import server/store
 import ../share/points { Mark }
+import ./correction { Correction }
 import ./roles { Actor, Role }
 import ./rules
 import ./setup { Setup }
@@ -48,13 +49,19 @@ pub type Stage = draft | open | closed
 
 pub data Exam { class_id: Text, setup: Setup, stage: Stage = :draft }
 
+pub type Timing = in_time | overdue | closed
+
+pub fn Exam.timing(self, now: Moment) -> Timing {
+  if @stage is not :open { :closed } else if @setup.is_overdue(now) { :overdue } else { :in_time }
+}
+
 pub data ExamIndexes { class: store.Index<Text> }
 
 pub ExamIndexes is store.Indexes<Text, Exam> {
   fn add_keys(edit self, _id: Text, exam: Exam) { @class.add(exam.class_id) }
 }
 
-// The ids of a test, a student and a question.
+// The ids of a test, a student and a question. So a question can't have two corrections.
 pub type AnswerKey = (Text, Text, Int)
 
 pub type State {
@@ -65,6 +72,7 @@ pub type State {
 
   // These rows belong to the student, and only access.stet can show what's in them.
   pub marks: store.Table<AnswerKey, Private<Mark>> = store.Table(),
+  pub corrections: store.Table<AnswerKey, Private<Correction>> = store.Table(),
 }
 
 pub State is store.Tables
@@ -76,6 +84,8 @@ pub fn State.teaches(self, actor: Actor, class_id: Str) -> Bool {
 pub fn State.teaches_exam(self, actor: Actor, exam_id: Str) -> Bool {
   @exams.get(exam_id) is some(exam) and @teaches(actor, exam.class_id)
 }
+
+pub fn State.has_corrections(self, exam_id: Str) -> Bool { @corrections.count_under(exam_id) > 0 }
 
 pub const database = saved_state.Database<State>.new()
 
@@ -99,7 +109,7 @@ pub State is saved_state.Stored {
   // nothing is saved. Each `proved require` also shows that no mutation ever tries to break it.
   fn rules(before: State, after: State, edit tx: saved_state.Tx) {
     // A new table won't compile until it's listed here, which is the time to give it a rule.
-    State { names: _, classes: _, seats: _, exams: _, marks: _ } = after
+    State { names: _, classes: _, seats: _, exams: _, marks: _, corrections: _ } = after
     actor = Actor { id: tx.user_id, rank: tx.role }
 
     names_kept = tx.keeps_rule(
@@ -133,5 +143,29 @@ pub State is saved_state.Stored {
     proved require marks_kept
 
     tx.guard_rule("nobody has more points than a question is worth", rules.marks_fit(before, after))
+
+    history_kept = tx.keeps_rule(
+      "what's been sent or decided is never changed",
+      rules.keeps_history(before, after),
+    )
+    proved require history_kept
+
+    authors_kept = tx.keeps_rule(
+      "only the student writes a correction, and only their teacher decides on it",
+      rules.has_right_authors(before, after, actor),
+    )
+    proved require authors_kept
+
+    timing_kept = tx.keeps_rule(
+      "a correction is for lost points, and is sent in time",
+      rules.sends_when_allowed(before, after, tx.now),
+    )
+    proved require timing_kept
+
+    terms_kept = tx.keeps_rule(
+      "a test that has corrections never gets worse for its students",
+      rules.keeps_terms(before, after),
+    )
+    proved require terms_kept
   }
 }

@@ -1,0 +1,62 @@
+// A student sends a correction, or revises one that was sent back.
+import calls { Seen }
+import server/backend { Tx, User }
+import server/private_rows { Private }
+import ../share/points { whole }
+import ../share/scoring { Progress }
+import ./access
+import ./correction { Attempt, Correction, Round, Work }
+import ./papers
+import ./state { State, Timing }
+
+// Returns why a correction can't be sent now. The page asks this too, so it offers only what the
+// server would allow. The first row that matches wins.
+pub table refusal(progress: Progress, has_lost_points: Bool, timing: Timing) -> Str? {
+  :accepted    | _     | _        => "That correction has been accepted. A question earns points back only once."
+  :waiting     | _     | _        => "You've already sent that correction. It's waiting for your teacher."
+  _            | false | _        => "You didn't lose any points on that question."
+  _            | _     | :closed  => "Your teacher has closed corrections for this test."
+  :not_started | _     | :overdue => "The deadline for new corrections has passed."
+  _            | _     | _        => none
+}
+
+// The rules would all hold if everything were refused, so this claims that nobody is shut out.
+claim every progress: Progress {
+  (refusal(progress, true, :in_time) is none) == (progress is :not_started | :sent_back)
+}
+
+// `seen_attempts` keeps a screen that's out of date from answering a note that it never showed.
+export mutation send(
+  user: User,
+  edit db: State,
+  edit tx: Tx,
+  exam_id: Text,
+  question_id: Int,
+  seen_attempts: Seen<Int>,
+  work: Work,
+) {
+  exam = access.taken_exam(db, user, exam_id)
+  if papers.score(db, user, exam_id, exam, user.id) is none {
+    fail calls.invalid("Your teacher hasn't finished entering your points.")
+  }
+
+  key = (copy exam_id, copy user.id, question_id)
+  question = exam.setup.question(question_id)
+    else fail calls.invalid("That question is no longer on this test.")
+  has_lost_points = access.mark(db, user, key) is some(mark) and mark < whole(question.worth)
+  saved = access.correction(db, user, key)
+  if refusal(saved?.progress() else :not_started, has_lost_points, exam.timing(tx.now))
+      is some(reason) {
+    fail calls.invalid(reason)
+  }
+
+  seen_attempts.check_unchanged(saved?.attempt_count() else 0)
+  sent = Correction { earlier: finished_rounds(saved), latest: Attempt { work, sent_at: tx.now } }
+  db.corrections.put(key, Private(user.id, sent))
+}
+
+fn finished_rounds(saved: Correction?) -> List<Round> {
+  previous = saved else return []
+  review = previous.review else return previous.earlier
+  previous.earlier + [Round { attempt: previous.latest, review }]
+}
