@@ -95,7 +95,7 @@ pub fn mark(db: State, user: User, key: AnswerKey) -> Mark? {
   (exam_id, student_id, _) = key
   if not may_see_work(db, user, exam_id, student_id) { return none }
   stored = try db.marks.get(key)
-  stored.read(private_rows.read_as(student_id))
+  some(stored.read(private_rows.read_as(student_id)) else panic("a row is under its owner's id"))
 }
 
 // Returns none if there isn't one, or if the user may not see it.
@@ -105,5 +105,5 @@ pub fn correction(db: State, user: User, key: AnswerKey) -> Correction? {
   (exam_id, student_id, _) = key
   if not may_see_work(db, user, exam_id, student_id) { return none }
   stored = try db.corrections.get(key)
-  stored.read(private_rows.read_as(student_id))
+  some(stored.read(private_rows.read_as(student_id)) else panic("a row is under its owner's id"))
 }
