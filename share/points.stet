@@ -28,5 +28,15 @@ pub fn percent_of(amount: Points, percent: Percent) -> ExactPoints {
 // Writes 2.50 as 2.5, and 3.00 as 3.
 pub fn plain<D: Decimal>(amount: D) -> Text { amount.text().without_trailing_zeros() }
 
+type Tenths = Decimal(1)
+
+// Writes a part of a positive total as a percentage, to the nearest tenth.
+pub fn as_percent(part: Points, total: Points) -> Text {
+  percent =
+    Tenths.from_ratio(part.units * 100, total.units, :half_up) else panic("a test has points")
+  "{plain(percent)}%"
+}
+
+expect as_percent(2, 3) == "66.7%" and as_percent(34, 40) == "85%"
 expect plain(percent_of(2.5, 33)) == "0.825"
 expect plain(whole(100)) == "100"

@@ -8,6 +8,7 @@
   --font-heading: Charter, "Bitstream Charter", "Iowan Old Style", Georgia, serif;
 }
 
+body { background: light-dark(#faf8f4, var(--background)) }
 .brand { font: 700 1.2rem var(--font-heading) }
 .back { display: flex; align-items: center; gap: 0.35rem; width: fit-content; color: var(--muted-foreground); text-decoration: none }
 .back:hover { color: var(--foreground) }
@@ -25,6 +26,19 @@
 
 .student { display: grid; line-height: 1.25 }
 .student small { color: var(--muted-foreground); font-weight: 400; overflow: hidden; text-overflow: ellipsis }
+
+/* A correction */
+.topic { font: italic 1.05rem var(--font-heading); overflow-wrap: anywhere }
+.ruled {
+  padding: 0 0.75rem 0 2.25rem;
+  border: 1px solid var(--border);
+  border-radius: var(--radius);
+  line-height: 2rem;
+  background:
+    linear-gradient(to right, transparent 1.5rem, #e0606080 0 calc(1.5rem + 1px), transparent 0),
+    linear-gradient(transparent calc(2rem - 1px), var(--selected) 0) 0 0 / 100% 2rem local var(--card);
+}
+textarea.ruled { min-height: 8rem; border-color: var(--input) }
 
 /* Signing in */
 .sign-in { width: 100%; max-width: 24rem; margin-inline: auto }

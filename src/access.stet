@@ -4,7 +4,7 @@ import calls
 import server/backend { User }
 import server/private_rows
 import ../share/points { Mark }
-import ./correction { Correction }
+import ../share/correction { Correction }
 import ./roles { Actor }
 import ./state { AnswerKey, Class, Exam, Seat, State }
 

@@ -6,7 +6,7 @@ import ./account { joined }
 import ./classes
 import ./marks { Entry }
 import ./people { invited }
-import ./correction { Mistake, Work }
+import ../share/correction { Mistake, Work }
 import ./corrections
 import ./exams { Stage }
 import ./roster

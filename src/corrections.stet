@@ -5,7 +5,7 @@ import server/private_rows { Private }
 import ../share/points { whole }
 import ../share/scoring { Progress }
 import ./access
-import ./correction { Attempt, Correction, Round, Work }
+import ../share/correction { Attempt, Correction, Round, Work }
 import ./papers
 import ./state { State, Timing }
 

@@ -43,10 +43,7 @@ export mutation enter(user: User, edit db: State, exam_id: Text, entries: List<E
 }
 
 fn check_entry(db: State, user: User, exam_id: Str, exam: Exam, entry: Entry) {
-  if not db.seats.has((exam.class_id, entry.student_id)) {
-    fail calls.invalid("That student isn't in this class.")
-  }
-
+  roster.check_in_class(db, exam.class_id, entry.student_id)
   name = account.name_of(db, entry.student_id)
   question = exam.setup.question(entry.question_id)
     else fail calls.invalid("That question is no longer on this test.")

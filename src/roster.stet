@@ -23,6 +23,12 @@ pub fn students(db: State, user: User, class_id: Str) -> List<Student> {
   found
 }
 
+pub fn check_in_class(db: State, class_id: Str, student_id: Str) {
+  if not db.seats.has((class_id, student_id)) {
+    fail calls.not_found("That student isn't in this class.")
+  }
+}
+
 export query show(user: User, db: State, class_id: Text) -> Roster {
   class = access.taught_class(db, user, class_id)
   Roster {

@@ -7,6 +7,7 @@ import ./classes
 import ./corrections
 import ./exams
 import ./marks
+import ./papers
 import ./people
 import ./roster
 import ./reset
@@ -26,6 +27,7 @@ pub fn add(edit router: backend.Router) {
   corrections.add_routes(edit router)
   exams.add_routes(edit router)
   marks.add_routes(edit router)
+  papers.add_routes(edit router)
   people.add_routes(edit router)
   roster.add_routes(edit router)
   reset.add_routes(edit router)

@@ -2,7 +2,7 @@
 // They're inline so that the prover can follow them through a mutation's loops.
 import server/private_rows { Private }
 import ../share/points { whole }
-import ./correction { Correction, Round }
+import ../share/correction { Correction, Round }
 import ./roles { Actor }
 import ./state { AnswerKey, State }
 

@@ -2,7 +2,7 @@
 // rule were weakened or removed.
 import server/saved_state
 import ../share/points { Mark }
-import ./correction { Attempt, Review, Verdict, Work }
+import ../share/correction { Attempt, Review, Verdict, Work }
 import ./roles { Role }
 import ./setup { Question, Setup }
 import ./state { Class, Exam, Seat }

@@ -5,7 +5,7 @@ import server/private_rows { Private }
 import server/saved_state
 import server/store
 import ../share/points { Mark }
-import ./correction { Correction }
+import ../share/correction { Correction }
 import ./roles { Actor, Role }
 import ./rules
 import ./setup { Setup }
@@ -83,6 +83,10 @@ pub fn State.teaches(self, actor: Actor, class_id: Str) -> Bool {
 
 pub fn State.teaches_exam(self, actor: Actor, exam_id: Str) -> Bool {
   @exams.get(exam_id) is some(exam) and @teaches(actor, exam.class_id)
+}
+
+pub fn State.class_name(self, exam: Exam) -> Text {
+  @classes.get(exam.class_id)?.name else panic("a class that has tests isn't deleted")
 }
 
 pub fn State.has_corrections(self, exam_id: Str) -> Bool { @corrections.count_under(exam_id) > 0 }

@@ -7,6 +7,7 @@ import ./account_screen
 import ./class_screen
 import ./exam_screen
 import ./home_screen
+import ./paper_screen
 import ./people_screen
 import ./reset_screens
 import ./setup_form

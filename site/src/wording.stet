@@ -1,5 +1,7 @@
 // Phrases that several screens use.
 import locale
+import ../../share/points { plain }
+import ../../share/correction { Mistake }
 import ../../src/exams { Stage }
 import ../../src/setup { Setup }
 
@@ -10,6 +12,19 @@ pub fn terms_line(setup: Setup) -> Text {
   } else {
     terms
   }
+}
+
+pub fn with_points<D: Decimal>(amount: D) -> Text {
+  number = plain(amount)
+  if number == "1" { "1 point" } else { "{number} points" }
+}
+
+pub table mistake_label(mistake: Mistake) -> Str {
+  :slip    => "A careless slip"
+  :misread => "Misread the question"
+  :idea    => "Didn't understand the idea"
+  :method  => "Used the wrong method"
+  :time    => "Ran out of time"
 }
 
 pub view StageBadge(stage: Stage) {

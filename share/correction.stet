@@ -1,5 +1,6 @@
 // A correction of one question, with everything that the student and the teacher have written.
-import ../share/scoring { Progress }
+import json { Json }
+import ./scoring { Progress }
 
 pub type Mistake = slip | misread | idea | method | time
 
@@ -25,6 +26,9 @@ pub data Round { attempt: Attempt, review: Review }
 
 // `earlier` has the attempts that were sent back and then revised, oldest first.
 pub data Correction { earlier: List<Round> = [], latest: Attempt, review: Review? = none }
+
+// The student and their teacher are both sent all of it.
+pub Correction is Json
 
 pub fn Correction.progress(self) -> Progress {
   claim (result is :accepted) == (@review?.verdict == :accepted)

@@ -1,0 +1,110 @@
+import test_tabs { BrowserTab, css }
+import server/scenarios { becomes_true, wait }
+import ./classroom { Classroom, sending }
+import ./main { play }
+
+with scenarios
+
+pub fn write_correction(tab: BrowserTab, label: Str) {
+  tab.click("Correct question {label}")
+  tab.click("Misread the question")
+  tab.type("What went wrong?", "I found the roots.")
+  tab.type("Your new solution", "The vertex is (2, -1).")
+}
+
+test "a student sees nothing until the test is handed back, and no score until it's all entered"
+    with test_tabs {
+  play(() => {
+    class = Classroom()
+    id = class.add_quiz()
+    class.enter(id, class.ann_id, [5, 7, 5])
+    tab = class.ann.open_tab("/papers/{id}")
+    expect tab.is_visible("That test hasn't been handed back to you.")
+
+    class.set_stage(id, :open)
+    tab.reload()
+    expect tab.is_visible("The points for this paper haven't all been entered yet.")
+    expect class.ann.send(Server.papers.mine(id)).questions.is_empty()
+
+    class.mend_anns(id, 4, none, 6)
+    expect becomes_true(
+      5s,
+      () => tab.is_visible("You can still earn back 8 points, for a score of 31."),
+    )
+    expect tab.texts(css(".figures b")) == ["23", "+0", "23"]
+    expect tab.texts(css(".question .number")) == ["5 / 5", "7 / 10", "5 / 10", "6 / 15"]
+    expect tab.texts(css(".offer"))
+      == ["Earns up to 1.5 points", "Earns up to 2.5 points", "Earns up to 4.5 points"]
+  })
+}
+
+test "a correction is sent once, whatever the network does" with test_tabs {
+  play(() => {
+    class = Classroom()
+    id = class.hand_back_quiz()
+    tab = class.ann.open_tab("/papers/{id}")
+    write_correction(tab, "2")
+    tab.set_network(each(:ok, :lost_request(1), :lost_reply(1), :repeat(5s)))
+    tab.click("Send to your teacher")
+    wait(45s)
+    expect tab.texts(css("h2 + .badge")) == ["Full marks", "Waiting for review", "Lost 5", "Lost 9"]
+    expect tab.is_visible("The vertex is (2, -1).")
+      and not tab.has_text(css("body"), "already sent")
+    expect tab.texts(css(".figures b")) == ["23", "+0", "23"]
+  })
+}
+
+test "a blank explanation is refused, and unfinished work lasts through a reload" with test_tabs {
+  play(() => {
+    class = Classroom()
+    tab = class.ann.open_tab("/papers/{class.hand_back_quiz()}")
+    write_correction(tab, "2")
+    tab.type("What went wrong?", " ")
+    tab.click("Send to your teacher")
+    expect tab.is_visible("Explain what went wrong, in up to 2,000 characters.")
+    tab.click("Finish later")
+    tab.reload()
+    tab.click("Correct question 2")
+    expect tab.value("Your new solution") == "The vertex is (2, -1)."
+  })
+}
+
+test "a student above the ceiling is told that corrections would add nothing" with test_tabs {
+  play(() => {
+    class = Classroom()
+    tab = class.bo.open_tab("/papers/{class.hand_back_quiz()}")
+    expect tab.has_text(
+      css(".advice"),
+      "You began at or above the ceiling, so further corrections would add nothing.",
+    )
+    expect tab.texts(css(".figures b")) == ["36", "+0", "36"]
+    expect tab.texts(css(".offer")) == ["For practice only"]
+  })
+}
+
+test "a student is told when what they've sent would reach the ceiling" with test_tabs {
+  play(() => {
+    class = Classroom()
+    id = class.hand_back_quiz()
+    class.change_setup(id, setup => { setup.terms.ceiling = 66 })
+    class.ann.send(sending(id, 4))
+    tab = class.ann.open_tab("/papers/{id}")
+    expect tab.has_text(
+      css(".advice"),
+      "you'll have 26, and further corrections would add nothing.",
+    )
+  })
+}
+
+test "an open screen stops offering corrections at the deadline" with test_tabs {
+  play(() => {
+    class = Classroom()
+    id = class.hand_back_quiz()
+    class.change_setup(id, setup => { setup.deadline = Clock.now() + 1m })
+    tab = class.ann.open_tab("/papers/{id}")
+    expect tab.is_visible("Correct question 2")
+    wait(70s)
+    expect not tab.is_visible("Correct question 2")
+    expect tab.has_text(css(".advice"), "The deadline has passed.")
+  })
+}
