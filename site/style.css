@@ -10,6 +10,7 @@
 
 body { background: light-dark(#faf8f4, var(--background)) }
 .brand { font: 700 1.2rem var(--font-heading) }
+.count { margin-inline-start: 0.4em; padding: 0.1em 0.5em; border-radius: 1em; background: var(--primary); color: var(--primary-foreground); font-size: 0.8em }
 .back { display: flex; align-items: center; gap: 0.35rem; width: fit-content; color: var(--muted-foreground); text-decoration: none }
 .back:hover { color: var(--foreground) }
 .with-aside { display: grid; grid-template-columns: minmax(0, 1fr); gap: 1.5rem; align-items: start }

@@ -107,3 +107,16 @@ pub fn correction(db: State, user: User, key: AnswerKey) -> Correction? {
   stored = try db.corrections.get(key)
   some(stored.read(private_rows.read_as(student_id)) else panic("a row is under its owner's id"))
 }
+
+// The corrections that are waiting for this teacher, from students who are still in the class.
+pub fn waiting_keys(db: State, user: User) -> List<AnswerKey> {
+  var found = List<AnswerKey>()
+  for (class_id, _) in taught_classes(db, user) {
+    for exam_id in db.exams.all_with_key(it => it.class, class_id).keys() {
+      waiting = db.corrections.all_with_key(it => it.waiting, exam_id).keys()
+      found.append(waiting.filter(key => db.seats.has((class_id, key.1))))
+    }
+  }
+
+  found
+}

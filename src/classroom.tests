@@ -6,9 +6,10 @@ import ./account { joined }
 import ./classes
 import ./marks { Entry }
 import ./people { invited }
-import ../share/correction { Mistake, Work }
+import ../share/correction { Mistake, Verdict, Work }
 import ./corrections
 import ./exams { Stage }
+import ./reviews
 import ./roster
 import ./setup { Question, Setup }
 
@@ -94,4 +95,10 @@ pub fn sending(
 ) -> calls.ExportCall<()> {
   work = Work { mistake, explanation: "I dropped a sign.", solution: "x = -3" }
   Server.corrections.send(exam_id, question_id, Seen.of(seen_attempts), work)
+}
+
+// Decides on the correction that has waited longest.
+pub fn Classroom.decide(self, verdict: Verdict) {
+  seen = Seen.of(@tess.send(Server.reviews.list())[0].submission)
+  @tess.send(Server.reviews.decide(seen, verdict, "Show each step."))
 }

@@ -64,6 +64,15 @@ pub ExamIndexes is store.Indexes<Text, Exam> {
 // The ids of a test, a student and a question. So a question can't have two corrections.
 pub type AnswerKey = (Text, Text, Int)
 
+// `waiting` has the corrections that need a review, by their test's id.
+pub data CorrectionIndexes { waiting: store.Index<Text> }
+
+pub CorrectionIndexes is store.Indexes<AnswerKey, Private<Correction>> {
+  fn add_keys(edit self, key: AnswerKey, stored: Private<Correction>) {
+    if stored.read_for_index(@waiting).review is none { @waiting.add(key.0) }
+  }
+}
+
 pub type State {
   pub names: store.Table<Text, UserName> = store.Table(),  // by user id
   pub classes: store.Table<Text, Class, store.InMemory, ClassIndexes> = store.Table(),
@@ -72,7 +81,8 @@ pub type State {
 
   // These rows belong to the student, and only access.stet can show what's in them.
   pub marks: store.Table<AnswerKey, Private<Mark>> = store.Table(),
-  pub corrections: store.Table<AnswerKey, Private<Correction>> = store.Table(),
+  pub corrections: store.Table<AnswerKey, Private<Correction>, store.InMemory, CorrectionIndexes> =
+    store.Table(),
 }
 
 pub State is store.Tables

@@ -5,6 +5,7 @@ import site
 import ./layout { Layout }
 import ./account_screen
 import ./class_screen
+import ./desk_screen
 import ./exam_screen
 import ./home_screen
 import ./paper_screen

@@ -7,6 +7,7 @@ import widgets/dialog
 import widgets/menus
 import widgets/toasts
 import ../../src/account
+import ../../src/reviews
 import ./sign_in { SignInAgain }
 
 // Goes around every screen.
@@ -30,6 +31,7 @@ pub view Narrow(children: view()) in Layout { <main class="flow narrow">children
 pub view Shell(children: view()) in Layout {
   live name = await Server.account.my_name()
   live is_teacher = await Server.account.is_teacher()
+  live waiting = await Server.reviews.count()
   live section = router.segments().first() else ""
 
   task live { await Server.follow_changes() }
@@ -41,6 +43,12 @@ pub view Shell(children: view()) in Layout {
         <nav>
           <a href="/" aria-current={if @section is "" | "classes" | "tests" { "page" }}>
             <Icon name={icons.school}/>"Classes"
+          </a>
+          <a href="/desk" aria-current={if @section == "desk" { "page" }}>
+            <Icon name={icons.inbox}/>
+            <span>
+              "Review desk" if @waiting > 0 { <span class="count">"{@waiting}"</span> }
+            </span>
           </a>
           <a href="/people" aria-current={if @section == "people" { "page" }}>
             <Icon name={icons.users}/>"People"

@@ -1,0 +1,115 @@
+// The teacher's desk, where each correction is accepted or sent back.
+import calls { Seen }
+import server/backend { Tx, User }
+import server/private_rows { Private }
+import ../share/correction { Correction, Note, Review, Verdict }
+import ../share/points { Points }
+import ../share/scoring { Answer, Score }
+import ./access
+import ./account
+import ./papers
+import ./roster
+import ./setup { Question }
+import ./state { AnswerKey, State }
+
+// Names one attempt, so that a decision can't land on a later one that the teacher hasn't read.
+pub data Submission { exam_id: Text, student_id: Text, question_id: Int, attempt: Int }
+
+pub data Waiting {
+  submission: Submission,
+  student_name: Text,
+  exam_title: Text,
+  question: Question,
+  sent_at: Moment,
+}
+
+pub data Detail {
+  waiting: Waiting,
+  class_name: Text,
+  answer: Answer,
+  correction: Correction,
+  score: Score,
+  if_accepted: Points,
+  is_closed: Bool,
+}
+
+export query count(user: User, db: State) -> Int { access.waiting_keys(db, user).size }
+
+// Whoever has waited longest is first.
+export query list(user: User, db: State) -> List<Waiting> {
+  access.waiting_keys(db, user)
+    .filter_map(key => summary(db, user, key))
+    .sorted_by(it => it.sent_at)
+}
+
+fn summary(db: State, user: User, key: AnswerKey) -> Waiting? {
+  (exam_id, student_id, question_id) = key
+  setup = access.taught_exam(db, user, exam_id).setup
+  sent = try access.correction(db, user, key)
+  Waiting {
+    submission: Submission { exam_id, student_id, question_id, attempt: sent.attempt_count() },
+    student_name: account.name_of(db, student_id),
+    exam_title: setup.title,
+    question: try setup.question(question_id),
+    sent_at: sent.latest.sent_at,
+  }
+}
+
+export query show(
+  user: User,
+  db: State,
+  exam_id: Text,
+  student_id: Text,
+  question_id: Int,
+) -> Detail {
+  detail(db, user, (exam_id, student_id, question_id)) else fail calls.not_found(no_such_correction)
+}
+
+const no_such_correction = "That correction hasn't been sent."
+
+fn detail(db: State, user: User, key: AnswerKey) -> Detail? {
+  (exam_id, student_id, question_id) = key
+  exam = access.taught_exam(db, user, exam_id)
+  index = try exam.setup.questions.find_where(question => question.id == question_id)
+  answers = try papers.answers(db, user, exam_id, exam, student_id)
+  var once_accepted = copy answers
+  once_accepted[index].progress = :accepted
+  Detail {
+    waiting: try summary(db, user, key),
+    class_name: db.class_name(exam),
+    answer: answers[index],
+    correction: try access.correction(db, user, key),
+    score: Score(exam.setup.terms, answers),
+    if_accepted: Score(exam.setup.terms, once_accepted).recovered,
+    is_closed: exam.stage is :closed,
+  }
+}
+
+export mutation decide(
+  user: User,
+  edit db: State,
+  edit tx: Tx,
+  seen: Seen<Submission>,
+  verdict: Verdict,
+  note: Note,
+) {
+  Submission { exam_id, student_id, question_id, .. } = seen.value
+  exam = access.taught_exam(db, user, exam_id)
+  roster.check_in_class(db, exam.class_id, student_id)
+
+  key: AnswerKey = (exam_id, student_id, question_id)
+  saved = access.correction(db, user, key) else fail calls.not_found(no_such_correction)
+  seen.check_unchanged(Submission { ..seen.value, attempt: saved.attempt_count() })
+  match saved.review?.verdict {
+    some(:accepted) => fail calls.invalid("That correction has already been accepted.")
+    some(:sent_back) => fail calls.invalid("That correction has already been sent back.")
+    none => {}
+  }
+
+  if verdict is :sent_back and note.is_blank() {
+    fail calls.invalid("Add a note, so that they know what to fix.", field: "note")
+  }
+
+  decided = Correction { ..saved, review: Review { verdict, note, at: tx.now } }
+  db.corrections.put(key, Private(student_id, decided))
+}
