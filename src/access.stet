@@ -70,6 +70,13 @@ pub fn taken_exam(db: State, user: User, id: Str) -> Exam {
   fail calls.not_found("That test hasn't been handed back to you.")
 }
 
+// Those of a class's tests that the user may see, by id, newest first.
+pub fn exams_in(db: State, user: User, class_id: Str) -> List<(Text, Exam)> {
+  is_teacher = db.teaches(actor(user), class_id)
+  newest_first = db.exams.all_with_key(it => it.class, class_id).reversed().to_list()
+  newest_first.filter(((_, exam)) => is_teacher or is_handed_back_to(db, user, exam))
+}
+
 // ## Students' work
 
 fn may_see_work(db: State, user: User, exam_id: Str, student_id: Str) -> Bool {

@@ -7,16 +7,6 @@ import ./state { Class, State }
 
 pub type Title = state.Title
 
-pub data ListedClass { key id: Text, name: Text }
-
-export query taught(user: User, db: State) -> List<ListedClass> {
-  access.taught_classes(db, user).map(((id, class)) => ListedClass { id, name: class.name })
-}
-
-export query attended(user: User, db: State) -> List<ListedClass> {
-  access.joined_classes(db, user).map(((id, class)) => ListedClass { id, name: class.name })
-}
-
 // A transaction can't draw random numbers, so the code is made first, and saved after.
 export mutation start(_user: User, name: Title) -> After<NewClass, Text> {
   After(NewClass { name, code: class_code.random() })

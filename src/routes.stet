@@ -6,6 +6,7 @@ import ./account_mail
 import ./classes
 import ./corrections
 import ./exams
+import ./home
 import ./marks
 import ./papers
 import ./people
@@ -27,6 +28,7 @@ pub fn add(edit router: backend.Router) {
   classes.add_routes(edit router)
   corrections.add_routes(edit router)
   exams.add_routes(edit router)
+  home.add_routes(edit router)
   marks.add_routes(edit router)
   papers.add_routes(edit router)
   people.add_routes(edit router)

@@ -1,0 +1,77 @@
+// Someone's classes, each with its tests, newest first.
+import server/backend { Now, User }
+import ../share/scoring { Score }
+import ./access
+import ./account
+import ./exams { Stage }
+import ./papers { Timing }
+import ./state { State }
+
+pub data SetExam {
+  key id: Text,
+  title: Text,
+  stage: Stage,
+  deadline: Moment?,
+  papers_entered: Int,
+  waiting: Int,
+}
+
+pub data TaughtClass { key id: Text, name: Text, student_count: Int, exams: List<SetExam> }
+
+export query taught(user: User, db: State) -> List<TaughtClass> {
+  waiting = access.waiting_keys(db, user)
+  access.taught_classes(db, user).map(((class_id, class)) => {
+    student_ids = access.seats(db, user, class_id).map(seat => seat.0)
+    set_exams = access.exams_in(db, user, class_id).map(((id, exam)) => SetExam {
+      id,
+      title: exam.setup.title,
+      stage: exam.stage,
+      deadline: exam.setup.deadline,
+      papers_entered: student_ids.count(
+        student_id => db.marks.count_under((id, student_id)) == exam.setup.questions.size
+      ),
+      waiting: waiting.count(key => key.0 == id),
+    })
+
+    TaughtClass {
+      id: class_id,
+      name: class.name,
+      student_count: student_ids.size,
+      exams: set_exams,
+    }
+  })
+}
+
+pub data TakenExam {
+  key id: Text,
+  title: Text,
+  timing: Timing,
+  deadline: Moment?,
+  score: Score?,
+  waiting: Int,
+  to_revise: Int,
+}
+
+pub data JoinedClass { key id: Text, name: Text, teacher_name: Text, exams: List<TakenExam> }
+
+export query attended(user: User, db: State, now: Now) -> List<JoinedClass> {
+  access.joined_classes(db, user).map(((class_id, class)) => JoinedClass {
+    id: class_id,
+    name: class.name,
+    teacher_name: account.name_of(db, class.teacher_id),
+    exams: access.exams_in(db, user, class_id)
+      .map(((id, exam)) => TakenExam(papers.paper(db, user, now, id, exam, user.id))),
+  })
+}
+
+fn TakenExam.new(paper: papers.Paper) -> TakenExam {
+  TakenExam {
+    id: paper.exam_id,
+    title: paper.setup.title,
+    timing: paper.timing,
+    deadline: paper.setup.deadline,
+    score: paper.score,
+    waiting: paper.questions.count(item => item.answer.progress is :waiting),
+    to_revise: paper.questions.count(item => item.answer.progress is :sent_back and item.may_send),
+  }
+}
