@@ -12,6 +12,7 @@ import ./papers
 import ./people
 import ./roster
 import ./reset
+import ./results
 import ./reviews
 import ./state { database }
 
@@ -34,6 +35,7 @@ pub fn add(edit router: backend.Router) {
   people.add_routes(edit router)
   roster.add_routes(edit router)
   reset.add_routes(edit router)
+  results.add_routes(edit router)
   reviews.add_routes(edit router)
   backend.add_sign_out(edit router, database)
   router.background(() => account_mail.send_codes(database))

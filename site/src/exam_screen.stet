@@ -7,19 +7,24 @@ import widgets/menus
 import widgets/tabs
 import ../../src/exams { ExamDetails, Stage }
 import ../../src/marks
+import ../../src/results
 import ./layout { BackLink, Shell }
+import ./results_table { ResultsTable }
 import ./score_sheet { ScoreSheet }
 import ./setup_form { SetupEditor }
 import ./wording { StageBadge, terms_line }
 
 table Part | label: Str {
   points   | "Enter points"
+  results  | "Results"
   settings | "Settings"
 }
 
-view ExamScreen(id: Text, edit part: Part = :points) at "/tests/{id}" in Shell {
+view ExamScreen(id: Text, edit part: Part? = none) at "/tests/{id}" in Shell {
   live exam = await Server.exams.show(id)
   live sheet = await Server.marks.sheet(id)
+  live outcomes = await Server.results.by_student(id)
+  live shown: Part = @part else if @exam.stage is :draft { :points } else { :results }
 
   <title>{@exam.setup.title}</title>
   <BackLink href="/">{@exam.class_name}</BackLink>
@@ -34,14 +39,15 @@ view ExamScreen(id: Text, edit part: Part = :points) at "/tests/{id}" in Shell {
     id="parts"
     aria-label="This test"
     items={Part.all}
-    selected={@part}
+    selected={@shown}
     on.select={@part = value}
   >
     view label(item) { {item.label} }
   </tabs.Tabs>
   <tabs.Panel id="parts" class="stack">
-    match @part {
+    match @shown {
       :points => <ScoreSheet exam_id={id} sheet={@sheet}/>
+      :results => <ResultsTable exam={@exam} outcomes={@outcomes}/>
       :settings => <SetupEditor exam={@exam}/>
     }
   </tabs.Panel>

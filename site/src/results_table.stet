@@ -1,0 +1,136 @@
+// Every student's original and recovered score, to read or to download.
+import browser
+import csv
+import fields
+import icons { Icon }
+import extra/data_table
+import ../../share/points { Points, as_percent, plain }
+import ../../share/scoring { Score }
+import ../../src/exams { ExamDetails }
+import ../../src/results { StudentResult }
+import ./score_views { ScoreBar, ScoreLegend }
+
+// The table sorts by these fields.
+data Row {
+  id: Text,
+  name: Text,
+  original: Points?,
+  recovered: Points?,
+  gain: Points?,
+  accepted: Int,
+}
+
+Row is fields.Fields { writes_null = true }
+
+fn Row.new(outcome: StudentResult) -> Row {
+  StudentResult { student, score, accepted, .. } = outcome
+  Row {
+    id: student.id,
+    name: student.name,
+    original: score?.original,
+    recovered: score?.recovered,
+    gain: score?.gain(),
+    accepted,
+  }
+}
+
+pub view ResultsTable(exam: ExamDetails, outcomes: List<StudentResult>) {
+  live scores = outcomes.filter_map(outcome => outcome.score)
+  live columns = [
+    data_table.column("name", "Student"),
+    data_table.column("original", "Original"),
+    data_table.column("gain", "Earned back"),
+    data_table.column("recovered", "Recovered"),
+    data_table.column("bar", "Score", has_data: false),
+    data_table.column("accepted", "Corrections"),
+  ]
+  live table = data_table.table(
+    outcomes.map(outcome => Row(outcome)),
+    row => row.id,
+    @columns,
+    is_paged: false,
+  )
+
+  if not @scores.is_empty() { <Averages scores={@scores}/> }
+  <div class="row">
+    <data_table.Search table={@table} label="Find a student"/>
+    <button class="end" on.click={Files.download(gradebook(exam.setup.title, outcomes))}>
+      <Icon name={icons.download}/>"Download CSV"
+    </button>
+  </div>
+  <data_table.Table table={@table} label="Results" empty="Nobody has joined this class yet.">
+    view cell(row, field) {
+      outcome = outcomes.first_where(it => it.student.id == row.id) else return
+      if field == "name" {
+        <a class="row-link" href="/tests/{exam.id}/students/{row.id}">{row.name}</a>
+      } else {
+        <ScoreCell outcome={outcome} field={field}/>
+      }
+    }
+  </data_table.Table>
+  if @scores.first() is some(score) { <ScoreLegend ceiling={score.ceiling}/> }
+}
+
+view ScoreCell(outcome: StudentResult, field: Str) {
+  if outcome.score is some(score) {
+    match field {
+      "original" => <span>{plain(score.original)}</span>
+      "gain" => <span class={if score.gain() > 0 { "success" } else { "muted" }}>
+        "+{plain(score.gain())}"
+      </span>
+      "recovered" => <span>
+        <b>{plain(score.recovered)}</b>" "
+        <small class="muted">"({as_percent(score.recovered, score.possible)})"</small>
+      </span>
+      "bar" => <ScoreBar score={score}/>
+      else => <span>{corrections_line(outcome)}</span>
+    }
+  } else if field == "bar" {
+    <span class="muted">"Points not all entered"</span>
+  }
+}
+
+fn corrections_line(outcome: StudentResult) -> Text {
+  if outcome.missed == 0 { return "None needed" }
+  accepted = "{outcome.accepted} of {outcome.missed} accepted"
+  if outcome.waiting > 0 { "{outcome.waiting} waiting, {accepted}" } else { accepted }
+}
+
+view Averages(scores: List<Score>) {
+  possible = scores.sum(score => score.possible)
+
+  <dl class="stats">
+    <div>
+      <dt>"Original average"</dt>
+      <dd>{as_percent(scores.sum(score => score.original), possible)}</dd>
+    </div>
+    <div>
+      <dt>"Recovered average"</dt>
+      <dd>{as_percent(scores.sum(score => score.recovered), possible)}</dd>
+    </div>
+    <div><dt>"Points earned back"</dt><dd>{plain(scores.sum(score => score.gain()))}</dd></div>
+    <div>
+      <dt>"Students with room to gain"</dt>
+      <dd>"{scores.count(score => score.best > score.recovered)} of {scores.size}"</dd>
+    </div>
+  </dl>
+}
+
+// A paper that isn't all entered gets blanks, so that a gradebook doesn't take it for a zero.
+fn gradebook(title: Str, outcomes: [StudentResult]) -> File {
+  var sheet = csv.Writer.for_people(',', [:words, :words])
+  sheet.write_row(["Student", "Email", "Original", "Earned back", "Recovered", "Out of"])
+  for outcome in outcomes {
+    StudentResult { student, score, .. } = outcome
+    sheet.write_cell(student.name)
+    sheet.write_cell(student.email)
+    for figure in [score?.original, score?.gain(), score?.recovered, score?.possible] {
+      sheet.write_cell(figure.map(it => plain(it)) else "")
+    }
+
+    sheet.end_row()
+  }
+
+  // Without this mark at its start, Excel garbles accented names.
+  File(["\u{feff}{sheet.take_text()}"], "{title}.csv")
+}

@@ -1,0 +1,45 @@
+import test_tabs { css }
+import server/scenarios { wait }
+import ./account { joined }
+import ./classroom { Classroom, sending }
+import ./main { play }
+
+with scenarios
+
+// Ann's question 4 and Bo's question 3 have been accepted, and Ann's question 3 is waiting. Cy has
+// no points yet.
+fn quiz_under_way(class: Classroom) -> Text {
+  id = class.hand_back_quiz()
+  joined("cy").send(Server.roster.join(class.code()))
+  class.ann.send(sending(id, 4, mistake: :time))
+  class.bo.send(sending(id, 3, mistake: :slip))
+  wait(1s)
+  class.ann.send(sending(id, 3, mistake: :idea))
+  for _ in 0..2 { class.decide(:accepted) }
+  id
+}
+
+test "the results have both scores, and leave unfinished papers out of the averages"
+    with test_tabs {
+  play(() => {
+    class = Classroom()
+    tab = class.tess.open_tab("/tests/{quiz_under_way(class)}")
+    expect tab.texts(css(".stats dd")) == ["73.8%", "78.8%", "4", "1 of 2"]
+    expect tab.texts(css("tbody td")).chunks(6).map(row => row.join("|")) == [
+      "ann|23|+4|27 (67.5%)||1 waiting, 1 of 3 accepted",
+      "bo|36|+0|36 (90%)||1 of 1 accepted",
+      "cy||||Points not all entered|",
+    ]
+
+    tab.click("Download CSV")
+    expect tab.downloads()[0].text().replace("\"", "").lines()[1..] == [
+      "ann,ann@example.com,23,4,27,40",
+      "bo,bo@example.com,36,0,36,40",
+      "cy,cy@example.com,,,,",
+    ]
+
+    tab.click("ann")
+    expect tab.texts(css(".figures b")) == ["23", "+4", "27"]
+    expect not tab.is_visible("Correct question 2")
+  })
+}
