@@ -25,8 +25,8 @@ body { background: light-dark(#faf8f4, var(--background)) }
 /* A class */
 .class-code { font: 700 2rem var(--font-mono, monospace); letter-spacing: 0.08em; color: var(--primary-text) }
 
-.student { display: grid; line-height: 1.25 }
-.student small { color: var(--muted-foreground); font-weight: 400; overflow: hidden; text-overflow: ellipsis }
+.two-lines { display: grid; line-height: 1.25 }
+.two-lines small { color: var(--muted-foreground); font-weight: 400; overflow: hidden; text-overflow: ellipsis }
 
 /* A correction */
 .topic { font: italic 1.05rem var(--font-heading); overflow-wrap: anywhere }

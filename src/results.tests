@@ -43,3 +43,26 @@ test "the results have both scores, and leave unfinished papers out of the avera
     expect not tab.is_visible("Correct question 2")
   })
 }
+
+test "the teacher sees where points were lost, and what students say went wrong" with test_tabs {
+  play(() => {
+    class = Classroom()
+    tab = class.tess.open_tab("/tests/{quiz_under_way(class)}")
+    tab.click("Questions")
+    expect tab.texts(css(".average")) == ["100%", "85%", "55%", "70%"]
+    expect tab.texts(css("tbody td:nth-child(3)")) == ["0 of 2", "1 of 2", "2 of 2", "1 of 2"]
+    expect tab.texts(css("tbody td:nth-child(4)")) == ["0", "0", "1", "1"]
+    expect tab.texts(css(".mistakes .badge"))
+      == ["A careless slip × 1", "Didn't understand the idea × 1", "Ran out of time × 1"]
+  })
+}
+
+test "a test with no points yet has no averages" with test_tabs {
+  play(() => {
+    class = Classroom()
+    tab = class.tess.open_tab("/tests/{class.add_quiz()}?part=results")
+    expect tab.count(css(".stats")) == 0 and tab.is_visible("ann")
+    tab.click("Questions")
+    expect tab.is_visible("Once you've entered a paper, this shows where the points were lost.")
+  })
+}

@@ -9,21 +9,24 @@ import ../../src/exams { ExamDetails, Stage }
 import ../../src/marks
 import ../../src/results
 import ./layout { BackLink, Shell }
+import ./questions_table { QuestionsTab }
 import ./results_table { ResultsTable }
 import ./score_sheet { ScoreSheet }
 import ./setup_form { SetupEditor }
 import ./wording { StageBadge, terms_line }
 
-table Part | label: Str {
-  points   | "Enter points"
-  results  | "Results"
-  settings | "Settings"
+table Part  | label: Str {
+  points    | "Enter points"
+  results   | "Results"
+  questions | "Questions"
+  settings  | "Settings"
 }
 
 view ExamScreen(id: Text, edit part: Part? = none) at "/tests/{id}" in Shell {
   live exam = await Server.exams.show(id)
   live sheet = await Server.marks.sheet(id)
   live outcomes = await Server.results.by_student(id)
+  live questions = await Server.results.by_question(id)
   live shown: Part = @part else if @exam.stage is :draft { :points } else { :results }
 
   <title>{@exam.setup.title}</title>
@@ -48,6 +51,7 @@ view ExamScreen(id: Text, edit part: Part? = none) at "/tests/{id}" in Shell {
     match @shown {
       :points => <ScoreSheet exam_id={id} sheet={@sheet}/>
       :results => <ResultsTable exam={@exam} outcomes={@outcomes}/>
+      :questions => <QuestionsTab outcomes={@questions}/>
       :settings => <SetupEditor exam={@exam}/>
     }
   </tabs.Panel>

@@ -102,7 +102,7 @@ pub view ScoreSheet(exam_id: Text, sheet: Sheet) {
   >
     view cell(row, field) {
       match field {
-        "student.name" => <span class="student">
+        "student.name" => <span class="two-lines">
           {row.student.name}<small>{row.student.email}</small>
         </span>
         "total" => if row.total is some(total) {
