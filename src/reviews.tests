@@ -184,10 +184,11 @@ test "the desk keeps its place as corrections come and go" with test_tabs {
     tab = class.tess.open_tab("/desk?by_question=true")
     expect tab.is_visible("This adds nothing. Their score stays at 36.")
 
+    tab.type("Note to the student", "Only for Bo")
     class.ann.send(sending(id, 2))
     wait(3s)
     expect tab.texts(css(".pile .badge")) == ["Q2", "Q3", "Q4"] and tab.is_visible("bo, question 3")
-    tab.type("Note to the student", "Only for Bo")
+    expect tab.value("Note to the student") == "Only for Bo"
     tab.click("Accept")
     expect tab.is_visible("ann, question 4") and tab.value("Note to the student") == ""
     tab.click("Oldest first")
@@ -202,5 +203,20 @@ test "a double click doesn't accept the next correction too" with test_tabs {
     for question_id in [2, 3] { class.ann.send(sending(id, question_id)) }
     class.tess.open_tab("/desk").double_click("Accept")
     expect class.tess.send(Server.reviews.count()) == 1
+  })
+}
+
+test "after a reload, a note isn't put on another student's correction" with test_tabs {
+  play(() => {
+    class = Classroom()
+    id = class.hand_back_quiz()
+    class.ann.send(sending(id, 4))
+    wait(1s)
+    class.bo.send(sending(id, 3))
+    tab = class.tess.open_tab("/desk")
+    tab.click(css(".pile b", text: "bo"))
+    tab.type("Note to the student", "Only for Bo")
+    tab.reload()
+    expect tab.is_visible("ann, question 4") and tab.value("Note to the student") == ""
   })
 }
