@@ -12,7 +12,7 @@
 - A visitor can only sign in, create an account or reset a password. A new account is a student's.
 - A student joins a class with its code. Nobody else can put them in one.
 - A student sees only their own scores and corrections, and nothing about their classmates.
-- A student sees nothing of a test until it's handed back, and no score until all their points are entered.
+- A student sees nothing of a test until it's handed back, and neither its questions nor a score until all their points are entered.
 - Only a teacher can start a class. Only that class's teacher sees its code, its students and their work, sets its tests, enters points and decides on corrections.
 - An admin is a teacher who also gives out roles. That doesn't open other teachers' classes to them.
 

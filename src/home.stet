@@ -67,9 +67,9 @@ export query attended(user: User, db: State, now: Now) -> List<JoinedClass> {
 fn TakenExam.new(paper: papers.Paper) -> TakenExam {
   TakenExam {
     id: paper.exam_id,
-    title: paper.setup.title,
+    title: paper.title,
     timing: paper.timing,
-    deadline: paper.setup.deadline,
+    deadline: paper.deadline,
     score: paper.score,
     waiting: paper.questions.count(item => item.answer.progress is :waiting),
     to_revise: paper.questions.count(item => item.answer.progress is :sent_back and item.may_send),

@@ -1,7 +1,7 @@
 // One student's test, with its marks, its corrections and its score.
 import server/backend { Now, User }
 import ../share/points { ExactPoints, percent_of }
-import ../share/scoring { Answer, Score }
+import ../share/scoring { Answer, Score, Terms }
 import ./access
 import ./account
 import ../share/correction { Correction }
@@ -20,13 +20,16 @@ pub data PaperQuestion {
   may_send: Bool,
 }
 
-// It has no score and no questions until all of its marks have been entered.
+// It has no score and no questions until all of its marks have been entered, since a student
+// who was away may still have to sit the test.
 pub data Paper {
   exam_id: Text,
   class_name: Text,
   student_id: Text,
   student_name: Text,
-  setup: Setup,
+  title: Text,
+  terms: Terms,
+  deadline: Moment?,
   timing: Timing,
   score: Score?,
   questions: List<PaperQuestion>,
@@ -70,7 +73,9 @@ pub fn paper(
     class_name: db.class_name(exam),
     student_id,
     student_name: account.name_of(db, student_id),
-    setup,
+    title: setup.title,
+    terms: setup.terms,
+    deadline: setup.deadline,
     timing,
     score: marked.map(all => Score(setup.terms, all)),
     questions,

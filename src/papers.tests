@@ -25,6 +25,7 @@ test "a student sees nothing until the test is handed back, and no score until i
     tab.reload()
     expect tab.is_visible("The points for this paper haven't all been entered yet.")
     expect class.ann.send(Server.papers.mine(id)).questions.is_empty()
+    expect not class.ann.post_call(Server.papers.mine(id)).contains("The vertex")
 
     class.mend_anns(id, 4, none, 6)
     expect becomes_true(

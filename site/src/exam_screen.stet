@@ -34,7 +34,7 @@ view ExamScreen(id: Text, edit part: Part? = none) at "/tests/{id}" in Shell {
   <header>
     <hgroup>
       <div class="row"><h1>{@exam.setup.title}</h1><StageBadge stage={@exam.stage}/></div>
-      <p>{terms_line(@exam.setup)}</p>
+      <p>{terms_line(@exam.setup.terms, @exam.setup.deadline)}</p>
     </hgroup>
     <StageButtons exam={@exam}/>
   </header>

@@ -11,9 +11,9 @@ import ./wording { terms_line, with_points }
 view MyPaperScreen(exam_id: Text) at "/papers/{exam_id}" in Shell {
   live paper = await Server.papers.mine(exam_id)
 
-  <title>{@paper.setup.title}</title>
+  <title>{@paper.title}</title>
   <BackLink href="/">{@paper.class_name}</BackLink>
-  <hgroup><h1>{@paper.setup.title}</h1><p>{terms_line(@paper.setup)}</p></hgroup>
+  <hgroup><h1>{@paper.title}</h1><p>{terms_line(@paper.terms, @paper.deadline)}</p></hgroup>
   <PaperBody paper={@paper}>
     if @paper.score is some(score) { <Advice paper={@paper} score={score}/> }
   </PaperBody>
@@ -26,8 +26,8 @@ view StudentPaperScreen(
   live paper = await Server.papers.of_student(exam_id, student_id)
 
   <title>{@paper.student_name}</title>
-  <BackLink href="/tests/{exam_id}">{@paper.setup.title}</BackLink>
-  <hgroup><h1>{@paper.student_name}</h1><p>{terms_line(@paper.setup)}</p></hgroup>
+  <BackLink href="/tests/{exam_id}">{@paper.title}</BackLink>
+  <hgroup><h1>{@paper.student_name}</h1><p>{terms_line(@paper.terms, @paper.deadline)}</p></hgroup>
   <PaperBody paper={@paper}/>
 }
 
@@ -81,7 +81,7 @@ fn advice(paper: Paper, score: Score) -> Text {
 
 // The sum behind the recovered score, so that anyone can check it.
 view Working(paper: Paper, score: Score) {
-  live terms = paper.setup.terms
+  live terms = paper.terms
 
   <aside class="card stack working">
     <h2>"How it adds up"</h2>

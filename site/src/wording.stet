@@ -3,15 +3,11 @@ import locale
 import ../../share/points { plain }
 import ../../share/correction { Mistake }
 import ../../src/exams { Stage }
-import ../../src/setup { Setup }
+import ../../share/scoring { Terms }
 
-pub fn terms_line(setup: Setup) -> Text {
-  terms = "{setup.terms.share}% of lost points back, up to a score of {setup.terms.ceiling}%"
-  if setup.deadline is some(deadline) {
-    "{terms} · Due {locale.date_time(deadline)}"
-  } else {
-    terms
-  }
+pub fn terms_line(terms: Terms, deadline: Moment?) -> Text {
+  offer = "{terms.share}% of lost points back, up to a score of {terms.ceiling}%"
+  if deadline is some(due) { "{offer} · Due {locale.date_time(due)}" } else { offer }
 }
 
 pub fn with_points<D: Decimal>(amount: D) -> Text {
