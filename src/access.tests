@@ -1,24 +1,84 @@
+import calls { Edit, Seen }
 import server/access_test { Customer }
-import server/scenarios { anonymous }
+import server/scenarios { TestClient, anonymous }
 import server/two_worlds
+import ../share/correction { Work }
 import ./account { joined, signed_in }
+import ./classes
+import ./classroom { Classroom, quiz, sending }
+import ./corrections
+import ./exams { Stage }
+import ./home
 import ./main { play }
+import ./marks { Entry }
+import ./papers
 import ./people { invited }
+import ./results
+import ./reviews
+import ./roster
 
-// This fails if a user can see or change what's another's, or use what's only for staff. It finds
-// each export by itself, including any that's added later. If the app is meant to share
-// something, list that here.
-test "each route keeps users apart" with scenarios {
-  set_time_limit(5m)
-  access_test.run(play, set_up_users, [
+with scenarios
+
+// This fails if anyone in one class can see or change what's another's. It finds each export by
+// itself, including any that's added later.
+test "each route keeps classes apart" {
+  set_time_limit(10m)
+  access_test.run(play, set_up_class, [
     :shared("/_calls/account/join"),
     :shared("/_calls/reset/*"),
+    :shared("/_calls/people/*"),  // Teachers look after the school's accounts together.
+    :shared_input("/_calls/roster/join", "code"),
   ])
 }
 
-// The test above lets a `:shared` route send anything. This one plays a scene twice, changing only
-// a secret, and fails if any route then sends an outsider something different.
-test "only teachers can tell what a student's email address is" with scenarios {
+// These list what a role may use after `except`, so that a route that's added later is refused too.
+const only_for_admins = """
+  /_calls/people/* except /_calls/people/list /_calls/people/invite /_calls/people/withdraw
+  /_calls/people/set_disabled
+  """
+
+const only_for_teachers = """
+  /_calls/* except /_calls/account/* /_calls/reset/* /_calls/session /_calls/sign_out
+  /_calls/home/* /_calls/roster/join /_calls/papers/mine /_calls/corrections/send
+  /_calls/reviews/count /_calls/reviews/list
+  """
+
+// This is called for each of two classes, on one server. A leak is recognized by `name`.
+fn set_up_class(name: Str) -> Customer {
+  class = Classroom.named("tess-{name}", "ann-{name}", "bo-{name}", "Algebra {name}")
+  (signed_out, admin) = (joined("old-{name}"), signed_in("admin"))
+  expect signed_out.post("/_calls/sign_out", "").status() == 204
+  (leaver, leaver_id) = invited("left-{name}")
+  leaver.send(Server.roster.join(class.code()))
+
+  id = class.hand_back_quiz()
+  class.change_setup(id, setup => { setup.title = "Quiz {name}" })
+  class.mend_anns(id, 4, 6, 7)
+  work = Work { mistake: :slip, explanation: "Wrong {name}", solution: "Right {name}" }
+  for question_id in [2, 3] {
+    class.ann.send(Server.corrections.send(id, question_id, Seen.of(0), work))
+  }
+
+  class.decide(:accepted)
+  _ = class.tess.send(Server.reviews.show(id, class.ann_id, 3))
+
+  Customer {
+    people: [class.tess, class.ann],
+    staff: [copy admin],
+    staff_only: ["/_calls/people/set_role"],
+    refused: [
+      (signed_out, "/_calls/account/my_name"),
+      (class.tess, only_for_admins),
+      (class.ann, only_for_teachers),
+    ],
+    leavers: [(leaver, admin.new_call(Server.people.set_disabled(leaver_id, true)))],
+  }
+}
+
+// The next three play a scene twice, changing only a secret, and fail if any route then sends an
+// outsider something different.
+
+test "only teachers can tell what a student's email address is" {
   set_time_limit(5m)
   two_worlds.run(play, worlds => {
     (admin, (bo, _)) = (signed_in("admin"), invited("bo"))
@@ -31,24 +91,84 @@ test "only teachers can tell what a student's email address is" with scenarios {
   })
 }
 
-// List what a lower role may use after `except`, so that a route that's added later is refused too.
-const only_for_admins = """
-  /_calls/people/* except /_calls/people/list /_calls/people/invite /_calls/people/withdraw
-  /_calls/people/set_disabled
-  """
+// These calls take several ids that agree, which the search may not find by itself.
+fn pry(class: Classroom, exam_id: Str) {
+  _ = class.bo.post_call(Server.papers.of_student(exam_id, class.ann_id))
+  _ = class.bo.post_call(Server.reviews.show(exam_id, class.ann_id, 3))
+  _ = class.bo.post_call(sending(exam_id, 3))
+}
 
-// This is called for each of two users, on one server. If the test can't make an export work, it
-// prints a line to add here, and a release waits for that.
-fn set_up_users(name: Str) -> Customer {
-  (user, signed_out, admin) = (joined(name), joined("old-{name}"), signed_in("admin"))
-  expect signed_out.post("/_calls/sign_out", "").status() == 204
-  ((clerk, _), (leaver, leaver_id)) =
-    (invited("clerk-{name}", :teacher), invited("left-{name}", :teacher))
-  Customer {
-    people: [user],
-    staff: [copy admin, copy clerk],  // They may see every user's data.
-    staff_only: ["/_calls/people/*", "/_calls/classes/start"],
-    refused: [(signed_out, "/_calls/account/my_name"), (clerk, only_for_admins)],
-    leavers: [(leaver, admin.new_call(Server.people.set_disabled(leaver_id, true)))],
-  }
+test "neither a classmate nor an admin can tell what a student scored" {
+  set_time_limit(5m)
+  two_worlds.run(play, worlds => {
+    class = Classroom()
+    id = class.hand_back_quiz()
+    entry = Entry { student_id: class.ann_id, question_id: 4, was: 6, now: 0 }
+    _ = worlds.secretly_either(
+      owner: class.tess,
+      outsiders: [class.bo, signed_in("admin")],
+      () => class.tess.post_call(Server.marks.enter(id, [entry])),
+      () => class.tess.post_call(Server.marks.enter(id, [Entry { ..entry, now: 15 }])),
+    )
+    pry(class, id)
+  })
+}
+
+test "neither a classmate nor an admin can tell that a student has sent a correction" {
+  set_time_limit(5m)
+  two_worlds.run(play, worlds => {
+    class = Classroom()
+    id = class.hand_back_quiz()
+    _ = worlds.secretly(
+      owner: class.ann,
+      outsiders: [class.bo, signed_in("admin")],
+      () => class.ann.post_call(sending(id, 3)),
+    )
+    pry(class, id)
+  })
+}
+
+test "whatever the page keeps for a class's teacher is refused to everyone else" {
+  play(() => {
+    class = Classroom()
+    id = class.hand_back_quiz()
+    class.ann.send(sending(id, 2))
+    seen = Seen.of(class.tess.send(Server.reviews.list())[0].submission)
+    full_marks = Entry { student_id: class.ann_id, question_id: 4, was: 6, now: 15 }
+    for other in [class.ann, class.bo, invited("theo", :teacher).0, signed_in("admin")] {
+      replies = [
+        other.post_call(Server.classes.change_code(class.id)),
+        other.post_call(Server.classes.rename(class.id, Edit.of("Algebra", "Mine"))),
+        other.post_call(Server.classes.delete(class.id)),
+        other.post_call(Server.roster.show(class.id)),
+        other.post_call(Server.roster.remove(class.id, class.ann_id)),
+        other.post_call(Server.exams.add(class.id, quiz())),
+        other.post_call(Server.exams.show(id)),
+        other.post_call(Server.exams.update(id, Edit.of(quiz(), quiz()))),
+        other.post_call(Server.exams.set_stage(id, Seen.of(Stage.open), :closed)),
+        other.post_call(Server.exams.delete(id)),
+        other.post_call(Server.marks.sheet(id)),
+        other.post_call(Server.marks.enter(id, [full_marks])),
+        other.post_call(Server.papers.of_student(id, class.ann_id)),
+        other.post_call(Server.results.by_student(id)),
+        other.post_call(Server.results.by_question(id)),
+        other.post_call(Server.reviews.show(id, class.ann_id, 2)),
+        other.post_call(Server.reviews.decide(seen, :accepted, "")),
+      ]
+      for reply in replies { expect reply.status() == 404 }
+      expect other.send(Server.reviews.list()).is_empty()
+        and other.send(Server.reviews.count()) == 0
+      expect other.send(Server.home.taught()).is_empty()
+    }
+  })
+}
+
+test "a teacher who is made a student loses their classes" {
+  play(() => {
+    (theo, theo_id) = invited("theo", :teacher)
+    class_id = theo.send(Server.classes.start("Biology"))
+    signed_in("admin").send(Server.people.set_role(theo_id, :student))
+    expect theo.send(Server.home.taught()).is_empty()
+    expect theo.send(Server.roster.show(class_id)) fails e and e.kind is :not_found
+  })
 }

@@ -23,9 +23,11 @@ pub data Classroom {
 }
 
 // Tess teaches Algebra to Ann and Bo.
-pub fn Classroom.new() -> Classroom {
-  ((tess, _), bo, ann) = (invited("tess", :teacher), joined("bo"), joined("ann"))
-  id = tess.send(Server.classes.start("Algebra"))
+pub fn Classroom.new() -> Classroom { Classroom.named("tess", "ann", "bo", "Algebra") }
+
+pub fn Classroom.named(teacher: Str, first: Str, second: Str, class_name: Str) -> Classroom {
+  ((tess, _), bo, ann) = (invited(teacher, :teacher), joined(second), joined(first))
+  id = tess.send(Server.classes.start(class_name))
   code = tess.send(Server.roster.show(id)).code
   bo.send(Server.roster.join(code))
   ann.send(Server.roster.join(code))
