@@ -8,7 +8,14 @@ import ./state { Exam, State }
 
 pub type Stage = state.Stage
 
-pub data ExamDetails { key id: Text, class_id: Text, class_name: Text, setup: Setup, stage: Stage }
+pub data ExamDetails {
+  key id: Text,
+  class_id: Text,
+  class_name: Text,
+  setup: Setup,
+  stage: Stage,
+  has_corrections: Bool,
+}
 
 export query show(user: User, db: State, id: Text) -> ExamDetails {
   Exam { class_id, setup, stage } = access.taught_exam(db, user, id)
@@ -18,6 +25,7 @@ export query show(user: User, db: State, id: Text) -> ExamDetails {
     class_name: access.taught_class(db, user, class_id).name,
     setup,
     stage,
+    has_corrections: db.has_corrections(id),
   }
 }
 

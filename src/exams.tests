@@ -1,6 +1,6 @@
 import test_tabs { css }
 import server/scenarios { wait }
-import ./classroom { Classroom }
+import ./classroom { Classroom, sending }
 import ./main { play }
 import ./classes
 
@@ -94,5 +94,29 @@ test "a teacher hands a test back, closes it, hides it and deletes it" with test
     tab.click("Delete")
     expect tab.address() == "/"
     expect class.tess.send(Server.exams.show(id)) fails e and e.kind is :not_found
+  })
+}
+
+test "a correction that arrives during an edit fixes the points, but the ceiling can still go up"
+    with test_tabs {
+  play(() => {
+    class = Classroom()
+    id = class.hand_back_quiz()
+    tab = class.tess.open_tab("/tests/{id}?part=settings")
+    tab.type("Points in row 2", "20")
+    class.ann.send(sending(id, 2))
+    wait(3s)
+    expect tab.is_disabled("Points in row 2") and not tab.is_visible("More")
+    tab.click("Save changes")
+    expect tab.has_text(css("body"), "the questions and their points are fixed.")
+
+    tab.click("Undo changes")
+    tab.type("Ceiling (% of the test)", "90")
+    tab.type("Deadline (optional)", "2027-02-01T15:00")
+    tab.click("Save changes")
+    expect tab.has_text(css("body"), "That time has already passed.")
+    tab.type("Deadline (optional)", "2027-03-05T15:00")
+    tab.click("Save changes")
+    expect tab.has_text(css("hgroup"), "up to a score of 90% · Due Mar 5, 2027, 3:00")
   })
 }

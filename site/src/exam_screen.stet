@@ -90,12 +90,14 @@ view StageButtons(exam: ExamDetails) {
       :open => <button on.click={await move_to(:closed)}>"Close corrections"</button>
       :closed => <button on.click={await move_to(:open)}>"Reopen corrections"</button>
     }
-    <menus.Menu class="ghost icon" aria-label="More">
-      view label() { <Icon name={icons.ellipsis}/> }
-      if exam.stage is not :draft {
-        <menus.MenuItem on.click={await move_to(:draft)}>"Hide from students"</menus.MenuItem>
-      }
-      <menus.MenuItem on.click={await delete()}>"Delete test"</menus.MenuItem>
-    </menus.Menu>
+    if not exam.has_corrections {
+      <menus.Menu class="ghost icon" aria-label="More">
+        view label() { <Icon name={icons.ellipsis}/> }
+        if exam.stage is not :draft {
+          <menus.MenuItem on.click={await move_to(:draft)}>"Hide from students"</menus.MenuItem>
+        }
+        <menus.MenuItem on.click={await delete()}>"Delete test"</menus.MenuItem>
+      </menus.Menu>
+    }
   </div>
 }

@@ -47,16 +47,28 @@ pub view SetupEditor(exam: ExamDetails) {
       toasts.show("Test saved", kind: :success)
     }
   >
-    <SetupFields draft={edit @draft}><button class="primary">"Save changes"</button></SetupFields>
+    <p class="muted">
+      if exam.has_corrections {
+        "Students have sent corrections, so the points are fixed, and the share and the ceiling can only go up."
+      } else {
+        "If you remove a question, the points that you've entered for it go too."
+      }
+    </p>
+    <SetupFields draft={edit @draft} are_points_fixed={exam.has_corrections}>
+      <div class="row">
+        <button class="primary">"Save changes"</button>
+        <button type="button" class="ghost" on.click={form.reset()}>"Undo changes"</button>
+      </div>
+    </SetupFields>
   </form>
 }
 
 // `children` has the form's button.
-view SetupFields(edit draft: Draft<Setup>, children: view()) {
+view SetupFields(edit draft: Draft<Setup>, children: view(), are_points_fixed: Bool = false) {
   <div class="with-aside">
     <div class="card stack">
       <Field label="Test name" value={edit @draft.title} placeholder="Unit 4: Quadratics" required/>
-      <QuestionFields draft={edit @draft}/>
+      <QuestionFields draft={edit @draft} are_points_fixed={are_points_fixed}/>
     </div>
     <div class="card stack">
       <h2>"Earning points back"</h2>
@@ -79,7 +91,7 @@ view SetupFields(edit draft: Draft<Setup>, children: view()) {
   </div>
 }
 
-view QuestionFields(edit draft: Draft<Setup>) {
+view QuestionFields(edit draft: Draft<Setup>, are_points_fixed: Bool) {
   live total = @draft.questions.sum(question => Int(question.worth.value() else 0))
 
   // The next question is likely to follow on from the last, and be worth the same.
@@ -97,43 +109,51 @@ view QuestionFields(edit draft: Draft<Setup>) {
       <span>"No."</span><span>"Question or topic (optional)"</span><span>"Points"</span>
     </div>
     for index, question in @draft.questions {
-      row = index + 1
-      <div>
-        <div>
-          <input
-            aria-label="Number in row {row}"
-            value={edit @draft.questions[index].label}
-            required
-          />
-        </div>
-        <div>
-          <input aria-label="Topic in row {row}" value={edit @draft.questions[index].topic}/>
-        </div>
-        <div>
-          <input
-            aria-label="Points in row {row}"
-            inputmode="numeric"
-            value={edit @draft.questions[index].worth}
-            required
-          />
-        </div>
-        <button
-          type="button"
-          class="ghost icon"
-          aria-label="Remove row {row}"
-          disabled={@draft.questions.size == 1}
-          on.click={_ = @draft.questions.remove(index)}
-        >
-          <Icon name={icons.x}/>
-        </button>
-      </div>
+      <QuestionRow
+        question={edit @draft.questions[index]}
+        row={index + 1}
+        is_fixed={are_points_fixed}
+        may_remove={not are_points_fixed and @draft.questions.size > 1}
+        on.remove={_ = @draft.questions.remove(index)}
+      />
     }
   </div>
   <div class="row">
-    <button type="button" on.click={add_question()}>
+    <button type="button" disabled={are_points_fixed} on.click={add_question()}>
       <Icon name={icons.plus}/>"Add a question"
     </button>
     <output class="end">"{@total.with_noun("point", "points")} in all"</output>
+  </div>
+}
+
+view QuestionRow(
+  edit question: Draft<Question>,
+  row: Int,
+  is_fixed: Bool,
+  may_remove: Bool,
+  on.remove,
+) {
+  <div>
+    <div><input aria-label="Number in row {row}" value={edit @question.label} required/></div>
+    <div><input aria-label="Topic in row {row}" value={edit @question.topic}/></div>
+    <div>
+      <input
+        aria-label="Points in row {row}"
+        inputmode="numeric"
+        value={edit @question.worth}
+        disabled={is_fixed}
+        required
+      />
+    </div>
+    <button
+      type="button"
+      class="ghost icon"
+      aria-label="Remove row {row}"
+      disabled={not may_remove}
+      on.click={on.remove()}
+    >
+      <Icon name={icons.x}/>
+    </button>
   </div>
 }
 
