@@ -8,7 +8,9 @@
   --font-heading: Charter, "Bitstream Charter", "Iowan Old Style", Georgia, serif;
 }
 
-body { background: light-dark(#faf8f4, var(--background)) }
+/* A card is narrow enough to read already, and spaces what's in it. */
+.card :is(p, form) { max-width: none; margin-block: 0 }
+
 .brand { font: 700 1.2rem var(--font-heading) }
 .count { margin-inline-start: 0.4em; padding: 0.1em 0.5em; border-radius: 1em; background: var(--primary); color: var(--primary-foreground); font-size: 0.8em }
 .back { display: flex; align-items: center; gap: 0.35rem; width: fit-content; color: var(--muted-foreground); text-decoration: none }
@@ -19,17 +21,20 @@ body { background: light-dark(#faf8f4, var(--background)) }
 /* Forms */
 .short-form { max-width: 28rem }
 .one-field { display: flex; flex-flow: row wrap; align-items: end; gap: 0.75rem; max-width: 32rem }
+.one-field > button { align-self: end }
 .one-field > div { flex: 1 1 10rem }
 .one-field > .form-error { flex-basis: 100% }
 
 /* A class */
 .class-code { font: 700 2rem var(--font-mono, monospace); letter-spacing: 0.08em; color: var(--primary-text) }
 
+
+/* A table's cell with a second, smaller line */
 .two-lines { display: grid; line-height: 1.25 }
 .two-lines small { color: var(--muted-foreground); font-weight: 400; overflow: hidden; text-overflow: ellipsis }
 
 /* A correction */
-.topic { font: italic 1.05rem var(--font-heading); overflow-wrap: anywhere }
+.topic { font: italic 1.15rem var(--font-heading); overflow-wrap: anywhere }
 .ruled {
   padding: 0 0.75rem 0 2.25rem;
   border: 1px solid var(--border);

@@ -34,8 +34,11 @@ test "a student sees nothing until the test is handed back, and no score until i
     )
     expect tab.texts(css(".figures b")) == ["23", "+0", "23"]
     expect tab.texts(css(".question .number")) == ["5 / 5", "7 / 10", "5 / 10", "6 / 15"]
-    expect tab.texts(css(".offer"))
-      == ["Earns up to 1.5 points", "Earns up to 2.5 points", "Earns up to 4.5 points"]
+    expect tab.texts(css(".offer")) == [
+      "1.5 points toward your total",
+      "2.5 points toward your total",
+      "4.5 points toward your total",
+    ]
   })
 }
 
@@ -94,6 +97,7 @@ test "a student is told when what they've sent would reach the ceiling" with tes
       css(".advice"),
       "you'll have 26, and further corrections would add nothing.",
     )
+    expect tab.texts(css(".offer")) == List.filled(2, "Not needed, if what you've sent is accepted")
   })
 }
 

@@ -50,25 +50,27 @@ view StudentTable(class_id: Text, students: List<Student>) {
     }
   }
 
-  <data_table.Table
-    table={@table}
-    label="Students"
-    empty="Nobody has joined yet. Give your students the class code."
-  >
-    view cell(student, field) {
-      if field == "actions" {
-        <button
-          class="ghost icon small"
-          aria-label="Remove {student.name}"
-          on.click={await remove(student)}
-        >
-          <Icon name={icons.user_minus}/>
-        </button>
-      } else {
-        "{@table.cell_text(student, field)}"
+  <div class="card">
+    <data_table.Table
+      table={@table}
+      label="Students"
+      empty="Nobody has joined yet. Give your students the class code."
+    >
+      view cell(student, field) {
+        if field == "actions" {
+          <button
+            class="ghost icon small"
+            aria-label="Remove {student.name}"
+            on.click={await remove(student)}
+          >
+            <Icon name={icons.user_minus}/>
+          </button>
+        } else {
+          "{@table.cell_text(student, field)}"
+        }
       }
-    }
-  </data_table.Table>
+    </data_table.Table>
+  </div>
 }
 
 view CodeCard(class_id: Text, code: Text) {

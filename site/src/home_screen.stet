@@ -23,7 +23,9 @@ view HomeScreen() at "/" in Shell {
   </hgroup>
   for class in @taught { <TaughtSection taught={class}/> }
   for class in @attended { <JoinedSection joined={class}/> }
-  if @is_teacher { <StartClassForm/> } else { <JoinClassForm/> }
+  <section>
+    if @is_teacher { <StartClassForm/> } else { <JoinClassForm/> }
+  </section>
 }
 
 table first_step(is_teacher: Bool) -> Str {

@@ -13,7 +13,6 @@ import ./wording { mistake_label, with_points }
 
 pub view QuestionCard(paper: Paper, item: PaperQuestion) {
   live label = item.question.label
-  live is_practice = paper.score?.outlook() is some(:nothing_to_gain(_))
   var is_writing = false
 
   <article
@@ -40,12 +39,18 @@ pub view QuestionCard(paper: Paper, item: PaperQuestion) {
         <button on.click={@is_writing = true}>
           <Icon name={icons.pencil_line}/>"{verb} question {@label}"
         </button>
-        <span class="muted offer">
-          if @is_practice { "For practice only" } else { "Earns up to {with_points(item.credit)}" }
-        </span>
+        <span class="muted offer">{offer(paper, item)}</span>
       </div>
     }
   </article>
+}
+
+fn offer(paper: Paper, item: PaperQuestion) -> Text {
+  match paper.score?.outlook() {
+    some(:can_gain) => "{with_points(item.credit)} toward your total"
+    some(:enough_waiting) => "Not needed, if what you've sent is accepted"
+    else => "For practice only"
+  }
 }
 
 view ProgressBadge(answer: Answer) {

@@ -31,12 +31,13 @@ pub view QuestionsTab(outcomes: List<QuestionResult>) {
 view QuestionsTable(outcomes: List<QuestionResult>) {
   live columns = [
     data_table.column("label", "Question", cell_class: "wrap", has_data: false),
-    data_table.column("average", "Original average"),
-    data_table.column("missed", "Lost points"),
-    data_table.column("accepted", "Corrected"),
+    data_table.column("average", "Original average", width: 190),
+    data_table.column("missed", "Lost points", width: 120),
+    data_table.column("accepted", "Corrected", width: 110),
     data_table.column(
       "mistakes",
-      "What students say went wrong",
+      "Kinds of mistake",
+      width: 330,
       cell_class: "wrap",
       has_data: false,
     ),
@@ -44,13 +45,15 @@ view QuestionsTable(outcomes: List<QuestionResult>) {
   live rows = List.filled_by(outcomes.size, index => Row(index, outcomes[index]))
   live table = data_table.table(@rows, row => "{row.question}", @columns, is_paged: false)
 
-  <data_table.Table table={@table} label="Questions">
-    view cell(row, field) {
-      if outcomes.get(row.question) is some(outcome) {
-        <QuestionCell outcome={outcome} average={row.average} field={field}/>
+  <div class="card">
+    <data_table.Table table={@table} label="Questions">
+      view cell(row, field) {
+        if outcomes.get(row.question) is some(outcome) {
+          <QuestionCell outcome={outcome} average={row.average} field={field}/>
+        }
       }
-    }
-  </data_table.Table>
+    </data_table.Table>
+  </div>
 }
 
 view QuestionCell(outcome: QuestionResult, average: F64, field: Str) {
@@ -66,7 +69,7 @@ view QuestionCell(outcome: QuestionResult, average: F64, field: Str) {
     </span>
     "missed" => <span>"{missed} of {paper_count}"</span>
     "accepted" => <span>"{accepted}"</span>
-    else => <span class="row mistakes">
+    else => <span class="mistakes">
       for it in mistakes {
         <span class="badge hue-{Int(it.mistake) + 1}">
           "{mistake_label(it.mistake)} × {it.count}"

@@ -38,11 +38,11 @@ pub view ResultsTable(exam: ExamDetails, outcomes: List<StudentResult>) {
   live scores = outcomes.filter_map(outcome => outcome.score)
   live columns = [
     data_table.column("name", "Student"),
-    data_table.column("original", "Original"),
-    data_table.column("gain", "Earned back"),
-    data_table.column("recovered", "Recovered"),
-    data_table.column("bar", "Score", has_data: false),
-    data_table.column("accepted", "Corrections"),
+    data_table.column("original", "Original", width: 110),
+    data_table.column("gain", "Earned back", width: 130),
+    data_table.column("recovered", "Recovered", width: 130),
+    data_table.column("bar", "Score", width: 280, has_data: false),
+    data_table.column("accepted", "Corrections", width: 220),
   ]
   live table = data_table.table(
     outcomes.map(outcome => Row(outcome)),
@@ -58,16 +58,18 @@ pub view ResultsTable(exam: ExamDetails, outcomes: List<StudentResult>) {
       <Icon name={icons.download}/>"Download CSV"
     </button>
   </div>
-  <data_table.Table table={@table} label="Results" empty="Nobody has joined this class yet.">
-    view cell(row, field) {
-      outcome = outcomes.first_where(it => it.student.id == row.id) else return
-      if field == "name" {
-        <a class="row-link" href="/tests/{exam.id}/students/{row.id}">{row.name}</a>
-      } else {
-        <ScoreCell outcome={outcome} field={field}/>
+  <div class="card">
+    <data_table.Table table={@table} label="Results" empty="Nobody has joined this class yet.">
+      view cell(row, field) {
+        outcome = outcomes.first_where(it => it.student.id == row.id) else return
+        if field == "name" {
+          <a class="row-link" href="/tests/{exam.id}/students/{row.id}">{row.name}</a>
+        } else {
+          <ScoreCell outcome={outcome} field={field}/>
+        }
       }
-    }
-  </data_table.Table>
+    </data_table.Table>
+  </div>
   if @scores.first() is some(score) { <ScoreLegend ceiling={score.ceiling}/> }
 }
 
@@ -80,7 +82,7 @@ view ScoreCell(outcome: StudentResult, field: Str) {
       </span>
       "recovered" => <span>
         <b>{plain(score.recovered)}</b>" "
-        <small class="muted">"({as_percent(score.recovered, score.possible)})"</small>
+        <span class="muted">"({as_percent(score.recovered, score.possible)})"</span>
       </span>
       "bar" => <ScoreBar score={score}/>
       else => <span>{corrections_line(outcome)}</span>
@@ -110,7 +112,7 @@ view Averages(scores: List<Score>) {
     </div>
     <div><dt>"Points earned back"</dt><dd>{plain(scores.sum(score => score.gain()))}</dd></div>
     <div>
-      <dt>"Students with room to gain"</dt>
+      <dt>"Could gain more"</dt>
       <dd>"{scores.count(score => score.best > score.recovered)} of {scores.size}"</dd>
     </div>
   </dl>

@@ -84,34 +84,34 @@ pub view ScoreSheet(exam_id: Text, sheet: Sheet) {
   }
 
   <div class="row muted">
-    <p>
-      "Type the points that each student earned, or paste them from a spreadsheet. Tab goes across, and Enter goes down."
-    </p>
+    <p>"Type the points that each student earned, or paste them from a spreadsheet."</p>
     <p class="end" role="status">
       "{@rows.count(row => row.total is not none)} of {@rows.size} entered · "
       if @unsaved.is_empty() { "Saved" } else { "Saving…" }
     </p>
   </div>
-  <grid.Grid
-    table={@table}
-    cursor={@cursor}
-    label="Points by question"
-    empty="Nobody has joined this class yet."
-    class="pin-first score-sheet"
-    style.max-height="70vh"
-  >
-    view cell(row, field) {
-      match field {
-        "student.name" => <span class="two-lines">
-          {row.student.name}<small>{row.student.email}</small>
-        </span>
-        "total" => if row.total is some(total) {
-          <b>{plain(total)}</b>
-        } else {
-          <span class="muted">"Incomplete"</span>
+  <div class="card">
+    <grid.Grid
+      table={@table}
+      cursor={@cursor}
+      label="Points by question"
+      empty="Nobody has joined this class yet."
+      class="pin-first score-sheet"
+      style.max-height="70vh"
+    >
+      view cell(row, field) {
+        match field {
+          "student.name" => <span class="two-lines">
+            {row.student.name}<small>{row.student.email}</small>
+          </span>
+          "total" => if row.total is some(total) {
+            <b>{plain(total)}</b>
+          } else {
+            <span class="muted">"Incomplete"</span>
+          }
+          else => "{@table.cell_text(row, field)}"
         }
-        else => "{@table.cell_text(row, field)}"
       }
-    }
-  </grid.Grid>
+    </grid.Grid>
+  </div>
 }

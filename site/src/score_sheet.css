@@ -1,0 +1,4 @@
+.score-sheet :global(td) { border-inline-end: 1px solid var(--border) }
+.score-sheet :global(:is(td, th):first-child) { padding-inline-start: 0.75rem }
+.score-sheet :global(:is(td, th):last-child) { padding-inline-end: 0.75rem; border-inline-end: 0 }
+.two-lines { padding-block: 0.35rem }
