@@ -1,0 +1,123 @@
+#!/usr/bin/env python3
+"""Takes a full class through the largest test on the built server, all from one address."""
+import json
+import os
+import re
+import subprocess
+import tempfile
+import time
+import urllib.error
+import urllib.request
+import uuid
+from pathlib import Path
+
+URL = os.environ["URL"]
+PASSWORD = "a long enough password"
+STUDENTS = 40
+QUESTIONS = 100
+
+
+class Person:
+    cookie = ""
+
+    def call(self, export, **arguments):
+        headers = {
+            "content-type": "application/json",
+            "cookie": self.cookie,
+            "idempotency-key": str(uuid.uuid4()),
+            "origin": URL,
+        }
+        body = json.dumps(arguments, ensure_ascii=False).encode()
+        request = urllib.request.Request(f"{URL}/_calls/{export}", body, headers)
+        try:
+            with urllib.request.urlopen(request, timeout=30) as reply:
+                self.cookie = reply.headers.get("set-cookie", self.cookie).split(";")[0]
+                return json.load(reply)
+        except urllib.error.HTTPError as refusal:
+            raise SystemExit(f"{export}: {refusal.code} {refusal.read().decode()}")
+
+
+def wait_for(what, find):
+    for _ in range(1500):
+        if found := find():
+            return found
+        time.sleep(0.02)
+    raise SystemExit(f"gave up waiting for {what}")
+
+
+def is_serving():
+    try:
+        return urllib.request.urlopen(f"{URL}/healthz", timeout=5).status == 200
+    except OSError:
+        return False
+
+
+def sign_up(number, log):
+    student, email = Person(), f"student{number}@example.com"
+    details = {"name": f"Student {number}", "email": email, "password": PASSWORD}
+    student.call("account/join", **details)
+    pattern = re.compile(re.escape(email) + r".*?mail: +(\w{4}-\w{4}-\w{4})", re.S)
+    code = wait_for("a code", lambda: pattern.search(log.read_text()))[1]
+    student.call("account/join", **details, code=code)
+    return student
+
+
+def play(log):
+    teacher = Person()
+    teacher.call("account/sign_in", email="admin@example.com", password=PASSWORD)
+    class_id = teacher.call("classes/start", name="Algebra")
+    code = teacher.call("roster/show", class_id=class_id)["code"]
+    students = [sign_up(number, log) for number in range(STUDENTS)]
+    for student in students:
+        student.call("roster/join", code=code)
+
+    questions = [
+        {"id": number, "label": str(number), "topic": "√" * 300, "worth": 1000}
+        for number in range(QUESTIONS)
+    ]
+    setup = {"title": "Final", "terms": {"share": 33, "ceiling": 85}, "questions": questions}
+    exam_id = teacher.call("exams/add", class_id=class_id, setup=setup)
+    whole_sheet = [
+        {"student_id": student["id"], "question_id": number, "now": 500.25}
+        for student in teacher.call("roster/show", class_id=class_id)["students"]
+        for number in range(QUESTIONS)
+    ]
+    teacher.call("marks/enter", exam_id=exam_id, entries=whole_sheet)
+    teacher.call("exams/set_stage", id=exam_id, seen="draft", stage="open")
+
+    work = {"mistake": "slip", "explanation": "√" * 2000, "solution": "√" * 5000}
+    for student in students:
+        for number in range(3):
+            student.call(
+                "corrections/send", exam_id=exam_id, question_id=number, seen_attempts=0, work=work
+            )
+    for waiting in teacher.call("reviews/list"):
+        teacher.call("reviews/decide", seen=waiting["submission"], verdict="accepted", note="")
+
+    started = time.monotonic()
+    sheet = teacher.call("marks/sheet", exam_id=exam_id)
+    by_question = teacher.call("results/by_question", exam_id=exam_id)
+    by_student = teacher.call("results/by_student", exam_id=exam_id)
+    print(f"The test's screen was read in {time.monotonic() - started:.2f} s.")
+    assert len(sheet["rows"]) == STUDENTS and len(by_question) == QUESTIONS
+
+    # 50,025 and 33% of 3 × 499.75 make 50,519.7525.
+    assert [row["score"]["recovered"] for row in by_student] == [50519] * STUDENTS
+
+
+with tempfile.TemporaryDirectory() as folder:
+    log = Path(folder, "log")
+    settings = {"ADMIN_EMAIL": "admin@example.com", "ADMIN_PASSWORD": PASSWORD, "SMTP": "log"}
+    with log.open("w") as output:
+        server = subprocess.Popen(
+            os.environ["PROGRAM"], cwd=folder, env=os.environ | settings, stdout=output, stderr=output
+        )
+    try:
+        wait_for("the server", is_serving)
+        play(log)
+    except BaseException:
+        print(log.read_text()[-2000:])
+        raise
+    finally:
+        server.kill()
+        server.wait()
