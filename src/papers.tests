@@ -113,3 +113,18 @@ test "an open screen stops offering corrections at the deadline" with test_tabs 
     expect tab.has_text(css(".advice"), "The deadline has passed.")
   })
 }
+
+test "a student who is writing when the test closes is told, and can still read their draft"
+    with test_tabs {
+  play(() => {
+    class = Classroom()
+    id = class.hand_back_quiz()
+    tab = class.ann.open_tab("/papers/{id}")
+    write_correction(tab, "2")
+    class.set_stage(id, :closed)
+    wait(5s)
+    expect tab.is_visible("Your teacher has closed corrections for this test.")
+    expect not tab.is_visible("Send to your teacher")
+    expect tab.screen().contains("The vertex is (2, -1).")
+  })
+}

@@ -220,3 +220,25 @@ test "after a reload, a note isn't put on another student's correction" with tes
     expect tab.is_visible("ann, question 4") and tab.value("Note to the student") == ""
   })
 }
+
+test "half a point is kept for later, and recovery then stops at the ceiling" with test_tabs {
+  play(() => {
+    // Ann has 32 of 40, and lost 1 and 7.
+    class = Classroom()
+    id = class.add_quiz()
+    class.enter(id, class.ann_id, [4, 3, 10, 15])
+    class.set_stage(id, :open)
+    for question_id in [1, 2] { class.ann.send(sending(id, question_id)) }
+    tess = class.tess.open_tab("/desk")
+    expect tess.is_visible("Algebra · Quadratics · 4 / 5")
+    expect tess.is_visible("Their score stays at 32, but this counts toward the next whole point.")
+    tess.click("Accept")
+    wait(2s)
+    expect tess.is_visible("Accepting raises their score from 32 to 34.")
+    tess.click("Accept")
+
+    ann = class.ann.open_tab("/papers/{id}")
+    expect ann.texts(css(".working dd")) == ["32", "+0.5", "+3.5", "36", "34", "34"]
+    expect ann.is_visible("You've reached the ceiling, so further corrections would add nothing.")
+  })
+}
