@@ -14,6 +14,7 @@
 - A student sees only their own scores and corrections, and nothing about their classmates.
 - A student sees nothing of a test until it's handed back, and neither its questions nor a score until all their points are entered.
 - Only a teacher can start a class. Only that class's teacher sees its code, its students and their work, sets its tests, enters points and decides on corrections.
+- Any teacher can see every account's name and email address, invite a student, and disable a student's account.
 - An admin is a teacher who also gives out roles. That doesn't open other teachers' classes to them.
 
 ### Scores
@@ -40,5 +41,9 @@
 - The teacher can mend a student's points at any time, and the recovered score follows. Points can't be left blank once that student has sent a correction.
 - Removing a question removes the points entered for it. A question can't be made worth less than a student in the class has on it.
 - A student who is removed from a class loses sight of it, and drops out of its results and the review desk. Their work comes back if they join again, which the old code allows until the teacher changes it.
+- A test with no corrections can be hidden again, or deleted with its points. A deadline can't be set in the past.
+- Averages count only the papers whose points are all entered. The others are blank in the download.
+- Anyone can change their own name, so the roster and the points sheet also show each student's confirmed address.
+- An unfinished correction is kept on the student's device, for their account, until they send it.
 - A class can be deleted only while it has no tests.
 - A teacher who is made a student loses their classes until they're a teacher again.
