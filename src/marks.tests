@@ -92,6 +92,7 @@ test "a teacher pastes the whole class from a spreadsheet" with test_tabs {
     tab = open_sheet(class, class.add_quiz())
     tab.paste(css("[role=grid]"), "1\t2\t3\t4\n5\t10\t10\t14.25\n")
     tab.reload()
+    expect tab.texts(css("thead th")) == ["Student", "Q1 /5", "Q2 /10", "Q3 /10", "Q4 /15", "Total"]
     expect tab.texts(css("td b")) == ["10", "39.25"]
   })
 }

@@ -1,7 +1,8 @@
 import test_tabs { css }
 import server/scenarios { wait }
+import ../share/correction { Attempt, Work }
 import ./account { joined }
-import ./classroom { Classroom, sending }
+import ./classroom { Classroom, quiz, sending }
 import ./main { play }
 
 with scenarios
@@ -65,4 +66,14 @@ test "a test with no points yet has no averages" with test_tabs {
     tab.click("Questions")
     expect tab.is_visible("Once you've entered a paper, this shows where the points were lost.")
   })
+}
+
+test "the most common kind of mistake comes first" {
+  sent = [Mistake.slip, Mistake.time, Mistake.time].map(mistake => {
+    work = Work { mistake, explanation: "Why", solution: "How" }
+    Correction { latest: Attempt { work, sent_at: Moment.epoch() } }
+  })
+
+  counts = QuestionResult(quiz().questions[0], [], sent).mistakes
+  expect counts.map(it => "{it.mistake.name} {it.count}") == ["time 2", "slip 1"]
 }

@@ -160,6 +160,7 @@ test "a paper shows its working, and rounds only the total" with test_tabs {
     for _ in 0..2 { class.decide(:accepted) }
     tab = class.ann.open_tab("/papers/{id}")
     expect tab.texts(css(".figures dd")) == ["23 / 40 57.5%", "+4", "27 / 40 67.5%"]
+    expect tab.is_visible("Ceiling: 34")
     expect tab.texts(css(".working dd")) == ["23", "+1.5", "+2.5", "27", "34", "27"]
     for (part, width) in [
       ("original", "57.5%"), ("earned", "67.5%"), ("waiting", "77.5%"), ("ceiling", "85%"),
@@ -240,5 +241,17 @@ test "half a point is kept for later, and recovery then stops at the ceiling" wi
     ann = class.ann.open_tab("/papers/{id}")
     expect ann.texts(css(".working dd")) == ["32", "+0.5", "+3.5", "36", "34", "34"]
     expect ann.is_visible("You've reached the ceiling, so further corrections would add nothing.")
+  })
+}
+
+test "the desk warns that a student can't revise on a closed test" with test_tabs {
+  play(() => {
+    class = Classroom()
+    id = class.hand_back_quiz()
+    class.ann.send(sending(id, 2))
+    tab = class.tess.open_tab("/desk")
+    expect not tab.has_text(css(".review"), "This test is closed")
+    class.set_stage(id, :closed)
+    expect becomes_true(5s, () => tab.has_text(css(".review"), "This test is closed"))
   })
 }
