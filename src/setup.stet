@@ -21,10 +21,10 @@ pub data Setup {
 }
 
 pub fn Setup.question(self, id: Int) -> Question? {
+  claim if result is some(found) { found.id == id and @questions.has(found) }
+
   @questions.first_where(question => question.id == id)
 }
-
-pub fn Setup.possible(self) -> Int { @questions.sum(question => Int(question.worth)) }
 
 pub fn Setup.is_overdue(self, now: Moment) -> Bool {
   @deadline is some(deadline) and now > deadline
@@ -32,5 +32,8 @@ pub fn Setup.is_overdue(self, now: Moment) -> Bool {
 
 // All that scores depend on in the questions, which is each one's id and worth.
 pub fn Setup.worths(self) -> List<(Int, Worth)> {
+  claim result.size == @questions.size
+  claim every at in 0..result.size { result[at] == (@questions[at].id, @questions[at].worth) }
+
   @questions.map(question => (question.id, question.worth))
 }

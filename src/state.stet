@@ -87,11 +87,18 @@ pub type State {
 
 pub State is store.Tables
 
+// The rules and the mutations both call these, so only their claims would notice a mistake in them.
 pub fn State.teaches(self, actor: Actor, class_id: Str) -> Bool {
+  claim result == (actor.rank >= 1 and @classes.get(class_id)?.teacher_id == actor.id)
+
   @classes.get(class_id) is some(class) and class.is_taught_by(actor)
 }
 
 pub fn State.teaches_exam(self, actor: Actor, exam_id: Str) -> Bool {
+  claim if result {
+    @exams.get(exam_id) is some(it) and @classes.get(it.class_id)?.teacher_id == actor.id
+  }
+
   @exams.get(exam_id) is some(exam) and @teaches(actor, exam.class_id)
 }
 
@@ -99,7 +106,13 @@ pub fn State.class_name(self, exam: Exam) -> Text {
   @classes.get(exam.class_id)?.name else panic("a class that has tests isn't deleted")
 }
 
-pub fn State.has_corrections(self, exam_id: Str) -> Bool { @corrections.count_under(exam_id) > 0 }
+pub fn State.has_corrections(self, exam_id: Str) -> Bool {
+  claim every key: AnswerKey {
+    if key.0 == exam_id and @corrections.has(key) { result }
+  }
+
+  @corrections.count_under(exam_id) > 0
+}
 
 pub const database = saved_state.Database<State>.new()
 
@@ -109,7 +122,7 @@ pub const store_options: saved_state.Options = saved_state.Options {
     token_transport: :cookie,
     names: :confirmed_emails,
     // So that an admin who leaves can be removed by another. Any admin can then demote or disable
-    // the rest, so say that in your README.
+    // the rest.
     top_role: Role.admin.rank(),
   },
 }
