@@ -31,6 +31,8 @@ pub data Correction { earlier: List<Round> = [], latest: Attempt, review: Review
 pub Correction is Json
 
 pub fn Correction.progress(self) -> Progress {
+  claim (result is :waiting) == (@review is none)
+  claim (result is :sent_back) == (@review?.verdict == :sent_back)
   claim (result is :accepted) == (@review?.verdict == :accepted)
 
   match @review?.verdict {

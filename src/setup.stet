@@ -22,6 +22,7 @@ pub data Setup {
 
 pub fn Setup.question(self, id: Int) -> Question? {
   claim if result is some(found) { found.id == id and @questions.has(found) }
+  claim (result is none) == every question in @questions { question.id != id }
 
   @questions.first_where(question => question.id == id)
 }

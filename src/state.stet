@@ -52,6 +52,9 @@ pub data Exam { class_id: Text, setup: Setup, stage: Stage = :draft }
 pub type Timing = in_time | overdue | closed
 
 pub fn Exam.timing(self, now: Moment) -> Timing {
+  claim (result is :closed) == (@stage != :open)
+  claim (result is :overdue) == (@stage == :open and @setup.deadline is some(due) and now > due)
+
   if @stage is not :open { :closed } else if @setup.is_overdue(now) { :overdue } else { :in_time }
 }
 
@@ -95,9 +98,10 @@ pub fn State.teaches(self, actor: Actor, class_id: Str) -> Bool {
 }
 
 pub fn State.teaches_exam(self, actor: Actor, exam_id: Str) -> Bool {
-  claim if result {
-    @exams.get(exam_id) is some(it) and @classes.get(it.class_id)?.teacher_id == actor.id
-  }
+  claim result
+    == (actor.rank >= 1
+      and @exams.get(exam_id) is some(it)
+      and @classes.get(it.class_id)?.teacher_id == actor.id)
 
   @exams.get(exam_id) is some(exam) and @teaches(actor, exam.class_id)
 }
