@@ -1,7 +1,7 @@
 # Notes
 
 ## Open questions
-- **What is rounded down, and to what?** The final score is, to a whole point. So 30.5 with 1.25 earned back is 31, and a ceiling of 85% on a 50-point test stops at 42. Rounding never takes a score below its original.
+- **What is rounded down, and to what?** The final score is, to a whole point. So 30.5 with 1.25 earned back is 31, and a ceiling of 85% on a 50-point test stops at 42. That ceiling is shown as 42.5, and a student with 42 is told that the next whole point is over it. Rounding never takes a score below its original.
 - **Is the ceiling a score, or a limit on the points earned back?** It's a score, given as a percentage of the test, since the brief speaks of scores that begin above it.
 - **May a student send a correction that would add nothing?** Yes, for practice. They're told first, and the teacher sees that it adds nothing.
 - **Can an acceptance be undone?** No. A teacher can still mend the points that they entered.
@@ -24,7 +24,7 @@
 - Rounding down happens only on the total.
 - Recovery stops at the ceiling.
 - Recovery never lowers a score, even one that began above the ceiling.
-- A student is told that more corrections would add nothing exactly when that's true.
+- A student is told that more corrections would add nothing exactly when that's true, and the reason that they're given is true.
 
 ### Corrections
 - Only the student writes their correction, and only for a question on which they lost points.

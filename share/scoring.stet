@@ -71,10 +71,10 @@ pub data Score {
   possible: Points,
   original: Points,
   recovered: Points,
-  hoped_for: Points,    // if the corrections that are waiting are accepted
-  best: Points,         // if every question is corrected
-  ceiling: Points,      // the highest score that recovery can give
-  credit: ExactPoints,  // what's been earned, before the ceiling and rounding
+  hoped_for: Points,     // if the corrections that are waiting are accepted
+  best: Points,          // if every question is corrected
+  ceiling: ExactPoints,  // as the teacher set it, so it may not be a whole point
+  credit: ExactPoints,   // what's been earned, before the ceiling and rounding
 }
 
 spec fn lost_if_accepted(answer: Answer) -> Int {
@@ -102,6 +102,9 @@ fn add_up(answers: [Answer]) -> Totals {
   claim result.waiting.units == answers.sum(lost_if_waiting)
   claim result.original >= 0 and result.accepted >= 0 and result.waiting >= 0
   claim result.original + result.accepted + result.waiting <= result.possible
+  claim if answers.all(answer => answer.progress is :accepted) {
+    result.original + result.accepted == result.possible
+  }
 
   var totals = Totals {}
   for answer in answers {
@@ -122,6 +125,13 @@ pub fn Score.new(terms: Terms, answers: [Answer]) -> Score {
     == terms.recover(sums.possible, sums.original, sums.accepted + sums.waiting)
   claim result.best == terms.recover(sums.possible, sums.original, sums.possible - sums.original)
   claim result.original <= result.recovered <= result.hoped_for <= result.best <= result.possible
+  claim result.ceiling.units == sums.possible.units * terms.ceiling
+  claim result.credit.units == sums.accepted.units * terms.share
+
+  // The working that's shown beside a score comes to that score.
+  spec exact_total = result.original.units * 100 + result.credit.units
+  claim result.recovered.units
+    == max(result.original.units, min(exact_total, result.ceiling.units) / 10_000 * 100)
 
   Totals { possible, original, accepted, waiting } = add_up(answers)
   Score {
@@ -130,15 +140,24 @@ pub fn Score.new(terms: Terms, answers: [Answer]) -> Score {
     recovered: terms.recover(possible, original, accepted),
     hoped_for: terms.recover(possible, original, accepted + waiting),
     best: terms.recover(possible, original, possible - original),
-    ceiling: round_down(percent_of(possible, terms.ceiling)),
+    ceiling: percent_of(possible, terms.ceiling),
     credit: percent_of(accepted, terms.share),
   }
 }
 
-pub fn Score.gain(self) -> Points { @recovered - @original }
+pub fn Score.gain(self) -> Points {
+  claim result.units == @recovered.units - @original.units
+
+  @recovered - @original
+}
 
 // Why no correction could raise a score.
-pub type Limit = full_marks | began_at_ceiling | reached_ceiling | no_whole_point_left
+pub type Limit =
+  | full_marks
+  | began_at_ceiling
+  | reached_ceiling
+  | just_under_ceiling  // The next whole point is over it, as with 42 under a ceiling of 42.5.
+  | no_whole_point_left
 
 pub type Outlook =
   | can_gain
@@ -153,12 +172,48 @@ pub fn Score.outlook(self) -> Outlook {
     return if @best > @hoped_for { :can_gain } else { :enough_waiting }
   }
 
-  :nothing_to_gain(limit(@original == @possible, @original >= @ceiling, @recovered >= @ceiling))
+  :nothing_to_gain(@limit())
 }
 
-table limit(is_perfect: Bool, began_at_ceiling: Bool, is_at_ceiling: Bool) -> Limit {
-  true | _    | _    => :full_marks
-  _    | true | _    => :began_at_ceiling
-  _    | _    | true => :reached_ceiling
-  _    | _    | _    => :no_whole_point_left
+fn Score.limit(self) -> Limit {
+  if @original == @possible { return :full_marks }
+  if percent_of(@original, 100) >= @ceiling { return :began_at_ceiling }
+  reached = percent_of(@recovered, 100)
+  if reached >= @ceiling { return :reached_ceiling }
+  next_point = round_down(reached) + 1
+  if percent_of(next_point, 100) > @ceiling { :just_under_ceiling } else { :no_whole_point_left }
+}
+
+// The reason that a student is given is true of their paper, and of the percentage that their
+// teacher set. If several are true, it's the first.
+pub proof fn the_reason_is_true(terms: Terms, answers: [Answer], score: Score, reason: Limit) {
+  require score == Score(terms, answers) and score.outlook() == :nothing_to_gain(reason)
+
+  // These are in ten-thousandths of a point.
+  spec ceiling = score.possible.units * terms.ceiling
+  spec original = score.original.units * 100
+  spec recovered = score.recovered.units * 100
+  spec next_point = (recovered / 10_000 + 1) * 10_000
+  spec all_credit = (score.possible.units - score.original.units) * terms.share
+
+  claim (reason is :full_marks) == (score.original == score.possible)
+  claim if reason is :began_at_ceiling { original >= ceiling and recovered == original }
+  claim if reason is :reached_ceiling { original < ceiling and recovered == ceiling }
+  claim if reason is :just_under_ceiling { recovered < ceiling < next_point }
+  claim if reason is :no_whole_point_left { original + all_credit < next_point <= ceiling }
+}
+
+// `later` is the same paper, with its corrections at any stage. A student who stops when they're
+// told to loses nothing, and one who is told to go on can get the score that they're offered.
+pub proof fn the_outlook_is_true(terms: Terms, answers: [Answer], later: [Answer]) {
+  require later.size == answers.size
+  require every at in 0..later.size {
+    later[at].worth == answers[at].worth and later[at].mark == answers[at].mark
+  }
+
+  spec score = Score(terms, answers)
+  spec in_the_end = Score(terms, later).recovered
+  claim if score.outlook() is :nothing_to_gain(_) { in_the_end <= score.recovered }
+  claim if score.outlook() is :enough_waiting { in_the_end <= score.hoped_for }
+  claim if later.all(answer => answer.progress is :accepted) { in_the_end == score.best }
 }

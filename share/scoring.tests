@@ -34,6 +34,28 @@ test "a score that began above the ceiling stays where it was" {
   expect score.recovered == 18.5 and score.outlook() == :nothing_to_gain(:began_at_ceiling)
 }
 
+// Four of its five questions have full marks, and its ceiling is 42.5.
+fn out_of_fifty(last_mark: Mark, progress: Progress) -> Score {
+  scored([
+    (10, :not_started),
+    (10, :not_started),
+    (10, :not_started),
+    (10, :not_started),
+    (last_mark, progress),
+  ])
+}
+
+test "a score that's just under the ceiling isn't said to be at it" {
+  expect out_of_fifty(2, :not_started).ceiling == 42.5
+  expect out_of_fifty(each(2, 2.49), :not_started).outlook()
+    == :nothing_to_gain(:just_under_ceiling)
+  expect out_of_fifty(2.5, :not_started).outlook() == :nothing_to_gain(:began_at_ceiling)
+  expect out_of_fifty(1.99, :not_started).outlook() == :can_gain
+
+  corrected = out_of_fifty(0, :accepted)
+  expect corrected.recovered == 42 and corrected.outlook() == :nothing_to_gain(:just_under_ceiling)
+}
+
 test "rounding never takes away part of an original score" {
   expect scored([(9.5, :accepted), (2, :not_started)]).recovered == 11.5
 }

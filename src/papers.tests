@@ -86,6 +86,26 @@ test "a student above the ceiling is told that corrections would add nothing" wi
   })
 }
 
+test "a student with 42 of 50 is shown one ceiling, and isn't told that they began at it"
+    with test_tabs {
+  play(() => {
+    class = Classroom()
+    id = class.add_quiz()
+    class.change_setup(id, setup => { setup.questions[3].worth = 25 })
+    class.enter(id, class.ann_id, [5, 10, 10, 17])
+    class.set_stage(id, :open)
+    tab = class.ann.open_tab("/papers/{id}")
+    expect tab.texts(css(".advice")) == [
+      "The next whole point is over the ceiling of 42.5, so further corrections would add nothing.",
+    ]
+    expect tab.is_visible("Ceiling: 42.5")
+    expect tab.texts(css(".working dd")) == ["42", "42", "42.5", "42"]
+    expect tab.attribute(css(".score-bar"), "aria-label")
+      == "Original 42, recovered 42, ceiling 42.5"
+    expect tab.attribute(css(".score-bar .ceiling"), "style")?.contains("85%") == true
+  })
+}
+
 test "a student is told when what they've sent would reach the ceiling" with test_tabs {
   play(() => {
     class = Classroom()

@@ -69,6 +69,8 @@ fn advice(paper: Paper, score: Score) -> Text {
     (:nothing_to_gain(:began_at_ceiling), _) =>
       "You began at or above the ceiling, {no_more}. You keep all of your score."
     (:nothing_to_gain(:reached_ceiling), _) => "You've reached the ceiling, {no_more}."
+    (:nothing_to_gain(:just_under_ceiling), _) =>
+      "The next whole point is over the ceiling of {plain(score.ceiling)}, {no_more}."
     (:nothing_to_gain(:no_whole_point_left), _) =>
       "You've earned back every whole point that you can, {no_more}."
     (:enough_waiting, _) => "If what you've sent is accepted, you'll have {plain(score.best)}, and further corrections would add nothing."
@@ -98,7 +100,7 @@ view Working(paper: Paper, score: Score) {
       </div>
       <div>
         <dt>"Ceiling: {@terms.ceiling}% of {plain(score.possible)}"</dt>
-        <dd>{plain(percent_of(score.possible, @terms.ceiling))}</dd>
+        <dd>{plain(score.ceiling)}</dd>
       </div>
       <div class="sum">
         <dt><b>"Recovered score"</b></dt><dd><b>{plain(score.recovered)}</b></dd>

@@ -1,5 +1,5 @@
 // Ways to show an original score and a recovered one together.
-import ../../share/points { Points, as_percent, plain }
+import ../../share/points { ExactPoints, Points, as_percent, percent_of, plain }
 import ../../share/scoring { Score }
 
 pub view ScoreFigures(score: Score) {
@@ -28,15 +28,17 @@ pub view ScoreBar(score: Score) {
     <i class="waiting" style.width="{width(score.hoped_for, score)}%"></i>
     <i class="earned" style.width="{width(score.recovered, score)}%"></i>
     <i class="original" style.width="{width(score.original, score)}%"></i>
-    <i class="ceiling" style.width="{width(score.ceiling, score)}%"></i>
+    <i class="ceiling" style.width="{exact_width(score.ceiling, score)}%"></i>
   </div>
 }
 
-fn width(points: Points, score: Score) -> F64 {
-  F64(points.units * 100) / F64(score.possible.units)
+fn width(points: Points, score: Score) -> F64 { exact_width(percent_of(points, 100), score) }
+
+fn exact_width(points: ExactPoints, score: Score) -> F64 {
+  F64(points.units) / F64(score.possible.units)
 }
 
-pub view ScoreLegend(ceiling: Points) {
+pub view ScoreLegend(ceiling: ExactPoints) {
   <ul class="legend">
     <li><i class="original"></i>"Original"</li>
     <li><i class="earned"></i>"Earned back"</li>
