@@ -1,7 +1,6 @@
 // A student sends a correction, or revises one that was sent back.
 import calls { Seen }
 import server/backend { Tx, User }
-import server/private_rows { Private }
 import ../share/points { whole }
 import ../share/scoring { Progress }
 import ./access
@@ -43,8 +42,8 @@ export mutation send(
   key = (copy exam_id, copy user.id, question_id)
   question = exam.setup.question(question_id)
     else fail calls.invalid("That question is no longer on this test.")
-  has_lost_points = access.mark(db, user, key) is some(mark) and mark < whole(question.worth)
-  saved = access.correction(db, user, key)
+  has_lost_points = db.mark(user, key) is some(mark) and mark < whole(question.worth)
+  saved = db.correction(user, key)
   if refusal(saved?.progress() else :not_started, has_lost_points, exam.timing(tx.now))
       is some(reason) {
     fail calls.invalid(reason)
@@ -52,7 +51,7 @@ export mutation send(
 
   seen_attempts.check_unchanged(saved?.attempt_count() else 0)
   sent = Correction { earlier: finished_rounds(saved), latest: Attempt { work, sent_at: tx.now } }
-  db.corrections.put(key, Private(user.id, sent))
+  db.set_correction(key, sent)
 }
 
 fn finished_rounds(saved: Correction?) -> List<Round> {

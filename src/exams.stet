@@ -25,7 +25,7 @@ export query show(user: User, db: State, id: Text) -> ExamDetails {
     class_name: access.taught_class(db, user, class_id).name,
     setup,
     stage,
-    has_corrections: db.has_corrections(id),
+    has_corrections: db.has_corrections(user, id),
   }
 }
 
@@ -49,7 +49,7 @@ export mutation update(
   setup = change.over(exam.setup)
   check_questions(setup)
   if setup.deadline != exam.setup.deadline { check_deadline(setup, tx.now) }
-  if db.has_corrections(id) { check_no_worse(exam.setup, setup) }
+  if db.has_corrections(user, id) { check_no_worse(exam.setup, setup) }
   edited = Exam { ..exam, setup }
   marks.refit(edit db, user, id, edited)
   db.exams.put(id, edited)
@@ -93,7 +93,7 @@ fn check_no_worse(was: Setup, now: Setup) {
 export mutation set_stage(user: User, edit db: State, id: Text, seen: Seen<Stage>, stage: Stage) {
   exam = access.taught_exam(db, user, id)
   seen.check_unchanged(exam.stage)
-  if stage is :draft and db.has_corrections(id) {
+  if stage is :draft and db.has_corrections(user, id) {
     fail calls.invalid("Students have sent corrections, so this test can't be hidden.")
   }
 
@@ -102,10 +102,10 @@ export mutation set_stage(user: User, edit db: State, id: Text, seen: Seen<Stage
 
 export mutation delete(user: User, edit db: State, id: Text) {
   _ = access.taught_exam(db, user, id)
-  if db.has_corrections(id) {
+  if db.has_corrections(user, id) {
     fail calls.invalid("Students have sent corrections, so this test can't be deleted.")
   }
 
-  for key in db.marks.all().under(id).keys() { db.marks.remove(key) }
+  for key in db.marked_keys(user, id) { db.set_mark(key, none) }
   db.exams.remove(id)
 }

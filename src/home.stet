@@ -28,7 +28,7 @@ export query taught(user: User, db: State) -> List<TaughtClass> {
       stage: exam.stage,
       deadline: exam.setup.deadline,
       papers_entered: student_ids.count(
-        student_id => db.marks.count_under((id, student_id)) == exam.setup.questions.size
+        student_id => db.mark_count(user, id, student_id) == exam.setup.questions.size
       ),
       waiting: waiting.count(key => key.0 == id),
     })

@@ -12,13 +12,16 @@ import server/earlier_pages
 import server/http
 import server/private_rows
 import server/saved_state
-import ./access
 import ./people
 import ./routes
 import ./state { database }
 
 // Only these functions can look inside a student's saved work. This doesn't cover a copy of it.
-claim never uses private_rows.read_as except [access.mark, access.correction, state.State.rules]
+claim never uses private_rows.read_as except [
+  state.State.mark,
+  state.State.correction,
+  state.State.rules,
+]
 
 fn main() {
   system.private_file_modes()  // so that this machine's other users can't read what it saves

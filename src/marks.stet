@@ -1,10 +1,10 @@
 // Entering each student's points, question by question.
 import calls
 import server/backend { User }
-import server/private_rows { Private }
 import ../share/points { Mark, plain, whole }
 import ./access
 import ./account
+import ./roles { Actor }
 import ./roster { Student }
 import ./setup { Question }
 import ./state { Exam, State }
@@ -17,9 +17,7 @@ export query sheet(user: User, db: State, exam_id: Text) -> Sheet {
   exam = access.taught_exam(db, user, exam_id)
   rows = roster.students(db, user, exam.class_id).map(student => SheetRow {
     student,
-    marks: exam.setup.questions.map(
-      question => access.mark(db, user, (exam_id, student.id, question.id))
-    ),
+    marks: exam.setup.questions.map(question => db.mark(user, (exam_id, student.id, question.id))),
   })
 
   Sheet { questions: exam.setup.questions, rows }
@@ -33,16 +31,13 @@ export mutation enter(user: User, edit db: State, exam_id: Text, entries: List<E
   exam = access.taught_exam(db, user, exam_id)
   for entry in entries {
     check_entry(db, user, exam_id, exam, entry)
-    key = (copy exam_id, copy entry.student_id, entry.question_id)
-    if entry.now is some(mark) {
-      db.marks.put(key, Private(entry.student_id, mark))
-    } else {
-      db.marks.remove(key)
-    }
+    db.set_mark((exam_id, entry.student_id, entry.question_id), entry.now)
   }
 }
 
 fn check_entry(db: State, user: User, exam_id: Str, exam: Exam, entry: Entry) {
+  proved require db.teaches_exam(Actor(user), exam_id)
+
   roster.check_in_class(db, exam.class_id, entry.student_id)
   name = account.name_of(db, entry.student_id)
   question = exam.setup.question(entry.question_id)
@@ -53,11 +48,11 @@ fn check_entry(db: State, user: User, exam_id: Str, exam: Exam, entry: Entry) {
     )
   }
 
-  if entry.now is none and db.corrections.count_under((exam_id, entry.student_id)) > 0 {
+  if entry.now is none and db.has_corrections_from(user, exam_id, entry.student_id) {
     fail calls.invalid("{name} has sent a correction, so their points can't be left blank.")
   }
 
-  saved = access.mark(db, user, (exam_id, entry.student_id, entry.question_id))
+  saved = db.mark(user, (exam_id, entry.student_id, entry.question_id))
   if saved != entry.was and saved != entry.now {
     fail calls.invalid(
       "{name}'s points for question {question.label} have changed since you saw them. Check them, and try again."
@@ -68,10 +63,12 @@ fn check_entry(db: State, user: User, exam_id: Str, exam: Exam, entry: Entry) {
 // Brings the marks into line with a test whose questions have been edited. A removed student's
 // can't be mended on the sheet, so one of theirs that no longer fits is dropped.
 pub fn refit(edit db: State, user: User, exam_id: Str, exam: Exam) {
-  for key in db.marks.all().under(exam_id).keys() {
+  proved require db.teaches_exam(Actor(user), exam_id)
+
+  for key in db.marked_keys(user, exam_id) {
     (_, student_id, question_id) = key
     if exam.setup.question(question_id) is some(question) {
-      if access.mark(db, user, key) is some(mark) and mark <= whole(question.worth) { continue }
+      if db.mark(user, key) is some(mark) and mark <= whole(question.worth) { continue }
       if db.seats.has((exam.class_id, student_id)) {
         name = account.name_of(db, student_id)
         fail calls.invalid(
@@ -80,6 +77,6 @@ pub fn refit(edit db: State, user: User, exam_id: Str, exam: Exam) {
       }
     }
 
-    db.marks.remove(key)
+    db.set_mark(key, none)
   }
 }

@@ -62,7 +62,7 @@ pub fn paper(
       question,
       answer,
       credit: percent_of(answer.lost(), setup.terms.share),
-      correction: access.correction(db, user, (exam_id, student_id, question.id)),
+      correction: db.correction(user, (exam_id, student_id, question.id)),
       may_send: student_id == user.id
         and corrections.refusal(answer.progress, answer.lost() > 0, timing) is none,
     })
@@ -87,8 +87,8 @@ pub fn answers(db: State, user: User, exam_id: Str, exam: Exam, student_id: Str)
   var found = List<Answer>()
   for question in exam.setup.questions {
     key: state.AnswerKey = (exam_id, student_id, question.id)
-    mark = try access.mark(db, user, key)
-    progress = access.correction(db, user, key)?.progress() else :not_started
+    mark = try db.mark(user, key)
+    progress = db.correction(user, key)?.progress() else :not_started
     found.push(Answer { worth: question.worth, mark, progress })
   }
 

@@ -55,7 +55,7 @@ export query by_question(user: User, db: State, exam_id: Text) -> List<QuestionR
 
   List.filled_by(exam.setup.questions.size, index => {
     question = exam.setup.questions[index]
-    sent = marked.filter_map(paper => access.correction(db, user, (exam_id, paper.0, question.id)))
+    sent = marked.filter_map(paper => db.correction(user, (exam_id, paper.0, question.id)))
     QuestionResult(question, marked.map(paper => paper.1[index]), sent)
   })
 }

@@ -1,7 +1,6 @@
 // The teacher's desk, where each correction is accepted or sent back.
 import calls { Seen }
 import server/backend { Tx, User }
-import server/private_rows { Private }
 import ../share/correction { Correction, Note, Review, Verdict }
 import ../share/points { Points }
 import ../share/scoring { Answer, Score }
@@ -45,7 +44,7 @@ export query list(user: User, db: State) -> List<Waiting> {
 fn summary(db: State, user: User, key: AnswerKey) -> Waiting? {
   (exam_id, student_id, question_id) = key
   setup = access.taught_exam(db, user, exam_id).setup
-  sent = try access.correction(db, user, key)
+  sent = try db.correction(user, key)
   Waiting {
     submission: Submission { exam_id, student_id, question_id, attempt: sent.attempt_count() },
     student_name: account.name_of(db, student_id),
@@ -78,7 +77,7 @@ fn detail(db: State, user: User, key: AnswerKey) -> Detail? {
     waiting: try summary(db, user, key),
     class_name: db.class_name(exam),
     answer: answers[index],
-    correction: try access.correction(db, user, key),
+    correction: try db.correction(user, key),
     score: Score(exam.setup.terms, answers),
     if_accepted: Score(exam.setup.terms, once_accepted).recovered,
     is_closed: exam.stage is :closed,
@@ -98,7 +97,7 @@ export mutation decide(
   roster.check_in_class(db, exam.class_id, student_id)
 
   key: AnswerKey = (exam_id, student_id, question_id)
-  saved = access.correction(db, user, key) else fail calls.not_found(no_such_correction)
+  saved = db.correction(user, key) else fail calls.not_found(no_such_correction)
   seen.check_unchanged(Submission { ..seen.value, attempt: saved.attempt_count() })
   match saved.review?.verdict {
     some(:accepted) => fail calls.invalid("That correction has already been accepted.")
@@ -111,5 +110,5 @@ export mutation decide(
   }
 
   decided = Correction { ..saved, review: Review { verdict, note, at: tx.now } }
-  db.corrections.put(key, Private(student_id, decided))
+  db.set_correction(key, decided)
 }

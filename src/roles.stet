@@ -1,6 +1,7 @@
 // Each account has one role, which is saved as its rank (`user.role`). An export that takes `Staff`
 // in place of `User` refuses anyone whose rank is below a teacher's.
 import calls
+import server/backend { User }
 
 pub type Role = student | teacher | admin
 
@@ -21,5 +22,11 @@ pub fn check_at_least(rank: Int, least: Role) {
 
 // Whoever is reading or making a change.
 pub data Actor { id: Text, rank: Int }
+
+pub fn Actor.new(user: User) -> Actor {
+  claim result.id == user.id and result.rank == user.role
+
+  Actor { id: user.id, rank: user.role }
+}
 
 pub fn Actor.is_teacher(self) -> Bool { @rank >= Role.teacher.rank() }

@@ -1,22 +1,18 @@
 // The rules about how saved rows may change. `State.rules` holds every change to each of them.
 // They're inline so that the prover can follow them through a mutation's loops.
-import server/private_rows { Private }
-import ../share/points { whole }
-import ../share/correction { Correction, Round }
-import ./roles { Actor }
-import ./state { AnswerKey, State }
+part of state
 
-pub inline fn sets_own_name(before: State, after: State, actor: Actor) -> Bool {
+inline fn sets_own_name(before: State, after: State, actor: Actor) -> Bool {
   actor.is_teacher() or after.names.all_changes(before.names, (id, _, _) => id == actor.id)
 }
 
-pub inline fn changes_own_classes(before: State, after: State, actor: Actor) -> Bool {
+inline fn changes_own_classes(before: State, after: State, actor: Actor) -> Bool {
   after.classes.all_changes(before.classes, (_, old_class, new_class) => {
     old_class?.is_taught_by(actor) != false and new_class?.is_taught_by(actor) != false
   })
 }
 
-pub inline fn seats_are_chosen(before: State, after: State, actor: Actor) -> Bool {
+inline fn seats_are_chosen(before: State, after: State, actor: Actor) -> Bool {
   after.seats.all_changes(before.seats, (key, _, new_seat) => {
     (class_id, student_id) = key
     if new_seat is none { return before.teaches(actor, class_id) }
@@ -28,7 +24,7 @@ pub inline fn seats_are_chosen(before: State, after: State, actor: Actor) -> Boo
   })
 }
 
-pub inline fn changes_own_exams(before: State, after: State, actor: Actor) -> Bool {
+inline fn changes_own_exams(before: State, after: State, actor: Actor) -> Bool {
   after.exams.all_old_rows(before.exams, exam => before.teaches(actor, exam.class_id))
     and after.exams.all_new_values(
       before.exams,
@@ -39,12 +35,12 @@ pub inline fn changes_own_exams(before: State, after: State, actor: Actor) -> Bo
 
 // ## Marks
 
-pub inline fn marks_own_exams(before: State, after: State, actor: Actor) -> Bool {
+inline fn marks_own_exams(before: State, after: State, actor: Actor) -> Bool {
   after.marks.all_changes(before.marks, (key, _, _) => before.teaches_exam(actor, key.0))
 }
 
 // Either a new mark or an edit of its question could break this.
-pub inline fn marks_fit(before: State, after: State) -> Bool {
+inline fn marks_fit(before: State, after: State) -> Bool {
   after.marks.all_changes(before.marks, (key, _, _) => mark_fits(after, key))
     and after.exams.all_changes(before.exams, (id, _, _) => {
       after.marks.all().under(id).keys().all(key => mark_fits(after, key))
@@ -65,7 +61,7 @@ fn contents<T: Copy + Owned>(stored: Private<T>) -> T {
 
 // ## Corrections
 
-pub inline fn keeps_history(before: State, after: State) -> Bool {
+inline fn keeps_history(before: State, after: State) -> Bool {
   after.corrections.all_changes(before.corrections, (_, old_row, new_row) => {
     match (old_row, new_row) {
       (_, none) => false
@@ -84,7 +80,7 @@ fn is_next_step(was: Correction, now: Correction) -> Bool {
     and now.earlier == was.earlier + [Round { attempt: was.latest, review }]
 }
 
-pub inline fn has_right_authors(before: State, after: State, actor: Actor) -> Bool {
+inline fn has_right_authors(before: State, after: State, actor: Actor) -> Bool {
   after.corrections.all_changes(before.corrections, (key, _, new_row) => {
     (exam_id, student_id, _) = key
     row = new_row else return true
@@ -97,7 +93,7 @@ pub inline fn has_right_authors(before: State, after: State, actor: Actor) -> Bo
   })
 }
 
-pub inline fn sends_when_allowed(before: State, after: State, now: Moment) -> Bool {
+inline fn sends_when_allowed(before: State, after: State, now: Moment) -> Bool {
   after.corrections.all_changes(before.corrections, (key, old_row, new_row) => {
     row = new_row else return true
     if contents(row).review is not none { return true }
@@ -111,10 +107,10 @@ pub inline fn sends_when_allowed(before: State, after: State, now: Moment) -> Bo
   })
 }
 
-pub inline fn keeps_terms(before: State, after: State) -> Bool {
+inline fn keeps_terms(before: State, after: State) -> Bool {
   after.exams.all_changes(before.exams, (id, old_exam, new_exam) => {
     was = old_exam else return true
-    if not before.has_corrections(id) { return true }
+    if not before.is_corrected(id) { return true }
     now = new_exam else return false
     (now.stage is not :draft or was.stage is :draft)
       and now.setup.terms.share >= was.setup.terms.share

@@ -1,13 +1,17 @@
 // What the server saves, and the rules that it follows. Rows are held in memory, and each change is
 // synced to a log on disk before the reply is sent.
+part rules
+part student_work
+
+import server/backend { User }
 import server/members
 import server/private_rows { Private }
 import server/saved_state
 import server/store
-import ../share/points { Mark }
-import ../share/correction { Correction }
+import ../share/points { Mark, whole }
+import ../share/correction { Correction, Round }
+import ./access
 import ./roles { Actor, Role }
-import ./rules
 import ./setup { Setup }
 
 // A form shows the message that follows each `where`.
@@ -82,9 +86,9 @@ pub type State {
   pub seats: store.Table<(Text, Text), Seat, store.InMemory, SeatIndexes> = store.Table(),
   pub exams: store.Table<Text, Exam, store.InMemory, ExamIndexes> = store.Table(),
 
-  // These rows belong to the student, and only access.stet can show what's in them.
-  pub marks: store.Table<AnswerKey, Private<Mark>> = store.Table(),
-  pub corrections: store.Table<AnswerKey, Private<Correction>, store.InMemory, CorrectionIndexes> =
+  // These rows belong to the student, and other modules go through student_work.stet for them.
+  marks: store.Table<AnswerKey, Private<Mark>> = store.Table(),
+  corrections: store.Table<AnswerKey, Private<Correction>, store.InMemory, CorrectionIndexes> =
     store.Table(),
 }
 
@@ -110,7 +114,7 @@ pub fn State.class_name(self, exam: Exam) -> Text {
   @classes.get(exam.class_id)?.name else panic("a class that has tests isn't deleted")
 }
 
-pub fn State.has_corrections(self, exam_id: Str) -> Bool {
+fn State.is_corrected(self, exam_id: Str) -> Bool {
   claim every key: AnswerKey {
     if key.0 == exam_id and @corrections.has(key) { result }
   }
@@ -145,57 +149,55 @@ pub State is saved_state.Stored {
 
     names_kept = tx.keeps_rule(
       "only a teacher can set someone else's name",
-      rules.sets_own_name(before, after, actor),
+      sets_own_name(before, after, actor),
     )
     proved require names_kept
 
     classes_kept = tx.keeps_rule(
       "only its teacher can start or change a class",
-      rules.changes_own_classes(before, after, actor),
+      changes_own_classes(before, after, actor),
     )
     proved require classes_kept
 
     seats_kept = tx.keeps_rule(
       "students join by themselves, and only the teacher removes them",
-      rules.seats_are_chosen(before, after, actor),
+      seats_are_chosen(before, after, actor),
     )
     proved require seats_kept
 
     exams_kept = tx.keeps_rule(
       "only a class's teacher sets its tests",
-      rules.changes_own_exams(before, after, actor),
+      changes_own_exams(before, after, actor),
     )
     proved require exams_kept
 
     marks_kept = tx.keeps_rule(
       "only a test's teacher enters its points",
-      rules.marks_own_exams(before, after, actor),
+      marks_own_exams(before, after, actor),
     )
     proved require marks_kept
 
-    tx.guard_rule("nobody has more points than a question is worth", rules.marks_fit(before, after))
+    tx.guard_rule("nobody has more points than a question is worth", marks_fit(before, after))
 
-    history_kept = tx.keeps_rule(
-      "what's been sent or decided is never changed",
-      rules.keeps_history(before, after),
-    )
+    history_kept =
+      tx.keeps_rule("what's been sent or decided is never changed", keeps_history(before, after))
     proved require history_kept
 
     authors_kept = tx.keeps_rule(
       "only the student writes a correction, and only their teacher decides on it",
-      rules.has_right_authors(before, after, actor),
+      has_right_authors(before, after, actor),
     )
     proved require authors_kept
 
     timing_kept = tx.keeps_rule(
       "a correction is for lost points, and is sent in time",
-      rules.sends_when_allowed(before, after, tx.now),
+      sends_when_allowed(before, after, tx.now),
     )
     proved require timing_kept
 
     terms_kept = tx.keeps_rule(
       "a test that has corrections never gets worse for its students",
-      rules.keeps_terms(before, after),
+      keeps_terms(before, after),
     )
     proved require terms_kept
   }

@@ -1,0 +1,96 @@
+// The only way to the saved marks and corrections. Their tables are private to this module, since
+// even a key, a count or an index says who has corrected what.
+part of state
+
+// ## What's saved
+// Only claims can call these, so they needn't ask who the user is.
+
+pub spec fn State.saved_mark(self, key: AnswerKey) -> Mark? { some(contents(try @marks.row(key))) }
+
+pub spec fn State.saved_correction(self, key: AnswerKey) -> Correction? {
+  some(contents(try @corrections.row(key)))
+}
+
+// ## For the student and their teacher
+
+pub spec fn State.has_been_handed_back(self, exam_id: Str, student_id: Str) -> Bool {
+  @exams.get(exam_id) is some(exam)
+    and exam.stage != :draft
+    and @seats.has((exam.class_id, student_id))
+}
+
+pub fn State.may_see_work(self, user: User, exam_id: Str, student_id: Str) -> Bool {
+  // Nobody sees another's work, unless they're a teacher and the class is theirs. Students see
+  // their own exactly while they're in the class and the test is handed back.
+  claim result
+    == (@teaches_exam(Actor(user), exam_id)
+      or (student_id == user.id and @has_been_handed_back(exam_id, user.id)))
+
+  exam = @exams.get(exam_id) else return false
+  @teaches(Actor(user), exam.class_id)
+    or (student_id == user.id and access.is_handed_back_to(self, user, exam))
+}
+
+// Returns none if it hasn't been entered, or if the user may not see it.
+pub fn State.mark(self, user: User, key: AnswerKey) -> Mark? {
+  claim result == if @may_see_work(user, key.0, key.1) { @saved_mark(key) } else { none }
+
+  (exam_id, student_id, _) = key
+  if not @may_see_work(user, exam_id, student_id) { return none }
+  stored = try @marks.get(key)
+  some(stored.read(private_rows.read_as(student_id)) else panic("a row is under its owner's id"))
+}
+
+// Returns none if there isn't one, or if the user may not see it.
+pub fn State.correction(self, user: User, key: AnswerKey) -> Correction? {
+  claim result == if @may_see_work(user, key.0, key.1) { @saved_correction(key) } else { none }
+
+  (exam_id, student_id, _) = key
+  if not @may_see_work(user, exam_id, student_id) { return none }
+  stored = try @corrections.get(key)
+  some(stored.read(private_rows.read_as(student_id)) else panic("a row is under its owner's id"))
+}
+
+// ## For the test's teacher
+// Each caller has to prove that the user is that teacher.
+
+pub fn State.marked_keys(self, user: User, exam_id: Str) -> List<AnswerKey> {
+  proved require @teaches_exam(Actor(user), exam_id)
+
+  @marks.all().under(exam_id).keys()
+}
+
+pub fn State.mark_count(self, user: User, exam_id: Str, student_id: Str) -> Int {
+  proved require @teaches_exam(Actor(user), exam_id)
+
+  @marks.count_under((exam_id, student_id))
+}
+
+pub fn State.has_corrections(self, user: User, exam_id: Str) -> Bool {
+  proved require @teaches_exam(Actor(user), exam_id)
+
+  @is_corrected(exam_id)
+}
+
+pub fn State.has_corrections_from(self, user: User, exam_id: Str, student_id: Str) -> Bool {
+  proved require @teaches_exam(Actor(user), exam_id)
+
+  @corrections.count_under((exam_id, student_id)) > 0
+}
+
+pub fn State.waiting_keys(self, user: User, exam_id: Str) -> List<AnswerKey> {
+  proved require @teaches_exam(Actor(user), exam_id)
+
+  @corrections.all_with_key(it => it.waiting, exam_id).keys()
+}
+
+// ## Saving
+// These give nothing back, and `State.rules` says who may use them.
+
+pub fn State.set_mark(edit self, key: AnswerKey, mark: Mark?) {
+  if mark is some(given) { @marks.put(key, Private(key.1, given)) } else { @marks.remove(key) }
+}
+
+pub fn State.set_correction(edit self, key: AnswerKey, take sent: Correction) {
+  @corrections.put(key, Private(key.1, sent))
+}
