@@ -57,6 +57,8 @@ export mutation update(
 }
 
 fn check_questions(setup: Setup) {
+  claim if succeeds { setup.questions.all_distinct(question => question.id) }
+
   var ids = Set<Int>(), labels = Set<Text>()
   for question in setup.questions {
     label = question.label.trim()

@@ -113,6 +113,7 @@ inline fn keeps_terms(before: State, after: State) -> Bool {
     if not before.is_corrected(id) { return true }
     now = new_exam else return false
     (now.stage is not :draft or was.stage is :draft)
+      and now.class_id == was.class_id
       and now.setup.terms.share >= was.setup.terms.share
       and now.setup.terms.ceiling >= was.setup.terms.ceiling
       and now.setup.worths() == was.setup.worths()

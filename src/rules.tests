@@ -87,6 +87,25 @@ fn edit_quiz(edit db: State, change: fn(edit Exam)) {
   db.exams.put("quiz", exam)
 }
 
+test "no question is on a test twice" {
+  id = each(1, 2, 3)
+  is_allowed = allows(school(), "tess", db => edit_quiz(edit db, it => {
+    it.setup.questions.push(Question { id, label: "3", worth: 10 })
+  }))
+
+  expect is_allowed == (id == 3)
+}
+
+test "a test's class exists" {
+  expect not allows(school(), "tess", db => db.classes.remove("algebra"))
+  expect allows(with_geometry(school()), "tess", db => db.classes.remove("geometry"))
+}
+
+fn with_geometry(take db: State) -> State {
+  db.classes.insert("geometry", class_of("tess"))
+  db
+}
+
 test "nobody has more points than a question is worth" {
   expect not allows(school(), "tess", db => put_mark(edit db, 1, 10.01))
   expect not allows(school(), "tess", db => put_mark(edit db, 3, 0))
@@ -176,4 +195,9 @@ test "a test that has corrections never gets worse for its students" {
   expect not allows_after_correction(it => { it.setup.terms.ceiling = 84 })
   expect not allows_after_correction(it => { it.setup.questions[0].worth = 9 })
   expect not allows_after_correction(it => { it.stage = :draft })
+
+  // Moving it to another class would hide it too.
+  expect not allows(with_geometry(school_with(first_try())), "tess", db => {
+    edit_quiz(edit db, it => { it.class_id = "geometry" })
+  })
 }

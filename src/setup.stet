@@ -27,6 +27,21 @@ pub fn Setup.question(self, id: Int) -> Question? {
   @questions.first_where(question => question.id == id)
 }
 
+// If two questions shared an id, one correction would earn points back for both.
+pub fn Setup.has_distinct_ids(self) -> Bool {
+  claim result == @questions.all_distinct(question => question.id)
+
+  var ids = Set<Int>()
+  for at, question in @questions {
+    invariant every id in ids { any earlier in 0..at { @questions[earlier].id == id } }
+
+    if ids.has(question.id) { return false }
+    ids.add(question.id)
+  }
+
+  true
+}
+
 pub fn Setup.is_overdue(self, now: Moment) -> Bool {
   @deadline is some(deadline) and now > deadline
 }

@@ -1,5 +1,6 @@
 // What the server saves, and the rules that it follows. Rows are held in memory, and each change is
 // synced to a log on disk before the reply is sent.
+part invariants
 part rules
 part student_work
 
@@ -200,5 +201,15 @@ pub State is saved_state.Stored {
       keeps_terms(before, after),
     )
     proved require terms_kept
+  }
+
+  // These are proved of every change too. A release doesn't start on rows that break one.
+  fn invariants(before: State, after: State, edit checks: saved_state.Checks) {
+    ids_kept =
+      checks.keeps_rule("no question is on a test twice", question_ids_differ(before, after))
+    proved require ids_kept
+
+    classes_kept = checks.keeps_rule("a test's class exists", exams_have_classes(before, after))
+    proved require classes_kept
   }
 }
