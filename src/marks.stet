@@ -7,7 +7,7 @@ import ./account
 import ./roles { Actor }
 import ./roster { Student }
 import ./setup { Question }
-import ./state { Exam, State }
+import ./state { AnswerKey, Exam, State }
 
 // `marks` is in the order of the sheet's questions.
 pub data SheetRow { student: Student, marks: List<Mark?> }
@@ -64,8 +64,28 @@ fn check_entry(db: State, user: User, exam_id: Str, exam: Exam, entry: Entry) {
 // can't be mended on the sheet, so one of theirs that no longer fits is dropped.
 pub fn refit(edit db: State, user: User, exam_id: Str, exam: Exam) {
   proved require db.teaches_exam(Actor(user), exam_id)
+  claim db.only_lost_marks(old db, exam_id)
 
-  for key in db.marked_keys(user, exam_id) {
+  // A mark is kept exactly if it still fits.
+  claim if succeeds {
+    every key: AnswerKey {
+      if key.0 == exam_id {
+        (db.saved_mark(key) is not none) == has_fitting_mark(old db, exam, key)
+      }
+    }
+  }
+
+  keys = db.marked_keys(user, exam_id)
+  for done, key in keys {
+    invariant db.only_lost_marks(old db, exam_id)
+    invariant every other: AnswerKey {
+      if has_fitting_mark(old db, exam, other) { db.saved_mark(other) is not none }
+    }
+
+    invariant every at in 0..done {
+      db.saved_mark(keys[at]) is none or has_fitting_mark(old db, exam, keys[at])
+    }
+
     (_, student_id, question_id) = key
     if exam.setup.question(question_id) is some(question) {
       if db.mark(user, key) is some(mark) and mark <= whole(question.worth) { continue }
@@ -79,4 +99,8 @@ pub fn refit(edit db: State, user: User, exam_id: Str, exam: Exam) {
 
     db.set_mark(key, none)
   }
+}
+
+spec fn has_fitting_mark(db: State, exam: Exam, key: AnswerKey) -> Bool {
+  db.saved_mark(key) is some(mark) and exam.setup.fits(key.2, mark)
 }

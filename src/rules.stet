@@ -54,6 +54,19 @@ fn mark_fits(db: State, key: AnswerKey) -> Bool {
   stored.owner == student_id and contents(stored) <= whole(question.worth)
 }
 
+// Every change is proved to keep this true, so `marks_fit` never has one to refuse.
+pub spec fn State.all_marks_fit(self) -> Bool {
+  every key: AnswerKey {
+    if @marks.row(key) is some(stored) {
+      stored.owner == key.1
+        and @exams.row(key.0) is some(exam)
+        and exam.setup.fits(key.2, contents(stored))
+    }
+  }
+}
+
+pub proof fn marks_fit_at_first() { claim State {}.all_marks_fit() }
+
 // A rule may look inside anyone's row. main.stet makes sure that no query can call this.
 fn contents<T: Copy + Owned>(stored: Private<T>) -> T {
   stored.read(private_rows.read_as(stored.owner)) else panic("its owner can read it")

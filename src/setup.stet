@@ -1,5 +1,5 @@
 // What a teacher decides about a test. In the code a test is an exam, since `test` is Stet's word.
-import ../share/points { Worth }
+import ../share/points { Mark, Worth }
 import ../share/scoring { Terms }
 import ./state { Title }
 
@@ -27,13 +27,19 @@ pub fn Setup.question(self, id: Int) -> Question? {
   @questions.first_where(question => question.id == id)
 }
 
+pub spec fn Setup.fits(self, question_id: Int, mark: Mark) -> Bool {
+  @question(question_id) is some(question) and mark.units <= question.worth * 100
+}
+
 // If two questions shared an id, one correction would earn points back for both.
 pub fn Setup.has_distinct_ids(self) -> Bool {
   claim result == @questions.all_distinct(question => question.id)
 
   var ids = Set<Int>()
   for at, question in @questions {
-    invariant every id in ids { any earlier in 0..at { @questions[earlier].id == id } }
+    invariant every id in ids {
+      any earlier in 0..at { @questions[earlier].id == id }
+    }
 
     if ids.has(question.id) { return false }
     ids.add(question.id)

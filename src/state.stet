@@ -179,6 +179,9 @@ pub State is saved_state.Stored {
     proved require marks_kept
 
     tx.guard_rule("nobody has more points than a question is worth", marks_fit(before, after))
+    if not tx.skips_proof {
+      proved require if before.all_marks_fit() { after.all_marks_fit() }
+    }
 
     history_kept =
       tx.keeps_rule("what's been sent or decided is never changed", keeps_history(before, after))

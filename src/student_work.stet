@@ -11,6 +11,14 @@ pub spec fn State.saved_correction(self, key: AnswerKey) -> Correction? {
   some(contents(try @corrections.row(key)))
 }
 
+// Whether nothing has happened since `before`, except that some of this test's marks have gone.
+pub spec fn State.only_lost_marks(self, before: State, exam_id: Str) -> Bool {
+  identical(self, State { ..before, marks: @marks }) and every key: AnswerKey {
+    identical(@marks.row(key), before.marks.row(key))
+      or (key.0 == exam_id and @marks.row(key) is none)
+  }
+}
+
 // ## For the student and their teacher
 
 pub spec fn State.has_been_handed_back(self, exam_id: Str, student_id: Str) -> Bool {
