@@ -3,7 +3,7 @@ import calls { Edit, Seen }
 import server/backend { Tx, User }
 import ./access
 import ./marks
-import ./setup { Setup }
+import ./setup { Setup, only_worths_matter }
 import ./state { Exam, State }
 
 pub type Stage = state.Stage
@@ -50,8 +50,9 @@ export mutation update(
   check_questions(setup)
   if setup.deadline != exam.setup.deadline { check_deadline(setup, tx.now) }
   if db.has_corrections(user, id) { check_no_worse(exam.setup, setup) }
+  proof only_worths_matter(exam.setup, setup)
   edited = Exam { ..exam, setup }
-  marks.refit(edit db, user, id, edited)
+  if setup.worths() != exam.setup.worths() { marks.refit(edit db, user, id, edited) }
   db.exams.put(id, edited)
   setup
 }

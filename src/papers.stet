@@ -53,6 +53,8 @@ pub fn paper(
   exam: Exam,
   student_id: Str,
 ) -> Paper {
+  proved require db.exams.get(exam_id) == exam
+
   (setup, timing) = (exam.setup, exam.timing(now))
   marked = answers(db, user, exam_id, exam, student_id)
   var questions = List<PaperQuestion>()
@@ -84,8 +86,14 @@ pub fn paper(
 
 // Returns one for each question, or none unless they all have marks.
 pub fn answers(db: State, user: User, exam_id: Str, exam: Exam, student_id: Str) -> List<Answer>? {
+  proved require db.exams.get(exam_id) == exam
+  claim (result is not none)
+    == (db.may_see_work(user, exam_id, student_id) and db.has_every_mark(exam_id, student_id))
+
   var found = List<Answer>()
-  for question in exam.setup.questions {
+  for at, question in exam.setup.questions {
+    invariant at == 0 or db.may_see_work(user, exam_id, student_id)
+
     key: state.AnswerKey = (exam_id, student_id, question.id)
     mark = try db.mark(user, key)
     progress = db.correction(user, key)?.progress() else :not_started
@@ -96,5 +104,7 @@ pub fn answers(db: State, user: User, exam_id: Str, exam: Exam, student_id: Str)
 }
 
 pub fn score(db: State, user: User, exam_id: Str, exam: Exam, student_id: Str) -> Score? {
+  proved require db.exams.get(exam_id) == exam
+
   Score(exam.setup.terms, try answers(db, user, exam_id, exam, student_id))
 }

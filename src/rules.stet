@@ -120,6 +120,17 @@ inline fn sends_when_allowed(before: State, after: State, now: Moment) -> Bool {
   })
 }
 
+inline fn senders_are_in_class(before: State, after: State) -> Bool {
+  after.corrections.all_changes(before.corrections, (key, _, new_row) => {
+    row = new_row else return true
+    if contents(row).review is not none { return true }
+
+    (exam_id, student_id, _) = key
+    exam = before.exams.get(exam_id) else return false
+    before.seats.has((exam.class_id, student_id)) and before.is_all_entered(exam_id, student_id)
+  })
+}
+
 inline fn keeps_terms(before: State, after: State) -> Bool {
   after.exams.all_changes(before.exams, (id, old_exam, new_exam) => {
     was = old_exam else return true

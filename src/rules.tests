@@ -185,6 +185,27 @@ test "a correction is for lost points, and is sent in time" {
   expect not allows(closed, "ann", db => put(edit db, first_try()))
 }
 
+test "whoever sends a correction is in the class, and has all their points entered" {
+  var removed = school(), removed_later = school_with(first_try(:sent_back)), unfinished = school()
+  removed.seats.remove(("algebra", "ann"))
+  removed_later.seats.remove(("algebra", "ann"))
+  unfinished.marks.remove(("quiz", "ann", 2))
+  expect not allows(removed, "ann", db => put(edit db, first_try()))
+  expect not allows(removed_later, "ann", db => put(edit db, second_try(:sent_back)))
+  expect not allows(unfinished, "ann", db => put(edit db, first_try()))
+}
+
+test "a paper that has a correction has all its points" {
+  key: AnswerKey = ("quiz", "ann", each(1, 2))
+  expect allows(school(), "tess", db => db.marks.remove(key))
+  expect not allows(school_with(first_try()), "tess", db => db.marks.remove(key))
+
+  // Ann's correction doesn't hold Bo's points in place.
+  var with_bo = school_with(first_try())
+  with_bo.set_mark(("quiz", "bo", 1), 3)
+  expect allows(with_bo, "tess", db => db.marks.remove(("quiz", "bo", 1)))
+}
+
 fn allows_after_correction(change: fn(edit Exam)) -> Bool {
   allows(school_with(first_try()), "tess", db => edit_quiz(edit db, change))
 }

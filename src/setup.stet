@@ -59,3 +59,9 @@ pub fn Setup.worths(self) -> List<(Int, Worth)> {
 
   @questions.map(question => (question.id, question.worth))
 }
+
+pub proof fn only_worths_matter(was: Setup, now: Setup) {
+  claim if was.worths() == now.worths() {
+    every id: Int { was.question(id)?.worth == now.question(id)?.worth }
+  }
+}

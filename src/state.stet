@@ -199,6 +199,12 @@ pub State is saved_state.Stored {
     )
     proved require timing_kept
 
+    senders_kept = tx.keeps_rule(
+      "whoever sends a correction is in the class, and has all their points entered",
+      senders_are_in_class(before, after),
+    )
+    proved require senders_kept
+
     terms_kept = tx.keeps_rule(
       "a test that has corrections never gets worse for its students",
       keeps_terms(before, after),
@@ -214,5 +220,14 @@ pub State is saved_state.Stored {
 
     classes_kept = checks.keeps_rule("a test's class exists", exams_have_classes(before, after))
     proved require classes_kept
+
+    papers_kept = checks.keeps_rule(
+      "a paper that has a correction has all its points",
+      corrected_papers_stay_entered(before, after),
+    )
+    proved require papers_kept
+    proved require if before.all_corrected_papers_are_entered() and checks.have_passed() {
+      after.all_corrected_papers_are_entered()
+    }
   }
 }

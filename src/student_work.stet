@@ -11,6 +11,12 @@ pub spec fn State.saved_correction(self, key: AnswerKey) -> Correction? {
   some(contents(try @corrections.row(key)))
 }
 
+pub spec fn State.has_every_mark(self, exam_id: Str, student_id: Str) -> Bool {
+  @exams.row(exam_id) is some(exam) and every question in exam.setup.questions {
+    @marks.row((exam_id, student_id, question.id)) is not none
+  }
+}
+
 // Whether nothing has happened since `before`, except that some of this test's marks have gone.
 pub spec fn State.only_lost_marks(self, before: State, exam_id: Str) -> Bool {
   identical(self, State { ..before, marks: @marks }) and every key: AnswerKey {
