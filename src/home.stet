@@ -55,13 +55,34 @@ pub data TakenExam {
 pub data JoinedClass { key id: Text, name: Text, teacher_name: Text, exams: List<TakenExam> }
 
 export query attended(user: User, db: State, now: Now) -> List<JoinedClass> {
+  claim succeeds and every class in result { db.seats.has((class.id, user.id)) }
+  claim succeeds and every class in result {
+    every taken in class.exams { taken.is_as_saved(db, user.id) }
+  }
+
   access.joined_classes(db, user).map(((class_id, class)) => JoinedClass {
     id: class_id,
     name: class.name,
     teacher_name: account.name_of(db, class.teacher_id),
-    exams: access.exams_in(db, user, class_id)
-      .map(((id, exam)) => TakenExam(papers.paper(db, user, now, id, exam, user.id))),
+    exams: taken_exams(db, user, now, class_id),
   })
+}
+
+fn taken_exams(db: State, user: User, now: Moment, class_id: Str) -> List<TakenExam> {
+  claim every taken in result { taken.is_as_saved(db, user.id) }
+
+  var found = List<TakenExam>()
+  for (id, exam) in access.exams_in(db, user, class_id) {
+    invariant every taken in found { taken.is_as_saved(db, user.id) }
+
+    found.push(TakenExam(papers.paper(db, user, now, id, exam, user.id)))
+  }
+
+  found
+}
+
+spec fn TakenExam.is_as_saved(self, db: State, student_id: Str) -> Bool {
+  @score == papers.saved_score(db, @id, student_id)
 }
 
 fn TakenExam.new(paper: papers.Paper) -> TakenExam {

@@ -6,6 +6,7 @@ import ./access
 import ./account
 import ../share/correction { Correction }
 import ./corrections
+import ./roles { Actor }
 import ./roster
 import ./setup { Question, Setup }
 import ./state { Exam, State }
@@ -35,11 +36,71 @@ pub data Paper {
   questions: List<PaperQuestion>,
 }
 
+// ## What a paper should say
+// These go straight to the saved rows, and don't depend on who is asking. Every screen's score is
+// claimed to be this one, so a student and their teacher can't be shown different ones.
+
+// The 0 only gives this a value for any rows at all. `answers` claims never to use it.
+pub spec fn saved_answer(db: State, exam_id: Str, student_id: Str, question: Question) -> Answer {
+  key: state.AnswerKey = (exam_id, student_id, question.id)
+  Answer {
+    worth: question.worth,
+    mark: if db.saved_mark(key) is some(mark) and mark.units <= question.worth * 100 {
+      mark
+    } else {
+      0
+    },
+    progress: db.saved_correction(key)?.progress() else :not_started,
+  }
+}
+
+pub spec fn saved_answers(db: State, exam_id: Str, student_id: Str) -> [Answer] {
+  exam = db.exams.get(exam_id) else return []
+  exam.setup.questions.map(question => saved_answer(db, exam_id, student_id, question))
+}
+
+pub spec fn saved_score(db: State, exam_id: Str, student_id: Str) -> Score? {
+  exam = try db.exams.get(exam_id)
+  if not db.has_every_mark(exam_id, student_id) { return none }
+  Score(exam.setup.terms, saved_answers(db, exam_id, student_id))
+}
+
+pub spec fn Paper.is_as_saved(self, db: State, exam_id: Str, student_id: Str) -> Bool {
+  setup = db.exams.get(exam_id)?.setup else return false
+  (@exam_id == exam_id and @student_id == student_id and @terms == setup.terms)
+    and @score == saved_score(db, exam_id, student_id)
+    and @questions.size
+      == (if db.has_every_mark(exam_id, student_id) { setup.questions.size } else { 0 })
+    and every at, item in @questions {
+      item.question == setup.questions[at] and item.is_as_saved(db, exam_id, student_id, @terms)
+    }
+}
+
+spec fn PaperQuestion.is_as_saved(
+  self,
+  db: State,
+  exam_id: Str,
+  student_id: Str,
+  terms: Terms,
+) -> Bool {
+  @answer == saved_answer(db, exam_id, student_id, @question)
+    and @credit.units == (@answer.worth * 100 - @answer.mark.units) * terms.share
+    and @correction == db.saved_correction((exam_id, student_id, @question.id))
+}
+
+// ## Reading one
+
 export query mine(user: User, db: State, now: Now, exam_id: Text) -> Paper {
+  claim succeeds == db.has_been_handed_back(exam_id, user.id)
+  claim if succeeds { result.is_as_saved(db, exam_id, user.id) }
+
   paper(db, user, now, exam_id, access.taken_exam(db, user, exam_id), user.id)
 }
 
 export query of_student(user: User, db: State, now: Now, exam_id: Text, student_id: Text) -> Paper {
+  claim succeeds == (db.teaches_exam(Actor(user), exam_id) and db.takes_exam(exam_id, student_id))
+  claim if succeeds { result.is_as_saved(db, exam_id, student_id) }
+
   exam = access.taught_exam(db, user, exam_id)
   roster.check_in_class(db, exam.class_id, student_id)
   paper(db, user, now, exam_id, exam, student_id)
@@ -54,11 +115,19 @@ pub fn paper(
   student_id: Str,
 ) -> Paper {
   proved require db.exams.get(exam_id) == exam
+  proved require db.may_see_work(user, exam_id, student_id)
+  claim result.is_as_saved(db, exam_id, student_id)
 
   (setup, timing) = (exam.setup, exam.timing(now))
   marked = answers(db, user, exam_id, exam, student_id)
   var questions = List<PaperQuestion>()
   for index, answer in marked else [] {
+    invariant questions.size == index
+    invariant every at, item in questions {
+      item.question == setup.questions[at]
+        and item.is_as_saved(db, exam_id, student_id, setup.terms)
+    }
+
     question = setup.questions[index]
     questions.push(PaperQuestion {
       question,
@@ -89,6 +158,12 @@ pub fn answers(db: State, user: User, exam_id: Str, exam: Exam, student_id: Str)
   proved require db.exams.get(exam_id) == exam
   claim (result is not none)
     == (db.may_see_work(user, exam_id, student_id) and db.has_every_mark(exam_id, student_id))
+  claim if result is some(all) { all == saved_answers(db, exam_id, student_id) }
+  claim if result is some(all) {
+    every at, question in exam.setup.questions {
+      db.saved_mark((exam_id, student_id, question.id)) == all[at].mark
+    }
+  }
 
   var found = List<Answer>()
   for at, question in exam.setup.questions {

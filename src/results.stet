@@ -5,6 +5,7 @@ import ../share/points { Points }
 import ../share/scoring { Answer, Score }
 import ./access
 import ./papers
+import ./roles { Actor }
 import ./roster { Student }
 import ./setup { Question }
 import ./state { State }
@@ -19,6 +20,11 @@ pub data StudentResult {
 }
 
 export query by_student(user: User, db: State, exam_id: Text) -> List<StudentResult> {
+  claim succeeds == db.teaches_exam(Actor(user), exam_id)
+  claim if succeeds {
+    every row in result { row.score == papers.saved_score(db, exam_id, row.student.id) }
+  }
+
   exam = access.taught_exam(db, user, exam_id)
   roster.students(db, user, exam.class_id).map(student => {
     answers = papers.answers(db, user, exam_id, exam, student.id)

@@ -54,6 +54,18 @@ fn summary(db: State, user: User, key: AnswerKey) -> Waiting? {
   }
 }
 
+spec fn Detail.is_as_saved(self, db: State, key: AnswerKey) -> Bool {
+  (exam_id, student_id, question_id) = key
+  setup = db.exams.get(exam_id)?.setup else return false
+  at = setup.questions.find_where(question => question.id == question_id) else return false
+  answers = papers.saved_answers(db, exam_id, student_id)
+  once_accepted = answers.with_item_at(at, Answer { ..@answer, progress: :accepted })
+  @answer == answers[at]
+    and db.saved_correction(key) == @correction
+    and papers.saved_score(db, exam_id, student_id) == @score
+    and @if_accepted == Score(setup.terms, once_accepted).recovered
+}
+
 export query show(
   user: User,
   db: State,
@@ -61,12 +73,16 @@ export query show(
   student_id: Text,
   question_id: Int,
 ) -> Detail {
+  claim if succeeds { result.is_as_saved(db, (exam_id, student_id, question_id)) }
+
   detail(db, user, (exam_id, student_id, question_id)) else fail calls.not_found(no_such_correction)
 }
 
 const no_such_correction = "That correction hasn't been sent."
 
 fn detail(db: State, user: User, key: AnswerKey) -> Detail? {
+  claim if succeeds and result is some(found) { found.is_as_saved(db, key) }
+
   (exam_id, student_id, question_id) = key
   exam = access.taught_exam(db, user, exam_id)
   index = try exam.setup.questions.find_where(question => question.id == question_id)

@@ -27,10 +27,12 @@ pub spec fn State.only_lost_marks(self, before: State, exam_id: Str) -> Bool {
 
 // ## For the student and their teacher
 
+pub spec fn State.takes_exam(self, exam_id: Str, student_id: Str) -> Bool {
+  @exams.get(exam_id) is some(exam) and @seats.has((exam.class_id, student_id))
+}
+
 pub spec fn State.has_been_handed_back(self, exam_id: Str, student_id: Str) -> Bool {
-  @exams.get(exam_id) is some(exam)
-    and exam.stage != :draft
-    and @seats.has((exam.class_id, student_id))
+  @takes_exam(exam_id, student_id) and @exams.get(exam_id)?.stage != :draft
 }
 
 pub fn State.may_see_work(self, user: User, exam_id: Str, student_id: Str) -> Bool {
