@@ -6,7 +6,7 @@ import ../share/scoring { Progress }
 import ./access
 import ../share/correction { Attempt, Correction, Round, Work }
 import ./papers
-import ./state { State, Timing }
+import ./state { AnswerKey, State, Timing }
 
 // Returns why a correction can't be sent now. The page asks this too, so it offers only what the
 // server would allow. The first row that matches wins.
@@ -24,6 +24,24 @@ claim every progress: Progress {
   (refusal(progress, true, :in_time) is none) == (progress is :not_started | :sent_back)
 }
 
+// All that NOTES.md asks of a correction, without going through `refusal`.
+spec fn may_be_sent(db: State, key: AnswerKey, now: Moment) -> Bool {
+  (exam_id, student_id, question_id) = key
+  exam = db.exams.get(exam_id) else return false
+  question = exam.setup.question(question_id) else return false
+  mark = db.saved_mark(key) else return false
+  is_their_turn = match db.saved_correction(key) {
+    some(sent) => sent.review?.verdict == :sent_back
+    none => not (exam.setup.deadline is some(deadline) and now > deadline)
+  }
+
+  db.takes_exam(exam_id, student_id)
+    and db.has_every_mark(exam_id, student_id)
+    and exam.stage is :open
+    and mark.units < question.worth * 100
+    and is_their_turn
+}
+
 // `seen_attempts` keeps a screen that's out of date from answering a note that it never showed.
 export mutation send(
   user: User,
@@ -34,6 +52,16 @@ export mutation send(
   seen_attempts: Seen<Int>,
   work: Work,
 ) {
+  spec own = (exam_id, user.id, question_id)
+  spec is_up_to_date =
+    seen_attempts.value == ((old db).saved_correction(own)?.attempt_count() else 0)
+  claim succeeds == (may_be_sent(old db, own, (old tx).now) and is_up_to_date)
+  claim if succeeds {
+    db.saved_correction(own) is some(it) and it.latest.work == work and it.review is none
+  }
+
+  claim db.only_changed_correction(old db, own)
+
   exam = access.taken_exam(db, user, exam_id)
   if papers.score(db, user, exam_id, exam, user.id) is none {
     fail calls.invalid("Your teacher hasn't finished entering your points.")

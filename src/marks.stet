@@ -28,15 +28,37 @@ pub data Entry { student_id: Text, question_id: Int, was: Mark?, now: Mark? }
 
 // If any entry is refused, none is saved.
 export mutation enter(user: User, edit db: State, exam_id: Text, entries: List<Entry>) {
+  // Each cell ends up with the last points that were entered for it.
+  claim if succeeds { are_saved(db, exam_id, entries, entries.size) }
+
   exam = access.taught_exam(db, user, exam_id)
-  for entry in entries {
+  for done, entry in entries {
+    invariant are_saved(db, exam_id, entries, done)
+
     check_entry(db, user, exam_id, exam, entry)
     db.set_mark((exam_id, entry.student_id, entry.question_id), entry.now)
   }
 }
 
+spec fn are_saved(db: State, exam_id: Str, entries: [Entry], count: Int) -> Bool {
+  every at, entry in entries {
+    at >= count
+      or db.saved_mark((exam_id, entry.student_id, entry.question_id)) == entry.now
+      or any later, other in entries {
+        at < later
+          and other.student_id == entry.student_id
+          and other.question_id == entry.question_id
+      }
+  }
+}
+
 fn check_entry(db: State, user: User, exam_id: Str, exam: Exam, entry: Entry) {
   proved require db.teaches_exam(Actor(user), exam_id)
+
+  // Whatever else has happened, a teacher can enter any points that fit over those that they saw.
+  spec is_up_to_date = db.saved_mark((exam_id, entry.student_id, entry.question_id)) == entry.was
+  spec fits = entry.now is some(given) and exam.setup.fits(entry.question_id, given)
+  claim if db.seats.has((exam.class_id, entry.student_id)) and is_up_to_date and fits { succeeds }
 
   roster.check_in_class(db, exam.class_id, entry.student_id)
   name = account.name_of(db, entry.student_id)

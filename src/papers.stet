@@ -9,7 +9,7 @@ import ./corrections
 import ./roles { Actor }
 import ./roster
 import ./setup { Question, Setup }
-import ./state { Exam, State }
+import ./state { AnswerKey, Exam, State }
 
 pub type Timing = state.Timing
 
@@ -42,7 +42,7 @@ pub data Paper {
 
 // The 0 only gives this a value for any rows at all. `answers` claims never to use it.
 pub spec fn saved_answer(db: State, exam_id: Str, student_id: Str, question: Question) -> Answer {
-  key: state.AnswerKey = (exam_id, student_id, question.id)
+  key: AnswerKey = (exam_id, student_id, question.id)
   Answer {
     worth: question.worth,
     mark: if db.saved_mark(key) is some(mark) and mark.units <= question.worth * 100 {
@@ -86,6 +86,33 @@ spec fn PaperQuestion.is_as_saved(
   @answer == saved_answer(db, exam_id, student_id, @question)
     and @credit.units == (@answer.worth * 100 - @answer.mark.units) * terms.share
     and @correction == db.saved_correction((exam_id, student_id, @question.id))
+}
+
+// Accepting a correction earns the share of what was lost on its question, and no more. An
+// invariant sees that the ids differ, and a rule that nothing follows an acceptance.
+pub proof fn a_question_earns_once(
+  before: State,
+  after: State,
+  key: AnswerKey,
+  setup: Setup,
+  at: Int,
+) {
+  require before.exams.get(key.0)?.setup == setup
+    and setup.questions.all_distinct(question => question.id)
+  require 0 <= at < setup.questions.size and setup.questions[at].id == key.2
+  require after.only_changed_correction(before, key)
+  require before.saved_correction(key)?.progress() == :waiting
+  require after.saved_correction(key)?.progress() == :accepted
+
+  spec answer = saved_answer(before, key.0, key.1, setup.questions[at])
+  spec once_accepted =
+    saved_answers(before, key.0, key.1).with_item_at(at, Answer { ..answer, progress: :accepted })
+  claim saved_answers(after, key.0, key.1) == once_accepted
+  claim if saved_score(before, key.0, key.1) is some(was)
+      and saved_score(after, key.0, key.1) is some(now) {
+    now.credit.units
+      == was.credit.units + (answer.worth * 100 - answer.mark.units) * setup.terms.share
+  }
 }
 
 // ## Reading one
@@ -169,7 +196,7 @@ pub fn answers(db: State, user: User, exam_id: Str, exam: Exam, student_id: Str)
   for at, question in exam.setup.questions {
     invariant at == 0 or db.may_see_work(user, exam_id, student_id)
 
-    key: state.AnswerKey = (exam_id, student_id, question.id)
+    key: AnswerKey = (exam_id, student_id, question.id)
     mark = try db.mark(user, key)
     progress = db.correction(user, key)?.progress() else :not_started
     found.push(Answer { worth: question.worth, mark, progress })

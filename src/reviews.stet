@@ -7,6 +7,7 @@ import ../share/scoring { Answer, Score }
 import ./access
 import ./account
 import ./papers
+import ./roles { Actor }
 import ./roster
 import ./setup { Question }
 import ./state { AnswerKey, State }
@@ -108,6 +109,20 @@ export mutation decide(
   verdict: Verdict,
   note: Note,
 ) {
+  spec shown = (seen.value.exam_id, seen.value.student_id, seen.value.question_id)
+  claim succeeds
+    == ((old db).teaches_exam(Actor(user), shown.0)
+      and (old db).takes_exam(shown.0, shown.1)
+      and (old db).saved_correction(shown) is some(sent)
+      and sent.review is none
+      and seen.value.attempt == sent.earlier.size + 1
+      and (verdict is :accepted or not note.is_blank()))
+  claim if succeeds {
+    db.saved_correction(shown)?.review is some(it) and it.verdict == verdict and it.note == note
+  }
+
+  claim db.only_changed_correction(old db, shown)
+
   Submission { exam_id, student_id, question_id, .. } = seen.value
   exam = access.taught_exam(db, user, exam_id)
   roster.check_in_class(db, exam.class_id, student_id)

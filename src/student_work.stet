@@ -25,6 +25,11 @@ pub spec fn State.only_lost_marks(self, before: State, exam_id: Str) -> Bool {
   }
 }
 
+pub spec fn State.only_changed_correction(self, before: State, key: AnswerKey) -> Bool {
+  identical(self, State { ..before, corrections: @corrections })
+    and @corrections.differs_only_at(before.corrections, key)
+}
+
 // ## For the student and their teacher
 
 pub spec fn State.takes_exam(self, exam_id: Str, student_id: Str) -> Bool {
