@@ -82,6 +82,10 @@ pub fn exams_in(db: State, user: User, class_id: Str) -> List<(Text, Exam)> {
 
 // The corrections that are waiting for this teacher, from students who are still in the class.
 pub fn waiting_keys(db: State, user: User) -> List<AnswerKey> {
+  claim every key in result {
+    db.teaches_exam(Actor(user), key.0) and db.takes_exam(key.0, key.1)
+  }
+
   var found = List<AnswerKey>()
   for (class_id, _) in taught_classes(db, user) {
     for exam_id in db.exams.all_with_key(it => it.class, class_id).keys() {

@@ -75,7 +75,7 @@ fn set_up_class(name: Str) -> Customer {
   }
 }
 
-// The next three play a scene twice, changing only a secret, and fail if any route then sends an
+// The next four play a scene twice, changing only a secret, and fail if any route then sends an
 // outsider something different.
 
 test "only teachers can tell what a student's email address is" {
@@ -124,6 +124,17 @@ test "neither a classmate nor an admin can tell that a student has sent a correc
       outsiders: [class.bo, signed_in("admin")],
       () => class.ann.post_call(sending(id, 3)),
     )
+    pry(class, id)
+  })
+}
+
+test "a student can't tell who else has joined their class" {
+  set_time_limit(5m)
+  two_worlds.run(play, worlds => {
+    (class, cy) = (Classroom(), joined("cy"))
+    id = class.hand_back_quiz()
+    joining = Server.roster.join(class.code())
+    _ = worlds.secretly(owner: cy, outsiders: [class.bo], () => cy.post_call(joining))
     pry(class, id)
   })
 }

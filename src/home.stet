@@ -5,7 +5,7 @@ import ./access
 import ./account
 import ./exams { Stage }
 import ./papers { Timing }
-import ./state { State }
+import ./state { Exam, State }
 
 pub data SetExam {
   key id: Text,
@@ -57,7 +57,7 @@ pub data JoinedClass { key id: Text, name: Text, teacher_name: Text, exams: List
 export query attended(user: User, db: State, now: Now) -> List<JoinedClass> {
   claim succeeds and every class in result { db.seats.has((class.id, user.id)) }
   claim succeeds and every class in result {
-    every taken in class.exams { taken.is_as_saved(db, user.id) }
+    identical(class.exams[..], saved_tiles(db, user, now, class.id))
   }
 
   access.joined_classes(db, user).map(((class_id, class)) => JoinedClass {
@@ -69,23 +69,47 @@ export query attended(user: User, db: State, now: Now) -> List<JoinedClass> {
 }
 
 fn taken_exams(db: State, user: User, now: Moment, class_id: Str) -> List<TakenExam> {
-  claim every taken in result { taken.is_as_saved(db, user.id) }
+  claim identical(result[..], saved_tiles(db, user, now, class_id))
 
   var found = List<TakenExam>()
-  for (id, exam) in access.exams_in(db, user, class_id) {
-    invariant every taken in found { taken.is_as_saved(db, user.id) }
+  for done, (id, exam) in access.exams_in(db, user, class_id) {
+    invariant identical(found[..], saved_tiles(db, user, now, class_id)[..done])
 
-    found.push(TakenExam(papers.paper(db, user, now, id, exam, user.id)))
+    found.push(TakenExam(db, user, now, id, exam))
   }
 
   found
 }
 
-spec fn TakenExam.is_as_saved(self, db: State, student_id: Str) -> Bool {
-  @score == papers.saved_score(db, @id, student_id)
+pub spec fn saved_tiles(db: State, user: User, now: Moment, class_id: Str) -> [TakenExam] {
+  access.exams_in(db, user, class_id).map(((id, exam)) => saved_tile(db, user.id, now, id, exam))
 }
 
-fn TakenExam.new(paper: papers.Paper) -> TakenExam {
+spec fn saved_tile(db: State, student_id: Str, now: Moment, id: Str, exam: Exam) -> TakenExam {
+  answers = if db.has_every_mark(id, student_id) {
+    papers.saved_answers(db, id, student_id)
+  } else {
+    []
+  }
+
+  TakenExam {
+    id,
+    title: exam.setup.title,
+    timing: exam.timing(now),
+    deadline: exam.setup.deadline,
+    score: papers.saved_score(db, id, student_id),
+    waiting: answers.count(it => it.progress is :waiting),
+    to_revise: answers.count(
+      it => it.progress is :sent_back and it.mark.units < it.worth * 100 and exam.stage is :open
+    ),
+  }
+}
+
+fn TakenExam.new(db: State, user: User, now: Moment, id: Str, exam: Exam) -> TakenExam {
+  proved require db.exams.get(id) == exam and db.may_see_work(user, id, user.id)
+  claim identical(result, saved_tile(db, user.id, now, id, exam))
+
+  paper = papers.paper(db, user, now, id, exam, user.id)
   TakenExam {
     id: paper.exam_id,
     title: paper.title,

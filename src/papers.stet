@@ -144,12 +144,23 @@ pub fn paper(
   proved require db.exams.get(exam_id) == exam
   proved require db.may_see_work(user, exam_id, student_id)
   claim result.is_as_saved(db, exam_id, student_id)
+  claim result.title == exam.setup.title and result.deadline == exam.setup.deadline
+  claim result.timing == exam.timing(now)
+  claim db.classes.get(exam.class_id)?.name == result.class_name
+  claim result.student_name == account.name_of(db, student_id)
+  claim every item in result.questions {
+    item.may_send == (student_id == user.id and may_correct(item.answer, exam.timing(now)))
+  }
 
   (setup, timing) = (exam.setup, exam.timing(now))
   marked = answers(db, user, exam_id, exam, student_id)
   var questions = List<PaperQuestion>()
   for index, answer in marked else [] {
     invariant questions.size == index
+    invariant every item in questions {
+      item.may_send == (student_id == user.id and may_correct(item.answer, exam.timing(now)))
+    }
+
     invariant every at, item in questions {
       item.question == setup.questions[at]
         and item.is_as_saved(db, exam_id, student_id, setup.terms)
@@ -161,8 +172,7 @@ pub fn paper(
       answer,
       credit: percent_of(answer.lost(), setup.terms.share),
       correction: db.correction(user, (exam_id, student_id, question.id)),
-      may_send: student_id == user.id
-        and corrections.refusal(answer.progress, answer.lost() > 0, timing) is none,
+      may_send: student_id == user.id and may_correct(answer, timing),
     })
   }
 
@@ -178,6 +188,10 @@ pub fn paper(
     score: marked.map(all => Score(setup.terms, all)),
     questions,
   }
+}
+
+fn may_correct(answer: Answer, timing: Timing) -> Bool {
+  corrections.refusal(answer.progress, answer.lost() > 0, timing) is none
 }
 
 // Returns one for each question, or none unless they all have marks.

@@ -30,6 +30,18 @@ pub spec fn State.only_changed_correction(self, before: State, key: AnswerKey) -
     and @corrections.differs_only_at(before.corrections, key)
 }
 
+// Any marks and corrections may differ, or be missing, unless they're the user's own or on a test
+// of theirs. This doesn't call `may_see_work`, or a mistake there would change both.
+pub spec fn State.differs_only_in_others_work(self, other: State, user: User) -> Bool {
+  identical(self, State { ..other, marks: @marks, corrections: @corrections })
+    and every key: AnswerKey {
+      if key.1 == user.id or @teaches_exam(Actor(user), key.0) {
+        identical(@marks.row(key), other.marks.row(key))
+          and identical(@corrections.row(key), other.corrections.row(key))
+      }
+    }
+}
+
 // ## For the student and their teacher
 
 pub spec fn State.takes_exam(self, exam_id: Str, student_id: Str) -> Bool {
@@ -101,6 +113,10 @@ pub fn State.has_corrections_from(self, user: User, exam_id: Str, student_id: St
 
 pub fn State.waiting_keys(self, user: User, exam_id: Str) -> List<AnswerKey> {
   proved require @teaches_exam(Actor(user), exam_id)
+  claim every key: AnswerKey {
+    result.has(key)
+      == (key.0 == exam_id and @saved_correction(key) is some(sent) and sent.review is none)
+  }
 
   @corrections.all_with_key(it => it.waiting, exam_id).keys()
 }
