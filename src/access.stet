@@ -19,6 +19,9 @@ pub fn taught_classes(db: State, user: User) -> List<(Text, Class)> {
 
 pub fn joined_classes(db: State, user: User) -> List<(Text, Class)> {
   claim every joined in result { db.seats.has((joined.0, user.id)) }
+  claim every id: Text {
+    if db.seats.has((id, user.id)) and db.classes.get(id) is some(class) { result.has((id, class)) }
+  }
 
   seats = db.seats.all_with_key(it => it.student, user.id).keys()
   seats.filter_map(((class_id, _)) => some((class_id, try db.classes.get(class_id))))
@@ -73,6 +76,13 @@ pub fn taken_exam(db: State, user: User, id: Str) -> Exam {
 
 // Those of a class's tests that the user may see, by id, newest first.
 pub fn exams_in(db: State, user: User, class_id: Str) -> List<(Text, Exam)> {
+  claim every id: Text {
+    if db.exams.get(id) is some(exam) and exam.class_id == class_id {
+      result.has((id, exam))
+        == (db.teaches_exam(Actor(user), id) or db.has_been_handed_back(id, user.id))
+    }
+  }
+
   is_teacher = db.teaches(Actor(user), class_id)
   newest_first = db.exams.all_with_key(it => it.class, class_id).reversed().to_list()
   newest_first.filter(((_, exam)) => is_teacher or is_handed_back_to(db, user, exam))

@@ -60,6 +60,16 @@ export mutation send(
     db.saved_correction(own) is some(it) and it.latest.work == work and it.review is none
   }
 
+  claim if succeeds {
+    db.saved_correction(own) is some(it)
+      and if (old db).saved_correction(own) is some(was) {
+        was.review is some(review)
+          and it.earlier == was.earlier + [Round { attempt: was.latest, review }]
+      } else {
+        it.earlier.is_empty()
+      }
+  }
+
   claim db.only_changed_correction(old db, own)
 
   exam = access.taken_exam(db, user, exam_id)

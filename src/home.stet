@@ -56,6 +56,12 @@ pub data JoinedClass { key id: Text, name: Text, teacher_name: Text, exams: List
 
 export query attended(user: User, db: State, now: Now) -> List<JoinedClass> {
   claim succeeds and every class in result { db.seats.has((class.id, user.id)) }
+  claim succeeds and every id: Text {
+    if db.seats.has((id, user.id)) and db.classes.has(id) {
+      any class in result { class.id == id }
+    }
+  }
+
   claim succeeds and every class in result {
     identical(class.exams[..], saved_tiles(db, user, now, class.id))
   }

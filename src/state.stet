@@ -120,6 +120,10 @@ fn State.is_corrected(self, exam_id: Str) -> Bool {
     if key.0 == exam_id and @corrections.has(key) { result }
   }
 
+  claim if result {
+    any key: AnswerKey { key.0 == exam_id and @corrections.has(key) }
+  }
+
   @corrections.count_under(exam_id) > 0
 }
 
