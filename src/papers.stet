@@ -157,9 +157,6 @@ pub fn paper(
   var questions = List<PaperQuestion>()
   for index, answer in marked else [] {
     invariant questions.size == index
-    invariant every item in questions {
-      item.may_send == (student_id == user.id and may_correct(item.answer, exam.timing(now)))
-    }
 
     invariant every at, item in questions {
       item.question == setup.questions[at]

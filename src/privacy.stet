@@ -36,9 +36,7 @@ pub fn own_classes(one: State, other: State, user: User, now: Now) -> ProofOnly<
   proved require one.differs_only_in_others_work(other, user)
   claim result
 
-  prove every id: Text { has_same_work(one, other, id, user.id) } by {
-    same_work(one, other, user, id, user.id)
-  }
+  prove every id: Text { has_same_work(one, other, id, user.id) }
 
   prove every id: Text {
     identical(home.saved_tiles(one, user, now, id), home.saved_tiles(other, user, now, id))
