@@ -157,7 +157,6 @@ pub fn paper(
   var questions = List<PaperQuestion>()
   for index, answer in marked else [] {
     invariant questions.size == index
-
     invariant every at, item in questions {
       item.question == setup.questions[at]
         and item.is_as_saved(db, exam_id, student_id, setup.terms)

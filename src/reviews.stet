@@ -74,6 +74,11 @@ export query show(
   student_id: Text,
   question_id: Int,
 ) -> Detail {
+  claim succeeds
+    == (db.teaches_exam(Actor(user), exam_id)
+      and db.exams.get(exam_id)?.setup.question(question_id) is not none
+      and db.has_every_mark(exam_id, student_id)
+      and db.saved_correction((exam_id, student_id, question_id)) is not none)
   claim if succeeds { result.is_as_saved(db, (exam_id, student_id, question_id)) }
 
   detail(db, user, (exam_id, student_id, question_id)) else fail calls.not_found(no_such_correction)
