@@ -13,6 +13,7 @@
 - A student joins a class with its code. Nobody else can put them in one.
 - A student sees only their own scores and corrections, and nothing about their classmates.
 - A student sees nothing of a test until it's handed back, and neither its questions nor a score until all their points are entered.
+- A student who is removed from a class sees nothing of it. One who is in it can always see a paper that's been handed back.
 - Only a teacher can start a class. Only that class's teacher sees its code, its students and their work, sets its tests, enters points and decides on corrections.
 - Any teacher can see every account's name and email address, invite a student, and disable a student's account.
 - An admin is a teacher who also gives out roles. That doesn't open other teachers' classes to them.
@@ -20,7 +21,8 @@
 ### Scores
 - Nobody gets more points on a question than it's worth, or fewer than none.
 - An accepted correction earns back the test's share of the points lost on that question. Any other correction earns nothing.
-- Each question earns points back once.
+- Each question earns points back once, so no two questions on a test have the same id.
+- A student and their teacher see the same score, on every screen.
 - Rounding down happens only on the total.
 - Recovery stops at the ceiling.
 - Recovery never lowers a score, even one that began above the ceiling.
@@ -28,19 +30,20 @@
 
 ### Corrections
 - Only the student writes their correction, and only for a question on which they lost points.
+- Whoever sends a correction is in the class and has all their points entered. Those points stay entered.
 - Nobody can change or remove what a student has sent, or what the teacher answered.
 - A correction is only sent back with a note.
 - An accepted correction stays accepted.
 - No correction is begun after the deadline, and none is sent while the test is closed.
-- Once a test has a correction, its share and ceiling can only go up, its questions keep their points, and it can't be hidden or deleted.
+- Once a test has a correction, its share and ceiling can only go up, its questions keep their points, and it can't be hidden, moved to another class or deleted.
 
 ## Other rules
 - A test has 1 to 100 questions, each worth 1 to 1,000 whole points. A student's points may have two decimal places.
 - A correction that was sent back can be revised after the deadline, until the teacher closes the test. One that's waiting can't be edited.
 - The teacher can decide on waiting corrections after the deadline, and after closing.
-- The teacher can mend a student's points at any time, and the recovered score follows. Points can't be left blank once that student has sent a correction.
+- The teacher can mend a student's points at any time, and the recovered score follows.
 - Removing a question removes the points entered for it. A question can't be made worth less than a student in the class has on it.
-- A student who is removed from a class loses sight of it, and drops out of its results and the review desk. Their work comes back if they join again, which the old code allows until the teacher changes it.
+- A student who is removed from a class drops out of its results and the review desk. Their work comes back if they join again, which the old code allows until the teacher changes it.
 - A test with no corrections can be hidden again, or deleted with its points. A deadline can't be set in the past.
 - Averages count only the papers whose points are all entered. The others are blank in the download.
 - Anyone can change their own name, so the roster and the points sheet also show each student's confirmed address.

@@ -15,29 +15,54 @@ Open http://127.0.0.1:8081 and sign in. It needs Node 22.15 or later, and prints
 
 ## What's proved, and what's tested
 
-Proved by `stet prove`, about the arithmetic in share/scoring.stet:
-- A recovered score is the original plus the share of what was lost on accepted questions, each counted once, held to the ceiling, and only then rounded down.
+`stet prove` proves these.
+
+**The arithmetic** (share/scoring.stet)
+- A recovered score is the original plus the share of what was lost on accepted questions, held to the ceiling, and only then rounded down. The credit and the ceiling that come with it are exact, and work out to that score.
 - It's never below the original, and recovery never lifts it over the ceiling. Correcting more, or raising the share or the ceiling, never lowers it.
-- A paper counts as having nothing to gain exactly when correcting every question wouldn't raise its score.
+- A paper counts as having nothing to gain exactly when no corrections could raise its score, and the reason that's chosen is true. Otherwise, it counts as having enough sent exactly when those that are waiting would reach its best score. One that was sent back isn't waiting.
 
-Proved of every mutation, and checked again before each change is saved (src/rules.stet):
+**Where the scores come from** (src/papers.stet)
+- The score that's sent for a paper, a student's first screen, the desk and the results by student is that arithmetic on that student's own saved points and corrections, with each of the test's questions taken once.
+- Accepting a correction adds the share of what was lost on that one question, and gives the score that the desk works out beforehand.
+- A paper has no questions and no score until all its points are entered, and then has them all.
+
+**Every change,** which is checked again before it's saved (src/rules.stet and src/invariants.stet)
 - Only a class's teacher changes it, removes its students, sets its tests, enters points or decides on corrections. Nobody is put in a class by someone else.
+- No two questions on a test have the same id, and a class that has tests isn't deleted.
+- Nobody has more points than a question is worth.
 - Only the student writes their correction, for a question on which they lost points, while the test is open. None is begun after the deadline.
+- Whoever sends one is in the class and has all their points entered, and those stay entered.
 - What's been sent or decided is never changed or removed, so an accepted correction stays accepted.
-- Once a test has a correction, its share and ceiling never go down, its questions keep their worth, and it isn't hidden or deleted.
+- Once a test has a correction, its share and ceiling never go down, its questions keep their worth, and it isn't hidden, moved or deleted.
 
-Proved about privacy: a query can only read saved points and corrections through two functions in src/access.stet, and those give them to nobody but the student and the class's teacher.
+**What isn't refused**
+- A correction or a decision is taken exactly when NOTES.md allows it and the screen was up to date. It's saved as it was sent, and no other points or corrections change.
+- When a teacher's points are taken, each cell ends up with the last that was entered for it.
+- A student is given their paper exactly while they're in the class and it's handed back. Their first screen lists just the classes that they're in, so a removed student gets neither.
 
-Checked before each change is saved, but not proved: nobody has more points than a question is worth, and a correction is only sent back with a note.
+**Privacy** (src/student_work.stet and src/privacy.stet)
+- Saved points and corrections are given to nobody but the student and the class's teacher. Their keys, their counts and the index of what's waiting are only read for that teacher. The compiler keeps every other module from those tables.
+- Other students' points and corrections make no difference to what a student is told by any query about classes, tests, papers, results or the desk, even by a count, an order or a refusal.
+- The same goes for a teacher or an admin, and work in a class that isn't theirs. That leaves out the lists of what they teach themselves: their first screen, the desk's list and count, and their own tests' results.
 
-Only tested, by `stet test --scripts`:
-- Gathering a student's marks and corrections for that arithmetic, and everything that the page shows, including its advice and the download.
-- That no count, list or refusal tells a classmate or an admin about someone's work, that classes are kept apart, and that joining one takes its code.
-- Screens that are out of date, calls made at the same moment, lost replies, crashes, and a class of 40 with a test of 100 questions.
+**Where the proofs stop**
+- They end at what the server sends. They take Stet's store and sign-in on trust, and say nothing of timing, or of a call that panics.
+- A query that's added later can't reach the private tables, but needs its own function in src/privacy.stet. Names, classes, rosters and tests aren't private in that way.
+- They cover this build's changes. On rows that another build saved, a start tests src/invariants.stet, but not that points fit their questions.
+
+**Checked at run time, but not proved:** the limits on each type, such as that points aren't negative and that a test has 1 to 100 questions, and that its questions' numbers differ.
+
+**Only tested,** by `stet test --scripts`
+- Everything that the page shows, including the wording of its advice and the download.
+- That a teacher's valid points and edits are taken, that the results and the desk list everyone they should, their counts, and the results by question. src/model.tests compares these with a plain model, on generated steps.
+- That no mutation's reply tells a classmate or an admin about someone's work, that a student can't tell who else is in the class, that classes are otherwise kept apart, and that joining one takes its code.
+- Accounts, roles and mail.
+- Calls made at the same moment, lost replies, crashes, and a class of 40 with a test of 100 questions.
 
 ## Reading the code
 
-Start at share/scoring.stet, and then src/state.stet, src/rules.stet and src/access.stet. The other files in src/ export what the screens in site/src/ call. In the code, a test is an *exam*, one student's copy of it is a *paper*, and their points on a question are a *mark*.
+Start at share/scoring.stet, and then src/state.stet, src/rules.stet, src/access.stet and src/student_work.stet. Most other files in src/ export what the screens in site/src/ call. In the code, a test is an *exam*, one student's copy of it is a *paper*, and their points on a question are a *mark*.
 
 The page uses Stet's look, data tables, grid, dialogs, toasts, tabs and menus. It leaves out these parts:
 - **uploads and zoomable.** Solutions are typed. A photo can say where a child lives, and this copy of Stet lacks the package that removes that.
