@@ -255,3 +255,31 @@ test "the desk warns that a student can't revise on a closed test" with test_tab
     expect becomes_true(5s, () => tab.has_text(css(".review"), "This test is closed"))
   })
 }
+
+test "once time is up, nobody is promised points from a question that can't be corrected"
+    with test_tabs {
+  play(() => {
+    // Ann has 32 of 40, and lost 1 and 7. She only begins the first, which earns half a point.
+    class = Classroom()
+    id = class.add_quiz()
+    class.enter(id, class.ann_id, [4, 3, 10, 15])
+    class.change_setup(id, setup => { setup.deadline = Clock.now() + 1h })
+    class.set_stage(id, :open)
+    class.ann.send(sending(id, 1))
+    class.decide(:sent_back)
+    wait(2h)
+    ann = class.ann.open_tab("/papers/{id}")
+    expect ann.texts(css(".offer")) == ["For practice only"]
+    expect ann.texts(css(".advice"))
+      == ["The deadline has passed. Further corrections would add nothing."]
+    ann.visit("/")
+    expect ann.texts(css(".tile .badge")) == ["1 to revise", "Deadline passed"]
+
+    class.ann.send(sending(id, 1, seen_attempts: 1))
+    if each(false, true) { class.set_stage(id, :closed) }
+    tess = class.tess.open_tab("/desk")
+    expect tess.is_visible("This adds nothing. Their score stays at 32.")
+    tess.visit("/tests/{id}")
+    expect tess.texts(css(".stats dd")).last() == "0 of 1"
+  })
+}
