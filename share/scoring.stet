@@ -8,6 +8,18 @@ pub data Terms { share: Percent = 50, ceiling: Percent = 85 }
 // How far a question's correction has got.
 pub type Progress = not_started | waiting | sent_back | accepted
 
+// Whether a test is taking corrections. An overdue one only takes revisions.
+pub type Timing = in_time | overdue | closed
+
+// Whether a question can end up accepted, unless the teacher gives more time.
+pub spec fn can_count(progress: Progress, timing: Timing) -> Bool {
+  match progress {
+    :accepted | :waiting => true
+    :sent_back => timing is not :closed
+    :not_started => timing is :in_time
+  }
+}
+
 // One question of one student's paper.
 pub data Answer { worth: Worth, mark: Mark, progress: Progress = :not_started }
   where mark.units <= worth * 100
@@ -203,17 +215,28 @@ pub proof fn the_reason_is_true(terms: Terms, answers: [Answer], score: Score, r
   claim if reason is :no_whole_point_left { original + all_credit < next_point <= ceiling }
 }
 
-// `later` is the same paper, with its corrections at any stage. A student who stops when they're
-// told to loses nothing, and one who is told to go on can get the score that they're offered.
-pub proof fn the_outlook_is_true(terms: Terms, answers: [Answer], later: [Answer]) {
+// `later` is the same paper, after any corrections that there's still time for. A student who stops
+// when they're told to loses nothing, and one who is told to go on can get the score that they're
+// offered.
+pub proof fn the_outlook_is_true(terms: Terms, answers: [Answer], timing: Timing, later: [Answer]) {
   require later.size == answers.size
   require every at in 0..later.size {
     later[at].worth == answers[at].worth and later[at].mark == answers[at].mark
   }
 
+  require every at in 0..later.size {
+    if later[at].progress is :accepted { can_count(answers[at].progress, timing) }
+  }
+
   spec score = Score(terms, answers)
+  spec outlook = score.outlook()
   spec in_the_end = Score(terms, later).recovered
-  claim if score.outlook() is :nothing_to_gain(_) { in_the_end <= score.recovered }
-  claim if score.outlook() is :enough_waiting { in_the_end <= score.hoped_for }
-  claim if later.all(answer => answer.progress is :accepted) { in_the_end == score.best }
+  spec did_all_they_could = every at in 0..later.size {
+    if can_count(answers[at].progress, timing) { later[at].progress is :accepted }
+  }
+
+  claim if outlook is :nothing_to_gain(_) { in_the_end <= score.recovered }
+  claim if outlook is :enough_waiting { in_the_end <= score.hoped_for }
+  claim if did_all_they_could { in_the_end == score.best }
+  claim if did_all_they_could and outlook is :can_gain { in_the_end > score.hoped_for }
 }

@@ -2,11 +2,11 @@
 import calls { Seen }
 import server/backend { Tx, User }
 import ../share/points { whole }
-import ../share/scoring { Progress }
+import ../share/scoring { Progress, Timing, can_count }
 import ./access
 import ../share/correction { Attempt, Correction, Round, Work }
 import ./papers
-import ./state { AnswerKey, State, Timing }
+import ./state { AnswerKey, State }
 
 // Returns why a correction can't be sent now. The page asks this too, so it offers only what the
 // server would allow. The first row that matches wins.
@@ -22,6 +22,12 @@ pub table refusal(progress: Progress, has_lost_points: Bool, timing: Timing) -> 
 // The rules would all hold if everything were refused, so this claims that nobody is shut out.
 claim every progress: Progress {
   (refusal(progress, true, :in_time) is none) == (progress is :not_started | :sent_back)
+}
+
+// A student's outlook counts on just the corrections that have been sent, or wouldn't be refused.
+pub proof fn only_what_can_be_sent_counts(progress: Progress, timing: Timing) {
+  claim can_count(progress, timing)
+    == (progress is :waiting | :accepted or refusal(progress, true, timing) is none)
 }
 
 // All that NOTES.md asks of a correction, without going through `refusal`.

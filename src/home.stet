@@ -1,10 +1,10 @@
 // Someone's classes, each with its tests, newest first.
 import server/backend { Now, User }
-import ../share/scoring { Score }
+import ../share/scoring { Score, Timing }
 import ./access
 import ./account
 import ./exams { Stage }
-import ./papers { Timing }
+import ./papers
 import ./state { Exam, State }
 
 pub data SetExam {

@@ -1,7 +1,7 @@
 // One student's test, with its marks, its corrections and its score.
 import server/backend { Now, User }
 import ../share/points { ExactPoints, percent_of }
-import ../share/scoring { Answer, Score, Terms }
+import ../share/scoring { Answer, Score, Terms, Timing }
 import ./access
 import ./account
 import ../share/correction { Correction }
@@ -10,8 +10,6 @@ import ./roles { Actor }
 import ./roster
 import ./setup { Question, Setup }
 import ./state { AnswerKey, Exam, State }
-
-pub type Timing = state.Timing
 
 pub data PaperQuestion {
   question: Question,

@@ -11,6 +11,7 @@ import server/saved_state
 import server/store
 import ../share/points { Mark, whole }
 import ../share/correction { Correction, Round }
+import ../share/scoring { Timing }
 import ./access
 import ./roles { Actor, Role }
 import ./setup { Setup }
@@ -53,8 +54,6 @@ pub SeatIndexes is store.Indexes<(Text, Text), Seat> {
 pub type Stage = draft | open | closed
 
 pub data Exam { class_id: Text, setup: Setup, stage: Stage = :draft }
-
-pub type Timing = in_time | overdue | closed
 
 pub fn Exam.timing(self, now: Moment) -> Timing {
   claim (result is :closed) == (@stage != :open)
