@@ -26,7 +26,7 @@
 - Rounding down happens only on the total.
 - Recovery stops at the ceiling.
 - Recovery never lowers a score, even one that began above the ceiling.
-- A student is told that more corrections would add nothing exactly when that's true, and the reason that they're given is true.
+- A student is told that more corrections would add nothing exactly when that's true, and the reason that they're given is true. A correction that it's too late to send isn't counted on, there, at the desk or in the results.
 
 ### Corrections
 - Only the student writes their correction, and only for a question on which they lost points.

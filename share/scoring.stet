@@ -83,8 +83,9 @@ pub data Score {
   possible: Points,
   original: Points,
   recovered: Points,
-  hoped_for: Points,     // if the corrections that are waiting are accepted
-  best: Points,          // if every question is corrected
+  hoped_for: Points,   // if the corrections that are waiting are accepted
+  if_revised: Points,  // and those that were sent back are too
+  if_all_corrected: Points,
   ceiling: ExactPoints,  // as the teacher set it, so it may not be a whole point
   credit: ExactPoints,   // what's been earned, before the ceiling and rounding
 }
@@ -97,13 +98,18 @@ spec fn lost_if_waiting(answer: Answer) -> Int {
   if answer.progress is :waiting { answer.worth * 100 - answer.mark.units } else { 0 }
 }
 
-// What a paper adds up to. `accepted` and `waiting` are the points that were lost on the questions
-// whose corrections have got that far.
+spec fn lost_if_sent_back(answer: Answer) -> Int {
+  if answer.progress is :sent_back { answer.worth * 100 - answer.mark.units } else { 0 }
+}
+
+// What a paper adds up to. The last three are the points that were lost on the questions whose
+// corrections have got that far.
 data Totals {
   possible: Points = 0,
   original: Points = 0,
   accepted: Points = 0,
   waiting: Points = 0,
+  sent_back: Points = 0,
 }
 
 fn add_up(answers: [Answer]) -> Totals {
@@ -112,8 +118,10 @@ fn add_up(answers: [Answer]) -> Totals {
   claim result.original.units == answers.sum(answer => answer.mark.units)
   claim result.accepted.units == answers.sum(lost_if_accepted)
   claim result.waiting.units == answers.sum(lost_if_waiting)
-  claim result.original >= 0 and result.accepted >= 0 and result.waiting >= 0
-  claim result.original + result.accepted + result.waiting <= result.possible
+  claim result.sent_back.units == answers.sum(lost_if_sent_back)
+  claim result.original >= 0 and result.accepted >= 0
+  claim result.waiting >= 0 and result.sent_back >= 0
+  claim result.original + result.accepted + result.waiting + result.sent_back <= result.possible
   claim if answers.all(answer => answer.progress is :accepted) {
     result.original + result.accepted == result.possible
   }
@@ -124,6 +132,7 @@ fn add_up(answers: [Answer]) -> Totals {
     totals.original += answer.mark
     if answer.progress is :accepted { totals.accepted += answer.lost() }
     if answer.progress is :waiting { totals.waiting += answer.lost() }
+    if answer.progress is :sent_back { totals.sent_back += answer.lost() }
   }
 
   totals
@@ -135,8 +144,12 @@ pub fn Score.new(terms: Terms, answers: [Answer]) -> Score {
   claim result.recovered == terms.recover(sums.possible, sums.original, sums.accepted)
   claim result.hoped_for
     == terms.recover(sums.possible, sums.original, sums.accepted + sums.waiting)
-  claim result.best == terms.recover(sums.possible, sums.original, sums.possible - sums.original)
-  claim result.original <= result.recovered <= result.hoped_for <= result.best <= result.possible
+  claim result.if_revised
+    == terms.recover(sums.possible, sums.original, sums.accepted + sums.waiting + sums.sent_back)
+  claim result.if_all_corrected
+    == terms.recover(sums.possible, sums.original, sums.possible - sums.original)
+  claim result.original <= result.recovered <= result.hoped_for <= result.if_revised
+  claim result.if_revised <= result.if_all_corrected <= result.possible
   claim result.ceiling.units == sums.possible.units * terms.ceiling
   claim result.credit.units == sums.accepted.units * terms.share
 
@@ -145,22 +158,47 @@ pub fn Score.new(terms: Terms, answers: [Answer]) -> Score {
   claim result.recovered.units
     == max(result.original.units, min(exact_total, result.ceiling.units) / 10_000 * 100)
 
-  Totals { possible, original, accepted, waiting } = add_up(answers)
+  Totals { possible, original, accepted, waiting, sent_back } = add_up(answers)
   Score {
     possible,
     original,
     recovered: terms.recover(possible, original, accepted),
     hoped_for: terms.recover(possible, original, accepted + waiting),
-    best: terms.recover(possible, original, possible - original),
+    if_revised: terms.recover(possible, original, accepted + waiting + sent_back),
+    if_all_corrected: terms.recover(possible, original, possible - original),
     ceiling: percent_of(possible, terms.ceiling),
     credit: percent_of(accepted, terms.share),
   }
+}
+
+pub proof fn an_acceptance_earns_its_share(
+  terms: Terms,
+  answers: [Answer],
+  at: Int,
+  later: [Answer],
+) {
+  require 0 <= at < answers.size and answers[at].progress is :waiting
+  require later == answers.with_item_at(at, Answer { ..answers[at], progress: :accepted })
+
+  spec lost = answers[at].worth * 100 - answers[at].mark.units
+  claim Score(terms, later).credit.units == Score(terms, answers).credit.units + lost * terms.share
+
+  prove later.sum(lost_if_accepted) == answers.sum(lost_if_accepted) + lost
 }
 
 pub fn Score.gain(self) -> Points {
   claim result.units == @recovered.units - @original.units
 
   @recovered - @original
+}
+
+// The most that's still within reach.
+pub fn Score.best(self, timing: Timing) -> Points {
+  match timing {
+    :in_time => @if_all_corrected
+    :overdue => @if_revised
+    :closed => @hoped_for
+  }
 }
 
 // Why no correction could raise a score.
@@ -170,24 +208,26 @@ pub type Limit =
   | reached_ceiling
   | just_under_ceiling  // The next whole point is over it, as with 42 under a ceiling of 42.5.
   | no_whole_point_left
+  | out_of_time
 
 pub type Outlook =
   | can_gain
   | enough_waiting  // More would add nothing, as long as those that are waiting are accepted.
   | nothing_to_gain(Limit)
 
-pub fn Score.outlook(self) -> Outlook {
-  claim (result is :nothing_to_gain(_)) == (@best <= @recovered)
-  claim (result is :enough_waiting) == (@recovered < @best <= @hoped_for)
+pub fn Score.outlook(self, timing: Timing) -> Outlook {
+  claim (result is :nothing_to_gain(_)) == (@best(timing) <= @recovered)
+  claim (result is :enough_waiting) == (@recovered < @best(timing) <= @hoped_for)
 
-  if @best > @recovered {
-    return if @best > @hoped_for { :can_gain } else { :enough_waiting }
+  if @best(timing) > @recovered {
+    return if @best(timing) > @hoped_for { :can_gain } else { :enough_waiting }
   }
 
   :nothing_to_gain(@limit())
 }
 
 fn Score.limit(self) -> Limit {
+  if @if_all_corrected > @recovered { return :out_of_time }
   if @original == @possible { return :full_marks }
   if percent_of(@original, 100) >= @ceiling { return :began_at_ceiling }
   reached = percent_of(@recovered, 100)
@@ -198,8 +238,14 @@ fn Score.limit(self) -> Limit {
 
 // The reason that a student is given is true of their paper, and of the percentage that their
 // teacher set. If several are true, it's the first.
-pub proof fn the_reason_is_true(terms: Terms, answers: [Answer], score: Score, reason: Limit) {
-  require score == Score(terms, answers) and score.outlook() == :nothing_to_gain(reason)
+pub proof fn the_reason_is_true(
+  terms: Terms,
+  answers: [Answer],
+  score: Score,
+  timing: Timing,
+  reason: Limit,
+) {
+  require score == Score(terms, answers) and score.outlook(timing) == :nothing_to_gain(reason)
 
   // These are in ten-thousandths of a point.
   spec ceiling = score.possible.units * terms.ceiling
@@ -213,6 +259,9 @@ pub proof fn the_reason_is_true(terms: Terms, answers: [Answer], score: Score, r
   claim if reason is :reached_ceiling { original < ceiling and recovered == ceiling }
   claim if reason is :just_under_ceiling { recovered < ceiling < next_point }
   claim if reason is :no_whole_point_left { original + all_credit < next_point <= ceiling }
+  claim if reason is :out_of_time {
+    timing is not :in_time and next_point <= min(original + all_credit, ceiling)
+  }
 }
 
 // `later` is the same paper, after any corrections that there's still time for. A student who stops
@@ -229,7 +278,7 @@ pub proof fn the_outlook_is_true(terms: Terms, answers: [Answer], timing: Timing
   }
 
   spec score = Score(terms, answers)
-  spec outlook = score.outlook()
+  spec outlook = score.outlook(timing)
   spec in_the_end = Score(terms, later).recovered
   spec did_all_they_could = every at in 0..later.size {
     if can_count(answers[at].progress, timing) { later[at].progress is :accepted }
@@ -237,6 +286,28 @@ pub proof fn the_outlook_is_true(terms: Terms, answers: [Answer], timing: Timing
 
   claim if outlook is :nothing_to_gain(_) { in_the_end <= score.recovered }
   claim if outlook is :enough_waiting { in_the_end <= score.hoped_for }
-  claim if did_all_they_could { in_the_end == score.best }
+  claim if did_all_they_could { in_the_end == score.best(timing) }
   claim if did_all_they_could and outlook is :can_gain { in_the_end > score.hoped_for }
+
+  spec within_reach = answers.sum(answer => lost_if_it_can_count(answer, timing))
+  what_can_count(answers, timing)
+  prove later.sum(answer => answer.worth * 100) == answers.sum(answer => answer.worth * 100)
+  prove later.sum(answer => answer.mark.units) == answers.sum(answer => answer.mark.units)
+  prove later.sum(lost_if_accepted) <= within_reach
+  prove if did_all_they_could { later.sum(lost_if_accepted) == within_reach }
+}
+
+spec fn lost_if_it_can_count(answer: Answer, timing: Timing) -> Int {
+  if can_count(answer.progress, timing) { answer.worth * 100 - answer.mark.units } else { 0 }
+}
+
+proof fn what_can_count(answers: [Answer], timing: Timing) {
+  spec sent = answers.sum(lost_if_accepted) + answers.sum(lost_if_waiting)
+  claim answers.sum(answer => lost_if_it_can_count(answer, timing)) == match timing {
+    :in_time => answers.sum(answer => answer.worth * 100) - answers.sum(answer => answer.mark.units)
+    :overdue => sent + answers.sum(lost_if_sent_back)
+    :closed => sent
+  }
+
+  if answers.size > 0 { what_can_count(answers[..answers.size - 1], timing) }
 }

@@ -20,18 +20,19 @@ test "only an accepted correction earns anything" {
   expect score.original == 16
     and score.recovered == 17
     and score.hoped_for == 19
-    and score.best == 28
-  expect score.outlook() == :can_gain
+    and score.if_revised == 23
+    and score.if_all_corrected == 28
+  expect score.outlook(:in_time) == :can_gain
 }
 
 test "recovery stops at the ceiling" {
   score = scored([(10, :not_started), (6, :accepted)])
-  expect score.recovered == 17 and score.outlook() == :nothing_to_gain(:reached_ceiling)
+  expect score.recovered == 17 and score.outlook(:in_time) == :nothing_to_gain(:reached_ceiling)
 }
 
 test "a score that began above the ceiling stays where it was" {
   score = scored([(10, :not_started), (8.5, :accepted)])
-  expect score.recovered == 18.5 and score.outlook() == :nothing_to_gain(:began_at_ceiling)
+  expect score.recovered == 18.5 and score.outlook(:in_time) == :nothing_to_gain(:began_at_ceiling)
 }
 
 // Four of its five questions have full marks, and its ceiling is 42.5.
@@ -47,13 +48,14 @@ fn out_of_fifty(last_mark: Mark, progress: Progress) -> Score {
 
 test "a score that's just under the ceiling isn't said to be at it" {
   expect out_of_fifty(2, :not_started).ceiling == 42.5
-  expect out_of_fifty(each(2, 2.49), :not_started).outlook()
+  expect out_of_fifty(each(2, 2.49), :not_started).outlook(:in_time)
     == :nothing_to_gain(:just_under_ceiling)
-  expect out_of_fifty(2.5, :not_started).outlook() == :nothing_to_gain(:began_at_ceiling)
-  expect out_of_fifty(1.99, :not_started).outlook() == :can_gain
+  expect out_of_fifty(2.5, :not_started).outlook(:in_time) == :nothing_to_gain(:began_at_ceiling)
+  expect out_of_fifty(1.99, :not_started).outlook(:in_time) == :can_gain
 
   corrected = out_of_fifty(0, :accepted)
-  expect corrected.recovered == 42 and corrected.outlook() == :nothing_to_gain(:just_under_ceiling)
+  expect corrected.recovered == 42
+    and corrected.outlook(:in_time) == :nothing_to_gain(:just_under_ceiling)
 }
 
 test "rounding never takes away part of an original score" {
@@ -61,15 +63,28 @@ test "rounding never takes away part of an original score" {
 }
 
 test "the corrections that are waiting may be enough by themselves" {
-  expect scored([(10, :not_started), (5, :waiting), (8, :not_started)]).outlook() == :enough_waiting
-  expect scored([(10, :not_started), (5, :sent_back), (8, :not_started)]).outlook() == :can_gain
+  expect scored([(10, :not_started), (5, :waiting), (8, :not_started)]).outlook(:in_time)
+    == :enough_waiting
+  expect scored([(10, :not_started), (5, :sent_back), (8, :not_started)]).outlook(:in_time)
+    == :can_gain
 }
 
 test "half a point adds nothing, but two halves do" {
-  expect scored([(0, :accepted), (9, :not_started)]).outlook()
+  expect scored([(0, :accepted), (9, :not_started)]).outlook(:in_time)
     == :nothing_to_gain(:no_whole_point_left)
-  expect scored([(0, :accepted), (9, :not_started), (9, :not_started)]).outlook() == :can_gain
+  expect scored([(0, :accepted), (9, :not_started), (9, :not_started)]).outlook(:in_time)
+    == :can_gain
 }
 
-expect scored([(10, :not_started)]).outlook() == :nothing_to_gain(:full_marks)
+test "after the deadline only revisions can add anything, and after closing only what's waiting" {
+  begun = scored([(6, :waiting), (2, :sent_back), (0, :not_started)])
+  expect Timing.all.map(timing => begun.best(timing)) == [19, 14, 10]
+  expect begun.outlook(:overdue) == :can_gain and begun.outlook(:closed) == :enough_waiting
+
+  late = each(Timing.overdue, Timing.closed)
+  expect scored([(0, :not_started)]).outlook(late) == :nothing_to_gain(:out_of_time)
+  expect scored([(9, :not_started)]).outlook(late) == :nothing_to_gain(:began_at_ceiling)
+}
+
+expect scored([(10, :not_started)]).outlook(:in_time) == :nothing_to_gain(:full_marks)
 expect scored([]).recovered == 0

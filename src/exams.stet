@@ -1,6 +1,7 @@
 // Setting up a test, handing it back and closing it.
 import calls { Edit, Seen }
-import server/backend { Tx, User }
+import server/backend { Now, Tx, User }
+import ../share/scoring { Timing }
 import ./access
 import ./marks
 import ./setup { Setup, only_worths_matter }
@@ -14,17 +15,22 @@ pub data ExamDetails {
   class_name: Text,
   setup: Setup,
   stage: Stage,
+  timing: Timing,
   has_corrections: Bool,
 }
 
-export query show(user: User, db: State, id: Text) -> ExamDetails {
-  Exam { class_id, setup, stage } = access.taught_exam(db, user, id)
+export query show(user: User, db: State, now: Now, id: Text) -> ExamDetails {
+  claim if succeeds { db.exams.get(id)?.timing(now) == result.timing }
+
+  exam = access.taught_exam(db, user, id)
+  Exam { class_id, setup, stage } = exam
   ExamDetails {
     id,
     class_id,
     class_name: access.taught_class(db, user, class_id).name,
     setup,
     stage,
+    timing: exam.timing(now),
     has_corrections: db.has_corrections(user, id),
   }
 }

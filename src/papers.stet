@@ -111,6 +111,13 @@ pub proof fn a_question_earns_once(
     now.credit.units
       == was.credit.units + (answer.worth * 100 - answer.mark.units) * setup.terms.share
   }
+
+  scoring.an_acceptance_earns_its_share(
+    setup.terms,
+    saved_answers(before, key.0, key.1),
+    at,
+    saved_answers(after, key.0, key.1),
+  )
 }
 
 // ## Reading one
@@ -118,6 +125,7 @@ pub proof fn a_question_earns_once(
 export query mine(user: User, db: State, now: Now, exam_id: Text) -> Paper {
   claim succeeds == db.has_been_handed_back(exam_id, user.id)
   claim if succeeds { result.is_as_saved(db, exam_id, user.id) }
+  claim if succeeds { db.exams.get(exam_id)?.timing(now) == result.timing }
 
   paper(db, user, now, exam_id, access.taken_exam(db, user, exam_id), user.id)
 }

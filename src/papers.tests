@@ -121,6 +121,26 @@ test "a student is told when what they've sent would reach the ceiling" with tes
   })
 }
 
+test "once time is up, a student is told what their waiting corrections would give" with test_tabs {
+  play(() => {
+    class = Classroom()
+    id = class.hand_back_quiz()
+    class.change_setup(id, setup => { setup.deadline = Clock.now() + 1m })
+    class.ann.send(sending(id, 4))
+    wait(2m)
+    tab = class.ann.open_tab("/papers/{id}")
+    expect tab.texts(css(".advice")) == [
+      "The deadline has passed. If what you've sent is accepted, you'll have 27, and further corrections would add nothing.",
+    ]
+
+    class.set_stage(id, :closed)
+    wait(3s)
+    expect tab.texts(css(".advice")) == [
+      "Your teacher has closed corrections for this test. If what you've sent is accepted, you'll have 27.",
+    ]
+  })
+}
+
 test "an open screen stops offering corrections at the deadline" with test_tabs {
   play(() => {
     class = Classroom()

@@ -64,24 +64,34 @@ pub fn students_paper(
   proof_only(identical(first, second))
 }
 
-pub fn desk_detail(one: State, other: State, user: User, key: AnswerKey) -> ProofOnly<Bool>
-    fails nothing {
+pub fn desk_detail(
+  one: State,
+  other: State,
+  user: User,
+  now: Now,
+  key: AnswerKey,
+) -> ProofOnly<Bool> fails nothing {
   proved require one.differs_only_in_others_work(other, user)
   claim result
 
   proof same_work(one, other, user, key.0, key.1)
-  first = outcome(() => reviews.show(user, one, key.0, key.1, key.2))
-  second = outcome(() => reviews.show(user, other, key.0, key.1, key.2))
+  first = outcome(() => reviews.show(user, one, now, key.0, key.1, key.2))
+  second = outcome(() => reviews.show(user, other, now, key.0, key.1, key.2))
   proof_only(identical(first, second))
 }
 
-pub fn exam_details(one: State, other: State, user: User, exam_id: Text) -> ProofOnly<Bool>
-    fails nothing {
+pub fn exam_details(
+  one: State,
+  other: State,
+  user: User,
+  now: Now,
+  exam_id: Text,
+) -> ProofOnly<Bool> fails nothing {
   proved require one.differs_only_in_others_work(other, user)
   claim result
 
-  first = outcome(() => exams.show(user, one, exam_id))
-  second = outcome(() => exams.show(user, other, exam_id))
+  first = outcome(() => exams.show(user, one, now, exam_id))
+  second = outcome(() => exams.show(user, other, now, exam_id))
   proof_only(identical(first, second))
 }
 

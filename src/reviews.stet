@@ -1,9 +1,9 @@
 // The teacher's desk, where each correction is accepted or sent back.
 import calls { Seen }
-import server/backend { Tx, User }
+import server/backend { Now, Tx, User }
 import ../share/correction { Correction, Note, Review, Verdict }
 import ../share/points { Points }
-import ../share/scoring { Answer, Score }
+import ../share/scoring { Answer, Score, Timing }
 import ./access
 import ./account
 import ./papers
@@ -30,7 +30,7 @@ pub data Detail {
   correction: Correction,
   score: Score,
   if_accepted: Points,
-  is_closed: Bool,
+  timing: Timing,
 }
 
 export query count(user: User, db: State) -> Int { access.waiting_keys(db, user).size }
@@ -55,7 +55,7 @@ fn summary(db: State, user: User, key: AnswerKey) -> Waiting? {
   }
 }
 
-spec fn Detail.is_as_saved(self, db: State, key: AnswerKey) -> Bool {
+spec fn Detail.is_as_saved(self, db: State, now: Moment, key: AnswerKey) -> Bool {
   (exam_id, student_id, question_id) = key
   setup = db.exams.get(exam_id)?.setup else return false
   at = setup.questions.find_where(question => question.id == question_id) else return false
@@ -65,11 +65,13 @@ spec fn Detail.is_as_saved(self, db: State, key: AnswerKey) -> Bool {
     and db.saved_correction(key) == @correction
     and papers.saved_score(db, exam_id, student_id) == @score
     and @if_accepted == Score(setup.terms, once_accepted).recovered
+    and db.exams.get(exam_id)?.timing(now) == @timing
 }
 
 export query show(
   user: User,
   db: State,
+  now: Now,
   exam_id: Text,
   student_id: Text,
   question_id: Int,
@@ -79,15 +81,18 @@ export query show(
       and db.exams.get(exam_id)?.setup.question(question_id) is not none
       and db.has_every_mark(exam_id, student_id)
       and db.saved_correction((exam_id, student_id, question_id)) is not none)
-  claim if succeeds { result.is_as_saved(db, (exam_id, student_id, question_id)) }
+  claim if succeeds {
+    result.is_as_saved(db, now, (exam_id, student_id, question_id))
+  }
 
-  detail(db, user, (exam_id, student_id, question_id)) else fail calls.not_found(no_such_correction)
+  detail(db, user, now, (exam_id, student_id, question_id))
+    else fail calls.not_found(no_such_correction)
 }
 
 const no_such_correction = "That correction hasn't been sent."
 
-fn detail(db: State, user: User, key: AnswerKey) -> Detail? {
-  claim if succeeds and result is some(found) { found.is_as_saved(db, key) }
+fn detail(db: State, user: User, now: Moment, key: AnswerKey) -> Detail? {
+  claim if succeeds and result is some(found) { found.is_as_saved(db, now, key) }
 
   (exam_id, student_id, question_id) = key
   exam = access.taught_exam(db, user, exam_id)
@@ -102,7 +107,7 @@ fn detail(db: State, user: User, key: AnswerKey) -> Detail? {
     correction: try db.correction(user, key),
     score: Score(exam.setup.terms, answers),
     if_accepted: Score(exam.setup.terms, once_accepted).recovered,
-    is_closed: exam.stage is :closed,
+    timing: exam.timing(now),
   }
 }
 

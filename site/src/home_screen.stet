@@ -98,13 +98,16 @@ view TakenTile(exam: TakenExam) {
           <span class="badge warning">"{exam.to_revise} to revise"</span>
         }
         if exam.waiting > 0 { <span class="badge">"{exam.waiting} waiting"</span> }
-        match (score.outlook(), exam.timing) {
-          (:nothing_to_gain(_), _) => <span class="badge success">"Nothing more to earn"</span>
+        match (score.outlook(exam.timing), exam.timing) {
+          (:nothing_to_gain(limit), _) if limit is not :out_of_time => <span class="badge success">
+            "Nothing more to earn"
+          </span>
           (_, :closed) => <span class="badge">"Closed"</span>
           (_, :overdue) => <span class="badge">"Deadline passed"</span>
           (:enough_waiting, :in_time) => <span class="badge success">"Enough sent"</span>
-          (:can_gain, :in_time) => {
-            <span class="badge primary">"{with_points(score.best - score.recovered)} to earn"</span>
+          (_, :in_time) => {
+            left = score.best(exam.timing) - score.recovered
+            <span class="badge primary">"{with_points(left)} to earn"</span>
             <Due deadline={exam.deadline}/>
           }
         }

@@ -54,7 +54,8 @@ view PaperBody(paper: Paper, children: view()) {
 }
 
 view Advice(paper: Paper, score: Score) {
-  live is_settled = score.outlook() is not :can_gain
+  // Running out of time isn't shown as a success.
+  live is_settled = score.outlook(:in_time) is not :can_gain
 
   <p class="alert advice" class.success={@is_settled} class.primary={not @is_settled} role="status">
     <Icon name={if @is_settled { icons.circle_check } else { icons.info }}/>
@@ -64,7 +65,10 @@ view Advice(paper: Paper, score: Score) {
 
 fn advice(paper: Paper, score: Score) -> Text {
   no_more = "so further corrections would add nothing"
-  match (score.outlook(), paper.timing) {
+  best = score.best(paper.timing)
+  if_accepted = "If what you've sent is accepted, you'll have {plain(best)}"
+  closed = "Your teacher has closed corrections for this test."
+  match (score.outlook(paper.timing), paper.timing) {
     (:nothing_to_gain(:full_marks), _) => "Full marks! There's nothing to correct."
     (:nothing_to_gain(:began_at_ceiling), _) =>
       "You began at or above the ceiling, {no_more}. You keep all of your score."
@@ -73,11 +77,17 @@ fn advice(paper: Paper, score: Score) -> Text {
       "The next whole point is over the ceiling of {plain(score.ceiling)}, {no_more}."
     (:nothing_to_gain(:no_whole_point_left), _) =>
       "You've earned back every whole point that you can, {no_more}."
-    (:enough_waiting, _) => "If what you've sent is accepted, you'll have {plain(score.best)}, and further corrections would add nothing."
-    (:can_gain, :closed) => "Your teacher has closed corrections for this test."
+    (:enough_waiting, :in_time) => "{if_accepted}, and further corrections would add nothing."
+    (:enough_waiting, :overdue) =>
+      "The deadline has passed. {if_accepted}, and further corrections would add nothing."
+    (:enough_waiting, :closed) => "{closed} {if_accepted}."
+    (_, :closed) => closed
+    (:nothing_to_gain(:out_of_time), _) =>
+      "The deadline has passed. Further corrections would add nothing."
     (:can_gain, :overdue) =>
       "The deadline has passed. You can only revise corrections that are sent back."
-    (:can_gain, :in_time) => "You can still earn back {with_points(score.best - score.recovered)}, for a score of {plain(score.best)}."
+    (:can_gain, :in_time) =>
+      "You can still earn back {with_points(best - score.recovered)}, for a score of {plain(best)}."
   }
 }
 

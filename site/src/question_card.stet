@@ -46,7 +46,7 @@ pub view QuestionCard(paper: Paper, item: PaperQuestion) {
 }
 
 fn offer(paper: Paper, item: PaperQuestion) -> Text {
-  match paper.score?.outlook() {
+  match paper.score?.outlook(paper.timing) {
     some(:can_gain) => "{with_points(item.credit)} toward your total"
     some(:enough_waiting) => "Not needed, if what you've sent is accepted"
     else => "For practice only"

@@ -5,7 +5,7 @@ import fields
 import icons { Icon }
 import extra/data_table
 import ../../share/points { Points, as_percent, plain }
-import ../../share/scoring { Score }
+import ../../share/scoring { Score, Timing }
 import ../../src/exams { ExamDetails }
 import ../../src/results { StudentResult }
 import ./score_views { ScoreBar, ScoreLegend }
@@ -51,7 +51,7 @@ pub view ResultsTable(exam: ExamDetails, outcomes: List<StudentResult>) {
     is_paged: false,
   )
 
-  if not @scores.is_empty() { <Averages scores={@scores}/> }
+  if not @scores.is_empty() { <Averages scores={@scores} timing={exam.timing}/> }
   <div class="row">
     <data_table.Search table={@table} label="Find a student"/>
     <button class="end" on.click={Files.download(gradebook(exam.setup.title, outcomes))}>
@@ -98,7 +98,7 @@ fn corrections_line(outcome: StudentResult) -> Text {
   if outcome.waiting > 0 { "{outcome.waiting} waiting, {accepted}" } else { accepted }
 }
 
-view Averages(scores: List<Score>) {
+view Averages(scores: List<Score>, timing: Timing) {
   possible = scores.sum(score => score.possible)
 
   <dl class="stats">
@@ -113,7 +113,7 @@ view Averages(scores: List<Score>) {
     <div><dt>"Points earned back"</dt><dd>{plain(scores.sum(score => score.gain()))}</dd></div>
     <div>
       <dt>"Could gain more"</dt>
-      <dd>"{scores.count(score => score.best > score.recovered)} of {scores.size}"</dd>
+      <dd>"{scores.count(score => score.best(timing) > score.recovered)} of {scores.size}"</dd>
     </div>
   </dl>
 }

@@ -71,7 +71,7 @@ view DecisionForm(detail: Detail) {
         <button type="button" class="small" on.click={await add_phrase(phrase)}>{phrase}</button>
       }
     </div>
-    if detail.is_closed {
+    if detail.timing is :closed {
       <p class="alert warning">
         "This test is closed, so they can't revise this unless you reopen it."
       </p>
@@ -90,7 +90,7 @@ fn effect(detail: Detail) -> Text {
   now = plain(detail.score.recovered)
   if detail.if_accepted > detail.score.recovered {
     "Accepting raises their score from {now} to {plain(detail.if_accepted)}."
-  } else if detail.score.best > detail.score.recovered and detail.answer.lost() > 0 {
+  } else if detail.score.best(detail.timing) > detail.score.recovered and detail.answer.lost() > 0 {
     "Their score stays at {now}, but this counts toward the next whole point."
   } else {
     "This adds nothing. Their score stays at {now}."
