@@ -109,3 +109,19 @@ test "a slip in a cell is explained, and isn't saved" with test_tabs {
     expect anns_marks(class, id) == ["", "", "", ""]
   })
 }
+
+test "points that are lost in an outage aren't called saved once the next ones are" with test_tabs {
+  play(() => {
+    class = Classroom()
+    id = class.add_quiz()
+    class.enter(id, class.ann_id, [1, 1, 1, 1])
+    tab = open_sheet(class, id)
+    tab.set_network(:offline)
+    press_each(tab, "4 tab")
+    wait(35s)
+    tab.set_network(:ok)
+    press_each(tab, "7 tab")
+    expect anns_marks(class, id) == ["1", "7", "1", "1"]
+    expect tab.is_visible("1 of 2 entered · 1 not saved")
+  })
+}
