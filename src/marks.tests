@@ -125,3 +125,36 @@ test "points that are lost in an outage aren't called saved once the next ones a
     expect tab.is_visible("1 of 2 entered · 1 not saved")
   })
 }
+
+type Trouble = no_trouble | too_many_points | outage | lost_replies | changed_elsewhere
+
+test "whatever goes wrong, each entry is either saved or listed as not saved" with test_tabs {
+  set_time_limit(3m)
+  trouble = each(Trouble.all)
+  play(() => {
+    class = Classroom()
+    id = class.add_quiz()
+    tab = open_sheet(class, id)
+    typed = if trouble is :too_many_points { "6" } else { "4" }
+    tab.set_network(match trouble {
+      :outage => :offline
+      :lost_replies => :lost_reply(3)
+      :changed_elsewhere => :lost_request(1)
+      else => :ok
+    })
+
+    press_each(tab, "{typed} tab")
+    if trouble is :changed_elsewhere { class.mend_anns(id, 1, none, 2) }
+    wait(35s)
+    tab.set_network(:ok)
+
+    // Neither a later entry nor a look at another part of the screen may hide what happened.
+    press_each(tab, "7 tab")
+    tab.click("Results")
+    tab.click("Enter points")
+    is_saved = anns_marks(class, id)[0] == typed
+    expect is_saved == (trouble is :no_trouble | :lost_replies)
+    expect tab.is_visible("0 of 2 entered · Saved") == is_saved
+    expect tab.is_visible("ann, question 1: {typed}") != is_saved
+  })
+}
