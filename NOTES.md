@@ -41,6 +41,7 @@
 - A test has 1 to 100 questions, each worth 1 to 1,000 whole points. A student's points may have two decimal places.
 - A correction that was sent back can be revised after the deadline, until the teacher closes the test. One that's waiting can't be edited.
 - The teacher can decide on waiting corrections after the deadline, and after closing.
+- Points that are refused, or that can't reach the server, are listed under the sheet to try again or discard. A reload forgets them.
 - The teacher can mend a student's points at any time, and the recovered score follows.
 - Removing a question removes the points entered for it. A question can't be made worth less than a student in the class has on it.
 - A student who is removed from a class drops out of its results and the review desk. Their work comes back if they join again, which the old code allows until the teacher changes it.

@@ -123,6 +123,10 @@ test "points that are lost in an outage aren't called saved once the next ones a
     press_each(tab, "7 tab")
     expect anns_marks(class, id) == ["1", "7", "1", "1"]
     expect tab.is_visible("1 of 2 entered · 1 not saved")
+
+    tab.click("Try again")
+    expect anns_marks(class, id) == ["4", "7", "1", "1"]
+    expect tab.is_visible("1 of 2 entered · Saved") and not tab.is_visible("Try again")
   })
 }
 
@@ -156,5 +160,32 @@ test "whatever goes wrong, each entry is either saved or listed as not saved" wi
     expect is_saved == (trouble is :no_trouble | :lost_replies)
     expect tab.is_visible("0 of 2 entered · Saved") == is_saved
     expect tab.is_visible("ann, question 1: {typed}") != is_saved
+  })
+}
+
+test "a paste with one slip can be mended and tried again, or discarded" with test_tabs {
+  play(() => {
+    class = Classroom()
+    id = class.add_quiz()
+    tab = open_sheet(class, id)
+    tab.paste(css("[role=grid]"), "55\t2\t3\t4\n")
+    expect tab.is_visible("0 of 2 entered · 4 not saved")
+    press_each(tab, "enter backspace 5 enter")
+    expect tab.is_visible("0 of 2 entered · 3 not saved")
+    is_wanted = each(true, false)
+    tab.click(if is_wanted { "Try again" } else { "Discard them" })
+    expect anns_marks(class, id).join(",") == (if is_wanted { "5,2,3,4" } else { "5,,," })
+    expect not tab.has_text(css("main"), "not saved")
+  })
+}
+
+test "quick presses of Enter down a column aren't taken for a double press" with test_tabs {
+  play(() => {
+    class = Classroom()
+    id = class.add_quiz()
+    tab = open_sheet(class, id)
+    press_each(tab, "4 enter 3 enter")
+    expect class.tess.send(Server.marks.sheet(id)).rows.map(row => row.marks[0])
+      == [Mark.of(4), Mark.of(3)]
   })
 }

@@ -6,6 +6,7 @@ import ../../share/points { Mark, Points, plain }
 import ../../src/marks { Entry, Sheet, SheetRow }
 import ../../src/roster { Student }
 import ../../src/setup { Question }
+import ./failed_entries { FailedEntries }
 import ./score_cells { Cells }
 
 // `total` is none until every cell is filled in.
@@ -72,6 +73,7 @@ pub view ScoreSheet(exam_id: Text, sheet: Sheet) {
   live unsaved = Server.marks.enter.pending
     .filter(call => call.args.exam_id == exam_id)
     .flat_map(call => call.args.entries)
+  live failed = failed_entries.on_sheet(exam_id, sheet)
   live rows = sheet.rows.map(row => GridRow(with_entries(row, sheet.questions, @unsaved)))
   live columns = columns_for(sheet.questions)
   live table = data_table.table(@rows, row => row.student.id, @columns, is_paged: false)
@@ -80,14 +82,14 @@ pub view ScoreSheet(exam_id: Text, sheet: Sheet) {
 
   fn save(changes: [grid.Edit<GridRow>]) {
     entries = changes.flat_map(change => entries_in(change, sheet.questions))
-    if not entries.is_empty() { Server.marks.enter(exam_id, entries) }
+    if not entries.is_empty() { failed_entries.send(exam_id, entries) }
   }
 
   <div class="row muted">
     <p>"Type the points that each student earned, or paste them from a spreadsheet."</p>
     <p class="end" role="status">
       "{@rows.count(row => row.total is not none)} of {@rows.size} entered · "
-      if @unsaved.is_empty() { "Saved" } else { "Saving…" }
+      if not @unsaved.is_empty() { "Saving…" } else if @failed.is_empty() { "Saved" } else { "{@failed.size} not saved" }
     </p>
   </div>
   <div class="card">
@@ -114,4 +116,7 @@ pub view ScoreSheet(exam_id: Text, sheet: Sheet) {
       }
     </grid.Grid>
   </div>
+
+  // This goes below the grid, so that it can't move a cell that's about to be clicked.
+  if not @failed.is_empty() { <FailedEntries exam_id={exam_id} failed={@failed}/> }
 }
