@@ -1,5 +1,6 @@
 import test_tabs { BrowserTab, css }
 import server/scenarios { wait }
+import ./account { joined }
 import ./classroom { Classroom }
 import ./main { play }
 import ./people { invited }
@@ -187,5 +188,33 @@ test "quick presses of Enter down a column aren't taken for a double press" with
     press_each(tab, "4 enter 3 enter")
     expect class.tess.send(Server.marks.sheet(id)).rows.map(row => row.marks[0])
       == [Mark.of(4), Mark.of(3)]
+  })
+}
+
+// Ann and Bo are still the first two.
+fn class_of_sixteen() -> Classroom {
+  class = Classroom()
+  for number in 0..14 {
+    joined("student{number}").send(Server.roster.join(class.code()))
+  }
+
+  class
+}
+
+// Returns the rows that have points for the first question.
+fn rows_begun(class: Classroom, exam_id: Str) -> List<Text> {
+  rows = class.tess.send(Server.marks.sheet(exam_id)).rows
+  rows.filter(row => row.marks[0] is not none).map(row => row.student.name)
+}
+
+test "on a sheet that's taller than the window, points go to the student who was clicked"
+    with test_tabs {
+  play(() => {
+    class = class_of_sixteen()
+    id = class.add_quiz()
+    tab = class.tess.open_tab("/tests/{id}")
+    tab.click(css("td[id$='-0-1']"))
+    press_each(tab, "4 enter")
+    expect rows_begun(class, id) == ["ann"]
   })
 }
