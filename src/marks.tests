@@ -218,3 +218,29 @@ test "on a sheet that's taller than the window, points go to the student who was
     expect rows_begun(class, id) == ["ann"]
   })
 }
+
+test "in any window, a cell stays under the pointer that presses it" with test_tabs {
+  set_time_limit(2m)
+  play(() => {
+    class = class_of_sixteen()
+    tab = class.tess.open_tab("/tests/{class.add_quiz()}")
+    for (width, height) in [(1920, 1000), (1366, 650), (500, 800)] {
+      tab.resize(width, height)
+      for row in [0, 3] {
+        tab.click(css("h1"))  // This takes the focus from the grid, and scrolls to the top.
+        cell = css("td[id$='-{row}-1']")
+        place = tab.bounding_box(cell)
+        tab.point_at(cell, 10, 10)
+        tab.pointer_down()
+        tab.pointer_up()
+        expect tab.bounding_box(cell) == place
+        expect tab.attribute(css("[role=grid]"), "aria-activedescendant")
+          == tab.attribute(cell, "id")
+      }
+    }
+
+    // The keys still bring a cell into view.
+    for _ in 0..12 { tab.press("down") }
+    expect tab.bounding_box(css("td[id$='-15-1']")).y < 780
+  })
+}
