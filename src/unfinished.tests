@@ -1,5 +1,5 @@
 // What someone has written, and not yet saved.
-import test_tabs { css }
+import test_tabs { BrowserTab, css }
 import server/scenarios { wait }
 import ./classroom { Classroom, sending }
 import ./main { play }
@@ -25,5 +25,68 @@ test "a note is still there after a look at another correction" with test_tabs {
     expect tab.value("Note to the student") == ""
     tab.click(css(".pile b", text: "ann"))
     expect tab.value("Note to the student") == "Only for Ann"
+  })
+}
+
+// Each form in which someone may write at length.
+table Form   | field: Str {
+  correction | "Your new solution"
+  note       | "Note to the student"
+  new_test   | "Topic in row 6"
+  settings   | "Topic in row 5"
+}
+
+// The last two are typed in a row that has been added.
+fn Form.begin(self, class: Classroom) -> BrowserTab {
+  id = quiz_with_two_waiting(class)
+  tab = match self {
+    :correction => class.ann.open_tab("/papers/{id}")
+    :note => class.tess.open_tab("/desk")
+    :new_test => class.tess.open_tab("/classes/{class.id}/new-test")
+    :settings => class.tess.open_tab("/tests/{class.add_quiz()}")
+  }
+
+  @show(tab)
+  if self is :new_test | :settings { tab.click("Add a question") }
+  tab
+}
+
+fn Form.show(self, tab: BrowserTab) {
+  match self {
+    :correction => tab.click("Correct question 2")
+    :note => tab.click(css(".pile b", text: "bo"))
+    :new_test => {}
+    :settings => tab.click("Settings")
+  }
+}
+
+fn Form.hide(self, tab: BrowserTab) {
+  match self {
+    :correction => tab.click("Finish later")
+    :note => tab.click(css(".pile b", text: "ann"))
+    :new_test => {}
+    :settings => tab.click("Questions")
+  }
+}
+
+type Detour = same_screen | other_screen | reload
+
+test "every long form keeps what's written in it through every detour" with test_tabs {
+  set_time_limit(3m)
+  (written_in, detour) = (each(Form.all), each(Detour.all))
+  play(() => {
+    tab = written_in.begin(Classroom())
+    tab.type(written_in.field, "Half a thought")
+    match detour {
+      :same_screen => written_in.hide(tab)
+      :other_screen => {
+        tab.click("Earn It Back")
+        tab.back()
+      }
+      :reload => tab.reload()
+    }
+
+    written_in.show(tab)
+    expect tab.value(written_in.field) == "Half a thought"
   })
 }
