@@ -10,7 +10,10 @@ pub action send(exam_id: Text, entries: List<Entry>) {
   overlap if running
 
   await Server.marks.enter(exam_id, entries) catch error {
-    for entry in entries { @typed[(exam_id, entry.student_id, entry.question_id)] = entry.now }
+    for entry in entries {
+      @typed[(exam_id, entry.student_id, entry.question_id)] = entry.now
+    }
+
     fail error
   }
 
@@ -18,7 +21,9 @@ pub action send(exam_id: Text, entries: List<Entry>) {
 }
 
 fn forget(exam_id: Str, entries: [Entry]) {
-  for entry in entries { _ = @typed.swap_remove((exam_id, entry.student_id, entry.question_id)) }
+  for entry in entries {
+    _ = @typed.swap_remove((exam_id, entry.student_id, entry.question_id))
+  }
 }
 
 // `entry` would put what was typed over what the sheet now shows.

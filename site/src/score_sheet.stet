@@ -89,7 +89,13 @@ pub view ScoreSheet(exam_id: Text, sheet: Sheet) {
     <p>"Type the points that each student earned, or paste them from a spreadsheet."</p>
     <p class="end" role="status">
       "{@rows.count(row => row.total is not none)} of {@rows.size} entered · "
-      if not @unsaved.is_empty() { "Saving…" } else if @failed.is_empty() { "Saved" } else { "{@failed.size} not saved" }
+      if not @unsaved.is_empty() {
+        "Saving…"
+      } else if @failed.is_empty() {
+        "Saved"
+      } else {
+        "{@failed.size} not saved"
+      }
     </p>
   </div>
   <div class="card">
