@@ -48,6 +48,6 @@
 - A test with no corrections can be hidden again, or deleted with its points. A deadline can't be set in the past.
 - Averages count only the papers whose points are all entered. The others are blank in the download.
 - Anyone can change their own name, so the roster and the points sheet also show each student's confirmed address.
-- An unfinished correction is kept on the student's device, for their account, until they send it.
+- An unfinished correction, note or test is kept on its writer's device, for their account, until it's sent or discarded.
 - A class can be deleted only while it has no tests.
 - A teacher who is made a student loses their classes until they're a teacher again.

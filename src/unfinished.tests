@@ -90,3 +90,18 @@ test "every long form keeps what's written in it through every detour" with test
     expect tab.value(written_in.field) == "Half a thought"
   })
 }
+
+test "a note or a new test that's been saved doesn't come back as a draft" with test_tabs {
+  written_in = each(Form.note, Form.new_test)
+  play(() => {
+    tab = written_in.begin(Classroom())
+    address = tab.address()
+    tab.type(written_in.field, "A whole thought")
+    if written_in is :new_test { tab.type("Test name", "Circles") }
+    tab.set_network(each(:ok, :lost_reply(1)))
+    tab.click(if written_in is :note { "Send back" } else { "Create test" })
+    wait(5s)
+    tab.visit(address)
+    expect not tab.screen().contains("A whole thought")
+  })
+}

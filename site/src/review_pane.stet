@@ -1,6 +1,7 @@
 // One correction on the desk, and the teacher's decision about it.
 import calls
-import form_state
+import drafts
+import editing { Draft }
 import icons { Icon }
 import widgets/toasts
 import ../../share/correction { Note, Verdict }
@@ -44,11 +45,12 @@ const quick_notes: List<Text> = [
 ]
 
 view DecisionForm(detail: Detail) {
-  live decision = calls.deciding_on(detail.waiting.submission)
-  var typed = ""
+  live sent = detail.waiting.submission
+  live decision = calls.deciding_on(@sent)
+  var draft = Draft<Note>.blank()
 
   fn add_phrase(phrase: Str) {
-    await form_state.enter("decision", "note", "{@typed} {phrase}".trim())
+    editing.enter(edit @draft, "{@draft.text()} {phrase}".trim())
   }
 
   fn decide(verdict: Verdict, note: Note) {
@@ -57,18 +59,23 @@ view DecisionForm(detail: Detail) {
     toasts.show(if verdict is :accepted { "Accepted {about}" } else { "Sent back {about}" })
   }
 
-  <form id="decision" class="decision" on.submit={await decide(form)}>
+  <form
+    class="decision"
+    edits={edit @draft}
+    key={@sent}
+    on.submit={
+      await decide(form)
+      form.reset()
+    }
+  >
     <label>
       "Note to the student"
-      <textarea
-        name="note"
-        placeholder="Needed if you send it back"
-        on.input={@typed = value}
-      ></textarea>
+      <textarea name="note" value={edit @draft} placeholder="Needed if you send it back"></textarea>
     </label>
+    <drafts.Autosave name="note {@sent.exam_id} {@sent.student_id} {@sent.question_id} {@sent.attempt}"/>
     <div class="row quick-notes">
       for phrase in quick_notes {
-        <button type="button" class="small" on.click={await add_phrase(phrase)}>{phrase}</button>
+        <button type="button" class="small" on.click={add_phrase(phrase)}>{phrase}</button>
       }
     </div>
     if detail.timing is :closed {

@@ -1,4 +1,5 @@
 // The forms that set up a new test, and change one.
+import drafts
 import editing { Draft }
 import icons { Icon }
 import router
@@ -25,6 +26,7 @@ view NewExamScreen(class_id: Text) at "/classes/{class_id}/new-test" in Shell {
       router.push("/tests/{id}")
     }
   >
+    <drafts.Autosave name="new test"/>
     <SetupFields draft={edit @draft}>
       <button class="primary">"Create test"</button>
       <p class="muted">"Students won't see it until you hand it back."</p>
@@ -54,6 +56,7 @@ pub view SetupEditor(exam: ExamDetails) {
         "If you remove a question, the points that you've entered for it go too."
       }
     </p>
+    <drafts.Autosave name="settings"/>
     <SetupFields draft={edit @draft} are_points_fixed={exam.has_corrections}>
       <div class="row">
         <button class="primary">"Save changes"</button>
