@@ -4,6 +4,7 @@ import server/scenarios { becomes_true, kill, start, wait }
 import ./classroom { Classroom, sending }
 import ./main { play }
 import ./papers { write_correction }
+import ./setup { Label }
 
 with scenarios
 
@@ -281,5 +282,26 @@ test "once time is up, nobody is promised points from a question that can't be c
     expect tess.is_visible("This adds nothing. Their score stays at 32.")
     tess.visit("/tests/{id}")
     expect tess.texts(css(".stats dd")).last() == "0 of 1"
+  })
+}
+
+// Bo sends all four questions, the last one first. Returns them as the desk lists them by question.
+fn desk_order(labels: [Label]) -> List<Text> {
+  class = Classroom()
+  id = class.add_quiz()
+  class.enter(id, class.bo_id, [0, 0, 0, 0])
+  class.change_setup(id, setup => {
+    setup.questions.reverse()  // so that their ids are out of order too
+    for at, label in labels { setup.questions[at].label = label }
+  })
+
+  class.set_stage(id, :open)
+  for question_id in 1..=4 { class.bo.send(sending(id, question_id)) }
+  class.tess.open_tab("/desk?by_question=true").texts(css(".pile .badge"))
+}
+
+test "by question, the desk has 1a and 1b before 2" with test_tabs {
+  play(() => {
+    expect desk_order(["1a", "1b", "2", "10"]) == ["Q1a", "Q1b", "Q2", "Q10"]
   })
 }
