@@ -1,5 +1,6 @@
 // The review desk, which has the corrections that are waiting in all of a teacher's classes.
 import icons { Icon }
+import extra/text_order
 import widgets/relative_time { RelativeTime }
 import ../../src/reviews { Submission, Waiting }
 import ./layout { Shell }
@@ -57,9 +58,8 @@ view DeskScreen(edit by_question: Bool = false) at "/desk" in Shell {
   }
 }
 
-// The padding puts question 9 before question 10.
 fn question_order(waiting: Waiting) -> (Text, Text) {
-  (waiting.submission.exam_id, waiting.question.label.pad_start(5))
+  (waiting.submission.exam_id, text_order.sort_key(waiting.question.label.trim()))
 }
 
 view PileRow(waiting: Waiting, ...button) {
