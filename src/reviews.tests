@@ -110,6 +110,8 @@ test "a removed student's work leaves the desk, and comes back with them" {
     accepting = deciding_on_first(class, :accepted)
     class.tess.send(Server.roster.remove(class.id, class.ann_id))
     expect class.tess.send(Server.reviews.count()) == 0
+    expect class.tess.send(Server.reviews.show(id, class.ann_id, 4)) fails e
+      and e.kind is :not_found
     expect class.tess.send(accepting) fails e and e.kind is :not_found
     expect class.ann.send(Server.papers.mine(id)) fails e and e.kind is :not_found
     expect class.ann.send(sending(id, 3)) fails e and e.kind is :not_found
