@@ -14,6 +14,10 @@ pub data SheetRow { student: Student, marks: List<Mark?> }
 pub data Sheet { questions: List<Question>, rows: List<SheetRow> }
 
 export query sheet(user: User, db: State, exam_id: Text) -> Sheet {
+  claim if succeeds {
+    every row in result.rows { db.takes_exam(exam_id, row.student.id) }
+  }
+
   exam = access.taught_exam(db, user, exam_id)
   rows = roster.students(db, user, exam.class_id).map(student => SheetRow {
     student,

@@ -25,6 +25,10 @@ export query by_student(user: User, db: State, exam_id: Text) -> List<StudentRes
     every row in result { row.score == papers.saved_score(db, exam_id, row.student.id) }
   }
 
+  claim if succeeds {
+    every row in result { db.takes_exam(exam_id, row.student.id) }
+  }
+
   exam = access.taught_exam(db, user, exam_id)
   roster.students(db, user, exam.class_id).map(student => {
     answers = papers.answers(db, user, exam_id, exam, student.id)

@@ -37,6 +37,12 @@ export query count(user: User, db: State) -> Int { access.waiting_keys(db, user)
 
 // Whoever has waited longest is first.
 export query list(user: User, db: State) -> List<Waiting> {
+  claim if succeeds {
+    every it in result {
+      db.takes_exam(it.submission.exam_id, it.submission.student_id)
+    }
+  }
+
   access.waiting_keys(db, user)
     .filter_map(key => summary(db, user, key))
     .sorted_by(it => it.sent_at)
@@ -78,6 +84,7 @@ export query show(
 ) -> Detail {
   claim succeeds
     == (db.teaches_exam(Actor(user), exam_id)
+      and db.takes_exam(exam_id, student_id)
       and db.exams.get(exam_id)?.setup.question(question_id) is not none
       and db.has_every_mark(exam_id, student_id)
       and db.saved_correction((exam_id, student_id, question_id)) is not none)
