@@ -48,6 +48,10 @@ pub fn class_to_join(db: State, user: User, code: Str) -> Text {
 
 // Returns them by student id, but only to the class's teacher.
 pub fn seats(db: State, user: User, class_id: Str) -> List<(Text, Seat)> {
+  claim if succeeds {
+    every seat in result { db.seats.has((class_id, seat.0)) }
+  }
+
   _ = taught_class(db, user, class_id)
   db.seats.all().under(class_id).map(row => (row.key().1, row.value()))
 }

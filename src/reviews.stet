@@ -103,6 +103,7 @@ fn detail(db: State, user: User, now: Moment, key: AnswerKey) -> Detail? {
 
   (exam_id, student_id, question_id) = key
   exam = access.taught_exam(db, user, exam_id)
+  roster.check_in_class(db, exam.class_id, student_id)
   index = try exam.setup.questions.find_where(question => question.id == question_id)
   answers = try papers.answers(db, user, exam_id, exam, student_id)
   var once_accepted = copy answers

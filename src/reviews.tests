@@ -200,6 +200,20 @@ test "the desk keeps its place as corrections come and go" with test_tabs {
   })
 }
 
+test "the desk moves on if the student who is being read is removed" with test_tabs {
+  play(() => {
+    class = Classroom()
+    id = class.hand_back_quiz()
+    class.ann.send(sending(id, 4))
+    wait(1s)
+    class.bo.send(sending(id, 3))
+    tab = class.tess.open_tab("/desk")
+    class.tess.send(Server.roster.remove(class.id, class.ann_id))
+    wait(3s)
+    expect tab.is_visible("bo, question 3") and not tab.screen().contains("isn't in this class")
+  })
+}
+
 test "a double click doesn't accept the next correction too" with test_tabs {
   play(() => {
     class = Classroom()

@@ -17,6 +17,10 @@ pub data Roster { class_name: state.Title, code: Text, students: List<Student> }
 
 // Returns them in order of name.
 pub fn students(db: State, user: User, class_id: Str) -> List<Student> {
+  claim if succeeds {
+    every student in result { db.seats.has((class_id, student.id)) }
+  }
+
   var found = access.seats(db, user, class_id)
     .map(((id, seat)) => Student { id, name: account.name_of(db, id), email: seat.email })
   text_order.sort_by(edit found, student => student.name)
