@@ -5,7 +5,7 @@ import ../share/scoring { Timing }
 import ./access
 import ./marks
 import ./setup { Setup, only_worths_matter }
-import ./state { Exam, State }
+import ./state { AnswerKey, Exam, State }
 
 pub type Stage = state.Stage
 
@@ -51,6 +51,17 @@ export mutation update(
   id: Text,
   change: Edit<Setup>,
 ) -> Setup {
+  claim if succeeds { db.exams.get(id)?.setup == result }
+
+  // An edit only costs the points that no longer fit this test.
+  claim if succeeds {
+    every key: AnswerKey {
+      if (old db).saved_mark(key) is some(mark) and (key.0 != id or result.fits(key.2, mark)) {
+        db.saved_mark(key) == mark
+      }
+    }
+  }
+
   exam = access.taught_exam(db, user, id)
   setup = change.over(exam.setup)
   check_questions(setup)
@@ -110,6 +121,10 @@ export mutation set_stage(user: User, edit db: State, id: Text, seen: Seen<Stage
 }
 
 export mutation delete(user: User, edit db: State, id: Text) {
+  claim every key: AnswerKey {
+    key.0 == id or db.saved_mark(key) == (old db).saved_mark(key)
+  }
+
   _ = access.taught_exam(db, user, id)
   if db.has_corrections(user, id) {
     fail calls.invalid("Students have sent corrections, so this test can't be deleted.")

@@ -35,6 +35,12 @@ export mutation enter(user: User, edit db: State, exam_id: Text, entries: List<E
   // Each cell ends up with the last points that were entered for it.
   claim if succeeds { are_saved(db, exam_id, entries, entries.size) }
 
+  // No other points change.
+  claim every key: AnswerKey {
+    db.saved_mark(key) == (old db).saved_mark(key)
+      or any entry in entries { key == (exam_id, entry.student_id, entry.question_id) }
+  }
+
   exam = access.taught_exam(db, user, exam_id)
   for done, entry in entries {
     invariant are_saved(db, exam_id, entries, done)

@@ -6,7 +6,7 @@ import server/backend { Tx, User }
 import ./access
 import ./account
 import ./class_code
-import ./state { Seat, State }
+import ./state { AnswerKey, Seat, State }
 
 // Anyone can give any name, so a teacher is also shown the address that the student has confirmed.
 pub data Student { key id: Text, name: Text, email: Text }
@@ -54,6 +54,10 @@ export mutation join(user: User, edit db: State, edit tx: Tx, code: Text) {
 
 // Their work is kept, so that removing the wrong student loses nothing.
 export mutation remove(user: User, edit db: State, class_id: Text, student_id: Text) {
+  claim every key: AnswerKey { db.saved_mark(key) == (old db).saved_mark(key) }
+  claim db.seats.differs_only_at((old db).seats, (class_id, student_id))
+  claim if succeeds { not db.seats.has((class_id, student_id)) }
+
   _ = access.taught_class(db, user, class_id)
   db.seats.remove((class_id, student_id))
 }
