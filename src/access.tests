@@ -183,3 +183,22 @@ test "a teacher who is made a student loses their classes" {
     expect theo.send(Server.roster.show(class_id)) fails e and e.kind is :not_found
   })
 }
+
+// The privacy proofs leave out the lists of what someone teaches.
+test "a classmate who becomes a student's teacher sees none of their work from the old class" {
+  play(() => {
+    class = Classroom()
+    class.ann.send(sending(class.hand_back_quiz(), 2))
+    signed_in("admin").send(Server.people.set_role(class.bo_id, :teacher))
+    class_id = class.bo.send(Server.classes.start("Biology"))
+    class.ann.send(Server.roster.join(class.bo.send(Server.roster.show(class_id)).code))
+    id = class.bo.send(Server.exams.add(class_id, quiz()))
+
+    tiles = class.bo.send(Server.home.taught()).flat_map(it => it.exams)
+    expect tiles.map(it => (it.papers_entered, it.waiting)) == [(0, 0)]
+    expect class.bo.send(Server.reviews.list()).is_empty()
+    expect class.bo.send(Server.reviews.count()) == 0
+    expect class.bo.send(Server.results.by_student(id)).map(it => it.score is none) == [true]
+    expect class.bo.send(Server.results.by_question(id)).all(it => it.mistakes.is_empty())
+  })
+}
