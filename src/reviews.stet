@@ -67,7 +67,11 @@ spec fn Detail.is_as_saved(self, db: State, now: Moment, key: AnswerKey) -> Bool
   at = setup.questions.find_where(question => question.id == question_id) else return false
   answers = papers.saved_answers(db, exam_id, student_id)
   once_accepted = answers.with_item_at(at, Answer { ..@answer, progress: :accepted })
+  shown = Submission { exam_id, student_id, question_id, attempt: @correction.attempt_count() }
   @answer == answers[at]
+    and @waiting.submission == shown
+    and @waiting.student_name == account.name_of(db, student_id)
+    and setup.question(question_id) == @waiting.question
     and db.saved_correction(key) == @correction
     and papers.saved_score(db, exam_id, student_id) == @score
     and @if_accepted == Score(setup.terms, once_accepted).recovered

@@ -43,6 +43,13 @@ export query show(user: User, db: State, class_id: Text) -> Roster {
 }
 
 export mutation join(user: User, edit db: State, edit tx: Tx, code: Text) {
+  // This only ever puts someone in the class whose code they typed.
+  claim every key: (Text, Text) {
+    if db.seats.has(key) and not (old db).seats.has(key) {
+      db.classes.get(key.0)?.code == class_code.from_typed(code)
+    }
+  }
+
   class_id = access.class_to_join(db, user, class_code.from_typed(code))
   if db.seats.has((class_id, user.id)) {
     fail calls.invalid("You're already in that class.", field: "code")
