@@ -67,6 +67,8 @@ export mutation update(
   check_questions(setup)
   if setup.deadline != exam.setup.deadline { check_deadline(setup, tx.now) }
   if db.has_corrections(user, id) { check_no_worse(exam.setup, setup) }
+
+  // This is why the points still fit when `refit` is skipped.
   proof only_worths_matter(exam.setup, setup)
   edited = Exam { ..exam, setup }
   if setup.worths() != exam.setup.worths() { marks.refit(edit db, user, id, edited) }
