@@ -5,6 +5,15 @@
 - **Is the ceiling a score, or a limit on the points earned back?** It's a score, given as a percentage of the test, since the brief speaks of scores that begin above it.
 - **May a student send a correction that would add nothing?** Yes, for practice. They're told first, and the teacher sees that it adds nothing.
 - **Can an acceptance be undone?** No. A teacher can still mend the points that they entered.
+- **Should students be able to rename themselves?** They can. One can take a classmate's name, and the desk and the results show no address. A new name also moves their row on the sheet, so a paste in the old order gives them someone else's points. The alternative is a name in each class that only its teacher changes.
+- **Should a removal keep a student out?** It doesn't, until the teacher changes the code. The alternative is to have the teacher let them back in.
+- **May an edit cost a removed student their points?** It does, without a warning, if a question is made worth less than they had on it. If they come back, that cell has to be entered again. The alternative is to refuse the edit.
+- **May a teacher bring the deadline forward, or reword a question, once corrections have begun?** Yes, as they may close the test. The alternative is to fix those along with the points.
+- **Who takes over the classes of a teacher who leaves?** Nobody. Their students can still send corrections, which no one can review, and no one can download the scores. The alternative is to let an admin hand a class on, which would open it to admins.
+- **May any teacher enable an account that an admin disabled?** Yes, if it's a student's, even from another class. The alternative is to keep that for admins.
+- **Should calls be rationed?** They aren't. Anyone can create an account and guess thousands of class codes a second, out of 850 billion, and each guess is logged. A hit shows the class's name, its teacher and the names and terms of its handed-back tests. The alternative is `calls_per_tenant_per_second` in src/routes.stet, or accounts by invitation.
+- **Are the devices shared?** Drafts stay in the browser's storage after a sign-out, though the page shows them only to their writer. `erase_unsent_at_sign_out` would erase them.
+- **Should a start test that saved points fit their questions?** It doesn't, and points that didn't fit would break that paper's screens. No build so far could save any. Testing them would add `State.invariants` to the functions that may read private rows, in src/main.stet.
 
 ## Rules that must always hold
 
@@ -15,7 +24,7 @@
 - A student sees nothing of a test until it's handed back, and neither its questions nor a score until all their points are entered.
 - A student who is removed from a class sees nothing of it. One who is in it can always see a paper that's been handed back.
 - Only a teacher can start a class. Only that class's teacher sees its code, its students and their work, sets its tests, enters points and decides on corrections.
-- Any teacher can see every account's name and email address, invite a student, and disable a student's account.
+- Any teacher can see every account's name and email address, invite a student, and disable or enable a student's account.
 - An admin is a teacher who also gives out roles. That doesn't open other teachers' classes to them.
 
 ### Scores

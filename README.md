@@ -20,11 +20,11 @@ Open http://127.0.0.1:8081 and sign in. It needs Node 22.15 or later, and prints
 **The arithmetic** (share/scoring.stet)
 - A recovered score is the original plus the share of what was lost on accepted questions, held to the ceiling, and only then rounded down. The credit and the ceiling that come with it are exact, and work out to that score.
 - It's never below the original, and recovery never lifts it over the ceiling. Correcting more, or raising the share or the ceiling, never lowers it.
-- A paper counts as having nothing to gain exactly when no corrections could raise its score, and the reason that's chosen is true. Otherwise, it counts as having enough sent exactly when those that are waiting would reach its best score. One that was sent back isn't waiting.
+- A paper counts as having nothing to gain exactly when its score can't be raised by the corrections that are waiting, or that there's still time to send, and the reason that's chosen is true. Otherwise, it counts as having enough sent exactly when those that are waiting would give the best score that's within reach. One that was sent back isn't waiting.
 
 **Where the scores come from** (src/papers.stet)
 - The score that's sent for a paper, a student's first screen, the desk and the results by student is that arithmetic on that student's own saved points and corrections, with each of the test's questions taken once.
-- Accepting a correction adds the share of what was lost on that one question, and gives the score that the desk works out beforehand.
+- Accepting a correction adds the share of what was lost on that one question, and gives the score that the desk works out beforehand. The desk is sent each correction with its own student, question and attempt.
 - A paper has no questions and no score until all its points are entered, and then has them all.
 
 **Every change,** which is checked again before it's saved (src/rules.stet and src/invariants.stet)
@@ -38,13 +38,16 @@ Open http://127.0.0.1:8081 and sign in. It needs Node 22.15 or later, and prints
 
 **What isn't refused**
 - A correction or a decision is taken exactly when NOTES.md allows it and the screen was up to date. It's saved as it was sent, and no other points or corrections change.
-- When a teacher's points are taken, each cell ends up with the last that was entered for it.
+- When a teacher's points are taken, each cell ends up with the last that was entered for it, and no other cell changes.
+- Editing a test keeps all the points that still fit it, deleting one leaves other tests' points alone, and removing a student keeps theirs.
 - A student is given their paper exactly while they're in the class and it's handed back. Their first screen lists just the classes that they're in, so a removed student gets neither.
 
 **Privacy** (src/student_work.stet and src/privacy.stet)
 - Saved points and corrections are given to nobody but the student and the class's teacher. Their keys, their counts and the index of what's waiting are only read for that teacher. The compiler keeps every other module from those tables.
 - Other students' points and corrections make no difference to what a student is told by any query about classes, tests, papers, results or the desk, even by a count, an order or a refusal.
 - The same goes for a teacher or an admin, and work in a class that isn't theirs. That leaves out the lists of what they teach themselves: their first screen, the desk's list and count, and their own tests' results.
+- Joining only puts someone in the class whose code they typed.
+- The desk, a student's paper, the points sheet and the results by student have only students who are in the class.
 
 **Where the proofs stop**
 - They end at what the server sends. They take Stet's store and sign-in on trust, and say nothing of timing, or of a call that panics.
@@ -55,8 +58,9 @@ Open http://127.0.0.1:8081 and sign in. It needs Node 22.15 or later, and prints
 
 **Only tested,** by `stet test --scripts`
 - Everything that the page shows, including the wording of its advice and the download.
+- That points go to the cell that was clicked, that those which weren't saved are listed, and that unfinished writing is kept. Only Chromium has been tried.
 - That a teacher's valid points and edits are taken, that the results and the desk list everyone they should, their counts, and the results by question. src/model.tests compares these with a plain model, on generated steps.
-- That no mutation's reply tells a classmate or an admin about someone's work, that a student can't tell who else is in the class, that classes are otherwise kept apart, and that joining one takes its code.
+- That no mutation's reply tells a classmate or an admin about someone's work, that a student can't tell who else is in the class, and that classes are otherwise kept apart.
 - Accounts, roles and mail.
 - Calls made at the same moment, lost replies, crashes, and a class of 40 with a test of 100 questions.
 
