@@ -118,15 +118,15 @@ test "points that are lost in an outage aren't called saved once the next ones a
     class.enter(id, class.ann_id, [1, 1, 1, 1])
     tab = open_sheet(class, id)
     tab.set_network(:offline)
-    press_each(tab, "4 tab")
+    press_each(tab, "4 tab 5 tab")
     wait(35s)
     tab.set_network(:ok)
     press_each(tab, "7 tab")
-    expect anns_marks(class, id) == ["1", "7", "1", "1"]
-    expect tab.is_visible("1 of 2 entered · 1 not saved")
+    expect anns_marks(class, id) == ["1", "1", "7", "1"]
+    expect tab.is_visible("1 of 2 entered · 2 not saved")
 
     tab.click("Try again")
-    expect anns_marks(class, id) == ["4", "7", "1", "1"]
+    expect anns_marks(class, id) == ["4", "5", "7", "1"]
     expect tab.is_visible("1 of 2 entered · Saved") and not tab.is_visible("Try again")
   })
 }

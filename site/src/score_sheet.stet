@@ -6,8 +6,8 @@ import ../../share/points { Mark, Points, plain }
 import ../../src/marks { Entry, Sheet, SheetRow }
 import ../../src/roster { Student }
 import ../../src/setup { Question }
-import ./failed_entries { FailedEntries }
 import ./score_cells { Cells }
+import ./sheet_entries { FailedEntries }
 
 // `total` is none until every cell is filled in.
 data GridRow { student: Student, cells: Cells, total: Points? }
@@ -73,7 +73,7 @@ pub view ScoreSheet(exam_id: Text, sheet: Sheet) {
   live unsaved = Server.marks.enter.pending
     .filter(call => call.args.exam_id == exam_id)
     .flat_map(call => call.args.entries)
-  live failed = failed_entries.on_sheet(exam_id, sheet)
+  live failed = sheet_entries.failures(exam_id, sheet)
   live rows = sheet.rows.map(row => GridRow(with_entries(row, sheet.questions, @unsaved)))
   live columns = columns_for(sheet.questions)
   live table = data_table.table(@rows, row => row.student.id, @columns, is_paged: false)
@@ -82,7 +82,7 @@ pub view ScoreSheet(exam_id: Text, sheet: Sheet) {
 
   fn save(changes: [grid.Edit<GridRow>]) {
     entries = changes.flat_map(change => entries_in(change, sheet.questions))
-    if not entries.is_empty() { failed_entries.send(exam_id, entries) }
+    if not entries.is_empty() { sheet_entries.send(exam_id, entries) }
   }
 
   <div class="row muted">

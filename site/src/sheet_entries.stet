@@ -1,17 +1,17 @@
-// Points that a teacher typed, and the server didn't save. A failure's own notice doesn't say which
-// cells it cost, and can go as soon as the next entry works.
+// Sends the points that a teacher types, and lists any that weren't saved. A failure's own notice
+// doesn't say which cells it cost, and can go as soon as the next entry works.
 import ../../share/points { Mark, plain }
 import ../../src/marks { Entry, Sheet }
 
 // By the ids of the test, the student and the question. This outlasts the sheet, but not a reload.
-var typed = Map<(Text, Text, Int), Mark?>()
+var not_saved = Map<(Text, Text, Int), Mark?>()
 
 pub action send(exam_id: Text, entries: List<Entry>) {
   overlap if running
 
   await Server.marks.enter(exam_id, entries) catch error {
     for entry in entries {
-      @typed[(exam_id, entry.student_id, entry.question_id)] = entry.now
+      @not_saved[(exam_id, entry.student_id, entry.question_id)] = entry.now
     }
 
     fail error
@@ -22,18 +22,18 @@ pub action send(exam_id: Text, entries: List<Entry>) {
 
 fn forget(exam_id: Str, entries: [Entry]) {
   for entry in entries {
-    _ = @typed.swap_remove((exam_id, entry.student_id, entry.question_id))
+    _ = @not_saved.swap_remove((exam_id, entry.student_id, entry.question_id))
   }
 }
 
 // `entry` would put what was typed over what the sheet now shows.
 pub data FailedEntry { entry: Entry, description: Text }
 
-pub fn on_sheet(exam_id: Str, sheet: Sheet) -> List<FailedEntry> {
+pub fn failures(exam_id: Str, sheet: Sheet) -> List<FailedEntry> {
   var found = List<FailedEntry>()
   for row in sheet.rows {
     for index, question in sheet.questions {
-      now = @typed.get((exam_id, row.student.id, question.id)) else continue
+      now = @not_saved.get((exam_id, row.student.id, question.id)) else continue
       was = row.marks[index]
       if now == was { continue }
       points = now.map(mark => plain(mark)) else "blank"
