@@ -1,3 +1,4 @@
+import calls { Edit }
 import test_tabs { BrowserTab, css }
 import server/scenarios { wait }
 import ./account { joined }
@@ -95,6 +96,21 @@ test "a teacher pastes the whole class from a spreadsheet" with test_tabs {
     tab.reload()
     expect tab.texts(css("thead th")) == ["Student", "Q1 /5", "Q2 /10", "Q3 /10", "Q4 /15", "Total"]
     expect tab.texts(css("td b")) == ["10", "39.25"]
+  })
+}
+
+test "a student who renames their account doesn't get a classmate's pasted points" with test_tabs {
+  play(() => {
+    class = Classroom()
+    id = class.add_quiz()
+    _ = class.bo.send(Server.account.rename(Edit.of("bo", "Aa")))
+    tab = class.tess.open_tab("/tests/{id}")
+    tab.click(css("td[id$='-0-1']"))
+    tab.paste(css("[role=grid]"), "5\t10\t6\t15\n5\t7\t5\t6\n")
+    tab.click("Results")
+    tab.click("Download CSV")
+    expect tab.downloads()[0].text().replace("\"", "").lines()[1..]
+      == ["ann,ann@example.com,36,0,36,40", "bo,bo@example.com,23,0,23,40"]
   })
 }
 
