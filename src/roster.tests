@@ -1,8 +1,14 @@
+import calls { Edit }
 import test_tabs { css }
 import server/scenarios { becomes_true }
-import ./account { joined }
-import ./classroom { Classroom }
+import ./account { UserName, joined }
+import ./classroom { Classroom, quiz, sending }
+import ./exams
 import ./main { play }
+import ./marks { Entry }
+import ./papers
+import ./results
+import ./reviews
 
 with scenarios
 
@@ -43,5 +49,45 @@ test "a student who is removed loses sight of the class" with test_tabs {
     expect tab.is_visible("1 student")
     expect not class.ann.open_tab("/").is_visible("Algebra")
     expect class.bo.open_tab("/").is_visible("Algebra")
+  })
+}
+
+// ## Names
+
+// Each reply to the teacher that names Bo, who has a correction waiting on `sent_id`. The last two
+// are refusals, over his points on `draft_id`.
+fn replies_about_bo(class: Classroom, sent_id: Str, draft_id: Str) -> List<Text> {
+  too_many = Entry { student_id: class.bo_id, question_id: 1, was: 5, now: 6 }
+  var worth_less = quiz()
+  worth_less.questions[0].worth = 4
+  replies = [
+    class.tess.post_call(Server.roster.show(class.id)),
+    class.tess.post_call(Server.marks.sheet(sent_id)),
+    class.tess.post_call(Server.reviews.list()),
+    class.tess.post_call(Server.reviews.show(sent_id, class.bo_id, 3)),
+    class.tess.post_call(Server.papers.of_student(sent_id, class.bo_id)),
+    class.tess.post_call(Server.results.by_student(sent_id)),
+    class.tess.post_call(Server.marks.enter(draft_id, [too_many])),
+    class.tess.post_call(Server.exams.update(draft_id, Edit.of(quiz(), worth_less))),
+  ]
+  replies.map(reply => reply.body)
+}
+
+test "whatever students call their accounts, their teacher is sent the same names and order" (
+  anns: UserName,
+  bos: UserName,
+) {
+  set_time_limit(3m)
+  play(() => {
+    class = Classroom()
+    (sent_id, draft_id) = (class.hand_back_quiz(), class.add_quiz())
+    class.bo.send(sending(sent_id, 3))
+    class.enter(draft_id, class.bo_id, [5])
+    before = replies_about_bo(class, sent_id, draft_id)
+    expect before.all(reply => reply.contains("\"bo"))
+
+    _ = class.ann.send(Server.account.rename(Edit.of("ann", anns)))
+    _ = class.bo.send(Server.account.rename(Edit.of("bo", bos)))
+    expect replies_about_bo(class, sent_id, draft_id) == before
   })
 }
