@@ -49,7 +49,7 @@ pub fn class_to_join(db: State, user: User, code: Str) -> Text {
 // Returns them by student id, but only to the class's teacher.
 pub fn seats(db: State, user: User, class_id: Str) -> List<(Text, Seat)> {
   claim if succeeds {
-    every seat in result { db.seats.has((class_id, seat.0)) }
+    every seat in result { db.seats.get((class_id, seat.0)) == seat.1 }
   }
 
   _ = taught_class(db, user, class_id)

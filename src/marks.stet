@@ -3,7 +3,6 @@ import calls
 import server/backend { User }
 import ../share/points { Mark, plain, whole }
 import ./access
-import ./account
 import ./roles { Actor }
 import ./roster { Student }
 import ./setup { Question }
@@ -15,7 +14,8 @@ pub data Sheet { questions: List<Question>, rows: List<SheetRow> }
 
 export query sheet(user: User, db: State, exam_id: Text) -> Sheet {
   claim if succeeds {
-    every row in result.rows { db.takes_exam(exam_id, row.student.id) }
+    db.exams.get(exam_id) is some(it)
+      and every row in result.rows { row.student.is_seated(db, it.class_id) }
   }
 
   exam = access.taught_exam(db, user, exam_id)
@@ -71,7 +71,7 @@ fn check_entry(db: State, user: User, exam_id: Str, exam: Exam, entry: Entry) {
   claim if db.seats.has((exam.class_id, entry.student_id)) and is_up_to_date and fits { succeeds }
 
   roster.check_in_class(db, exam.class_id, entry.student_id)
-  name = account.name_of(db, entry.student_id)
+  name = db.name_in_class(exam.class_id, entry.student_id)
   question = exam.setup.question(entry.question_id)
     else fail calls.invalid("That question is no longer on this test.")
   if entry.now is some(mark) and mark > whole(question.worth) {
@@ -122,7 +122,7 @@ pub fn refit(edit db: State, user: User, exam_id: Str, exam: Exam) {
     if exam.setup.question(question_id) is some(question) {
       if db.mark(user, key) is some(mark) and mark <= whole(question.worth) { continue }
       if db.seats.has((exam.class_id, student_id)) {
-        name = account.name_of(db, student_id)
+        name = db.name_in_class(exam.class_id, student_id)
         fail calls.invalid(
           "{name} has more than {question.worth} on question {question.label}. Lower that first."
         )

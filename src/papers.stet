@@ -3,7 +3,6 @@ import server/backend { Now, User }
 import ../share/points { ExactPoints, percent_of }
 import ../share/scoring { Answer, Score, Terms, Timing }
 import ./access
-import ./account
 import ../share/correction { Correction }
 import ./corrections
 import ./roles { Actor }
@@ -66,6 +65,7 @@ pub spec fn saved_score(db: State, exam_id: Str, student_id: Str) -> Score? {
 pub spec fn Paper.is_as_saved(self, db: State, exam_id: Str, student_id: Str) -> Bool {
   setup = db.exams.get(exam_id)?.setup else return false
   (@exam_id == exam_id and @student_id == student_id and @terms == setup.terms)
+    and db.seat_for(exam_id, student_id)?.name == @student_name
     and @score == saved_score(db, exam_id, student_id)
     and @questions.size
       == (if db.has_every_mark(exam_id, student_id) { setup.questions.size } else { 0 })
@@ -153,7 +153,6 @@ pub fn paper(
   claim result.title == exam.setup.title and result.deadline == exam.setup.deadline
   claim result.timing == exam.timing(now)
   claim db.classes.get(exam.class_id)?.name == result.class_name
-  claim result.student_name == account.name_of(db, student_id)
   claim every item in result.questions {
     item.may_send == (student_id == user.id and may_correct(item.answer, exam.timing(now)))
   }
@@ -182,7 +181,7 @@ pub fn paper(
     exam_id,
     class_name: db.class_name(exam),
     student_id,
-    student_name: account.name_of(db, student_id),
+    student_name: db.name_in_class(exam.class_id, student_id),
     title: setup.title,
     terms: setup.terms,
     deadline: setup.deadline,

@@ -26,7 +26,8 @@ export query by_student(user: User, db: State, exam_id: Text) -> List<StudentRes
   }
 
   claim if succeeds {
-    every row in result { db.takes_exam(exam_id, row.student.id) }
+    db.exams.get(exam_id) is some(it)
+      and every row in result { row.student.is_seated(db, it.class_id) }
   }
 
   exam = access.taught_exam(db, user, exam_id)

@@ -5,12 +5,11 @@ import ../share/correction { Correction, Note, Review, Verdict }
 import ../share/points { Points }
 import ../share/scoring { Answer, Score, Timing }
 import ./access
-import ./account
 import ./papers
 import ./roles { Actor }
 import ./roster
 import ./setup { Question }
-import ./state { AnswerKey, State }
+import ./state { AnswerKey, Exam, State }
 
 // Names one attempt, so that a decision can't land on a later one that the teacher hasn't read.
 pub data Submission { exam_id: Text, student_id: Text, question_id: Int, attempt: Int }
@@ -40,6 +39,7 @@ export query list(user: User, db: State) -> List<Waiting> {
   claim if succeeds {
     every it in result {
       db.takes_exam(it.submission.exam_id, it.submission.student_id)
+        and db.seat_for(it.submission.exam_id, it.submission.student_id)?.name == it.student_name
     }
   }
 
@@ -50,11 +50,11 @@ export query list(user: User, db: State) -> List<Waiting> {
 
 fn summary(db: State, user: User, key: AnswerKey) -> Waiting? {
   (exam_id, student_id, question_id) = key
-  setup = access.taught_exam(db, user, exam_id).setup
+  Exam { class_id, setup, .. } = access.taught_exam(db, user, exam_id)
   sent = try db.correction(user, key)
   Waiting {
     submission: Submission { exam_id, student_id, question_id, attempt: sent.attempt_count() },
-    student_name: account.name_of(db, student_id),
+    student_name: db.name_in_class(class_id, student_id),
     exam_title: setup.title,
     question: try setup.question(question_id),
     sent_at: sent.latest.sent_at,
@@ -70,7 +70,7 @@ spec fn Detail.is_as_saved(self, db: State, now: Moment, key: AnswerKey) -> Bool
   shown = Submission { exam_id, student_id, question_id, attempt: @correction.attempt_count() }
   @answer == answers[at]
     and @waiting.submission == shown
-    and @waiting.student_name == account.name_of(db, student_id)
+    and db.seat_for(exam_id, student_id)?.name == @waiting.student_name
     and setup.question(question_id) == @waiting.question
     and db.saved_correction(key) == @correction
     and papers.saved_score(db, exam_id, student_id) == @score

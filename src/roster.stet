@@ -3,26 +3,31 @@ import calls
 import fields
 import extra/text_order
 import server/backend { Tx, User }
+import server/rules
 import ./access
-import ./account
 import ./class_code
-import ./state { AnswerKey, Seat, State }
+import ./state { AnswerKey, Seat, State, UserName, database }
 
 // Anyone can give any name, so a teacher is also shown the address that the student has confirmed.
-pub data Student { key id: Text, name: Text, email: Text }
+pub data Student { key id: Text, name: UserName, email: Text }
 
 pub Student is fields.Fields
+
+// Whether they're in this class, under this name and address.
+pub spec fn Student.is_seated(self, db: State, class_id: Str) -> Bool {
+  db.seats.get((class_id, @id)) is some(seat) and seat.name == @name and seat.email == @email
+}
 
 pub data Roster { class_name: state.Title, code: Text, students: List<Student> }
 
 // Returns them in order of name.
 pub fn students(db: State, user: User, class_id: Str) -> List<Student> {
   claim if succeeds {
-    every student in result { db.seats.has((class_id, student.id)) }
+    every student in result { student.is_seated(db, class_id) }
   }
 
   var found = access.seats(db, user, class_id)
-    .map(((id, seat)) => Student { id, name: account.name_of(db, id), email: seat.email })
+    .map(((id, seat)) => Student { id, name: db.name_in_class(class_id, id), email: seat.email })
   text_order.sort_by(edit found, student => student.name)
   found
 }
@@ -34,6 +39,10 @@ pub fn check_in_class(db: State, class_id: Str, student_id: Str) {
 }
 
 export query show(user: User, db: State, class_id: Text) -> Roster {
+  claim if succeeds {
+    every student in result.students { student.is_seated(db, class_id) }
+  }
+
   class = access.taught_class(db, user, class_id)
   Roster {
     class_name: class.name,
@@ -56,7 +65,7 @@ export mutation join(user: User, edit db: State, edit tx: Tx, code: Text) {
   }
 
   email = tx.members.get(user.id)?.name else panic("whoever is signed in has an account")
-  db.seats.insert((class_id, user.id), Seat { email })
+  db.seats.insert((class_id, user.id), Seat { email, name: db.names.get(user.id) })
 }
 
 // Their work is kept, so that removing the wrong student loses nothing.
@@ -67,4 +76,16 @@ export mutation remove(user: User, edit db: State, class_id: Text, student_id: T
 
   _ = access.taught_class(db, user, class_id)
   db.seats.remove((class_id, student_id))
+}
+
+// Earlier releases saved no name with a seat, and showed the account's. This runs before any call
+// is served, so those students keep the names that they had.
+pub fn name_old_seats() {
+  database.change(rules.no_caller(), (db, _) => {
+    for key in db.seats.all().keys() {
+      if db.seats.get(key) is some(seat) and seat.name is none {
+        db.seats.put(key, Seat { ..seat, name: db.names.get(key.1) })
+      }
+    }
+  })
 }

@@ -13,14 +13,24 @@ inline fn changes_own_classes(before: State, after: State, actor: Actor) -> Bool
 }
 
 inline fn seats_are_chosen(before: State, after: State, actor: Actor) -> Bool {
-  after.seats.all_changes(before.seats, (key, _, new_seat) => {
+  after.seats.all_changes(before.seats, (key, old_seat, new_seat) => {
     (class_id, student_id) = key
-    if new_seat is none { return before.teaches(actor, class_id) }
+    now = new_seat else return before.teaches(actor, class_id)
+    if old_seat is some(was) { return now.email == was.email }
 
     // A teacher with a seat in their own class could accept their own corrections.
     student_id == actor.id
       and after.classes.get(class_id) is some(class)
       and class.teacher_id != actor.id
+  })
+}
+
+inline fn teachers_change_seat_names(before: State, after: State, actor: Actor) -> Bool {
+  after.seats.all_changes(before.seats, (key, old_seat, new_seat) => {
+    (class_id, student_id) = key
+    now = new_seat else return true
+    old_name = old_seat?.name else return now.name == before.names.get(student_id)
+    now.name is some(name) and (name == old_name or before.teaches(actor, class_id))
   })
 }
 

@@ -10,6 +10,7 @@ import ./state { Class, Exam, Seat }
 // Tess teaches Algebra to Ann, who has 6 of 10 and 5 of 5 on a quiz. Theo is another teacher.
 fn school() -> State {
   var db = State {}
+  for id in ["ann", "bo", "tess", "theo"] { db.names.insert(id, "Someone") }
   db.classes.insert("algebra", class_of("tess", code: "OLD"))
   db.seats.insert(("algebra", "ann"), seat)
   db.exams.insert("quiz", quiz())
@@ -30,7 +31,7 @@ fn quiz() -> Exam {
   Exam { class_id: "algebra", setup: Setup { title: "Quiz", questions }, stage: :open }
 }
 
-const seat = Seat { email: "someone@example.com" }
+const seat = Seat { email: "someone@example.com", name: "Someone" }
 
 fn class_of(teacher_id: Str, code: Str = "NEW") -> Class {
   Class { name: "Algebra", teacher_id, code }
@@ -68,6 +69,16 @@ test "students join by themselves, and only the teacher removes them" {
   expect not allows(school(), "tess", db => db.seats.put(("algebra", "tess"), seat))
   expect allows(school(), "tess", db => db.seats.remove(("algebra", "ann")))
   expect not allows(school(), each("ann", "bo", "theo"), db => db.seats.remove(("algebra", "ann")))
+}
+
+test "a name in a class begins as the account's, and only its teacher changes it" {
+  anns = ("algebra", "ann")
+  renamed = Seat { ..seat, name: "Aa" }
+  expect not allows(school(), "bo", db => db.seats.put(("algebra", "bo"), renamed))
+  expect allows(school(), "tess", db => db.seats.put(anns, renamed))
+  expect not allows(school(), each("ann", "bo", "theo", ""), db => db.seats.put(anns, renamed))
+  expect not allows(school(), "tess", db => db.seats.put(anns, Seat { ..seat, name: none }))
+  expect not allows(school(), "tess", db => db.seats.put(anns, Seat { ..seat, email: "a@b.c" }))
 }
 
 test "only a class's teacher sets its tests" {

@@ -41,8 +41,9 @@ pub fn Class.is_taught_by(self, actor: Actor) -> Bool {
   actor.is_teacher() and @teacher_id == actor.id
 }
 
-// A student's place in a class. Its key is the class's id and theirs.
-pub data Seat { email: Text }
+// A student's place in a class. Its key is the class's id and theirs. `name` is only none in a row
+// that an earlier release saved, until `roster.name_old_seats` has run.
+pub data Seat { email: Text, name: UserName? = none }
 
 pub data SeatIndexes { student: store.Index<Text> }
 
@@ -114,6 +115,13 @@ pub fn State.class_name(self, exam: Exam) -> Text {
   @classes.get(exam.class_id)?.name else panic("a class that has tests isn't deleted")
 }
 
+// All of a class's screens use this, and not the account's name, which the student can change.
+pub fn State.name_in_class(self, class_id: Str, student_id: Str) -> UserName {
+  claim @seats.get((class_id, student_id))?.name == result
+
+  @seats.get((class_id, student_id))?.name else panic("everyone in a class has a name in it")
+}
+
 fn State.is_corrected(self, exam_id: Str) -> Bool {
   claim every key: AnswerKey {
     if key.0 == exam_id and @corrections.has(key) { result }
@@ -168,6 +176,12 @@ pub State is saved_state.Stored {
       seats_are_chosen(before, after, actor),
     )
     proved require seats_kept
+
+    seat_names_kept = tx.keeps_rule(
+      "a name in a class begins as the account's, and only its teacher changes it",
+      teachers_change_seat_names(before, after, actor),
+    )
+    proved require seat_names_kept
 
     exams_kept = tx.keeps_rule(
       "only a class's teacher sets its tests",

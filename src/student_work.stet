@@ -48,6 +48,10 @@ pub spec fn State.takes_exam(self, exam_id: Str, student_id: Str) -> Bool {
   @exams.get(exam_id) is some(exam) and @seats.has((exam.class_id, student_id))
 }
 
+pub spec fn State.seat_for(self, exam_id: Str, student_id: Str) -> Seat? {
+  @seats.row(((try @exams.row(exam_id)).class_id, student_id))
+}
+
 pub spec fn State.has_been_handed_back(self, exam_id: Str, student_id: Str) -> Bool {
   @takes_exam(exam_id, student_id) and @exams.get(exam_id)?.stage != :draft
 }

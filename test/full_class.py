@@ -1,55 +1,12 @@
 #!/usr/bin/env python3
 """Takes a full class through the largest test on the built server, all from one address."""
-import json
-import os
 import re
-import subprocess
-import tempfile
 import time
-import urllib.error
-import urllib.request
-import uuid
-from pathlib import Path
 
-URL = os.environ["URL"]
-PASSWORD = "a long enough password"
+from built_server import PASSWORD, Person, serving, signed_in, wait_for
+
 STUDENTS = 40
 QUESTIONS = 100
-
-
-class Person:
-    cookie = ""
-
-    def call(self, export, **arguments):
-        headers = {
-            "content-type": "application/json",
-            "cookie": self.cookie,
-            "idempotency-key": str(uuid.uuid4()),
-            "origin": URL,
-        }
-        body = json.dumps(arguments, ensure_ascii=False).encode()
-        request = urllib.request.Request(f"{URL}/_calls/{export}", body, headers)
-        try:
-            with urllib.request.urlopen(request, timeout=30) as reply:
-                self.cookie = reply.headers.get("set-cookie", self.cookie).split(";")[0]
-                return json.load(reply)
-        except urllib.error.HTTPError as refusal:
-            raise SystemExit(f"{export}: {refusal.code} {refusal.read().decode()}")
-
-
-def wait_for(what, find):
-    for _ in range(1500):
-        if found := find():
-            return found
-        time.sleep(0.02)
-    raise SystemExit(f"gave up waiting for {what}")
-
-
-def is_serving():
-    try:
-        return urllib.request.urlopen(f"{URL}/healthz", timeout=5).status == 200
-    except OSError:
-        return False
 
 
 def sign_up(number, log):
@@ -63,8 +20,7 @@ def sign_up(number, log):
 
 
 def play(log):
-    teacher = Person()
-    teacher.call("account/sign_in", email="admin@example.com", password=PASSWORD)
+    teacher = signed_in("admin")
     class_id = teacher.call("classes/start", name="Algebra")
     code = teacher.call("roster/show", class_id=class_id)["code"]
     students = [sign_up(number, log) for number in range(STUDENTS)]
@@ -105,19 +61,5 @@ def play(log):
     assert [row["score"]["recovered"] for row in by_student] == [50519] * STUDENTS
 
 
-with tempfile.TemporaryDirectory() as folder:
-    log = Path(folder, "log")
-    settings = {"ADMIN_EMAIL": "admin@example.com", "ADMIN_PASSWORD": PASSWORD, "SMTP": "log"}
-    with log.open("w") as output:
-        server = subprocess.Popen(
-            os.environ["PROGRAM"], cwd=folder, env=os.environ | settings, stdout=output, stderr=output
-        )
-    try:
-        wait_for("the server", is_serving)
-        play(log)
-    except BaseException:
-        print(log.read_text()[-2000:])
-        raise
-    finally:
-        server.kill()
-        server.wait()
+with serving() as log:
+    play(log)
