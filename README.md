@@ -9,7 +9,7 @@ A test corrections desk. A teacher enters the points from a paper test and hands
 Open http://127.0.0.1:8081 and sign in. It needs Node 22.15 or later, and prints its mail instead of sending it. It also starts with no settings, but then nobody is a teacher.
 
 1. **Start a class.** Students create accounts and join with its code. The admin can teach, and makes other teachers under People.
-2. **Add a test,** with its questions, share and ceiling. Type or paste the points, and hand it back.
+2. **Add a test,** with its questions, share and ceiling. Type or paste the points, and hand it back. A paste goes by row, and not by name. The rows are in order of name, so they move when a student joins or is removed, or when you rename one on the roster. Check the order before you paste.
 3. **Review corrections** at the desk, oldest first or by question.
 4. **Read the results** by student or by question, and download them for your gradebook.
 

@@ -152,6 +152,7 @@ test "whatever the page keeps for a class's teacher is refused to everyone else"
         other.post_call(Server.classes.rename(class.id, Edit.of("Algebra", "Mine"))),
         other.post_call(Server.classes.delete(class.id)),
         other.post_call(Server.roster.show(class.id)),
+        other.post_call(Server.roster.rename(class.id, class.bo_id, Edit.of("bo", "Ann"))),
         other.post_call(Server.roster.remove(class.id, class.ann_id)),
         other.post_call(Server.exams.add(class.id, quiz())),
         other.post_call(Server.exams.show(id)),

@@ -27,9 +27,9 @@ test "the results have both scores, and leave unfinished papers out of the avera
     tab = class.tess.open_tab("/tests/{quiz_under_way(class)}")
     expect tab.texts(css(".stats dd")) == ["73.8%", "78.8%", "4", "1 of 2"]
     expect tab.texts(css("tbody td")).chunks(6).map(row => row.join("|")) == [
-      "ann|23|+4|27 (67.5%)||1 waiting, 1 of 3 accepted",
-      "bo|36|+0|36 (90%)||1 of 1 accepted",
-      "cy||||Points not all entered|",
+      "ann ann@example.com|23|+4|27 (67.5%)||1 waiting, 1 of 3 accepted",
+      "bo bo@example.com|36|+0|36 (90%)||1 of 1 accepted",
+      "cy cy@example.com||||Points not all entered|",
     ]
 
     tab.click("Download CSV")

@@ -24,6 +24,7 @@ pub data Waiting {
 
 pub data Detail {
   waiting: Waiting,
+  student_email: Text,
   class_name: Text,
   answer: Answer,
   correction: Correction,
@@ -71,6 +72,7 @@ spec fn Detail.is_as_saved(self, db: State, now: Moment, key: AnswerKey) -> Bool
   @answer == answers[at]
     and @waiting.submission == shown
     and db.seat_for(exam_id, student_id)?.name == @waiting.student_name
+    and db.seat_for(exam_id, student_id)?.email == @student_email
     and setup.question(question_id) == @waiting.question
     and db.saved_correction(key) == @correction
     and papers.saved_score(db, exam_id, student_id) == @score
@@ -114,6 +116,7 @@ fn detail(db: State, user: User, now: Moment, key: AnswerKey) -> Detail? {
   once_accepted[index].progress = :accepted
   Detail {
     waiting: try summary(db, user, key),
+    student_email: try db.seats.get((exam.class_id, student_id))?.email,
     class_name: db.class_name(exam),
     answer: answers[index],
     correction: try db.correction(user, key),

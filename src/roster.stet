@@ -1,5 +1,5 @@
 // Who is in a class.
-import calls
+import calls { Edit }
 import fields
 import extra/text_order
 import server/backend { Tx, User }
@@ -20,7 +20,7 @@ pub spec fn Student.is_seated(self, db: State, class_id: Str) -> Bool {
 
 pub data Roster { class_name: state.Title, code: Text, students: List<Student> }
 
-// Returns them in order of name.
+// Returns them in order of name, and those with equal names in order of address.
 pub fn students(db: State, user: User, class_id: Str) -> List<Student> {
   claim if succeeds {
     every student in result { student.is_seated(db, class_id) }
@@ -28,6 +28,7 @@ pub fn students(db: State, user: User, class_id: Str) -> List<Student> {
 
   var found = access.seats(db, user, class_id)
     .map(((id, seat)) => Student { id, name: db.name_in_class(class_id, id), email: seat.email })
+  text_order.sort_by(edit found, student => student.email)
   text_order.sort_by(edit found, student => student.name)
   found
 }
@@ -66,6 +67,25 @@ export mutation join(user: User, edit db: State, edit tx: Tx, code: Text) {
 
   email = tx.members.get(user.id)?.name else panic("whoever is signed in has an account")
   db.seats.insert((class_id, user.id), Seat { email, name: db.names.get(user.id) })
+}
+
+export mutation rename(
+  user: User,
+  edit db: State,
+  class_id: Text,
+  student_id: Text,
+  change: Edit<UserName>,
+) -> UserName {
+  // Their account's name, and their names in other classes, stay as they were.
+  claim identical(db.names, (old db).names)
+  claim db.seats.differs_only_at((old db).seats, (class_id, student_id))
+  claim if succeeds { db.seats.get((class_id, student_id))?.name == result }
+
+  _ = access.taught_class(db, user, class_id)
+  check_in_class(db, class_id, student_id)
+  name = change.over(db.name_in_class(class_id, student_id))
+  _ = db.seats.update((class_id, student_id), seat => { seat.name = name })
+  name
 }
 
 // Their work is kept, so that removing the wrong student loses nothing.

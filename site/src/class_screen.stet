@@ -34,9 +34,10 @@ view StudentTable(class_id: Text, students: List<Student>) {
   live columns = [
     data_table.column("name", "Name"),
     data_table.column("email", "Confirmed email"),
-    data_table.actions_column("Remove"),
+    data_table.actions_column("Rename or remove", width: 96),
   ]
   live table = data_table.table(students, student => student.id, @columns, is_paged: false)
+  var renaming_id: Text? = none
 
   fn remove(student: Student) {
     detail = "Their work is kept, and comes back if they join again. To keep them out, change the class code too."
@@ -60,6 +61,13 @@ view StudentTable(class_id: Text, students: List<Student>) {
         if field == "actions" {
           <button
             class="ghost icon small"
+            aria-label="Rename {student.name}"
+            on.click={@renaming_id = student.id}
+          >
+            <Icon name={icons.pencil}/>
+          </button>
+          <button
+            class="ghost icon small"
             aria-label="Remove {student.name}"
             on.click={await remove(student)}
           >
@@ -71,6 +79,32 @@ view StudentTable(class_id: Text, students: List<Student>) {
       }
     </data_table.Table>
   </div>
+  if students.first_where(it => it.id == @renaming_id) is some(student) {
+    <RenameDialog class_id={class_id} student={student} on.close={@renaming_id = none}/>
+  }
+}
+
+view RenameDialog(class_id: Text, student: Student, on.close) {
+  var draft = Draft.of(student.name)
+
+  <dialog.Dialog aria-label="Rename a student" on.close={on.close()}>
+    <form
+      edits={edit @draft}
+      key={student.id}
+      on.submit={
+        await Server.roster.rename(class_id, student.id, form)
+        await on.close()
+      }
+    >
+      <hgroup><h2>"Rename a student"</h2><p>{student.email}</p></hgroup>
+      <Field label="Name in this class" value={edit @draft} required autocomplete="off"/>
+      <p class="muted">"The points sheet is in order of name, so this may move their row."</p>
+      <footer>
+        <button type="button" on.click={on.close()}>"Cancel"</button>
+        <button class="primary">"Save name"</button>
+      </footer>
+    </form>
+  </dialog.Dialog>
 }
 
 view CodeCard(class_id: Text, code: Text) {

@@ -14,6 +14,7 @@ import ./score_views { ScoreBar, ScoreLegend }
 data Row {
   id: Text,
   name: Text,
+  email: Text,
   original: Points?,
   recovered: Points?,
   gain: Points?,
@@ -27,6 +28,7 @@ fn Row.new(outcome: StudentResult) -> Row {
   Row {
     id: student.id,
     name: student.name,
+    email: student.email,
     original: score?.original,
     recovered: score?.recovered,
     gain: score?.gain(),
@@ -37,7 +39,7 @@ fn Row.new(outcome: StudentResult) -> Row {
 pub view ResultsTable(exam: ExamDetails, outcomes: List<StudentResult>) {
   live scores = outcomes.filter_map(outcome => outcome.score)
   live columns = [
-    data_table.column("name", "Student"),
+    data_table.column("name", "Student", also_shows: ["email"]),
     data_table.column("original", "Original", width: 110),
     data_table.column("gain", "Earned back", width: 130),
     data_table.column("recovered", "Recovered", width: 130),
@@ -63,7 +65,10 @@ pub view ResultsTable(exam: ExamDetails, outcomes: List<StudentResult>) {
       view cell(row, field) {
         outcome = outcomes.first_where(it => it.student.id == row.id) else return
         if field == "name" {
-          <a class="row-link" href="/tests/{exam.id}/students/{row.id}">{row.name}</a>
+          <span class="two-lines">
+            <a class="row-link" href="/tests/{exam.id}/students/{row.id}">{row.name}</a>
+            <small>{row.email}</small>
+          </span>
         } else {
           <ScoreCell outcome={outcome} field={field}/>
         }

@@ -28,6 +28,7 @@ view ReviewHeading(detail: Detail) {
   <div class="row">
     <hgroup>
       <h2>"{student_name}, question {question.label}"</h2>
+      <p class="address">{detail.student_email}</p>
       <p>"{detail.class_name} · {exam_title} · {plain(detail.answer.mark)} / {question.worth}"</p>
     </hgroup>
     <a class="end" href="/tests/{submission.exam_id}/students/{submission.student_id}">
