@@ -32,12 +32,12 @@ pub fn Answer.lost(self) -> Points {
 
 // Returns the score once the questions on which `corrected` points were lost have been corrected.
 pub fn Terms.recover(self, possible: Points, original: Points, corrected: Points) -> Points {
-  require possible >= 0 and original >= 0 and corrected >= 0
+  require is_whole(possible) and original >= 0 and corrected >= 0
 
   // These two are in ten-thousandths of a point, so nothing in them has been rounded.
   spec earned = original.units * 100 + corrected.units * @share
   spec ceiling = possible.units * @ceiling
-  claim result.units == max(original.units, min(earned, ceiling) / 10_000 * 100)
+  claim result.units * 100 == max(original.units * 100, min(earned / 10_000 * 10_000, ceiling))
 
   // Nobody loses points, gets more than they earned, or is lifted over the ceiling.
   claim result >= original
@@ -47,9 +47,16 @@ pub fn Terms.recover(self, possible: Points, original: Points, corrected: Points
   // Rounding costs less than one point, however many questions were corrected.
   claim result.units * 100 + 10_000 > min(earned, ceiling)
 
+  // Earlier releases rounded the ceiling down too, and no score that they gave has dropped.
+  claim result.units >= max(original.units, min(earned, ceiling) / 10_000 * 100)
+
   total = percent_of(original, 100) + percent_of(corrected, @share)
-  max(original, round_down(min(total, percent_of(possible, @ceiling))))
+  exact_ceiling = Points.units(possible.units / 100 * @ceiling)
+  max(original, min(round_down(total), exact_ceiling))
 }
+
+// A test is out of whole points, so any percentage of it fits in two places.
+fn is_whole(amount: Points) -> Bool { amount >= 0 and amount.units % 100 == 0 }
 
 fn round_down(total: ExactPoints) -> Points { whole(total.units / 10_000) }
 
@@ -62,7 +69,7 @@ pub proof fn more_never_hurts(
   less: Points,
   more: Points,
 ) {
-  require possible >= 0 and original >= 0 and 0 <= less <= more
+  require is_whole(possible) and original >= 0 and 0 <= less <= more
   claim terms.recover(possible, original, less) <= terms.recover(possible, original, more)
 }
 
@@ -74,7 +81,7 @@ pub proof fn better_terms_never_hurt(
   original: Points,
   corrected: Points,
 ) {
-  require possible >= 0 and original >= 0 and corrected >= 0
+  require is_whole(possible) and original >= 0 and corrected >= 0
   require was.share <= now.share and was.ceiling <= now.ceiling
   claim was.recover(possible, original, corrected) <= now.recover(possible, original, corrected)
 }
@@ -119,7 +126,7 @@ fn add_up(answers: [Answer]) -> Totals {
   claim result.accepted.units == answers.sum(lost_if_accepted)
   claim result.waiting.units == answers.sum(lost_if_waiting)
   claim result.sent_back.units == answers.sum(lost_if_sent_back)
-  claim result.original >= 0 and result.accepted >= 0
+  claim is_whole(result.possible) and result.original >= 0 and result.accepted >= 0
   claim result.waiting >= 0 and result.sent_back >= 0
   claim result.original + result.accepted + result.waiting + result.sent_back <= result.possible
   claim if answers.all(answer => answer.progress is :accepted) {
@@ -155,8 +162,8 @@ pub fn Score.new(terms: Terms, answers: [Answer]) -> Score {
 
   // The working that's shown beside a score comes to that score.
   spec exact_total = result.original.units * 100 + result.credit.units
-  claim result.recovered.units
-    == max(result.original.units, min(exact_total, result.ceiling.units) / 10_000 * 100)
+  claim result.recovered.units * 100
+    == max(result.original.units * 100, min(exact_total / 10_000 * 10_000, result.ceiling.units))
 
   Totals { possible, original, accepted, waiting, sent_back } = add_up(answers)
   Score {
@@ -202,13 +209,7 @@ pub fn Score.best(self, timing: Timing) -> Points {
 }
 
 // Why no correction could raise a score.
-pub type Limit =
-  | full_marks
-  | began_at_ceiling
-  | reached_ceiling
-  | just_under_ceiling  // The next whole point is over it, as with 42 under a ceiling of 42.5.
-  | no_whole_point_left
-  | out_of_time
+pub type Limit = full_marks | began_at_ceiling | reached_ceiling | no_whole_point_left | out_of_time
 
 pub type Outlook =
   | can_gain
@@ -230,10 +231,7 @@ fn Score.limit(self) -> Limit {
   if @if_all_corrected > @recovered { return :out_of_time }
   if @original == @possible { return :full_marks }
   if percent_of(@original, 100) >= @ceiling { return :began_at_ceiling }
-  reached = percent_of(@recovered, 100)
-  if reached >= @ceiling { return :reached_ceiling }
-  next_point = round_down(reached) + 1
-  if percent_of(next_point, 100) > @ceiling { :just_under_ceiling } else { :no_whole_point_left }
+  if percent_of(@recovered, 100) >= @ceiling { :reached_ceiling } else { :no_whole_point_left }
 }
 
 // The reason that a student is given is true of their paper, and of the percentage that their
@@ -257,10 +255,12 @@ pub proof fn the_reason_is_true(
   claim (reason is :full_marks) == (score.original == score.possible)
   claim if reason is :began_at_ceiling { original >= ceiling and recovered == original }
   claim if reason is :reached_ceiling { original < ceiling and recovered == ceiling }
-  claim if reason is :just_under_ceiling { recovered < ceiling < next_point }
-  claim if reason is :no_whole_point_left { original + all_credit < next_point <= ceiling }
+  claim if reason is :no_whole_point_left {
+    recovered < ceiling and original + all_credit < next_point
+  }
+
   claim if reason is :out_of_time {
-    timing is not :in_time and next_point <= min(original + all_credit, ceiling)
+    timing is not :in_time and recovered < ceiling and next_point <= original + all_credit
   }
 }
 

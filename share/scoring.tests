@@ -46,16 +46,23 @@ fn out_of_fifty(last_mark: Mark, progress: Progress) -> Score {
   ])
 }
 
-test "a score that's just under the ceiling isn't said to be at it" {
+test "a score that's just under the ceiling can reach it" {
   expect out_of_fifty(2, :not_started).ceiling == 42.5
-  expect out_of_fifty(each(2, 2.49), :not_started).outlook(:in_time)
-    == :nothing_to_gain(:just_under_ceiling)
+  expect out_of_fifty(each(1.99, 2, 2.49), :not_started).outlook(:in_time) == :can_gain
   expect out_of_fifty(2.5, :not_started).outlook(:in_time) == :nothing_to_gain(:began_at_ceiling)
-  expect out_of_fifty(1.99, :not_started).outlook(:in_time) == :can_gain
 
   corrected = out_of_fifty(0, :accepted)
-  expect corrected.recovered == 42
-    and corrected.outlook(:in_time) == :nothing_to_gain(:just_under_ceiling)
+  expect corrected.recovered == 42.5
+    and corrected.outlook(:in_time) == :nothing_to_gain(:reached_ceiling)
+}
+
+test "the total is rounded down before it's held to the ceiling" {
+  expect scored([(8, :accepted)]).recovered == 8.5
+
+  // This total is 8.5, which is the ceiling too.
+  rounded = scored([(7, :accepted)])
+  expect rounded.recovered == 8
+    and rounded.outlook(:in_time) == :nothing_to_gain(:no_whole_point_left)
 }
 
 test "rounding never takes away part of an original score" {
@@ -63,9 +70,13 @@ test "rounding never takes away part of an original score" {
 }
 
 test "the corrections that are waiting may be enough by themselves" {
-  expect scored([(10, :not_started), (5, :waiting), (8, :not_started)]).outlook(:in_time)
+  expect scored([(10, :not_started), (4, :waiting), (9, :not_started)]).outlook(:in_time)
     == :enough_waiting
-  expect scored([(10, :not_started), (5, :sent_back), (8, :not_started)]).outlook(:in_time)
+  expect scored([(10, :not_started), (4, :sent_back), (9, :not_started)]).outlook(:in_time)
+    == :can_gain
+
+  // This total of 25.5 is rounded down, which leaves half a point under the ceiling.
+  expect scored([(10, :not_started), (5, :waiting), (8, :not_started)]).outlook(:in_time)
     == :can_gain
 }
 

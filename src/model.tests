@@ -60,7 +60,8 @@ data Model {
 
 fn Model.has_corrections(self) -> Bool { @pupils.any(pupil => pupil.has_sent()) }
 
-// Counts up, a whole point at a time, for as long as that point has been earned and is allowed.
+// Counts up, a whole point at a time, for as long as that point has been earned. One that's over
+// the ceiling gives the ceiling.
 fn Model.recovered(self, pupil: Pupil) -> Points? {
   var original = 0, corrected = 0
   for at, cell in pupil.cells {
@@ -72,7 +73,9 @@ fn Model.recovered(self, pupil: Pupil) -> Points? {
   var score = original
   for point in 0..=@worths.sum() {
     is_earned = (point * 100 - original) * 100 <= corrected * @share
-    if is_earned and point * 100 <= @worths.sum() * @ceiling { score = max(score, point * 100) }
+    if is_earned {
+      score = max(score, min(point * 100, @worths.sum() * @ceiling))
+    }
   }
 
   Points.units(score)

@@ -1,6 +1,8 @@
 import test_tabs { BrowserTab, css }
 import server/scenarios { becomes_true, wait }
+import ../share/points { Mark, Worth }
 import ./classroom { Classroom, sending }
+import ./exams
 import ./main { play }
 
 with scenarios
@@ -86,23 +88,62 @@ test "a student above the ceiling is told that corrections would add nothing" wi
   })
 }
 
-test "a student with 42 of 50 is shown one ceiling, and isn't told that they began at it"
-    with test_tabs {
+// Hands back a test of one question.
+fn hand_back_one(class: Classroom, worth: Worth, terms: Terms, anns: Mark, bos: Mark) -> Text {
+  setup = Setup { title: "Quiz", terms, questions: [Question { id: 1, label: "1", worth }] }
+  id = class.tess.send(Server.exams.add(class.id, setup))
+  class.enter(id, class.ann_id, [anns])
+  class.enter(id, class.bo_id, [bos])
+  class.set_stage(id, :open)
+  id
+}
+
+test "a student with 42 of 50 reaches a ceiling of 42.5, on every screen" with test_tabs {
   play(() => {
     class = Classroom()
-    id = class.add_quiz()
-    class.change_setup(id, setup => { setup.questions[3].worth = 25 })
-    class.enter(id, class.ann_id, [5, 10, 10, 17])
-    class.set_stage(id, :open)
+    id = hand_back_one(class, 50, Terms { share: 50, ceiling: 85 }, 42, 43)
     tab = class.ann.open_tab("/papers/{id}")
-    expect tab.texts(css(".advice")) == [
-      "The next whole point is over the ceiling of 42.5, so further corrections would add nothing.",
-    ]
+    expect tab.texts(css(".advice")) == ["You can still earn back 0.5 points, for a score of 42.5."]
     expect tab.is_visible("Ceiling: 42.5")
     expect tab.texts(css(".working dd")) == ["42", "42", "42.5", "42"]
     expect tab.attribute(css(".score-bar"), "aria-label")
       == "Original 42, recovered 42, ceiling 42.5"
     expect tab.attribute(css(".score-bar .ceiling"), "style")?.contains("85%") == true
+
+    for student in [class.ann, class.bo] {
+      student.send(sending(id, 1))
+      class.decide(:accepted)
+    }
+
+    if each(false, true) { class.set_stage(id, :closed) }
+    wait(3s)
+    expect tab.texts(css(".figures b")) == ["42", "+0.5", "42.5"]
+    expect tab.texts(css(".working dd")) == ["42", "+4", "46", "42.5", "42.5"]
+    expect tab.is_visible("You've reached the ceiling, so further corrections would add nothing.")
+
+    tess = class.tess.open_tab("/tests/{id}")
+    expect tess.texts(css("td b")) == ["42.5", "43"]
+    tess.click("Download CSV")
+    expect tess.downloads()[0].text().replace("\"", "").lines()[1..]
+      == ["ann,ann@example.com,42,0.5,42.5,50", "bo,bo@example.com,43,0,43,50"]
+  })
+}
+
+test "a ceiling that's just above a score is only reached by earning the next whole point"
+    with test_tabs {
+  play(() => {
+    class = Classroom()
+    id = hand_back_one(class, 15, Terms { share: 10, ceiling: 70 }, 10.25, 15)
+    tab = class.ann.open_tab("/papers/{id}")
+    expect tab.has_text(css(".advice"), "so further corrections would add nothing.")
+    class.ann.send(sending(id, 1))
+    class.decide(:accepted)
+    wait(3s)
+    expect tab.texts(css(".working dd")) == ["10.25", "+0.475", "10.725", "10.5", "10.25"]
+
+    class.change_setup(id, setup => { setup.terms.share = 50 })
+    wait(3s)
+    expect tab.texts(css(".working dd")) == ["10.25", "+2.375", "12.625", "10.5", "10.5"]
   })
 }
 
@@ -115,7 +156,7 @@ test "a student is told when what they've sent would reach the ceiling" with tes
     tab = class.ann.open_tab("/papers/{id}")
     expect tab.has_text(
       css(".advice"),
-      "you'll have 26, and further corrections would add nothing.",
+      "you'll have 26.4, and further corrections would add nothing.",
     )
     expect tab.texts(css(".offer")) == List.filled(2, "Not needed, if what you've sent is accepted")
   })

@@ -73,8 +73,6 @@ fn advice(paper: Paper, score: Score) -> Text {
     (:nothing_to_gain(:began_at_ceiling), _) =>
       "You began at or above the ceiling, {no_more}. You keep all of your score."
     (:nothing_to_gain(:reached_ceiling), _) => "You've reached the ceiling, {no_more}."
-    (:nothing_to_gain(:just_under_ceiling), _) =>
-      "The next whole point is over the ceiling of {plain(score.ceiling)}, {no_more}."
     (:nothing_to_gain(:no_whole_point_left), _) =>
       "You've earned back every whole point that you can, {no_more}."
     (:enough_waiting, :in_time) => "{if_accepted}, and further corrections would add nothing."
@@ -117,7 +115,7 @@ view Working(paper: Paper, score: Score) {
       </div>
     </dl>
     <small class="muted">
-      "The total stops at the ceiling, and is then rounded down to a whole point. It never drops below the original score."
+      "The total is rounded down to a whole point, and then stops at the ceiling. It never drops below the original score."
     </small>
   </aside>
 }
