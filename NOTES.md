@@ -53,6 +53,7 @@
 - A student's name in a class is their account's name when they join or rejoin, until its teacher changes it on the roster. That class's screens, messages and download all use it. Anyone can rename their own account.
 - Students are listed by name, and equal names by address. The roster, the points sheet, the results and the desk's open correction also show each student's confirmed address.
 - An unfinished correction, note or test is kept on its writer's device, for their account, until it's sent or discarded, or they sign out. The page says so wherever it signs someone out. A session that expires may erase it too.
+- Only an admin can withdraw the invitation of someone who is disabled, since a new invitation would enable them.
 - A class can be deleted only while it has no tests.
 - A teacher who is disabled or made a student loses their classes. If they're restored, they get back those that haven't been handed on.
 - Each account's calls are rationed, at a rate that fast typing and the largest paste never meet.

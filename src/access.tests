@@ -34,7 +34,6 @@ test "each route keeps classes apart" {
 // These list what a role may use after `except`, so that a route that's added later is refused too.
 const only_for_admins = """
   /_calls/people/* except /_calls/people/list /_calls/people/invite /_calls/people/withdraw
-  /_calls/people/set_disabled
   """
 
 const only_for_teachers = """
@@ -65,7 +64,7 @@ fn set_up_class(name: Str) -> Customer {
   Customer {
     people: [class.tess, class.ann],
     staff: [copy admin],
-    staff_only: ["/_calls/people/set_role"],
+    staff_only: ["/_calls/people/set_role", "/_calls/people/set_disabled"],
     refused: [
       (signed_out, "/_calls/account/my_name"),
       (class.tess, only_for_admins),

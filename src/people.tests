@@ -1,4 +1,4 @@
-import test_tabs { open_tab }
+import test_tabs { css, open_tab }
 import server/scenarios { TestClient, anonymous, checkpoint }
 import ./account { mailed_code, signed_in }
 import ./main { play }
@@ -58,5 +58,42 @@ test "an admin can disable another, even the first, but not themselves" with sce
     ann.send(Server.people.set_disabled(id_of(ann, "admin"), true))
     expect first.send(Server.people.list()) fails e and e.kind is :signed_out
     expect ann.send(Server.people.set_disabled(ann_id, true)) fails e and e.kind is :forbidden
+  })
+}
+
+test "only an admin disables or enables a student" with scenarios, test_tabs {
+  play(() => {
+    ((tess, _), (_, ann_id), (_, bo_id)) =
+      (invited("tess", :teacher), invited("ann"), invited("bo"))
+    office = signed_in("admin").open_tab("/people")
+    office.click("Manage bo@example.com")
+    office.click("Disable")
+    expect tess.send(Server.people.set_disabled(bo_id, false)) fails e and e.kind is :forbidden
+    expect tess.send(Server.people.set_disabled(ann_id, true)) fails e and e.kind is :forbidden
+    expect anonymous().send(Server.account.sign_in("bo@example.com", "a-password")) fails _
+
+    tess.send(Server.people.invite("cy", "cy@example.com", :student))
+    tab = tess.open_tab("/people")
+    expect tab.count(css("tbody button[aria-haspopup]")) == 1
+    tab.click("Manage cy@example.com")
+    expect tab.texts(css("[role=menuitem]")) == ["Withdraw invitation"]
+
+    office.click("Manage bo@example.com")
+    office.click("Enable")
+    expect signed_in("bo").send(Server.account.my_name()) == "bo"
+  })
+}
+
+test "a teacher can't enable someone by withdrawing their invitation" with scenarios {
+  play(() => {
+    ((tess, _), admin) = (invited("tess", :teacher), signed_in("admin"))
+    inviting = Server.people.invite("cy", "cy@example.com", :student)
+    tess.send(inviting)
+    id = id_of(admin, "cy")
+    admin.send(Server.people.set_disabled(id, true))
+    expect tess.send(Server.people.withdraw(id)) fails e and e.kind is :forbidden
+    expect tess.post_call(inviting).status() == 409
+    admin.send(Server.people.set_disabled(id, false))
+    tess.send(Server.people.withdraw(id))
   })
 }

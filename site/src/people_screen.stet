@@ -38,7 +38,9 @@ view PeopleTable(everyone: List<Person>, is_admin: Bool) {
           if person.is_invited { <span class="badge">"Invited"</span> }
           if person.is_disabled { <span class="badge danger">"Disabled"</span> }
         </span>
-        else => if person.may_change { <PersonMenu person={person} is_admin={is_admin}/> }
+        else => if person.may_change and (is_admin or (person.is_invited and not person.is_disabled)) {
+          <PersonMenu person={person} is_admin={is_admin}/>
+        }
       }
     }
   </DataTable>
@@ -52,9 +54,11 @@ view PersonMenu(person: Person, is_admin: Bool) {
         "Make {role.name}"
       </menus.MenuItem>
     }
-    <menus.MenuItem on.click={await Server.people.set_disabled(person.id, not person.is_disabled)}>
-      if person.is_disabled { "Enable" } else { "Disable" }
-    </menus.MenuItem>
+    if is_admin {
+      <menus.MenuItem on.click={await Server.people.set_disabled(person.id, not person.is_disabled)}>
+        if person.is_disabled { "Enable" } else { "Disable" }
+      </menus.MenuItem>
+    }
     if person.is_invited {
       <menus.MenuItem on.click={await Server.people.withdraw(person.id)}>
         "Withdraw invitation"
