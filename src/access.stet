@@ -2,6 +2,7 @@
 // test the user themselves. Marks and corrections come from student_work.stet.
 import calls
 import server/backend { User }
+import server/members { Members }
 import ./roles { Actor }
 import ./state { AnswerKey, Class, Exam, Seat, State }
 
@@ -35,12 +36,33 @@ pub fn taught_class(db: State, user: User, id: Str) -> Class {
   fail calls.not_found("That isn't a class that you teach. It may have been deleted.")
 }
 
+// Returns them by id, oldest first, but only to an admin.
+pub fn stranded_classes(db: State, accounts: Members, user: User) -> List<(Text, Class)> {
+  claim succeeds == (user.role >= 5)
+  claim if succeeds {
+    every id: Text {
+      if db.classes.get(id) is some(class) {
+        result.has((id, class)) == class.is_stranded(accounts)
+      }
+    }
+  }
+
+  roles.check_at_least(user.role, :admin)
+  db.classes.all().to_list().filter(((_, class)) => class.is_stranded(accounts))
+}
+
+pub fn stranded_class(db: State, accounts: Members, user: User, id: Str) -> Class {
+  roles.check_at_least(user.role, :admin)
+  if db.classes.get(id) is some(class) and class.is_stranded(accounts) { return class }
+  fail calls.not_found("That isn't a stranded class. It may have been handed on already.")
+}
+
 // Returns the id of the class that has this code.
 pub fn class_to_join(db: State, user: User, code: Str) -> Text {
   (id, class) = db.classes.find(it => it.code, code)
     else fail calls.invalid("No class has that code. Check it with your teacher.", field: "code")
   if class.teacher_id == user.id {
-    fail calls.invalid("You can't join a class that you started.", field: "code")
+    fail calls.invalid("You can't join your own class.", field: "code")
   }
 
   id

@@ -64,10 +64,11 @@ fn set_up_class(name: Str) -> Customer {
   Customer {
     people: [class.tess, class.ann],
     staff: [copy admin],
-    staff_only: ["/_calls/people/set_role", "/_calls/people/set_disabled"],
+    staff_only: ["/_calls/people/set_role", "/_calls/people/set_disabled", "/_calls/stranded/*"],
     refused: [
       (signed_out, "/_calls/account/my_name"),
       (class.tess, only_for_admins),
+      (class.tess, "/_calls/stranded/*"),
       (class.ann, only_for_teachers),
     ],
     leavers: [(leaver, admin.new_call(Server.people.set_disabled(leaver_id, true)))],

@@ -2,6 +2,7 @@
 // teacher, even by a count, an order or a refusal. Nothing calls this code. Each function asks
 // the same thing of two stores, so add one for each new query.
 import server/backend { Now, User }
+import server/members { Members }
 import ./exams
 import ./home
 import ./marks
@@ -11,6 +12,7 @@ import ./reviews
 import ./roles { Actor }
 import ./roster
 import ./state { AnswerKey, State }
+import ./stranded
 
 type Outcome<T, E> = replied(T) | refused(E)
 
@@ -112,6 +114,16 @@ pub fn class_roster(one: State, other: State, user: User, class_id: Text) -> Pro
 
   first = outcome(() => roster.show(user, one, class_id))
   second = outcome(() => roster.show(user, other, class_id))
+  proof_only(identical(first, second))
+}
+
+pub fn stranded_list(one: State, other: State, accounts: Members, user: User) -> ProofOnly<Bool>
+    fails nothing {
+  proved require one.differs_only_in_others_work(other, user)
+  claim result
+
+  first = outcome(() => stranded.list_in(one, accounts, user))
+  second = outcome(() => stranded.list_in(other, accounts, user))
   proof_only(identical(first, second))
 }
 

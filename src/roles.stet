@@ -2,6 +2,7 @@
 // in place of `User` refuses anyone whose rank is below a teacher's.
 import calls
 import server/backend { User }
+import server/members { Member }
 
 pub type Role = student | teacher | admin
 
@@ -20,6 +21,12 @@ pub fn check_at_least(rank: Int, least: Role) {
   if rank < least.rank() { fail calls.forbidden("You aren't allowed to do that.") }
 }
 
+pub fn may_take_class(member: Member) -> Bool {
+  claim result == (member.role >= 1 and not member.disabled and not member.invited)
+
+  member.role >= Role.teacher.rank() and not member.disabled and not member.invited
+}
+
 // Whoever is reading or making a change.
 pub data Actor { id: Text, rank: Int }
 
@@ -30,3 +37,4 @@ pub fn Actor.new(user: User) -> Actor {
 }
 
 pub fn Actor.is_teacher(self) -> Bool { @rank >= Role.teacher.rank() }
+pub fn Actor.is_admin(self) -> Bool { @rank >= Role.admin.rank() }

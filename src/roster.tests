@@ -38,7 +38,7 @@ test "nobody joins twice, or joins their own class" {
     joining = Server.roster.join(class.code())
     expect class.ann.send(joining) fails e and e.message == "You're already in that class."
     expect class.tess.send(joining) fails e
-      and e.message == "You can't join a class that you started."
+      and e.message == "You can't join your own class."
   })
 }
 

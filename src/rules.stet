@@ -6,10 +6,28 @@ inline fn sets_own_name(before: State, after: State, actor: Actor) -> Bool {
   actor.is_teacher() or after.names.all_changes(before.names, (id, _, _) => id == actor.id)
 }
 
-inline fn changes_own_classes(before: State, after: State, actor: Actor) -> Bool {
-  after.classes.all_changes(before.classes, (_, old_class, new_class) => {
+inline fn changes_own_classes(
+  before: State,
+  after: State,
+  actor: Actor,
+  accounts: Members,
+) -> Bool {
+  after.classes.all_changes(before.classes, (id, old_class, new_class) => {
+    if old_class is some(was) and new_class is some(now) and now.teacher_id != was.teacher_id {
+      return actor.is_admin()
+        and is_handed_on(was, now, accounts)
+        and not after.seats.has((id, now.teacher_id))
+    }
+
     old_class?.is_taught_by(actor) != false and new_class?.is_taught_by(actor) != false
   })
+}
+
+fn is_handed_on(was: Class, now: Class, accounts: Members) -> Bool {
+  was.is_stranded(accounts)
+    and now == Class { ..was, teacher_id: now.teacher_id }
+    and accounts.get(now.teacher_id) is some(heir)
+    and roles.may_take_class(heir)
 }
 
 inline fn seats_are_chosen(before: State, after: State, actor: Actor) -> Bool {

@@ -1,6 +1,8 @@
 // These tests break each rule on purpose. The mutations never do, so nothing else would notice if a
 // rule were weakened or removed.
+import server/members
 import server/saved_state
+import server/scenarios
 import ../share/points { Mark }
 import ../share/correction { Attempt, Review, Verdict, Work }
 import ./roles { Role }
@@ -61,6 +63,46 @@ test "only its teacher can start or change a class" {
     db => db.classes.put("algebra", class_of("theo")),
   )
   expect not allows(school(), "theo", db => db.classes.remove("algebra"))
+}
+
+// Hashing a password takes an open store, for its options.
+fn some_password() -> members.PasswordHash {
+  with saved_state.Store = database.open_in("data", store_options) {
+    members.hash_password("a-password", database)
+  }
+}
+
+fn add_member(
+  edit tx: saved_state.Tx,
+  name: Str,
+  role: Role,
+  password: members.PasswordHash,
+) -> Text {
+  id = members.add_account(edit tx, "{name}@example.com", password, database).id
+  members.set_role(edit tx, id, role.rank(), members.allowed_by_app(), database)
+  id
+}
+
+type Flaw = no_flaw | by_teacher | not_stranded | to_student | to_invited | to_seated | new_code
+
+test "a class changes teacher only when an admin hands on a stranded one" with scenarios {
+  flaw = each(Flaw.all)
+  by: Role = if flaw is :by_teacher { :teacher } else { :admin }
+  var tx = saved_state.fake_tx("someone", Moment.epoch(), by.rank())
+  password = some_password()
+  tess_role: Role = if flaw is :not_stranded { :teacher } else { :student }
+  tom_role: Role = if flaw is :to_student { :student } else { :teacher }
+  tom_password = if flaw is :to_invited { members.no_password() } else { password }
+  tess = add_member(edit tx, "tess", tess_role, password)
+  tom = add_member(edit tx, "tom", tom_role, tom_password)
+
+  var before = school()
+  before.classes.put("algebra", class_of(tess, code: "OLD"))
+  if flaw is :to_seated { before.seats.put(("algebra", tom), seat) }
+  var after = copy before
+  after.classes.put("algebra", class_of(tom, code: if flaw is :new_code { "NEW" } else { "OLD" }))
+  saved_state.run_rules(before, after, edit tx)
+  expect (tx.broken_rule is none) == (flaw is :no_flaw)
 }
 
 test "students join by themselves, and only the teacher removes them" {

@@ -5,7 +5,7 @@ part rules
 part student_work
 
 import server/backend { User }
-import server/members
+import server/members { Members }
 import server/private_rows { Private }
 import server/saved_state
 import server/store
@@ -39,6 +39,13 @@ pub fn Class.is_taught_by(self, actor: Actor) -> Bool {
   claim result == (@teacher_id == actor.id and actor.rank >= 1)
 
   actor.is_teacher() and @teacher_id == actor.id
+}
+
+pub fn Class.is_stranded(self, accounts: Members) -> Bool {
+  claim result == (accounts.get(@teacher_id) is some(it) and (it.disabled or it.role < 1))
+
+  teacher = accounts.get(@teacher_id) else return false
+  teacher.disabled or teacher.role < Role.teacher.rank()
 }
 
 // A student's place in a class. Its key is the class's id and theirs. `name` is only none in a row
@@ -166,8 +173,8 @@ pub State is saved_state.Stored {
     proved require names_kept
 
     classes_kept = tx.keeps_rule(
-      "only its teacher can start or change a class",
-      changes_own_classes(before, after, actor),
+      "only its teacher can start or change a class, unless an admin hands on a stranded one",
+      changes_own_classes(before, after, actor, tx.members),
     )
     proved require classes_kept
 

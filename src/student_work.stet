@@ -30,6 +30,11 @@ pub spec fn State.only_changed_correction(self, before: State, key: AnswerKey) -
     and @corrections.differs_only_at(before.corrections, key)
 }
 
+pub spec fn State.only_changed_class(self, before: State, id: Str) -> Bool {
+  identical(self, State { ..before, classes: @classes })
+    and @classes.differs_only_at(before.classes, id)
+}
+
 // Any marks and corrections may differ, or be missing, unless they're the user's own or on a test
 // of theirs. This doesn't call `may_see_work`, or a mistake there would change both.
 pub spec fn State.differs_only_in_others_work(self, other: State, user: User) -> Bool {
