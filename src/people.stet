@@ -35,6 +35,7 @@ pub data Person {
   is_invited: Bool,
   is_disabled: Bool,
   may_change: Bool,
+  may_take_class: Bool,
 }
 
 pub Person is fields.Fields
@@ -49,6 +50,7 @@ export query list(staff: Staff) -> List<Person> {
     is_disabled: member.disabled,
     may_change: member.role < staff.role
       or (member.role == staff.role and staff.role >= Role.admin.rank() and member.id != staff.id),
+    may_take_class: roles.may_take_class(member),
   })
 }
 

@@ -37,8 +37,7 @@ test "nobody joins twice, or joins their own class" {
     class = Classroom()
     joining = Server.roster.join(class.code())
     expect class.ann.send(joining) fails e and e.message == "You're already in that class."
-    expect class.tess.send(joining) fails e
-      and e.message == "You can't join your own class."
+    expect class.tess.send(joining) fails e and e.message == "You can't join your own class."
   })
 }
 
@@ -158,6 +157,7 @@ test "of two renames at once, one stands" {
 
 // Bo joined first, and has the older account.
 test "two students with one name go in order of address, which tells them apart" with test_tabs {
+  set_time_limit(2m)
   name = each("ann", "Ann")
   play(() => {
     class = Classroom()

@@ -1,5 +1,6 @@
 import calls { Seen }
 import tasks
+import test_tabs { css }
 import server/scenarios { TestClient }
 import ./account { signed_in }
 import ./classroom { Classroom, sending }
@@ -112,5 +113,40 @@ test "of two hand-overs and a join at once, one teacher is left, who isn't in th
       expect to_admin != to_tom and to_tom != tom_joined
       expect tom.send(Server.home.taught()).is_empty() == to_admin
     })
+  })
+}
+
+// ## Through the page
+
+test "an admin hands a class to Tom, who carries on with it" with test_tabs {
+  set_time_limit(2m)
+  play(() => {
+    (class, admin, (tom, tom_id)) = (Classroom(), signed_in("admin"), invited("tom", :teacher))
+    admin.send(Server.people.invite("ivy", "ivy@example.com", :teacher))
+    id = class.hand_back_quiz()
+    class.ann.send(sending(id, 4))
+    office = admin.open_tab("/people")
+    expect office.has_text(css(".stranded"), "There are none.")
+    office.click("Manage tess@example.com")
+    office.click("Disable")
+    expect office.texts(css(".stranded .two-lines")) == ["Algebra tess"]
+    expect office.texts(css(".stranded option"))
+      == ["Choose someone", "Admin (admin@example.com)", "tom (tom@example.com)"]
+    tab = tom.open_tab("/people")
+    expect not tab.is_visible("Stranded classes")
+
+    office.type("New teacher", tom_id)
+    office.click("Hand on Algebra")
+    office.click("Hand it on")
+    expect office.is_visible("tom now teaches Algebra")
+    expect office.has_text(css(".stranded"), "There are none.")
+
+    tab.visit("/desk")
+    tab.click("Accept")
+    tab.visit("/tests/{id}")
+    tab.click("Download CSV")
+    expect tab.downloads()[0].text().replace("\"", "").lines()[1..]
+      == ["ann,ann@example.com,23,4,27,40", "bo,bo@example.com,36,0,36,40"]
+    expect class.ann.open_tab("/").texts(css("section hgroup p")) == ["tom"]
   })
 }

@@ -16,7 +16,9 @@ view AccountScreen() at "/account" in Shell {
     on.submit={await Server.account.rename(form)}
   >
     <Field label="Name" value={edit @draft} required autocomplete="name"/>
-    <p class="muted">"In a class that you've already joined, only its teacher can change your name."</p>
+    <p class="muted">
+      "In a class that you've already joined, only its teacher can change your name."
+    </p>
     <button>"Change name"</button>
   </form>
   <PasswordForm/>

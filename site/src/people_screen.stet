@@ -8,6 +8,7 @@ import ../../src/account
 import ../../src/people { Person }
 import ../../src/roles { Role }
 import ./layout { Field, Shell }
+import ./stranded_classes { StrandedClasses }
 
 view PeopleScreen() at "/people" in Shell {
   live everyone = await Server.people.list()
@@ -17,7 +18,12 @@ view PeopleScreen() at "/people" in Shell {
   <hgroup><h1>"People"</h1><p>"Everyone who has an account, in any class"</p></hgroup>
   <div class="with-aside">
     <div class="card"><PeopleTable everyone={@everyone} is_admin={@is_admin}/></div>
-    <InviteForm is_admin={@is_admin}/>
+    <div class="stack">
+      <InviteForm is_admin={@is_admin}/>
+      if @is_admin {
+        <StrandedClasses teachers={@everyone.filter(it => it.may_take_class)}/>
+      }
+    </div>
   </div>
 }
 
@@ -38,7 +44,8 @@ view PeopleTable(everyone: List<Person>, is_admin: Bool) {
           if person.is_invited { <span class="badge">"Invited"</span> }
           if person.is_disabled { <span class="badge danger">"Disabled"</span> }
         </span>
-        else => if person.may_change and (is_admin or (person.is_invited and not person.is_disabled)) {
+        else => if person.may_change
+            and (is_admin or (person.is_invited and not person.is_disabled)) {
           <PersonMenu person={person} is_admin={is_admin}/>
         }
       }
@@ -55,7 +62,9 @@ view PersonMenu(person: Person, is_admin: Bool) {
       </menus.MenuItem>
     }
     if is_admin {
-      <menus.MenuItem on.click={await Server.people.set_disabled(person.id, not person.is_disabled)}>
+      <menus.MenuItem
+        on.click={await Server.people.set_disabled(person.id, not person.is_disabled)}
+      >
         if person.is_disabled { "Enable" } else { "Disable" }
       </menus.MenuItem>
     }
