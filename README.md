@@ -84,4 +84,6 @@ For a hosting service, run `stet release --verify --target x86_64-linux-gnu` and
 - ADMIN_EMAIL and ADMIN_PASSWORD add an admin. Use an address that's yours, since its mail can reset the password. If no admin can sign in, a new address adds another.
 - SMTP is the mail relay's HOST:PORT, and SMTP_LOGIN is user:password@HOST if it needs a login. MAIL_FROM is the sender's address, and SITE_URL is where a mail's links lead.
 
+Each account may make 60 calls a second, in bursts of up to 300. Any more get 429 and are told that they're too quick, and the page tries those again by itself. A cell of the sheet costs about 8 calls, and so does a paste of any size, which allows for typing seven cells a second without a pause. The rate is in src/routes.stet.
+
 Any admin can demote or disable any other, and any teacher can see every account's name and address, so give those roles with care.

@@ -17,9 +17,11 @@ import ./reviews
 import ./state { database }
 import ./stranded
 
-// To keep one user from filling the server, add `calls_per_tenant` (`stet doc OVERLOAD`).
 pub fn config() -> http.Config {
   http.Config {
+    // A tenant is one account. Each cell of the sheet costs a save and the screen's seven queries,
+    // so this allows for typing seven cells a second.
+    calls_per_tenant_per_second: 60,
     logged_params: ["id"],  // The log shows each mutation's id, so it mustn't be a secret.
   }
 }
