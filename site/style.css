@@ -13,6 +13,7 @@
 
 .brand { font: 700 1.2rem var(--font-heading) }
 .count { margin-inline-start: 0.4em; padding: 0.1em 0.5em; border-radius: 1em; background: var(--primary); color: var(--primary-foreground); font-size: 0.8em }
+.menu-note { display: block; max-width: 13rem; padding: 0 0.5rem 0.4rem; white-space: normal }
 .back { display: flex; align-items: center; gap: 0.35rem; width: fit-content; color: var(--muted-foreground); text-decoration: none }
 .back:hover { color: var(--foreground) }
 .with-aside { display: grid; grid-template-columns: minmax(0, 1fr); gap: 1.5rem; align-items: start }

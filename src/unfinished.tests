@@ -1,6 +1,7 @@
 // What someone has written, and not yet saved.
 import test_tabs { BrowserTab, css }
 import server/scenarios { wait }
+import ./account { sign_in_by_form }
 import ./classroom { Classroom, sending }
 import ./main { play }
 
@@ -103,5 +104,27 @@ test "a note or a new test that's been saved doesn't come back as a draft" with 
     wait(5s)
     tab.visit(address)
     expect not tab.screen().contains("A whole thought")
+  })
+}
+
+test "signing out erases what's written in every long form, as the page says" with test_tabs {
+  set_time_limit(3m)
+  written_in = each(Form.all)
+  play(() => {
+    tab = written_in.begin(Classroom())
+    address = tab.address()
+    tab.type(written_in.field, "Half a thought")
+    tab.reload()
+    written_in.show(tab)
+    expect tab.value(written_in.field) == "Half a thought"
+
+    tab.click("Account")
+    expect tab.is_visible("Signing out erases your drafts from this device.")
+    tab.click("Sign out")
+    sign_in_by_form(tab, if written_in is :correction { "ann" } else { "tess" }, "a-password")
+    tab.visit(address)
+    written_in.show(tab)
+    if written_in is :new_test | :settings { tab.click("Add a question") }
+    expect tab.value(written_in.field) == "" and not tab.screen().contains("Half a thought")
   })
 }

@@ -14,8 +14,8 @@ import ./reset_screens
 import ./setup_form
 import ./welcome { Welcome }
 
-// The page's settings, which an ordinary app leaves as they are.
-const config = site.Config {}
+// A school's devices are shared, and the next person could read a draft that was left on one.
+const config = site.Config { erase_unsent_at_sign_out: true }
 
 // This takes a screen's place if there's no such address, or if a query that the screen awaits is
 // refused.

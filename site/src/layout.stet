@@ -70,7 +70,12 @@ view AccountMenu(name: Str) {
       <Avatar name={name}/><span class="wide-only">{name}</span>
     }
     <menus.MenuLink href="/account">"Name and password"</menus.MenuLink>
-    <menus.MenuItem on.click={Server.sign_out("/")}>"Sign out"</menus.MenuItem>
+    <menus.MenuItem aria-describedby="erases-drafts" on.click={Server.sign_out("/")}>
+      "Sign out"
+    </menus.MenuItem>
+    <small id="erases-drafts" class="muted menu-note">
+      "Signing out erases your drafts from this device."
+    </small>
   </menus.Menu>
 }
 

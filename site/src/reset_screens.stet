@@ -37,6 +37,9 @@ view ChoosePassword() at "/reset" in Narrow {
     <p role="status">"Your password has been set."</p>
     // Someone else may be signed in on this browser.
     <button class="primary" autofocus on.click={Server.sign_out("/")}>"Sign in with it"</button>
+    <p class="muted">
+      "That signs out anyone who is signed in here, and erases their drafts from this device."
+    </p>
   } else {
     <form
       class="card"

@@ -84,6 +84,9 @@ pub view SignInAgain() {
     <div class="row">
       <p>"Your session has ended."</p>
       <button class="end" on.click={Nav.reload()}>"Continue as a visitor"</button>
+      <small class="muted">
+        "If you don't sign in again, your drafts may be erased from this device."
+      </small>
     </div>
   </dialog>
 }
