@@ -28,7 +28,9 @@
 
 /* A class */
 .class-code { font: 700 2rem var(--font-mono, monospace); letter-spacing: 0.08em; color: var(--primary-text) }
-
+.student-buttons { display: flex; justify-content: end; gap: 0.25rem }
+.student-buttons button { margin-inline: 0 }
+.stranded form { padding-top: 1rem; border-top: 1px solid var(--border) }
 
 /* A table's cell with a second, smaller line */
 .two-lines { display: grid; line-height: 1.25 }

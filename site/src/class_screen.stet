@@ -59,20 +59,22 @@ view StudentTable(class_id: Text, students: List<Student>) {
     >
       view cell(student, field) {
         if field == "actions" {
-          <button
-            class="ghost icon small"
-            aria-label="Rename {student.name}"
-            on.click={@renaming_id = student.id}
-          >
-            <Icon name={icons.pencil}/>
-          </button>
-          <button
-            class="ghost icon small"
-            aria-label="Remove {student.name}"
-            on.click={await remove(student)}
-          >
-            <Icon name={icons.user_minus}/>
-          </button>
+          <span class="student-buttons">
+            <button
+              class="ghost icon small"
+              aria-label="Rename {student.name}"
+              on.click={@renaming_id = student.id}
+            >
+              <Icon name={icons.pencil}/>
+            </button>
+            <button
+              class="ghost icon small"
+              aria-label="Remove {student.name}"
+              on.click={await remove(student)}
+            >
+              <Icon name={icons.user_minus}/>
+            </button>
+          </span>
         } else {
           "{@table.cell_text(student, field)}"
         }
