@@ -75,6 +75,7 @@ export query attended(user: User, db: State, now: Now) -> List<JoinedClass> {
 }
 
 fn taken_exams(db: State, user: User, now: Moment, class_id: Str) -> List<TakenExam> {
+  proved require db.seats.has((class_id, user.id))
   claim identical(result[..], saved_tiles(db, user, now, class_id))
 
   var found = List<TakenExam>()
@@ -113,6 +114,7 @@ spec fn saved_tile(db: State, student_id: Str, now: Moment, id: Str, exam: Exam)
 
 fn TakenExam.new(db: State, user: User, now: Moment, id: Str, exam: Exam) -> TakenExam {
   proved require db.exams.get(id) == exam and db.may_see_work(user, id, user.id)
+  proved require db.takes_exam(id, user.id)
   claim identical(result, saved_tile(db, user.id, now, id, exam))
 
   paper = papers.paper(db, user, now, id, exam, user.id)

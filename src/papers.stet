@@ -148,7 +148,7 @@ pub fn paper(
   student_id: Str,
 ) -> Paper {
   proved require db.exams.get(exam_id) == exam
-  proved require db.may_see_work(user, exam_id, student_id)
+  proved require db.may_see_work(user, exam_id, student_id) and db.takes_exam(exam_id, student_id)
   claim result.is_as_saved(db, exam_id, student_id)
   claim result.title == exam.setup.title and result.deadline == exam.setup.deadline
   claim result.timing == exam.timing(now)

@@ -50,6 +50,8 @@ export query list(user: User, db: State) -> List<Waiting> {
 }
 
 fn summary(db: State, user: User, key: AnswerKey) -> Waiting? {
+  proved require db.takes_exam(key.0, key.1)
+
   (exam_id, student_id, question_id) = key
   Exam { class_id, setup, .. } = access.taught_exam(db, user, exam_id)
   sent = try db.correction(user, key)

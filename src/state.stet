@@ -124,6 +124,7 @@ pub fn State.class_name(self, exam: Exam) -> Text {
 
 // All of a class's screens use this, and not the account's name, which the student can change.
 pub fn State.name_in_class(self, class_id: Str, student_id: Str) -> UserName {
+  proved require @seats.has((class_id, student_id))
   claim @seats.get((class_id, student_id))?.name == result
 
   @seats.get((class_id, student_id))?.name else panic("everyone in a class has a name in it")

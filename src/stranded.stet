@@ -15,6 +15,13 @@ export query list(user: User) -> List<StrandedClass> {
 }
 
 pub fn list_in(db: State, accounts: Members, user: User) -> List<StrandedClass> {
+  claim succeeds == (user.role >= 5)
+  claim if succeeds {
+    every it in result {
+      db.classes.get(it.id) is some(class) and class.is_stranded(accounts)
+    }
+  }
+
   access.stranded_classes(db, accounts, user).map(((id, class)) => StrandedClass {
     id,
     name: class.name,
