@@ -17,7 +17,7 @@
 - A class is only handed to an enabled teacher or admin whose invitation isn't still open. Nobody is both its teacher and one of its students.
 - Any teacher can see every account's name and email address, and invite a student.
 - An admin is a teacher who also gives out roles. Only an admin disables or enables an account.
-- An admin sees nothing of another teacher's class, apart from a stranded one's name and its teacher's.
+- Being an admin doesn't open other teachers' classes. The list of stranded ones has only each class's name and its teacher's.
 
 ### Scores
 - Nobody gets more points on a question than it's worth, or fewer than none.

@@ -19,8 +19,8 @@ import ./stranded
 
 pub fn config() -> http.Config {
   http.Config {
-    // A tenant is one account. Each cell of the sheet costs a save and the screen's seven queries,
-    // so this allows for typing seven cells a second.
+    // A tenant is one account. Each cell of the sheet may cost a save and the screen's seven
+    // queries, so this allows for typing seven cells a second.
     calls_per_tenant_per_second: 60,
     logged_params: ["id"],  // The log shows each mutation's id, so it mustn't be a secret.
   }
