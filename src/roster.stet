@@ -26,11 +26,9 @@ pub fn students(db: State, user: User, class_id: Str) -> List<Student> {
     every student in result { student.is_seated(db, class_id) }
   }
 
-  var found = access.seats(db, user, class_id)
+  access.seats(db, user, class_id)
     .map(((id, seat)) => Student { id, name: db.name_in_class(class_id, id), email: seat.email })
-  text_order.sort_by(edit found, student => student.email)
-  text_order.sort_by(edit found, student => student.name)
-  found
+    .sorted_by(student => (text_order.sort_key(student.name), text_order.sort_key(student.email)))
 }
 
 pub fn check_in_class(db: State, class_id: Str, student_id: Str) {
