@@ -1,23 +1,30 @@
 # Notes
 
 ## Open questions
-- **May a stranded class be handed to a teacher who is one of its students?** No, though the ticket says any enabled teacher, since they'd see their classmates' work and could accept their own corrections. The refusal tells the admin that they're in the class. The alternative is to remove them from it as it's handed on.
+- **Does someone who is only listed count as one of a class's students, when it's handed on?** Yes, so a class isn't handed to a teacher whose address is listed in it, since they'd see their classmates' work and set their own points. The alternative is to allow it, as listing puts nobody in the class.
 
 ## Rules that must always hold
 
 ### Who may see and do what
 - A visitor can only sign in, create an account or reset a password. A new account is a student's.
-- A student joins a class with its code. Nobody else can put them in one.
+- A student joins a class with its code. Nobody else can put them in one. Listing a student sends no mail, makes no account and puts nobody in the class.
+- A listed student's points are seen only by the class's teacher, until the account with that row's address has joined.
 - A student sees only their own scores and corrections, and nothing about their classmates.
 - A student sees nothing of a test until it's handed back, and neither its questions nor a score until all their points are entered.
 - A student who is removed from a class sees nothing of it. One who is in it can always see a paper that's been handed back.
-- Only a teacher can start a class. Only that class's present teacher sees its code, its students and their work, sets its tests, enters points and decides on corrections.
+- Only a teacher can start a class. Only that class's present teacher sees its code, its students and their work, lists students, sets its tests, enters or imports points and decides on corrections.
 - While a student is in a class, only its teacher can change their name in it.
-- A class changes teacher only when an admin hands on a stranded one, which is one whose teacher is disabled or has been made a student. Its code, students, tests, points and corrections go with it unchanged.
-- A class is only handed to an enabled teacher or admin whose invitation isn't still open. Nobody is both its teacher and one of its students.
+- A class changes teacher only when an admin hands on a stranded one, which is one whose teacher is disabled or has been made a student. Its code, students, listed students, tests, points and corrections go with it unchanged.
+- A class is only handed to an enabled teacher or admin whose invitation isn't still open. Nobody is both its teacher and one of its students, joined or listed.
 - Any teacher can see every account's name and email address, and invite a student.
 - An admin is a teacher who also gives out roles. Only an admin disables or enables an account.
 - Being an admin doesn't open other teachers' classes. The list of stranded ones has only each class's name and its teacher's.
+
+### Listed students and imports
+- No two rows of a roster have the same address, ignoring case and surrounding spaces. Only a listed student's address can change.
+- Imported points go only to the row with that address, and to the question with that number.
+- An import saves nothing until it's confirmed, or while it has a problem. Then it's all saved, or none is.
+- Joining or merging never loses, doubles or overwrites anyone's points or corrections.
 
 ### Scores
 - Nobody gets more points on a question than it's worth, or fewer than none.
@@ -46,14 +53,33 @@
 - The teacher can decide on waiting corrections after the deadline, and after closing.
 - Points that are refused, or that can't reach the server, are listed under the sheet to try again or discard. A reload forgets them.
 - The teacher can mend a student's points at any time, and the recovered score follows.
-- Removing a question removes the points entered for it. A question can't be made worth less than a student in the class has on it.
+- Removing a question removes the points entered for it. A question can't be made worth less than a student on the roster has on it, joined or listed.
 - A student who is removed from a class drops out of its results and the review desk. Their work comes back if they join again, which the old code allows until the teacher changes it. A mark of theirs that no longer fits its question has to be entered again.
 - A test with no corrections can be hidden again, or deleted with its points. A deadline can't be set in the past.
 - Averages count only the papers whose points are all entered. The others are blank in the download.
-- A student's name in a class is their account's name when they join or rejoin, until its teacher changes it on the roster. That class's screens, messages and download all use it. Anyone can rename their own account.
-- Students are listed by name, and equal names by address. The roster, the points sheet, the results and the desk's open correction also show each student's confirmed address.
+- A student's name in a class is the one that they're listed under, or else their account's name when they join or rejoin, until its teacher changes it on the roster. That class's screens, messages and download all use it. Anyone can rename their own account.
+- Students are listed by name, and equal names by address. The roster, the points sheet, the results and the desk's open correction also show each student's address, which is confirmed once they've joined.
 - An unfinished correction, note or test is kept on its writer's device, for their account, until it's sent or discarded, or they sign out. The page says so wherever it signs someone out. A session that expires may erase it too.
 - Only an admin can withdraw the invitation of someone who is disabled, since a new invitation would enable them.
 - A class can be deleted only while it has no tests.
 - A teacher who is disabled or made a student loses their classes. If they're restored, they get back those that haven't been handed on.
 - Each account's calls are rationed, at a rate that fast typing and the largest paste never meet.
+- In the results, a student who began at or above the ceiling, has lost points and has sent no correction has "Nothing to gain".
+
+### Listed students
+- They're on the roster, the sheet and the results, marked "Not joined yet", and are renamed, marked, counted and downloaded like anyone else.
+- The account with that confirmed address takes the row by joining, with its name and all its points.
+- A listed address can't be changed to another listed one, the teacher's own, or that of a removed student who has points in the class.
+- Changing it to a joined student's merges the rows, once the teacher confirms. The row keeps the listed name, and both rows' points. That's refused if both have any points on the same test.
+- Removing a listed student erases their points, after a warning.
+
+### Imports
+- An import is pasted cells or a CSV file in UTF-8, with a row of headings and up to 200 more. Tabs, commas or semicolons separate its cells. Empty rows are skipped, but count in a row's number, as in a spreadsheet.
+- Headings and addresses match ignoring case and surrounding spaces, in any order. The preview names the rows and columns that are left out, and gives every problem with its row's number.
+- A missing, malformed or repeated address is a problem, even in a row that would be left out. So is a needed heading that's missing or repeated, and a row with more cells than there are headings, since its cells may have slipped a column.
+- What's confirmed is what was previewed. A row that was left out stays out, even if its student has joined since. What's pasted for an import isn't kept on the device.
+- A class list needs Name and Email, and lists each new address. Anyone on the roster stays as they are. The teacher's own address is left out, and so is a removed student who has points in the class. Only a new student's name has to be valid.
+- A test's points need Email, and a column headed by a question's number, with or without a Q. An exact number wins, and then one in the same case. Two columns for one question are a problem, and so is a heading that fits two questions equally.
+- A row whose address isn't on the roster is left out, and a blank cell leaves what's saved. Points that the sheet would refuse are a problem. It works at any stage, and leaves corrections as they are.
+- The points' preview counts new, changed and unchanged cells. It shows each changed cell and each recovered score that would move or appear, and names the students who have no row.
+- The points are refused if, since the preview, a cell that isn't blank in the import has changed, its address has left the roster, or its question has been removed or renumbered.
