@@ -10,11 +10,12 @@ import ./roster { Student }
 import ./setup { Question }
 import ./state { State }
 
-// `missed` is how many questions they lost points on.
+// `missed` is how many questions they lost points on, and `sent` how many have a correction.
 pub data StudentResult {
   student: Student,
   score: Score? = none,
   missed: Int = 0,
+  sent: Int = 0,
   accepted: Int = 0,
   waiting: Int = 0,
 }
@@ -39,6 +40,7 @@ export query by_student(user: User, db: State, exam_id: Text) -> List<StudentRes
       student,
       score: Score(exam.setup.terms, answers),
       missed: missed.size,
+      sent: answers.count(answer => answer.progress is not :not_started),
       accepted: missed.count(answer => answer.progress is :accepted),
       waiting: answers.count(answer => answer.progress is :waiting),
     }

@@ -45,6 +45,30 @@ test "the results have both scores, and leave unfinished papers out of the avera
   })
 }
 
+test "someone who began at or above the ceiling has nothing to gain, until they send something"
+    with test_tabs {
+  set_time_limit(2m)
+  play(() => {
+    class = Classroom()
+    id = class.add_quiz()
+    class.enter(id, class.ann_id, [5, 10, 10, 8.99])
+    class.enter(id, class.bo_id, [5, 10, 6, 15])
+    class.set_stage(id, :open)
+    (tab, lines) = (class.tess.open_tab("/tests/{id}"), css("tbody td:nth-child(6)"))
+    expect tab.texts(lines) == ["0 of 1 accepted", "Nothing to gain"]
+
+    class.mend_anns(id, 4, 8.99, 9)
+    class.bo.send(sending(id, 3))
+    class.decide(:sent_back)
+    tab.reload()
+    expect tab.texts(lines) == ["Nothing to gain", "0 of 1 accepted"]
+
+    class.mend_anns(id, 4, 9, 15)
+    tab.reload()
+    expect tab.texts(lines)[0] == "None needed"
+  })
+}
+
 test "the teacher sees where points were lost, and what students say went wrong" with test_tabs {
   play(() => {
     class = Classroom()

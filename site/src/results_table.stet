@@ -4,7 +4,7 @@ import csv
 import fields
 import icons { Icon }
 import extra/data_table
-import ../../share/points { Points, as_percent, plain }
+import ../../share/points { Points, as_percent, percent_of, plain }
 import ../../share/scoring { Score, Timing }
 import ../../src/exams { ExamDetails }
 import ../../src/results { StudentResult }
@@ -90,15 +90,19 @@ view ScoreCell(outcome: StudentResult, field: Str) {
         <span class="muted">"({as_percent(score.recovered, score.possible)})"</span>
       </span>
       "bar" => <ScoreBar score={score}/>
-      else => <span>{corrections_line(outcome)}</span>
+      else => <span>{corrections_line(outcome, score)}</span>
     }
   } else if field == "bar" {
     <span class="muted">"Points not all entered"</span>
   }
 }
 
-fn corrections_line(outcome: StudentResult) -> Text {
+fn corrections_line(outcome: StudentResult, score: Score) -> Text {
   if outcome.missed == 0 { return "None needed" }
+  if outcome.sent == 0 and percent_of(score.original, 100) >= score.ceiling {
+    return "Nothing to gain"
+  }
+
   accepted = "{outcome.accepted} of {outcome.missed} accepted"
   if outcome.waiting > 0 { "{outcome.waiting} waiting, {accepted}" } else { accepted }
 }
