@@ -1,0 +1,133 @@
+// Reads what both imports are given, which is a row of headings and then a row for each address.
+import csv
+import unicode
+import server/account as accounts
+import ../share/matching { match_key }
+
+pub const most_rows = 200
+
+// `row` is the number that a spreadsheet shows beside it.
+pub data Problem { row: Int, message: Text }
+
+// `address` is none if it's missing or malformed. The cells are trimmed.
+pub data Row { number: Int, cells: List<Text>, address: Text? = none }
+
+// A row may leave off its last cells.
+pub fn Row.cell(self, column: Int) -> Text { @cells.get(column) else "" }
+
+pub data Spreadsheet {
+  headings: Row = Row { number: 1, cells: [] },
+  email_column: Int? = none,
+  rows: List<Row> = [],
+  problems: List<Problem> = [],
+}
+
+pub fn Spreadsheet.read(text: Str) -> Spreadsheet {
+  var sheet = split(text, separator_in(text), most_rows)
+  sheet.email_column = sheet.needed_column("Email")
+  if sheet.email_column is some(column) { sheet.read_addresses(column) }
+  sheet
+}
+
+// Pasted cells have tabs between them. Excel's files have commas, or in some countries semicolons.
+fn separator_in(text: Str) -> csv.Separator {
+  usual: [csv.Separator] = ['\t', ',', ';']
+  usual.first_where(it => not split(text, it, 0).columns_headed("Email").is_empty())
+    else csv.guess_separator(text)
+}
+
+fn split(text: Str, separator: csv.Separator, row_limit: Int) -> Spreadsheet {
+  // A pasted cell's quotes may be just as they were typed, as in `Robert "Bo" Li`.
+  repaired = csv.repair(text, separator, csv.Leniency { quotes: :allow_stray })
+  var reader = csv.reader(repaired, separator), sheet = Spreadsheet {}
+  loop {
+    has_row = reader.next() catch error {
+      sheet.add_problem(reader.row_number, "It can't be read, since {error.kind.message()}.")
+      break
+    }
+
+    if not has_row { break }
+    row = Row { number: reader.row_number, cells: reader.row.map(it => Text(unicode.trim(it))) }
+    last_filled = row.cells.find_last_where(cell => not cell.is_empty()) else continue
+    if sheet.headings.cells.is_empty() {
+      sheet.headings = row
+      continue
+    }
+
+    if sheet.rows.size == row_limit {
+      sheet.add_problem(row.number, "An import can have up to {row_limit} rows under its headings.")
+      break
+    }
+
+    // A comma that's meant as part of a cell has moved the cells after it.
+    if last_filled >= sheet.headings.cells.size {
+      sheet.add_problem(row.number, "It has more cells than there are headings.")
+    }
+
+    sheet.rows.push(row)
+  }
+
+  sheet
+}
+
+pub fn Spreadsheet.add_problem(edit self, row: Int, message: Str) {
+  @problems.push(Problem { row, message })
+}
+
+fn Spreadsheet.columns_headed(self, heading: Str) -> List<Int> {
+  var found = List<Int>()
+  wanted = match_key(heading)
+  for column, cell in @headings.cells {
+    if match_key(cell) == wanted { found.push(column) }
+  }
+
+  found
+}
+
+// Adds a problem unless there's just one such column.
+pub fn Spreadsheet.needed_column(edit self, heading: Str) -> Int? {
+  found = @columns_headed(heading)
+  if found.size == 1 { return found[0] }
+  how_many = if found.is_empty() { "No column is" } else { "More than one column is" }
+  @add_problem(@headings.number, "{how_many} headed {heading}.")
+  none
+}
+
+fn Spreadsheet.read_addresses(edit self, column: Int) {
+  var first_rows = Map<Text, Int>()
+  for at in 0..@rows.size {
+    (number, address) = (@rows[at].number, @rows[at].cell(column))
+    if address.is_empty() {
+      @add_problem(number, "It has no email address.")
+    } else if not accounts.is_email(address) {
+      @add_problem(number, "{quoted(address)} isn't an email address.")
+    } else {
+      first = copy first_rows.get_or_insert(match_key(address), number)
+      if first != number { @add_problem(number, "{address} is in row {first} too.") }
+      @rows[at].address = address
+    }
+  }
+}
+
+// Names each column that has anything in it, apart from those that `is_read` is true of.
+pub fn Spreadsheet.columns_left_out(self, is_read: fn(Str) -> Bool) -> List<Text> {
+  var names = List<Text>()
+  for column, heading in @headings.cells {
+    if heading.is_empty() {
+      if @rows.any(row => not row.cell(column).is_empty()) {
+        names.push("Column {column + 1}, which has no heading")
+      }
+    } else if match_key(heading) != "email" and not is_read(heading) {
+      names.push(heading)
+    }
+  }
+
+  names
+}
+
+pub fn Spreadsheet.problems_by_row(self) -> List<Problem> { @problems.sorted_by(it => it.row) }
+
+// A cell may hold a whole comment, which would swamp a message.
+pub fn quoted(cell: Str) -> Text {
+  if cell.size > 60 { "“{cell.first_bytes(60)}…”" } else { "“{cell}”" }
+}
