@@ -19,9 +19,9 @@ pub fn taught_classes(db: State, user: User) -> List<(Text, Class)> {
 }
 
 pub fn joined_classes(db: State, user: User) -> List<(Text, Class)> {
-  claim every joined in result { db.seats.has((joined.0, user.id)) }
+  claim every joined in result { db.has_joined(joined.0, user.id) }
   claim every id: Text {
-    if db.seats.has((id, user.id)) and db.classes.get(id) is some(class) { result.has((id, class)) }
+    if db.has_joined(id, user.id) and db.classes.get(id) is some(class) { result.has((id, class)) }
   }
 
   seats = db.seats.all_with_key(it => it.student, user.id).keys()
@@ -89,7 +89,7 @@ pub fn taught_exam(db: State, user: User, id: Str) -> Exam {
 }
 
 pub fn is_handed_back_to(db: State, user: User, exam: Exam) -> Bool {
-  exam.stage is not :draft and db.seats.has((exam.class_id, user.id))
+  exam.stage is not :draft and db.has_joined(exam.class_id, user.id)
 }
 
 pub fn taken_exam(db: State, user: User, id: Str) -> Exam {

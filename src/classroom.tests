@@ -1,16 +1,18 @@
 // The class that most scenes begin with.
 import calls { Edit, Seen }
 import server/scenarios { TestClient }
-import ../share/points { Mark }
+import ../share/points { Mark, plain }
 import ./account { joined }
 import ./classes
+import ./listing { NewStudent }
 import ./marks { Entry }
 import ./people { invited }
 import ../share/correction { Mistake, Verdict, Work }
 import ./corrections
 import ./exams { Stage }
+import ./results
 import ./reviews
-import ./roster
+import ./roster { Student }
 import ./setup { Question, Setup }
 
 pub data Classroom {
@@ -36,6 +38,26 @@ pub fn Classroom.named(teacher: Str, first: Str, second: Str, class_name: Str) -
 }
 
 pub fn Classroom.code(self) -> Text { @tess.send(Server.roster.show(@id)).code }
+
+// Lists someone under `name`, with the address that `joined(account)` has, and returns their id.
+pub fn Classroom.list(self, name: Str, account: Str) -> Text {
+  email = "{account}@example.com"
+  _ = @tess.send(Server.listing.add(@id, [NewStudent { name, email }]))
+  @student(email).id
+}
+
+pub fn Classroom.student(self, email: Str) -> Student {
+  students = @tess.send(Server.roster.show(@id)).students
+  students.first_where(it => it.email == email) else panic("they aren't on the roster")
+}
+
+// Each row's name and original score, with a star if they're only listed.
+pub fn Classroom.originals(self, exam_id: Str) -> List<Text> {
+  @tess.send(Server.results.by_student(exam_id)).map(row => {
+    star = if row.student.is_listed { "*" } else { "" }
+    "{row.student.name}{star} {row.score.map(it => plain(it.original)) else "-"}"
+  })
+}
 
 // It's out of 40, and gives half back up to 85%, which is 34.
 pub fn quiz() -> Setup {

@@ -41,7 +41,7 @@ spec fn may_be_sent(db: State, key: AnswerKey, now: Moment) -> Bool {
     none => not (exam.setup.deadline is some(deadline) and now > deadline)
   }
 
-  db.takes_exam(exam_id, student_id)
+  db.has_joined(exam.class_id, student_id)
     and db.has_every_mark(exam_id, student_id)
     and exam.stage is :open
     and mark.units < question.worth * 100

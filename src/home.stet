@@ -55,9 +55,9 @@ pub data TakenExam {
 pub data JoinedClass { key id: Text, name: Text, teacher_name: Text, exams: List<TakenExam> }
 
 export query attended(user: User, db: State, now: Now) -> List<JoinedClass> {
-  claim succeeds and every class in result { db.seats.has((class.id, user.id)) }
+  claim succeeds and every class in result { db.has_joined(class.id, user.id) }
   claim succeeds and every id: Text {
-    if db.seats.has((id, user.id)) and db.classes.has(id) {
+    if db.has_joined(id, user.id) and db.classes.has(id) {
       any class in result { class.id == id }
     }
   }
@@ -75,7 +75,7 @@ export query attended(user: User, db: State, now: Now) -> List<JoinedClass> {
 }
 
 fn taken_exams(db: State, user: User, now: Moment, class_id: Str) -> List<TakenExam> {
-  proved require db.seats.has((class_id, user.id))
+  proved require db.has_joined(class_id, user.id)
   claim identical(result[..], saved_tiles(db, user, now, class_id))
 
   var found = List<TakenExam>()

@@ -23,6 +23,7 @@ import ./state { database }
 claim never uses private_rows.read_as except [
   state.State.mark,
   state.State.correction,
+  state.State.move_marks,
   state.State.rules,
 ]
 

@@ -8,14 +8,18 @@ import ./access
 import ./class_code
 import ./state { AnswerKey, Seat, State, UserName, database }
 
-// Anyone can give any name, so a teacher is also shown the address that the student has confirmed.
-pub data Student { key id: Text, name: UserName, email: Text }
+// Anyone can give any name, so a teacher is also shown the address. A student who has joined has
+// confirmed it.
+pub data Student { key id: Text, name: UserName, email: Text, is_listed: Bool }
 
 pub Student is fields.Fields
 
-// Whether they're in this class, under this name and address.
+// Whether they're on this class's roster, under this name and address.
 pub spec fn Student.is_seated(self, db: State, class_id: Str) -> Bool {
-  db.seats.get((class_id, @id)) is some(seat) and seat.name == @name and seat.email == @email
+  db.seats.get((class_id, @id)) is some(seat)
+    and seat.name == @name
+    and seat.email == @email
+    and seat.is_listed == @is_listed
 }
 
 pub data Roster { class_name: state.Title, code: Text, students: List<Student> }
@@ -27,7 +31,12 @@ pub fn students(db: State, user: User, class_id: Str) -> List<Student> {
   }
 
   access.seats(db, user, class_id)
-    .map(((id, seat)) => Student { id, name: db.name_in_class(class_id, id), email: seat.email })
+    .map(((id, seat)) => Student {
+      id,
+      name: db.name_in_class(class_id, id),
+      email: seat.email,
+      is_listed: seat.is_listed,
+    })
     .sorted_by(student => (text_order.sort_key(student.name), text_order.sort_key(student.email)))
 }
 
@@ -63,8 +72,17 @@ export mutation join(user: User, edit db: State, edit tx: Tx, code: Text) {
     fail calls.invalid("You're already in that class.", field: "code")
   }
 
+  // No account is made until its address has been confirmed.
   email = tx.members.get(user.id)?.name else panic("whoever is signed in has an account")
-  db.seats.insert((class_id, user.id), Seat { email, name: db.names.get(user.id) })
+  var seat = Seat { email, name: db.names.get(user.id) }
+  if db.student_with_address(class_id, email) is some(listed_id) {
+    if not db.is_listed(class_id, listed_id) { panic("no two accounts have the same address") }
+    seat = Seat { email, name: db.name_in_class(class_id, listed_id), listed_id }
+    db.move_marks(class_id, listed_id, user.id)
+    db.seats.remove((class_id, listed_id))
+  }
+
+  db.seats.insert((class_id, user.id), seat)
 }
 
 export mutation rename(
@@ -86,13 +104,22 @@ export mutation rename(
   name
 }
 
-// Their work is kept, so that removing the wrong student loses nothing.
+// A joined student's work is kept, so that removing the wrong one loses nothing. A listed student
+// has no account for their points to come back to.
 export mutation remove(user: User, edit db: State, class_id: Text, student_id: Text) {
-  claim every key: AnswerKey { db.saved_mark(key) == (old db).saved_mark(key) }
+  claim every key: AnswerKey {
+    if (old db).is_listed(class_id, student_id) and db.is_work_of(key, class_id, student_id) {
+      fails or db.saved_mark(key) is none
+    } else {
+      db.saved_mark(key) == (old db).saved_mark(key)
+    }
+  }
+
   claim db.seats.differs_only_at((old db).seats, (class_id, student_id))
   claim if succeeds { not db.seats.has((class_id, student_id)) }
 
   _ = access.taught_class(db, user, class_id)
+  if db.is_listed(class_id, student_id) { db.erase_marks(class_id, student_id) }
   db.seats.remove((class_id, student_id))
 }
 

@@ -7,6 +7,7 @@ import ./classes
 import ./corrections
 import ./exams
 import ./home
+import ./listing
 import ./marks
 import ./papers
 import ./people
@@ -33,6 +34,7 @@ pub fn add(edit router: backend.Router) {
   corrections.add_routes(edit router)
   exams.add_routes(edit router)
   home.add_routes(edit router)
+  listing.add_routes(edit router)
   marks.add_routes(edit router)
   papers.add_routes(edit router)
   people.add_routes(edit router)

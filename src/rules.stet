@@ -17,6 +17,8 @@ inline fn changes_own_classes(
       return actor.is_admin()
         and is_handed_on(was, now, accounts)
         and not after.seats.has((id, now.teacher_id))
+        and accounts.get(now.teacher_id) is some(heir)
+        and after.student_with_address(id, heir.name) is none
     }
 
     old_class?.is_taught_by(actor) != false and new_class?.is_taught_by(actor) != false
@@ -30,16 +32,48 @@ fn is_handed_on(was: Class, now: Class, accounts: Members) -> Bool {
     and roles.may_take_class(heir)
 }
 
-inline fn seats_are_chosen(before: State, after: State, actor: Actor) -> Bool {
+inline fn seats_are_chosen(before: State, after: State, actor: Actor, accounts: Members) -> Bool {
   after.seats.all_changes(before.seats, (key, old_seat, new_seat) => {
     (class_id, student_id) = key
-    now = new_seat else return before.teaches(actor, class_id)
-    if old_seat is some(was) { return now.email == was.email }
+    is_teacher = before.teaches(actor, class_id)
+    now = new_seat else return is_teacher or taken_row(before, after, actor, class_id) == student_id
+    if old_seat is some(was) {
+      if now.is_listed != was.is_listed or now.listed_id != was.listed_id { return false }
+      if now.email == was.email { return true }
+    }
+
+    if now.is_listed {
+      return is_teacher and not is_address_of(accounts, actor.id, now)
+    }
 
     // A teacher with a seat in their own class could accept their own corrections.
-    student_id == actor.id
+    old_seat is none
+      and student_id == actor.id
       and after.classes.get(class_id) is some(class)
       and class.teacher_id != actor.id
+  })
+}
+
+fn is_address_of(accounts: Members, id: Str, seat: Seat) -> Bool {
+  accounts.get(id) is some(account) and seat.has_address(account.name)
+}
+
+// Returns the id of the listed row that the actor takes, if they join this class in this change.
+fn taken_row(before: State, after: State, actor: Actor, class_id: Str) -> Text? {
+  if before.seats.has((class_id, actor.id)) { return none }
+  (try after.seats.get((class_id, actor.id))).listed_id
+}
+
+inline fn listed_rows_go_to_their_owners(before: State, after: State, accounts: Members) -> Bool {
+  after.seats.all_changes(before.seats, (key, old_seat, new_seat) => {
+    (class_id, student_id) = key
+    now = new_seat else return true
+    listed_id = now.listed_id else return true
+    if old_seat is not none { return true }
+    before.seats.get((class_id, listed_id)) is some(listed)
+      and listed.is_listed
+      and is_address_of(accounts, student_id, listed)
+      and not after.seats.has((class_id, listed_id))
   })
 }
 
@@ -47,6 +81,11 @@ inline fn teachers_change_seat_names(before: State, after: State, actor: Actor) 
   after.seats.all_changes(before.seats, (key, old_seat, new_seat) => {
     (class_id, student_id) = key
     now = new_seat else return true
+    if old_seat is none and now.is_listed { return now.name is not none }
+    if old_seat is none and now.listed_id is some(listed_id) {
+      return now.name == before.seats.get((class_id, listed_id))?.name
+    }
+
     old_name = old_seat?.name else return now.name == before.names.get(student_id)
     now.name is some(name) and (name == old_name or before.teaches(actor, class_id))
   })
@@ -64,7 +103,24 @@ inline fn changes_own_exams(before: State, after: State, actor: Actor) -> Bool {
 // ## Marks
 
 inline fn marks_own_exams(before: State, after: State, actor: Actor) -> Bool {
-  after.marks.all_changes(before.marks, (key, _, _) => before.teaches_exam(actor, key.0))
+  after.marks.all_changes(before.marks, (key, _, _) => {
+    before.teaches_exam(actor, key.0) or follows_its_student(before, after, actor, key)
+  })
+}
+
+// Whether this is either end of a mark's move from a listed row to the student who takes that row.
+fn follows_its_student(before: State, after: State, actor: Actor, key: AnswerKey) -> Bool {
+  (exam_id, student_id, question_id) = key
+  exam = before.exams.get(exam_id) else return false
+  listed_id = taken_row(before, after, actor, exam.class_id) else return false
+  source: AnswerKey = (exam_id, listed_id, question_id)
+  target: AnswerKey = (exam_id, actor.id, question_id)
+  (student_id == listed_id or student_id == actor.id)
+    and before.marks.get(source) is some(was)
+    and after.marks.get(target) is some(now)
+    and contents(now) == contents(was)
+    and not after.marks.has(source)
+    and not before.marks.has(target)
 }
 
 // Either a new mark or an edit of its question could break this.
@@ -155,7 +211,7 @@ inline fn senders_are_in_class(before: State, after: State) -> Bool {
 
     (exam_id, student_id, _) = key
     exam = before.exams.get(exam_id) else return false
-    before.seats.has((exam.class_id, student_id)) and before.is_all_entered(exam_id, student_id)
+    before.has_joined(exam.class_id, student_id) and before.is_all_entered(exam_id, student_id)
   })
 }
 

@@ -14,7 +14,7 @@ fn school() -> State {
   var db = State {}
   for id in ["ann", "bo", "tess", "theo"] { db.names.insert(id, "Someone") }
   db.classes.insert("algebra", class_of("tess", code: "OLD"))
-  db.seats.insert(("algebra", "ann"), seat)
+  db.seats.insert(("algebra", "ann"), anns_seat)
   db.exams.insert("quiz", quiz())
   put_mark(edit db, 1, 6)
   put_mark(edit db, 2, 5)
@@ -34,6 +34,8 @@ fn quiz() -> Exam {
 }
 
 const seat = Seat { email: "someone@example.com", name: "Someone" }
+const anns_seat = Seat { ..seat, email: "ann@example.com" }
+const listed_cy = Seat { email: "cy@example.com", name: "Cy", is_listed: true }
 
 fn class_of(teacher_id: Str, code: Str = "NEW") -> Class {
   Class { name: "Algebra", teacher_id, code }
@@ -83,7 +85,15 @@ fn add_member(
   id
 }
 
-type Flaw = no_flaw | by_teacher | not_stranded | to_student | to_invited | to_seated | new_code
+type Flaw =
+  | no_flaw
+  | by_teacher
+  | not_stranded
+  | to_student
+  | to_invited
+  | to_seated
+  | to_listed
+  | new_code
 
 test "a class changes teacher only when an admin hands on a stranded one" with scenarios {
   flaw = each(Flaw.all)
@@ -99,6 +109,10 @@ test "a class changes teacher only when an admin hands on a stranded one" with s
   var before = school()
   before.classes.put("algebra", class_of(tess, code: "OLD"))
   if flaw is :to_seated { before.seats.put(("algebra", tom), seat) }
+  if flaw is :to_listed {
+    before.seats.put(("algebra", "listed"), Seat { ..listed_cy, email: "TOM@example.com" })
+  }
+
   var after = copy before
   after.classes.put("algebra", class_of(tom, code: if flaw is :new_code { "NEW" } else { "OLD" }))
   saved_state.run_rules(before, after, edit tx)
@@ -115,12 +129,92 @@ test "students join by themselves, and only the teacher removes them" {
 
 test "a name in a class begins as the account's, and only its teacher changes it" {
   anns = ("algebra", "ann")
-  renamed = Seat { ..seat, name: "Aa" }
-  expect not allows(school(), "bo", db => db.seats.put(("algebra", "bo"), renamed))
+  renamed = Seat { ..anns_seat, name: "Aa" }
+  expect not allows(school(), "bo", db => db.seats.put(("algebra", "bo"), Seat {
+    ..seat,
+    name: "Aa",
+  }))
+
   expect allows(school(), "tess", db => db.seats.put(anns, renamed))
   expect not allows(school(), each("ann", "bo", "theo", ""), db => db.seats.put(anns, renamed))
-  expect not allows(school(), "tess", db => db.seats.put(anns, Seat { ..seat, name: none }))
-  expect not allows(school(), "tess", db => db.seats.put(anns, Seat { ..seat, email: "a@b.c" }))
+  expect not allows(school(), "tess", db => db.seats.put(anns, Seat { ..anns_seat, name: none }))
+  expect not allows(school(), "tess", db => db.seats.put(anns, Seat {
+    ..anns_seat,
+    email: "a@b.c",
+  }))
+}
+
+fn with_listed_cy(take db: State) -> State {
+  db.seats.insert(("algebra", "listed"), listed_cy)
+  db.set_mark(("quiz", "listed", 1), 7)
+  db
+}
+
+test "only the teacher lists a student or changes their address, and can't have them join" {
+  (who, listed) = (each("tess", "theo", "bo"), with_listed_cy(school()))
+  key = ("algebra", "listed")
+  expect allows(school(), who, db => db.seats.put(key, listed_cy)) == (who == "tess")
+  expect allows(listed, who, db => db.seats.put(key, Seat { ..listed_cy, email: "c@d.ef" }))
+    == (who == "tess")
+  expect not allows(listed, who, db => db.seats.put(key, Seat { ..listed_cy, is_listed: false }))
+  expect not allows(school(), who, db => {
+    db.seats.put(("algebra", "ann"), Seat { ..anns_seat, is_listed: true })
+  })
+}
+
+type Slip =
+  | no_slip
+  | other_address
+  | joined_row
+  | own_name
+  | row_stays
+  | mark_lost
+  | mark_raised
+  | mark_doubled
+  | mark_overwritten
+  | classmates_mark
+
+test "only the account with its address takes a listed row, with its name and points"
+    with scenarios {
+  slip = each(Slip.all)
+  var accounts = saved_state.fake_tx("someone", Moment.epoch(), Role.admin.rank())
+  cy = add_member(
+    edit accounts,
+    if slip is :other_address { "di" } else { "CY" },
+    :student,
+    some_password(),
+  )
+  var before = with_listed_cy(school())
+  if slip is :joined_row {
+    before.seats.put(("algebra", "listed"), Seat { ..listed_cy, is_listed: false })
+  }
+
+  if slip is :mark_overwritten { before.set_mark(("quiz", cy, 1), 2) }
+
+  var after = copy before
+  if slip is not :row_stays { after.seats.remove(("algebra", "listed")) }
+  name: UserName = if slip is :own_name { "C" } else { "Cy" }
+  after.seats.put(("algebra", cy), Seat { ..seat, name, listed_id: "listed" })
+  if slip is not :mark_doubled { after.set_mark(("quiz", "listed", 1), none) }
+  if slip is not :mark_lost {
+    after.set_mark(("quiz", cy, 1), if slip is :mark_raised { 8 } else { 7 })
+  }
+
+  if slip is :classmates_mark { put_mark(edit after, 1, 0) }
+
+  actor = Actor { id: cy, rank: 0 }
+  is_allowed = seats_are_chosen(before, after, actor, accounts.members)
+    and listed_rows_go_to_their_owners(before, after, accounts.members)
+    and teachers_change_seat_names(before, after, actor)
+    and marks_own_exams(before, after, actor)
+  expect is_allowed == (slip is :no_slip)
+}
+
+test "nobody takes a listed row without an account that has its address" {
+  expect not allows(with_listed_cy(school()), "bo", db => {
+    db.seats.remove(("algebra", "listed"))
+    db.seats.put(("algebra", "bo"), Seat { ..seat, name: "Cy", listed_id: "listed" })
+  })
 }
 
 test "only a class's teacher sets its tests" {

@@ -11,6 +11,7 @@ import server/saved_state
 import server/store
 import ../share/points { Mark, whole }
 import ../share/correction { Correction, Round }
+import ../share/matching { match_key }
 import ../share/scoring { Timing }
 import ./access
 import ./roles { Actor, Role }
@@ -48,14 +49,24 @@ pub fn Class.is_stranded(self, accounts: Members) -> Bool {
   teacher.disabled or teacher.role < Role.teacher.rank()
 }
 
-// A student's place in a class. Its key is the class's id and theirs. `name` is only none in a row
-// that an earlier release saved, until `roster.name_old_seats` has run.
-pub data Seat { email: Text, name: UserName? = none }
+// A row of a class's roster. Its key is the class's id and the student's. One who is only listed
+// has an id of their own, which gives way to their account's when they join.
+pub data Seat {
+  email: Text,
+  name: UserName? = none,  // none only in an old row, until `roster.name_old_seats` has run
+  is_listed: Bool = false,
+  listed_id: Text? = none,  // the id that they had, if they were listed when they joined
+}
 
-pub data SeatIndexes { student: store.Index<Text> }
+pub fn Seat.has_address(self, address: Str) -> Bool { match_key(@email) == match_key(address) }
+
+pub data SeatIndexes { student: store.Index<Text>, address: store.Index<(Text, Text)> }
 
 pub SeatIndexes is store.Indexes<(Text, Text), Seat> {
-  fn add_keys(edit self, key: (Text, Text), _seat: Seat) { @student.add(key.1) }
+  fn add_keys(edit self, key: (Text, Text), seat: Seat) {
+    if not seat.is_listed { @student.add(key.1) }
+    @address.add_unique((key.0, match_key(seat.email)))
+  }
 }
 
 // Students can't see a draft. An open test has been handed back, and takes corrections.
@@ -122,6 +133,21 @@ pub fn State.class_name(self, exam: Exam) -> Text {
   @classes.get(exam.class_id)?.name else panic("a class that has tests isn't deleted")
 }
 
+// A listed student is on the roster, but isn't in the class.
+pub fn State.has_joined(self, class_id: Str, student_id: Str) -> Bool {
+  @seats.get((class_id, student_id))?.is_listed == false
+}
+
+pub fn State.is_listed(self, class_id: Str, student_id: Str) -> Bool {
+  @seats.get((class_id, student_id))?.is_listed == true
+}
+
+// Returns the id of whoever has this address on the roster, joined or listed.
+pub fn State.student_with_address(self, class_id: Str, address: Str) -> Text? {
+  (key, _) = try @seats.find(it => it.address, (class_id, match_key(address)))
+  key.1
+}
+
 // All of a class's screens use this, and not the account's name, which the student can change.
 pub fn State.name_in_class(self, class_id: Str, student_id: Str) -> UserName {
   proved require @seats.has((class_id, student_id))
@@ -180,13 +206,19 @@ pub State is saved_state.Stored {
     proved require classes_kept
 
     seats_kept = tx.keeps_rule(
-      "students join by themselves, and only the teacher removes them",
-      seats_are_chosen(before, after, actor),
+      "students join by themselves, and only the teacher lists or removes them",
+      seats_are_chosen(before, after, actor, tx.members),
     )
     proved require seats_kept
 
+    listed_kept = tx.keeps_rule(
+      "a listed row is only taken by the account with its address",
+      listed_rows_go_to_their_owners(before, after, tx.members),
+    )
+    proved require listed_kept
+
     seat_names_kept = tx.keeps_rule(
-      "a name in a class begins as the account's, and only its teacher changes it",
+      "a name in a class begins as the list's or the account's, and only its teacher changes it",
       teachers_change_seat_names(before, after, actor),
     )
     proved require seat_names_kept
@@ -198,7 +230,7 @@ pub State is saved_state.Stored {
     proved require exams_kept
 
     marks_kept = tx.keeps_rule(
-      "only a test's teacher enters its points",
+      "only a test's teacher enters its points, which follow a listed student who joins",
       marks_own_exams(before, after, actor),
     )
     proved require marks_kept

@@ -37,7 +37,8 @@ export mutation hand_on(user: User, edit db: State, edit tx: Tx, id: Text, teach
       and it.is_stranded(accounts)
       and accounts.get(teacher_id) is some(heir)
       and roles.may_take_class(heir)
-      and not (old db).seats.has((id, teacher_id)))
+      and not (old db).seats.has((id, teacher_id))
+      and (old db).student_with_address(id, heir.name) is none)
 
   // Nothing changes but who teaches it.
   claim db.only_changed_class(old db, id)
@@ -46,14 +47,16 @@ export mutation hand_on(user: User, edit db: State, edit tx: Tx, id: Text, teach
   }
 
   class = access.stranded_class(db, tx.members, user, id)
-  if not (tx.members.get(teacher_id) is some(member) and roles.may_take_class(member)) {
+  chosen = tx.members.get(teacher_id)
+  if not (chosen is some(member) and roles.may_take_class(member)) {
     fail calls.invalid(
       "Choose a teacher or an admin who is enabled, and has accepted their invitation.",
       field: "teacher_id",
     )
   }
 
-  if db.seats.has((id, teacher_id)) {
+  is_on_roster = chosen is some(member) and db.student_with_address(id, member.name) is not none
+  if is_on_roster or db.seats.has((id, teacher_id)) {
     fail calls.invalid(
       "They're a student in that class, so they can't teach it.",
       field: "teacher_id",

@@ -98,6 +98,19 @@ test "a class isn't handed to one of its students, who could accept their own co
   })
 }
 
+test "listed students go with a class, which isn't handed to one of them" {
+  play(() => {
+    (class, admin, (tom, tom_id)) = (Classroom(), signed_in("admin"), invited("tom", :teacher))
+    id = class.hand_back_quiz()
+    class.enter(id, class.list("Addy", "ADMIN"), [1, 2, 3, 4])
+    set_tess_away(admin, true)
+    expect admin.send(Server.stranded.hand_on(class.id, id_of(admin, "admin"))) fails e
+      and e.message == "They're a student in that class, so they can't teach it."
+    admin.send(Server.stranded.hand_on(class.id, tom_id))
+    expect Classroom { ..class, tess: tom }.originals(id) == ["Addy* 10", "ann 23", "bo 36"]
+  })
+}
+
 test "of two hand-overs and a join at once, one teacher is left, who isn't in the class" {
   play(() => {
     (class, admin, (tom, tom_id)) = (Classroom(), signed_in("admin"), invited("tom", :teacher))

@@ -17,6 +17,10 @@ pub spec fn State.has_every_mark(self, exam_id: Str, student_id: Str) -> Bool {
   }
 }
 
+pub spec fn State.is_work_of(self, key: AnswerKey, class_id: Str, student_id: Str) -> Bool {
+  key.1 == student_id and @exams.row(key.0)?.class_id == class_id
+}
+
 // Whether nothing has happened since `before`, except that some of this test's marks have gone.
 pub spec fn State.only_lost_marks(self, before: State, exam_id: Str) -> Bool {
   identical(self, State { ..before, marks: @marks }) and every key: AnswerKey {
@@ -58,7 +62,7 @@ pub spec fn State.seat_for(self, exam_id: Str, student_id: Str) -> Seat? {
 }
 
 pub spec fn State.has_been_handed_back(self, exam_id: Str, student_id: Str) -> Bool {
-  @takes_exam(exam_id, student_id) and @exams.get(exam_id)?.stage != :draft
+  @seat_for(exam_id, student_id)?.is_listed == false and @exams.get(exam_id)?.stage != :draft
 }
 
 pub fn State.may_see_work(self, user: User, exam_id: Str, student_id: Str) -> Bool {
@@ -135,6 +139,37 @@ pub fn State.waiting_keys(self, user: User, exam_id: Str) -> List<AnswerKey> {
 
 pub fn State.set_mark(edit self, key: AnswerKey, mark: Mark?) {
   if mark is some(given) { @marks.put(key, Private(key.1, given)) } else { @marks.remove(key) }
+}
+
+// Gives a listed student's points to a student who has joined. They can't have any on the same
+// test.
+pub fn State.move_marks(edit self, class_id: Str, listed_id: Str, student_id: Str) {
+  proved require @is_listed(class_id, listed_id)
+
+  for key in @listed_keys(class_id, listed_id) {
+    stored = @marks.get(key) else panic("each of these keys has a mark")
+    @marks.remove(key)
+    @marks.insert((key.0, student_id, key.2), Private(student_id, contents(stored)))
+  }
+}
+
+pub fn State.erase_marks(edit self, class_id: Str, listed_id: Str) {
+  proved require @is_listed(class_id, listed_id)
+
+  for key in @listed_keys(class_id, listed_id) { @marks.remove(key) }
+}
+
+fn State.listed_keys(self, class_id: Str, listed_id: Str) -> List<AnswerKey> {
+  var found = List<AnswerKey>()
+  for exam_id in @exams.all_with_key(it => it.class, class_id).keys() {
+    if @corrections.count_under((exam_id, listed_id)) > 0 {
+      panic("only a student who has joined can send a correction")
+    }
+
+    found.append(@marks.all().under((exam_id, listed_id)).keys())
+  }
+
+  found
 }
 
 pub fn State.set_correction(edit self, key: AnswerKey, take sent: Correction) {

@@ -1,0 +1,106 @@
+import calls { Edit }
+import server/scenarios { checkpoint, wait }
+import ./account { joined }
+import ./classroom { Classroom, sending }
+import ./home
+import ./main { play }
+import ./papers
+import ./people
+import ./roster
+import ./classes
+
+with scenarios
+
+test "listing sends no mail, makes no account and puts nobody in the class" {
+  play(() => {
+    (class, di) = (Classroom(), joined("di"))
+    (id, since) = (class.hand_back_quiz(), checkpoint())
+    people_before = class.tess.send(Server.people.list())
+    _ = class.list("Cy", "cy")
+    di_id = class.list("Di", "di")
+    class.enter(id, di_id, [5, 10, 10, 5])
+    wait(1m)
+    expect since.outgoing_calls("MAIL cy@example.com").is_empty()
+    expect since.outgoing_calls("MAIL di@example.com").is_empty()
+    expect class.tess.send(Server.people.list()) == people_before
+    expect di.send(Server.home.attended()).is_empty()
+    expect di.post_call(Server.papers.mine(id)).status() == 404
+    expect di.post_call(Server.papers.of_student(id, di_id)).status() == 404
+    expect di.post_call(sending(id, 4)).status() == 404
+  })
+}
+
+test "a listed student is renamed and marked like anyone, under the same rules" {
+  play(() => {
+    class = Classroom()
+    (id, cy_id) = (class.add_quiz(), class.list("Cy", "cy"))
+    _ = class.tess.send(Server.roster.rename(class.id, cy_id, Edit.of("Cy", "Diaz, Cy")))
+    expect class.enter(id, cy_id, [6]) fails e and e.message.starts_with("Diaz, Cy can't have 6")
+    class.enter(id, cy_id, [5, 7, 5, 6])
+    expect class.originals(id) == ["ann -", "bo -", "Diaz, Cy* 23"]
+    expect class.change_setup(id, setup => { setup.questions[1].worth = 6 }) fails e
+      and e.message == "Diaz, Cy has more than 6 on question 2. Lower that first."
+  })
+}
+
+test "the account with its address takes a listed row by joining, in that class alone" {
+  play(() => {
+    class = Classroom()
+    biology = Classroom { ..class, id: class.tess.send(Server.classes.start("Biology")) }
+    (id, later_id, biology_id) = (class.hand_back_quiz(), class.add_quiz(), biology.add_quiz())
+    cy_id = class.list("Diaz, Cy", "CY")
+    class.enter(id, cy_id, [5, 7, 5, 6])
+    class.enter(later_id, cy_id, [1, 2, 3, 4])
+    biology.enter(biology_id, biology.list("Cyril", "cy"), [1, 1, 1, 1])
+
+    (cy, other) = (joined("cy"), joined("cy2"))
+    other.send(Server.roster.join(class.code()))
+    cy.send(Server.roster.join(class.code()))
+    expect class.originals(id) == ["ann 23", "bo 36", "cy2 -", "Diaz, Cy 23"]
+    expect class.originals(later_id)[3] == "Diaz, Cy 10"
+    expect biology.originals(biology_id) == ["Cyril* 4"]
+    expect cy.send(Server.papers.mine(id)).score?.original == 23
+
+    cy.send(sending(id, 4))
+    class.decide(:accepted)
+    expect cy.send(Server.papers.mine(id)).score?.recovered == 27
+  })
+}
+
+test "removing a listed student erases their points, while one who had joined gets theirs back" {
+  play(() => {
+    class = Classroom()
+    id = class.hand_back_quiz()
+    class.tess.send(Server.roster.remove(class.id, class.bo_id))
+    students =
+      ["BO", "eve", "tess", "ann"].map(it => NewStudent { name: "New", email: "{it}@example.com" })
+    expect class.tess.send(Server.listing.add(class.id, students)) == 1
+
+    eve_id = class.student("eve@example.com").id
+    class.enter(id, eve_id, [1, 2, 3, 4])
+    class.tess.send(Server.roster.remove(class.id, eve_id))
+    for client in [class.bo, joined("eve")] { client.send(Server.roster.join(class.code())) }
+    expect class.originals(id) == ["ann 23", "bo 36", "eve -"]
+  })
+}
+
+test "a removed student who has no points here can be listed, and takes that row" {
+  play(() => {
+    class = Classroom()
+    id = class.add_quiz()
+    class.tess.send(Server.roster.remove(class.id, class.bo_id))
+    class.enter(id, class.list("Robert", "bo"), [1, 2, 3, 4])
+    class.bo.send(Server.roster.join(class.code()))
+    expect class.originals(id) == ["ann -", "Robert 10"]
+  })
+}
+
+test "a list with a malformed address is refused whole" {
+  play(() => {
+    class = Classroom()
+    students = ["cy@example.com", "di"].map(email => NewStudent { name: "New", email })
+    expect class.tess.send(Server.listing.add(class.id, students)) fails e
+      and e.message == "“di” isn't an email address."
+    expect class.tess.send(Server.roster.show(class.id)).students.size == 2
+  })
+}
