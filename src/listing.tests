@@ -1,4 +1,4 @@
-import calls { Edit }
+import tasks
 import server/scenarios { checkpoint, wait }
 import ./account { joined }
 import ./classroom { Classroom, sending }
@@ -8,6 +8,7 @@ import ./papers
 import ./people
 import ./roster
 import ./classes
+import ./marks
 
 with scenarios
 
@@ -102,5 +103,101 @@ test "a list with a malformed address is refused whole" {
     expect class.tess.send(Server.listing.add(class.id, students)) fails e
       and e.message == "“di” isn't an email address."
     expect class.tess.send(Server.roster.show(class.id)).students.size == 2
+  })
+}
+
+// ## Changing an address
+
+fn readdress(class: Classroom, was: Str, now: Str) {
+  _ = class.tess.send(
+    Server.listing.change_address(class.id, class.student(was).id, Edit.of(was, now))
+  )
+}
+
+fn merging(class: Classroom, listed: Str, joined_id: Str) -> calls.ExportCall<()> {
+  Server.listing.merge(class.id, Seen.of(class.student(listed)), joined_id)
+}
+
+test "a listed row goes to the account with its new address, and not its old one" {
+  play(() => {
+    class = Classroom()
+    id = class.add_quiz()
+    class.enter(id, class.list("Di", "di"), [5, 10, 10, 5])
+    readdress(class, "di@example.com", "Di@example.com")
+    readdress(class, "Di@example.com", " home@example.com ")
+    for name in ["di", "home"] { joined(name).send(Server.roster.join(class.code())) }
+    expect class.originals(id) == ["ann -", "bo -", "di -", "Di 30"]
+    expect readdress(class, "home@example.com", "away@example.com") fails e and e.kind is :not_found
+  })
+}
+
+test "an address isn't changed to another row's, or to one that a list would leave out" {
+  play(() => {
+    class = Classroom()
+    _ = (class.hand_back_quiz(), class.list("Cy", "cy"), class.list("Di", "di"))
+    class.tess.send(Server.roster.remove(class.id, class.bo_id))
+    for (address, reason) in [
+      ("CY@example.com", "Another student on the roster"),
+      ("ann@example.com", "Another student on the roster"),
+      ("Tess@example.com", "your own address"),
+      ("bo@example.com", "They can rejoin"),
+      ("di", "isn't an email address"),
+    ] {
+      expect readdress(class, "di@example.com", address) fails e and e.message.contains(reason)
+    }
+
+    for other_id in [class.student("cy@example.com").id, class.bo_id] {
+      expect class.tess.send(merging(class, "di@example.com", other_id)) fails e
+        and e.kind is :not_found
+    }
+
+    expect class.tess.send(merging(class, "ann@example.com", class.ann_id)) fails e
+      and e.kind is :not_found
+  })
+}
+
+test "merged rows have the listed name, and both rows' points and corrections" {
+  play(() => {
+    class = Classroom()
+    (corrected_id, id) = (class.hand_back_quiz(), class.add_quiz())
+    class.ann.send(sending(corrected_id, 4))
+    class.decide(:accepted)
+    class.enter(id, class.list("Annie", "school"), [5, 10, 10, 5])
+    class.tess.send(merging(class, "school@example.com", class.ann_id))
+    joined("school").send(Server.roster.join(class.code()))
+    expect class.originals(id) == ["Annie 30", "bo -", "school -"]
+    expect class.ann.send(Server.papers.mine(corrected_id)).score?.recovered == 27
+  })
+}
+
+test "rows that both have points on a test aren't merged, even if it's for different questions" {
+  play(() => {
+    class = Classroom()
+    (id, listed_id) = (class.add_quiz(), class.list("Annie", "school"))
+    class.enter(id, listed_id, [5, 10, 10])
+    class.mend_anns(id, each(1, 4), none, 0)
+    before = class.tess.send(Server.marks.sheet(id))
+    expect class.tess.send(merging(class, "school@example.com", class.ann_id)) fails e
+      and e.message.starts_with("Both rows have points on Quadratics")
+    expect class.tess.send(Server.marks.sheet(id)) == before
+  })
+}
+
+test "of a join and a merge at once, one gets the listed points" {
+  play(() => {
+    (class, di) = (Classroom(), joined("di"))
+    id = class.add_quiz()
+    class.enter(id, class.list("Listed", "di"), [5, 10, 10, 5])
+    racing = [
+      class.tess.new_call(merging(class, "di@example.com", class.ann_id)),
+      di.new_call(Server.roster.join(class.code())),
+    ]
+    simulate(only: [], () => {
+      [is_merged, has_joined] =
+        tasks.map_index(2, at => racing[at].send().status() / 100 == 2) else panic("there are two")
+      expect has_joined
+      expect class.originals(id).join(", ")
+        == (if is_merged { "bo -, di -, Listed 30" } else { "ann -, bo -, Listed 30" })
+    })
   })
 }
