@@ -1,4 +1,5 @@
 import tasks
+import test_tabs { css }
 import server/scenarios { checkpoint, wait }
 import ./account { joined }
 import ./classroom { Classroom, sending }
@@ -9,6 +10,7 @@ import ./people
 import ./roster
 import ./classes
 import ./marks
+import ../share/points { Mark }
 
 with scenarios
 
@@ -199,5 +201,82 @@ test "of a join and a merge at once, one gets the listed points" {
       expect class.originals(id).join(", ")
         == (if is_merged { "bo -, di -, Listed 30" } else { "ann -, bo -, Listed 30" })
     })
+  })
+}
+
+// ## Through the page
+
+test "Di joins with a home address, and Tess merges her rows" with test_tabs {
+  set_time_limit(2m)
+  has_clash = each(false, true)
+  play(() => {
+    class = Classroom()
+    (id, _) = (class.hand_back_quiz(), class.list("Di", "di"))
+    tab = class.tess.open_tab("/tests/{id}?part=points")
+    expect tab.texts(css("tbody small"))
+      == ["ann@example.com", "bo@example.com", "Not joined yet · di@example.com"]
+    tab.click(css("td[id$='-2-1']"))
+    for key in "5 tab 1 0 tab 1 0 tab 5 enter".words() { tab.press(key) }
+    tab.click("Results")
+    expect tab.texts(css("tbody td:first-child"))[2] == "Di Not joined yet · di@example.com"
+
+    di = joined("home")
+    di.send(Server.roster.join(class.code()))
+    expect di.send(Server.papers.mine(id)).score is none
+    if has_clash { class.enter(id, class.student("home@example.com").id, [1]) }
+    tab.visit("/classes/{class.id}")
+    tab.click("Change the address of Di")
+    tab.type("Email", " Home@example.com")
+    tab.click("Save address")
+    expect class.originals(id) == ["ann 23", "bo 36", "Di* 30", "home -"]
+    tab.click("Merge the rows")
+    names = tab.texts(css("tbody td:first-child"))
+    if has_clash {
+      expect tab.has_text(css("dialog"), "Both rows have points on Quadratics")
+      expect names == ["ann", "bo", "Di Not joined yet", "home"]
+    } else {
+      expect names == ["ann", "bo", "Di"] and di.send(Server.papers.mine(id)).score?.original == 30
+    }
+  })
+}
+
+test "a teacher changes a listed address, and is warned before removing that student"
+    with test_tabs {
+  play(() => {
+    class = Classroom()
+    _ = class.list("Eve", "eve")
+    tab = class.tess.open_tab("/classes/{class.id}")
+    expect not tab.is_visible("Change the address of ann")
+    tab.click("Change the address of Eve")
+    tab.type("Email", "tess@example.com")
+    tab.click("Save address")
+    expect tab.is_visible("That's your own address.")
+    tab.type("Email", "eve@home.example")
+    tab.click("Save address")
+    expect tab.texts(css("tbody td:nth-child(2)"))[2] == "eve@home.example"
+
+    tab.click("Remove Eve")
+    expect tab.has_text(css("dialog"), "all their points will be erased")
+    tab.click(css("dialog button", text: "Remove"))
+    expect tab.is_visible("2 students")
+  })
+}
+
+test "points that are being typed or sent as their student joins aren't lost" with test_tabs {
+  play(() => {
+    (class, cy) = (Classroom(), joined("cy"))
+    (id, _, joining) = (class.add_quiz(), class.list("Cy", "cy"), Server.roster.join(class.code()))
+    tab = class.tess.open_tab("/tests/{id}")
+    tab.click(css("td[id$='-2-1']"))
+    tab.set_network(:late_request(5s))
+    for key in "4 tab 7".words() { tab.press(key) }
+    cy.send(joining)
+    tab.set_network(:ok)
+    wait(20s)
+    expect tab.is_visible("Cy, question 1: 4") and not tab.is_visible("Not joined yet")
+    tab.press("enter")
+    tab.click("Try again")
+    expect class.tess.send(Server.marks.sheet(id)).rows[2].marks[..2] == [Mark.of(4), Mark.of(7)]
+    expect tab.is_visible("0 of 3 entered · Saved")
   })
 }

@@ -9,8 +9,8 @@ import ./class_code
 import ./state { AnswerKey, Seat, State, UserName, database }
 
 // Anyone can give any name, so a teacher is also shown the address. A student who has joined has
-// confirmed it.
-pub data Student { key id: Text, name: UserName, email: Text, is_listed: Bool }
+// confirmed it. `id` changes when a listed student joins, so the sheet follows a row by `first_id`.
+pub data Student { key id: Text, first_id: Text, name: UserName, email: Text, is_listed: Bool }
 
 pub Student is fields.Fields
 
@@ -33,6 +33,7 @@ pub fn students(db: State, user: User, class_id: Str) -> List<Student> {
   access.seats(db, user, class_id)
     .map(((id, seat)) => Student {
       id,
+      first_id: seat.listed_id else id,
       name: db.name_in_class(class_id, id),
       email: seat.email,
       is_listed: seat.is_listed,

@@ -7,6 +7,7 @@ import widgets/dialog
 import widgets/toasts
 import ../../src/classes { Title }
 import ../../src/roster { Student }
+import ./address_dialog { AddressDialog }
 import ./layout { BackLink, Field, Shell }
 
 view ClassScreen(id: Text) at "/classes/{id}" in Shell {
@@ -33,14 +34,20 @@ view ClassScreen(id: Text) at "/classes/{id}" in Shell {
 view StudentTable(class_id: Text, students: List<Student>) {
   live columns = [
     data_table.column("name", "Name"),
-    data_table.column("email", "Confirmed email"),
-    data_table.actions_column("Rename or remove", width: 96),
+    data_table.column("email", "Email"),
+    data_table.actions_column("Change or remove", width: 132),
   ]
   live table = data_table.table(students, student => student.id, @columns, is_paged: false)
   var renaming_id: Text? = none
+  var readdressing_id: Text? = none
 
   fn remove(student: Student) {
-    detail = "Their work is kept, and comes back if they join again. To keep them out, change the class code too."
+    detail = if student.is_listed {
+      "They haven't joined yet, so all their points will be erased. This can't be undone."
+    } else {
+      "Their work is kept, and comes back if they join again. To keep them out, change the class code too."
+    }
+
     if await dialog.confirm(
       "Remove {student.name}?",
       detail,
@@ -60,6 +67,15 @@ view StudentTable(class_id: Text, students: List<Student>) {
       view cell(student, field) {
         if field == "actions" {
           <span class="student-buttons">
+            if student.is_listed {
+              <button
+                class="ghost icon small"
+                aria-label="Change the address of {student.name}"
+                on.click={@readdressing_id = student.id}
+              >
+                <Icon name={icons.at_sign}/>
+              </button>
+            }
             <button
               class="ghost icon small"
               aria-label="Rename {student.name}"
@@ -75,6 +91,8 @@ view StudentTable(class_id: Text, students: List<Student>) {
               <Icon name={icons.user_minus}/>
             </button>
           </span>
+        } else if field == "name" and student.is_listed {
+          <span>{student.name}" "<span class="badge warning">"Not joined yet"</span></span>
         } else {
           "{@table.cell_text(student, field)}"
         }
@@ -83,6 +101,14 @@ view StudentTable(class_id: Text, students: List<Student>) {
   </div>
   if students.first_where(it => it.id == @renaming_id) is some(student) {
     <RenameDialog class_id={class_id} student={student} on.close={@renaming_id = none}/>
+  }
+  if students.first_where(it => it.id == @readdressing_id) is some(student) {
+    <AddressDialog
+      class_id={class_id}
+      student={student}
+      students={students}
+      on.close={@readdressing_id = none}
+    />
   }
 }
 

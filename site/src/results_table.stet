@@ -9,6 +9,7 @@ import ../../share/scoring { Score, Timing }
 import ../../src/exams { ExamDetails }
 import ../../src/results { StudentResult }
 import ./score_views { ScoreBar, ScoreLegend }
+import ./wording { AddressLine }
 
 // The table sorts by these fields.
 data Row {
@@ -67,7 +68,7 @@ pub view ResultsTable(exam: ExamDetails, outcomes: List<StudentResult>) {
         if field == "name" {
           <span class="two-lines">
             <a class="row-link" href="/tests/{exam.id}/students/{row.id}">{row.name}</a>
-            <small>{row.email}</small>
+            <AddressLine student={outcome.student}/>
           </span>
         } else {
           <ScoreCell outcome={outcome} field={field}/>

@@ -8,6 +8,7 @@ import ../../src/roster { Student }
 import ../../src/setup { Question }
 import ./score_cells { Cells }
 import ./sheet_entries { FailedEntries }
+import ./wording { AddressLine }
 
 // `total` is none until every cell is filled in.
 data GridRow { student: Student, cells: Cells, total: Points? }
@@ -27,9 +28,10 @@ fn GridRow.new(row: SheetRow) -> GridRow {
 
 fn field_at(index: Int) -> Text { "cells.{score_cells.field_at(index)}" }
 
-fn columns_for(questions: [Question]) -> List<data_table.Column> {
-  var columns: List<data_table.Column> = [data_table.column("student.name", "Student", width: 200)]
-  for index, question in questions {
+fn columns_for(sheet: Sheet) -> List<data_table.Column> {
+  width: data_table.Width = if sheet.rows.any(row => row.student.is_listed) { 260 } else { 200 }
+  var columns: List<data_table.Column> = [data_table.column("student.name", "Student", width: width)]
+  for index, question in sheet.questions {
     label = "Q{question.label} /{question.worth}"
     columns.push(
       data_table.column(field_at(index), label, sortable: false, width: 88, numeric: true)
@@ -75,14 +77,14 @@ pub view ScoreSheet(exam_id: Text, sheet: Sheet) {
     .flat_map(call => call.args.entries)
   live failed = sheet_entries.failures(exam_id, sheet)
   live rows = sheet.rows.map(row => GridRow(with_entries(row, sheet.questions, @unsaved)))
-  live columns = columns_for(sheet.questions)
-  live table = data_table.table(@rows, row => row.student.id, @columns, is_paged: false)
+  live columns = columns_for(sheet)
+  live table = data_table.table(@rows, row => row.student.first_id, @columns, is_paged: false)
   live cursor =
     grid.cursor(@table, can_edit: (_, field) => field.starts_with("cells."), on.edit: save(value))
 
   fn save(changes: [grid.Edit<GridRow>]) {
     entries = changes.flat_map(change => entries_in(change, sheet.questions))
-    if not entries.is_empty() { sheet_entries.send(exam_id, entries) }
+    if not entries.is_empty() { sheet_entries.send(exam_id, sheet, entries) }
   }
 
   <div class="row muted">
@@ -110,7 +112,7 @@ pub view ScoreSheet(exam_id: Text, sheet: Sheet) {
       view cell(row, field) {
         match field {
           "student.name" => <span class="two-lines">
-            {row.student.name}<small>{row.student.email}</small>
+            {row.student.name}<AddressLine student={row.student}/>
           </span>
           "total" => if row.total is some(total) {
             <b>{plain(total)}</b>
@@ -124,5 +126,7 @@ pub view ScoreSheet(exam_id: Text, sheet: Sheet) {
   </div>
 
   // This goes below the grid, so that it can't move a cell that's about to be clicked.
-  if not @failed.is_empty() { <FailedEntries exam_id={exam_id} failed={@failed}/> }
+  if not @failed.is_empty() {
+    <FailedEntries exam_id={exam_id} sheet={sheet} failed={@failed}/>
+  }
 }

@@ -3,27 +3,33 @@
 import ../../share/points { Mark, plain }
 import ../../src/marks { Entry, Sheet }
 
-// By the ids of the test, the student and the question. This outlasts the sheet, but not a reload.
-var not_saved = Map<(Text, Text, Int), Mark?>()
+// The test's id, the student's `first_id` and the question's id.
+type Cell = (Text, Text, Int)
 
-pub action send(exam_id: Text, entries: List<Entry>) {
+// This outlasts the sheet, but not a reload.
+var not_saved = Map<Cell, Mark?>()
+
+pub action send(exam_id: Text, sheet: Sheet, entries: List<Entry>) {
   overlap if running
 
+  cells = cells_of(exam_id, sheet, entries)
   await Server.marks.enter(exam_id, entries) catch error {
-    for entry in entries {
-      @not_saved[(exam_id, entry.student_id, entry.question_id)] = entry.now
-    }
-
+    for at, cell in cells { @not_saved[cell] = entries[at].now }
     fail error
   }
 
-  forget(exam_id, entries)
+  forget(cells)
 }
 
-fn forget(exam_id: Str, entries: [Entry]) {
-  for entry in entries {
-    _ = @not_saved.swap_remove((exam_id, entry.student_id, entry.question_id))
-  }
+fn cells_of(exam_id: Str, sheet: Sheet, entries: [Entry]) -> List<Cell> {
+  first_ids = Map.of(sheet.rows, row => (row.student.id, row.student.first_id))
+  entries.map(entry => {
+    (exam_id, first_ids.get(entry.student_id) else entry.student_id, entry.question_id)
+  })
+}
+
+fn forget(cells: [Cell]) {
+  for cell in cells { _ = @not_saved.swap_remove(cell) }
 }
 
 // `entry` would put what was typed over what the sheet now shows.
@@ -33,7 +39,7 @@ pub fn failures(exam_id: Str, sheet: Sheet) -> List<FailedEntry> {
   var found = List<FailedEntry>()
   for row in sheet.rows {
     for index, question in sheet.questions {
-      now = @not_saved.get((exam_id, row.student.id, question.id)) else continue
+      now = @not_saved.get((exam_id, row.student.first_id, question.id)) else continue
       was = row.marks[index]
       if now == was { continue }
       points = now.map(mark => plain(mark)) else "blank"
@@ -50,7 +56,7 @@ pub fn failures(exam_id: Str, sheet: Sheet) -> List<FailedEntry> {
 // A paste that's refused can fail thousands at once.
 const most_listed = 8
 
-pub view FailedEntries(exam_id: Text, failed: List<FailedEntry>) {
+pub view FailedEntries(exam_id: Text, sheet: Sheet, failed: List<FailedEntry>) {
   live entries = failed.map(it => it.entry)
 
   <div class="alert warning stack" role="alert">
@@ -60,8 +66,10 @@ pub view FailedEntries(exam_id: Text, failed: List<FailedEntry>) {
       if failed.size > most_listed { <li>"and {failed.size - most_listed} more"</li> }
     </ul>
     <div class="row">
-      <button on.click={send(exam_id, @entries)}>"Try again"</button>
-      <button class="ghost" on.click={forget(exam_id, @entries)}>"Discard them"</button>
+      <button on.click={send(exam_id, sheet, @entries)}>"Try again"</button>
+      <button class="ghost" on.click={forget(cells_of(exam_id, sheet, @entries))}>
+        "Discard them"
+      </button>
     </div>
   </div>
 }

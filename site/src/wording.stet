@@ -3,6 +3,7 @@ import locale
 import ../../share/points { plain }
 import ../../share/correction { Mistake }
 import ../../src/exams { Stage }
+import ../../src/roster { Student }
 import ../../share/scoring { Terms }
 
 pub fn terms_line(terms: Terms, deadline: Moment?) -> Text {
@@ -29,4 +30,12 @@ pub view StageBadge(stage: Stage) {
     :open => <span class="badge primary">"Handed back"</span>
     :closed => <span class="badge">"Closed"</span>
   }
+}
+
+// The mark shares the address's line, so that all of a table's rows are the same height.
+pub view AddressLine(student: Student) {
+  <small>
+    if student.is_listed { <span class="warning">"Not joined yet"</span>" · " }
+    {student.email}
+  </small>
 }
