@@ -1,5 +1,6 @@
 // Students whom the teacher lists by address, so that their points can be entered before they join.
 import calls { Edit, Seen }
+import fields
 import unicode
 import server/account as accounts
 import server/backend { Tx, User }
@@ -32,6 +33,9 @@ pub fn standing(db: State, everyone: Members, user: User, class_id: Str, address
 }
 
 pub data NewStudent { name: UserName, email: Text }
+
+pub NewStudent is fields.Fields
+
 pub type NewStudents = List<NewStudent> where it.size <= 200, "A list can have up to 200 students."
 
 // Returns how many were listed. That leaves out any who have joined since the list was previewed.
@@ -91,7 +95,7 @@ export mutation change_address(
   email
 }
 
-table refusal(found: Standing) -> Str? {
+pub table refusal(found: Standing) -> Str? {
   :new                 => none
   :on_roster           => "Another student on the roster has that address."
   :own                 => "That's your own address."

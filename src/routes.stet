@@ -3,6 +3,7 @@ import server/backend
 import server/http
 import ./account
 import ./account_mail
+import ./class_list
 import ./classes
 import ./corrections
 import ./exams
@@ -30,6 +31,7 @@ pub fn config() -> http.Config {
 // A file's add_routes serves its queries and mutations.
 pub fn add(edit router: backend.Router) {
   account.add_routes(edit router)
+  class_list.add_routes(edit router)
   classes.add_routes(edit router)
   corrections.add_routes(edit router)
   exams.add_routes(edit router)

@@ -9,7 +9,16 @@ pub const most_rows = 200
 // `row` is the number that a spreadsheet shows beside it.
 pub data Problem { row: Int, message: Text }
 
-// `address` is none if it's missing or malformed. The cells are trimmed.
+pub data LeftOut { row: Int, address: Text, reason: Text }
+
+// What any preview says of the spreadsheet itself, in order of row.
+pub data Review {
+  problems: List<Problem>,
+  rows_left_out: List<LeftOut>,
+  columns_left_out: List<Text>,
+}
+
+// `address` is none if it's missing, malformed or in an earlier row. The cells are trimmed.
 pub data Row { number: Int, cells: List<Text>, address: Text? = none }
 
 // A row may leave off its last cells.
@@ -20,6 +29,7 @@ pub data Spreadsheet {
   email_column: Int? = none,
   rows: List<Row> = [],
   problems: List<Problem> = [],
+  rows_left_out: List<LeftOut> = [],
 }
 
 pub fn Spreadsheet.read(text: Str) -> Spreadsheet {
@@ -74,6 +84,10 @@ pub fn Spreadsheet.add_problem(edit self, row: Int, message: Str) {
   @problems.push(Problem { row, message })
 }
 
+pub fn Spreadsheet.leave_out(edit self, row: Int, address: Str, reason: Str) {
+  @rows_left_out.push(LeftOut { row, address, reason })
+}
+
 fn Spreadsheet.columns_headed(self, heading: Str) -> List<Int> {
   var found = List<Int>()
   wanted = match_key(heading)
@@ -103,14 +117,25 @@ fn Spreadsheet.read_addresses(edit self, column: Int) {
       @add_problem(number, "{quoted(address)} isn't an email address.")
     } else {
       first = copy first_rows.get_or_insert(match_key(address), number)
-      if first != number { @add_problem(number, "{address} is in row {first} too.") }
-      @rows[at].address = address
+      if first == number {
+        @rows[at].address = address
+      } else {
+        @add_problem(number, "{address} is in row {first} too.")
+      }
     }
   }
 }
 
-// Names each column that has anything in it, apart from those that `is_read` is true of.
-pub fn Spreadsheet.columns_left_out(self, is_read: fn(Str) -> Bool) -> List<Text> {
+// `is_read` says whether the import has a use for the column with that heading.
+pub fn Spreadsheet.review(self, is_read: fn(Str) -> Bool) -> Review {
+  Review {
+    problems: @problems.sorted_by(it => it.row),
+    rows_left_out: @rows_left_out,
+    columns_left_out: @columns_left_out(is_read),
+  }
+}
+
+fn Spreadsheet.columns_left_out(self, is_read: fn(Str) -> Bool) -> List<Text> {
   var names = List<Text>()
   for column, heading in @headings.cells {
     if heading.is_empty() {
@@ -124,8 +149,6 @@ pub fn Spreadsheet.columns_left_out(self, is_read: fn(Str) -> Bool) -> List<Text
 
   names
 }
-
-pub fn Spreadsheet.problems_by_row(self) -> List<Problem> { @problems.sorted_by(it => it.row) }
 
 // A cell may hold a whole comment, which would swamp a message.
 pub fn quoted(cell: Str) -> Text {

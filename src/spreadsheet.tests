@@ -1,5 +1,5 @@
 fn problems_in(text: Str) -> List<Text> {
-  Spreadsheet.read(text).problems_by_row().map(it => "{it.row}: {it.message}")
+  Spreadsheet.read(text).review(_ => true).problems.map(it => "{it.row}: {it.message}")
 }
 
 fn rows_in(text: Str) -> List<Text> {

@@ -8,6 +8,7 @@ import ./class_screen
 import ./desk_screen
 import ./exam_screen
 import ./home_screen
+import ./list_import_screen
 import ./paper_screen
 import ./people_screen
 import ./reset_screens

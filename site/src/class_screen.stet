@@ -20,7 +20,14 @@ view ClassScreen(id: Text) at "/classes/{id}" in Shell {
       <h1>{@class.class_name}</h1>
       <p>{@class.students.size.with_noun("student", "students")}</p>
     </hgroup>
-    <a class="button primary" href="/classes/{id}/new-test"><Icon name={icons.plus}/>"New test"</a>
+    <div class="row">
+      <a class="button" href="/classes/{id}/import">
+        <Icon name={icons.upload}/>"Import class list"
+      </a>
+      <a class="button primary" href="/classes/{id}/new-test">
+        <Icon name={icons.plus}/>"New test"
+      </a>
+    </div>
   </header>
   <div class="with-aside">
     <StudentTable class_id={id} students={@class.students}/>
@@ -62,7 +69,7 @@ view StudentTable(class_id: Text, students: List<Student>) {
     <data_table.Table
       table={@table}
       label="Students"
-      empty="Nobody has joined yet. Give your students the class code."
+      empty="Nobody has joined yet. Give your students the class code, or import your class list."
     >
       view cell(student, field) {
         if field == "actions" {

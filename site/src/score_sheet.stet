@@ -30,7 +30,9 @@ fn field_at(index: Int) -> Text { "cells.{score_cells.field_at(index)}" }
 
 fn columns_for(sheet: Sheet) -> List<data_table.Column> {
   width: data_table.Width = if sheet.rows.any(row => row.student.is_listed) { 260 } else { 200 }
-  var columns: List<data_table.Column> = [data_table.column("student.name", "Student", width: width)]
+  var columns: List<data_table.Column> = [
+    data_table.column("student.name", "Student", width: width),
+  ]
   for index, question in sheet.questions {
     label = "Q{question.label} /{question.worth}"
     columns.push(

@@ -1,0 +1,2 @@
+.cells { min-height: 8rem; max-height: 18rem; white-space: pre; font-family: var(--font-mono, monospace); tab-size: 8 }
+.alert ul { max-height: 18rem; overflow-y: auto; overflow-wrap: anywhere }

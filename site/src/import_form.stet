@@ -1,0 +1,77 @@
+// What both imports' screens share.
+import icons { Icon }
+import uploads
+import ../../src/spreadsheet { Review }
+
+// `children` says which columns are needed. What's pasted is a copy of the teacher's spreadsheet,
+// with a whole class in it, so it isn't kept on the device as a draft is.
+pub view ImportForm(edit text: Text, children: view(), on.preview) {
+  var is_unreadable = false
+
+  fn choose(files: [File]) {
+    file = files.first() else return
+    contents = await Files.read_text(file)
+    @is_unreadable = contents is none
+    @text = contents else ""
+    if not @is_unreadable { await on.preview() }
+  }
+
+  <form class="card" data-never-store="" on.submit={await on.preview()}>
+    <p class="muted">children()</p>
+    <label>
+      "Cells from a spreadsheet"
+      <textarea
+        class="cells"
+        value={edit @text}
+        wrap="off"
+        spellcheck="false"
+        required
+        on.input={@is_unreadable = false}
+      ></textarea>
+    </label>
+    if @is_unreadable {
+      <p class="alert danger" role="alert">
+        "That file can't be read. In Excel, save it as “CSV UTF-8”, and choose it again."
+      </p>
+    }
+    <div class="row">
+      <button>"Preview"</button>
+      <uploads.FileButton
+        class="ghost"
+        accept=".csv,text/csv"
+        multiple={false}
+        on.files={await choose(value)}
+      >
+        <Icon name={icons.upload}/>"Choose a CSV file"
+      </uploads.FileButton>
+    </div>
+  </form>
+}
+
+pub view ReviewNotes(review: Review) {
+  if not review.problems.is_empty() {
+    <div class="alert danger stack problems" role="alert">
+      <b>
+        "Nothing can be saved until {review.problems.size.with_noun("problem is", "problems are")} mended"
+      </b>
+      <ul>
+        for at, problem in review.problems key at {
+          <li>"Row {problem.row}: {problem.message}"</li>
+        }
+      </ul>
+    </div>
+  }
+  if not review.rows_left_out.is_empty() or not review.columns_left_out.is_empty() {
+    <div class="alert warning stack left-out">
+      <b>"Left out"</b>
+      <ul>
+        if not review.columns_left_out.is_empty() {
+          <li>"Columns: {review.columns_left_out.join("; ")}"</li>
+        }
+        for it in review.rows_left_out key it.row {
+          <li>"Row {it.row}, {it.address}: {it.reason}"</li>
+        }
+      </ul>
+    </div>
+  }
+}
