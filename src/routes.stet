@@ -12,6 +12,7 @@ import ./listing
 import ./marks
 import ./papers
 import ./people
+import ./points_import
 import ./roster
 import ./reset
 import ./results
@@ -40,6 +41,7 @@ pub fn add(edit router: backend.Router) {
   marks.add_routes(edit router)
   papers.add_routes(edit router)
   people.add_routes(edit router)
+  points_import.add_routes(edit router)
   roster.add_routes(edit router)
   reset.add_routes(edit router)
   results.add_routes(edit router)
