@@ -13,6 +13,9 @@ pub type Worth = Int where 1 <= it <= 1_000, "Enter a whole number from 1 to 1,0
 // What a student got on a question.
 pub type Mark = Points where 0 <= it <= 1_000, "Enter points from 0 to 1,000."
 
+// The sheet and an import both read a cell with this.
+pub fn read_mark(text: Str) -> Mark? { Mark.of(try Points.read(text.trim())) }
+
 pub fn whole(count: Int) -> Points {
   claim result.units == count * 100
 

@@ -10,6 +10,8 @@ import ./people { invited }
 import ../share/correction { Mistake, Verdict, Work }
 import ./corrections
 import ./exams { Stage }
+import ./points_import
+import ./points_preview
 import ./results
 import ./reviews
 import ./roster { Student }
@@ -100,6 +102,11 @@ pub fn Classroom.enter(self, exam_id: Str, student_id: Str, entered: [Mark]) {
 
 pub fn Classroom.mend_anns(self, exam_id: Str, question_id: Int, was: Mark?, now: Mark?) {
   @tess.send(Server.marks.enter(exam_id, [Entry { student_id: @ann_id, question_id, was, now }]))
+}
+
+pub fn Classroom.import_points(self, exam_id: Str, text: Str) {
+  plan = @tess.send(Server.points_preview.show(exam_id, text)).plan else panic("it has a problem")
+  @tess.send(Server.points_import.save(exam_id, plan))
 }
 
 // Ann has 23, and lost 0, 3, 5 and 9. Bo has 36, which is above the ceiling.

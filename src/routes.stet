@@ -13,6 +13,7 @@ import ./marks
 import ./papers
 import ./people
 import ./points_import
+import ./points_preview
 import ./roster
 import ./reset
 import ./results
@@ -42,6 +43,7 @@ pub fn add(edit router: backend.Router) {
   papers.add_routes(edit router)
   people.add_routes(edit router)
   points_import.add_routes(edit router)
+  points_preview.add_routes(edit router)
   roster.add_routes(edit router)
   reset.add_routes(edit router)
   results.add_routes(edit router)

@@ -1,12 +1,10 @@
 // The grid edits a record's fields, and not a list's items. So a student's points are laid out as
 // ten tens of fields, which is one for each question that a test can have.
 import fields
-import ../../share/points { Mark, Points, plain }
+import ../../share/points { Mark, plain, read_mark }
 
 pub type Cell = Text
   where it.is_blank() or read_mark(it) is not none, "Enter points such as 4 or 3.5."
-
-pub fn read_mark(text: Str) -> Mark? { Mark.of(try Points.read(text.trim())) }
 
 pub data Ten<T: Owned> { a: T, b: T, c: T, d: T, e: T, f: T, g: T, h: T, i: T, j: T }
 
