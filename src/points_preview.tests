@@ -1,6 +1,9 @@
-import server/scenarios
+import test_tabs { BrowserTab, css }
+import server/scenarios { wait }
+import ./account { joined }
 import ./classroom { Classroom, sending }
 import ./main { play }
+import ./marks { Entry }
 
 with scenarios
 
@@ -74,5 +77,130 @@ test "a score that wouldn't move, or wouldn't exist yet, isn't said to" {
     expect (found.new, found.changed, found.unchanged) == (2, 2, 2)
     expect found.effects.map(it => it.student.id) == [class.ann_id]
     expect found.effects[0].before == 23 and found.effects[0].after == 23
+  })
+}
+
+// ## Through the page
+
+const gradebook = """
+  Email\tQ4\tq3\t2\t1\tTotal
+  cy@example.com\t6\t5\t7\t5\t23
+  bo@example.com\t15\t6\t10\t5\t36
+  zed@example.com\t1\t1\t1\t1\t4
+  ann@example.com\t9.5\t8\t8\t4\t29.5
+  """
+
+fn quiz_with_two_listed(class: Classroom) -> Text {
+  _ = (class.list("Diaz, Cy", "cy"), class.list("Di", "di"))
+  class.add_quiz()
+}
+
+fn open_preview(class: Classroom, exam_id: Str, text: Str) -> BrowserTab {
+  tab = class.tess.open_tab("/tests/{exam_id}")
+  tab.click("Import points")
+  tab.type("Cells from a spreadsheet", text)
+  tab.click("Preview")
+  tab
+}
+
+test "a teacher imports her gradebook, whose rows and columns are in another order" with test_tabs {
+  set_time_limit(2m)
+  play(() => {
+    class = Classroom()
+    id = quiz_with_two_listed(class)
+    tab = open_preview(class, id, gradebook)
+    expect tab.texts(css(".stats dd")) == ["12", "0", "0"]
+    expect tab.texts(css(".left-out li"))
+      == ["Columns: Total", "Row 4, zed@example.com: That address isn't on the roster."]
+    expect tab.texts(css(".without-row")) == ["No row for: Di (di@example.com)"]
+    expect tab.texts(css("tbody td:nth-child(3)"))
+      == ["No score → 29.5", "No score → 36", "No score → 23"]
+
+    tab.click("Confirm import")
+    expect tab.texts(css("[role=grid] td[id*='-0-']"))[1..] == ["4", "8", "8", "9.5", "29.5"]
+    tab.click("Results")
+    expect tab.texts(css(".stats dd"))[0] == "73.8%"
+    expect tab.texts(css("tbody td:nth-child(6)"))[1] == "Nothing to gain"
+    tab.click("Download CSV")
+    expect tab.downloads()[0].text().replace("\"", "").lines()[1..] == [
+      "ann,ann@example.com,29.5,0,29.5,40",
+      "bo,bo@example.com,36,0,36,40",
+      "Di,di@example.com,,,,",
+      "Diaz, Cy,cy@example.com,23,0,23,40",
+    ]
+
+    expect open_preview(class, id, gradebook).texts(css(".stats dd")) == ["0", "0", "12"]
+    expect class.change_setup(id, setup => { setup.questions[1].worth = 6 }) fails e
+      and e.message.contains("has more than 6 on question 2")
+  })
+}
+
+test "an import moves a recovered score as it said it would, unless the cell has changed since"
+    with test_tabs {
+  set_time_limit(2m)
+  is_changed = each(false, true)
+  play(() => {
+    (class, cy) = (Classroom(), joined("cy"))
+    id = quiz_with_two_listed(class)
+    class.import_points(id, gradebook)
+    class.set_stage(id, :open)
+    cy.send(Server.roster.join(class.code()))
+    cy.send(sending(id, 4))
+    class.decide(:accepted)
+
+    tab = open_preview(class, id, "Email,1,4\ncy@example.com,,10")
+    expect tab.texts(css(".stats dd")) == ["0", "1", "0"]
+    expect tab.texts(css("tbody td"))
+      == ["Diaz, Cy cy@example.com", "Question 4: 6 → 10", "27 → 29"]
+    if is_changed {
+      entry = Entry {
+        student_id: class.student("cy@example.com").id,
+        question_id: 4,
+        was: 6,
+        now: 7,
+      }
+
+      class.tess.send(Server.marks.enter(id, [entry]))
+      wait(10s)
+    }
+
+    tab.click("Confirm import")
+    paper = cy.send(Server.papers.mine(id))
+    expect paper.questions[0].answer.mark == 5 and paper.questions[3].answer.progress is :accepted
+    if is_changed {
+      expect tab.has_text(
+        css("body"),
+        "Diaz, Cy's points for question 4 have changed since the preview",
+      )
+      expect paper.questions[3].answer.mark == 7
+      tab.click("Preview")
+      expect tab.is_visible("Question 4: 7 → 10")
+    } else {
+      expect paper.score?.original == 27 and paper.score?.recovered == 29
+    }
+  })
+}
+
+test "every problem is shown at once, and nothing is saved or kept on the device" with test_tabs {
+  play(() => {
+    class = Classroom()
+    id = quiz_with_two_listed(class)
+    class.import_points(id, gradebook)
+    tab = open_preview(
+      class,
+      id,
+      "Email,1,2\nann@example.com,6,8\nbo@example.com,abs,9\ncy@example.com,4,7.125\nANN@example.com,4,8",
+    )
+
+    expect tab.texts(css(".problems li")) == [
+      "Row 2: Question 1 takes 0 to 5 points, with up to two decimal places, and not “6”.",
+      "Row 3: Question 1 takes 0 to 5 points, with up to two decimal places, and not “abs”.",
+      "Row 4: Question 2 takes 0 to 10 points, with up to two decimal places, and not “7.125”.",
+      "Row 5: ANN@example.com is in row 2 too.",
+    ]
+
+    expect tab.is_disabled("Confirm import") and class.originals(id)[1] == "bo 36"
+    tab.reload()
+    expect tab.value("Cells from a spreadsheet") == "" and not tab.screen().contains("7.125")
   })
 }

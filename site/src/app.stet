@@ -11,6 +11,7 @@ import ./home_screen
 import ./list_import_screen
 import ./paper_screen
 import ./people_screen
+import ./points_import_screen
 import ./reset_screens
 import ./setup_form
 import ./welcome { Welcome }

@@ -83,6 +83,7 @@ view StageButtons(exam: ExamDetails) {
   }
 
   <div class="row">
+    <a class="button" href="/tests/{exam.id}/import"><Icon name={icons.upload}/>"Import points"</a>
     match exam.stage {
       :draft => <button class="primary" on.click={await hand_back()}>
         "Hand back to students"

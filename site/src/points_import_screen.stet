@@ -1,0 +1,105 @@
+// Importing a test's points.
+import fields
+import router
+import extra/data_table
+import widgets/toasts
+import ../../share/points { Points, plain }
+import ../../src/exams
+import ../../src/points_import { Plan }
+import ../../src/points_preview { Effect, PointsPreview }
+import ../../src/roster { Student }
+import ./import_form { ImportForm, ReviewNotes }
+import ./layout { BackLink, Shell }
+import ./wording { AddressLine }
+
+view PointsImportScreen(id: Text) at "/tests/{id}/import" in Shell {
+  live exam = await Server.exams.show(id)
+  var text = ""
+
+  // This isn't a live query, since what's confirmed has to be what the teacher read.
+  var previewed: (Text, PointsPreview)? = none
+
+  fn preview() {
+    sent = copy @text
+    @previewed = none
+    found = await Server.points_preview.show(id, sent)
+    @previewed = (sent, found)
+  }
+
+  fn save(plan: Plan?) {
+    await Server.points_import.save(id, plan else return)
+    toasts.show("Points imported", kind: :success)
+    router.push("/tests/{id}?part=points")
+  }
+
+  <title>"Import points"</title>
+  <BackLink href="/tests/{id}">{@exam.setup.title}</BackLink>
+  <h1>"Import points"</h1>
+  <ImportForm text={edit @text} on.preview={await preview()}>
+    number = @exam.setup.questions[0].label
+    "It needs a column headed Email, and one headed by each question's number, such as {number} or Q{number}. A blank cell leaves what's saved."
+  </ImportForm>
+  if @previewed is some((source, found)) and source == @text {
+    <section class="stack">
+      <h2>"Preview"</h2>
+      <dl class="stats">
+        <div><dt>"New cells"</dt><dd>{found.new.with_commas()}</dd></div>
+        <div><dt>"Changed cells"</dt><dd>{found.changed.with_commas()}</dd></div>
+        <div><dt>"Unchanged cells"</dt><dd>{found.unchanged.with_commas()}</dd></div>
+      </dl>
+      <ReviewNotes review={found.review}/>
+      if not found.without_row.is_empty() {
+        <p class="alert without-row">
+          "No row for: {found.without_row.map(it => "{it.name} ({it.email})").join("; ")}"
+        </p>
+      }
+      if not found.effects.is_empty() { <EffectTable effects={found.effects}/> }
+      <div class="row">
+        <button
+          class="primary"
+          disabled={found.plan?.rows.is_empty() else true}
+          on.click={await save(found.plan)}
+        >
+          "Confirm import"
+        </button>
+      </div>
+    </section>
+  }
+}
+
+data Row { student: Student, cells: Text, score: Text }
+
+Row is fields.Fields
+
+fn Row.new(effect: Effect) -> Row {
+  Effect { student, changed, before, after } = effect
+  Row {
+    student,
+    cells: changed.map(it => "Question {it.number}: {plain(it.was)} → {plain(it.now)}").join(", "),
+    score: if before == after { "No change" } else { "{shown(before)} → {shown(after)}" },
+  }
+}
+
+fn shown(score: Points?) -> Text { score.map(it => plain(it)) else "No score" }
+
+view EffectTable(effects: List<Effect>) {
+  live columns = [
+    data_table.column("student.name", "Student"),
+    data_table.column("cells", "Changed cells", sortable: false, cell_class: "wrap"),
+    data_table.column("score", "Recovered score", sortable: false, width: 180),
+  ]
+  live rows = effects.map(effect => Row(effect))
+  live table = data_table.table(@rows, row => row.student.id, @columns, is_paged: false)
+
+  <div class="card">
+    <data_table.Table table={@table} label="What would change">
+      view cell(row, field) {
+        if field == "student.name" {
+          <span class="two-lines">{row.student.name}<AddressLine student={row.student}/></span>
+        } else {
+          "{@table.cell_text(row, field)}"
+        }
+      }
+    </data_table.Table>
+  </div>
+}
