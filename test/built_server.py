@@ -2,6 +2,7 @@
 import contextlib
 import json
 import os
+import re
 import subprocess
 import tempfile
 import time
@@ -54,6 +55,16 @@ def signed_in(name):
     person = Person()
     person.call("account/sign_in", email=f"{name}@example.com", password=PASSWORD)
     return person
+
+
+def sign_up(number, log):
+    student, email = Person(), f"student{number}@example.com"
+    details = {"name": f"Student {number}", "email": email, "password": PASSWORD}
+    student.call("account/join", **details)
+    pattern = re.compile(re.escape(email) + r".*?mail: +(\w{4}-\w{4}-\w{4})", re.S)
+    code = wait_for("a code", lambda: pattern.search(log.read_text()))[1]
+    student.call("account/join", **details, code=code)
+    return student
 
 
 @contextlib.contextmanager

@@ -1,22 +1,11 @@
 #!/usr/bin/env python3
 """Takes a full class through the largest test on the built server, all from one address."""
-import re
 import time
 
-from built_server import PASSWORD, Person, serving, signed_in, wait_for
+from built_server import serving, sign_up, signed_in
 
 STUDENTS = 40
 QUESTIONS = 100
-
-
-def sign_up(number, log):
-    student, email = Person(), f"student{number}@example.com"
-    details = {"name": f"Student {number}", "email": email, "password": PASSWORD}
-    student.call("account/join", **details)
-    pattern = re.compile(re.escape(email) + r".*?mail: +(\w{4}-\w{4}-\w{4})", re.S)
-    code = wait_for("a code", lambda: pattern.search(log.read_text()))[1]
-    student.call("account/join", **details, code=code)
-    return student
 
 
 def play(log):
