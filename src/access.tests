@@ -3,16 +3,21 @@ import server/access_test { Customer }
 import server/scenarios { TestClient, anonymous }
 import server/two_worlds
 import ../share/correction { Work }
+import ../share/points { Mark }
 import ./account { joined, signed_in }
+import ./class_list
 import ./classes
 import ./classroom { Classroom, quiz, sending }
 import ./corrections
 import ./exams { Stage }
 import ./home
+import ./listing { NewStudent }
 import ./main { play }
 import ./marks { Entry }
 import ./papers
 import ./people { invited }
+import ./points_import { Plan, PlannedCell, PlannedColumn, PlannedRow }
+import ./points_preview
 import ./results
 import ./reviews
 import ./roster
@@ -60,6 +65,7 @@ fn set_up_class(name: Str) -> Customer {
 
   class.decide(:accepted)
   _ = class.tess.send(Server.reviews.show(id, class.ann_id, 3))
+  import_into(class, id, name)
 
   Customer {
     people: [class.tess, class.ann],
@@ -75,7 +81,18 @@ fn set_up_class(name: Str) -> Customer {
   }
 }
 
-// The next four play a scene twice, changing only a secret, and fail if any route then sends an
+fn import_into(class: Classroom, exam_id: Str, name: Str) {
+  (first, second) = ("cy-{name}@example.com", "di-{name}@example.com")
+  list = "Name,Email\nCy {name},{first}\nDi {name},{second}"
+  to_add = class.tess.send(Server.class_list.preview(class.id, list)).to_add
+  _ = class.tess.send(Server.listing.add(class.id, to_add))
+  class.import_points(exam_id, "Email,1,2\n{first},3,\nann-{name}@example.com,5,7")
+  change = Edit.of(first, "home-{name}@example.com")
+  _ = class.tess.send(Server.listing.change_address(class.id, class.student(first).id, change))
+  class.tess.send(Server.listing.merge(class.id, Seen.of(class.student(second)), class.bo_id))
+}
+
+// The next five play a scene twice, changing only a secret, and fail if any route then sends an
 // outsider something different.
 
 test "only teachers can tell what a student's email address is" {
@@ -91,11 +108,21 @@ test "only teachers can tell what a student's email address is" {
   })
 }
 
+// An import is refused unless `was` is what she has on question 4, so it could test a guess.
+fn plan_for_ann(was: Mark? = 6) -> Plan {
+  Plan {
+    columns: [PlannedColumn { question_id: 4, number: "4" }],
+    rows: [PlannedRow { address: "ann@example.com", cells: [PlannedCell { was, now: 15 }] }],
+  }
+}
+
 // These calls take several ids that agree, which the search may not find by itself.
 fn pry(class: Classroom, exam_id: Str) {
   _ = class.bo.post_call(Server.papers.of_student(exam_id, class.ann_id))
   _ = class.bo.post_call(Server.reviews.show(exam_id, class.ann_id, 3))
   _ = class.bo.post_call(sending(exam_id, 3))
+  _ = class.bo.post_call(Server.points_preview.show(exam_id, "Email,4\nann@example.com,0"))
+  _ = class.bo.post_call(Server.points_import.save(exam_id, plan_for_ann(was: 0)))
 }
 
 test "neither a classmate nor an admin can tell what a student scored" {
@@ -128,6 +155,28 @@ test "neither a classmate nor an admin can tell that a student has sent a correc
   })
 }
 
+// Joining is left out, since that's meant to show Cy his points.
+test "the account with a listed address can't tell what its row scored, before it has joined" {
+  set_time_limit(5m)
+  two_worlds.run(
+    play,
+    worlds => {
+      (class, cy) = (Classroom(), joined("cy"))
+      (id, cy_id) = (class.hand_back_quiz(), class.list("Cy", "cy"))
+      class.enter(id, cy_id, [5, 7, 5])
+      entry = Entry { student_id: cy_id, question_id: 4, was: none, now: 0 }
+      _ = worlds.secretly_either(
+        owner: class.tess,
+        outsiders: [class.bo, cy],
+        () => class.tess.post_call(Server.marks.enter(id, [entry])),
+        () => class.tess.post_call(Server.marks.enter(id, [Entry { ..entry, now: 15 }])),
+      )
+      _ = cy.post_call(Server.papers.of_student(id, cy_id))
+    },
+    except: ["POST /_calls/roster/join"],
+  )
+}
+
 test "a student can't tell who else has joined their class" {
   set_time_limit(5m)
   two_worlds.run(play, worlds => {
@@ -146,6 +195,9 @@ test "whatever the page keeps for a class's teacher is refused to everyone else"
     class.ann.send(sending(id, 2))
     seen = Seen.of(class.tess.send(Server.reviews.list())[0].submission)
     full_marks = Entry { student_id: class.ann_id, question_id: 4, was: 6, now: 15 }
+    cy_id = class.list("Cy", "cy")
+    cy = class.student("cy@example.com")
+    eve = NewStudent { name: "Eve", email: "eve@example.com" }
     for other in [class.ann, class.bo, invited("theo", :teacher).0, signed_in("admin")] {
       replies = [
         other.post_call(Server.classes.change_code(class.id)),
@@ -154,6 +206,15 @@ test "whatever the page keeps for a class's teacher is refused to everyone else"
         other.post_call(Server.roster.show(class.id)),
         other.post_call(Server.roster.rename(class.id, class.bo_id, Edit.of("bo", "Ann"))),
         other.post_call(Server.roster.remove(class.id, class.ann_id)),
+        other.post_call(Server.class_list.preview(class.id, "Name,Email\nEve,{eve.email}")),
+        other.post_call(Server.listing.add(class.id, [eve])),
+        other.post_call(
+          Server.listing.change_address(class.id, cy_id, Edit.of(cy.email, eve.email))
+        ),
+        other.post_call(Server.listing.merge(class.id, Seen.of(cy), class.ann_id)),
+        other.post_call(Server.points_preview.show(id, "Email,4\nann@example.com,15")),
+        other.post_call(Server.points_import.save(id, plan_for_ann())),
+        other.post_call(Server.papers.of_student(id, cy_id)),
         other.post_call(Server.exams.add(class.id, quiz())),
         other.post_call(Server.exams.show(id)),
         other.post_call(Server.exams.update(id, Edit.of(quiz(), quiz()))),

@@ -11,6 +11,8 @@ import ./home
 import ./main { play }
 import ./marks { Entry }
 import ./papers
+import ./points_import
+import ./points_preview
 import ./results
 import ./reviews { Submission }
 import ./roster
@@ -27,6 +29,7 @@ type NewWorth = Int where 5 <= it <= 16
 
 type Step =
   | enter(Who, Place, Halves?)
+  | import_cell(Who, Place, Halves?)
   | send(Who, Place)
   | decide(Who, Place, Verdict)
   | send_and_decide(Who, Place, Verdict)
@@ -107,6 +110,21 @@ fn Scene.enter(edit self, who: Who, at: Place, now: Int?) {
   if agreed(status, pupil.is_in_class and fits) { @model.pupils[Int(who)].cells[at].mark = now }
 }
 
+fn Scene.import_cell(edit self, who: Who, at: Place, now: Int?) {
+  was = copy @model.pupils[Int(who)]
+  cell = now.map(it => Points.units(it).text()) else ""
+  text = "Q{at + 1},Email\n{cell},{who.name}@example.com"
+  found = @class.tess.send(Server.points_preview.show(@exam_id, text))
+  expect (found.plan is none) == (was.is_in_class and (now else 0) > @model.worths[at] * 100)
+  @class.tess.send(Server.points_import.save(@exam_id, found.plan else return))
+  if was.is_in_class and now is not none { @model.pupils[Int(who)].cells[at].mark = now }
+
+  (before, after) = (@model.recovered(was), @model.recovered(@model.pupils[Int(who)]))
+  moves = found.effects.filter(it => it.before != it.after)
+  expect moves.size == (if before == after { 0 } else { 1 })
+  expect moves.all(it => it.before == before and it.after == after)
+}
+
 fn Scene.send(edit self, who: Who, at: Place) {
   pupil = copy @model.pupils[Int(who)]
   Cell { mark, progress, attempts } = pupil.cells[at]
@@ -176,6 +194,7 @@ fn Scene.set_worth(edit self, at: Place, worth: NewWorth) {
 fn Scene.take_step(edit self, step: Step) {
   match step {
     :enter(who, at, halves) => @enter(who, at, halves.map(it => Int(it) * 50))
+    :import_cell(who, at, halves) => @import_cell(who, at, halves.map(it => Int(it) * 50))
     :send(who, at) => @send(who, at)
     :decide(who, at, verdict) => @decide(who, at, verdict)
     :send_and_decide(who, at, verdict) => {
