@@ -28,6 +28,9 @@
 
 /* A class */
 .class-code { font: 700 2rem var(--font-mono, monospace); letter-spacing: 0.08em; color: var(--primary-text) }
+.listed-name { display: flex; align-items: center; gap: 0.4rem }
+.listed-name > :first-child { overflow: hidden; text-overflow: ellipsis }
+.listed-name .badge { flex: none }
 .student-buttons { display: flex; justify-content: end; gap: 0.25rem }
 .student-buttons button { margin-inline: 0 }
 .stranded form { padding-top: 1rem; border-top: 1px solid var(--border) }

@@ -4,6 +4,9 @@ import ./account { joined }
 import ./classroom { Classroom, sending }
 import ./main { play }
 import ./marks { Entry }
+import ./setup { Setup }
+import ./classes
+import ./exams
 
 with scenarios
 
@@ -202,5 +205,40 @@ test "every problem is shown at once, and nothing is saved or kept on the device
     expect tab.is_disabled("Confirm import") and class.originals(id)[1] == "bo 36"
     tab.reload()
     expect tab.value("Cells from a spreadsheet") == "" and not tab.screen().contains("7.125")
+  })
+}
+
+test "a list of 200 and all their points on 100 questions go through the page" with test_tabs {
+  set_time_limit(3m)
+  play(() => {
+    class = Classroom()
+    big = Classroom { ..class, id: class.tess.send(Server.classes.start("Biology")) }
+    list = List.filled_by(201, at => "S{at.zero_pad(3)}\ts{at}@example.com\n")
+    tab = class.tess.open_tab("/classes/{big.id}/import")
+    for size in [201, 200] {
+      tab.type("Cells from a spreadsheet", "")
+      tab.paste("Cells from a spreadsheet", "Name\tEmail\n{list[..size].join("")}")
+      tab.click("Preview")
+      expect tab.is_disabled("Confirm import") == (size == 201)
+    }
+
+    tab.click("Confirm import")
+    expect tab.is_visible("200 students")
+
+    questions = List.filled_by(100, at => Question { id: at + 1, label: "{at + 1}", worth: 200 })
+    id = class.tess.send(Server.exams.add(big.id, Setup { title: "Final", questions }))
+    headings = questions.map(it => "Q{it.label}").join(",")
+    rows = List.filled_by(200, at => "s{at}@example.com{",{at}".repeat(100)}\n")
+
+    // Dropping each first 1 leaves one row blank, and changes the rows from 10 to 19 and from 100
+    // on.
+    big.import_points(id, "Email,{headings}\n{rows.join("").replace(",1", ",")}")
+    tab.visit("/tests/{id}/import")
+    tab.paste("Cells from a spreadsheet", "Email,{headings}\n{rows.join("")}")
+    tab.click("Preview")
+    expect tab.texts(css(".stats dd")) == ["100", "11,000", "8,900"]
+    tab.click("Confirm import")
+    expect tab.is_visible("200 of 200 entered · Saved")
+    expect big.originals(id) == List.filled_by(200, at => "S{at.zero_pad(3)}* {at * 100}")
   })
 }

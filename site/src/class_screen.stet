@@ -99,7 +99,9 @@ view StudentTable(class_id: Text, students: List<Student>) {
             </button>
           </span>
         } else if field == "name" and student.is_listed {
-          <span>{student.name}" "<span class="badge warning">"Not joined yet"</span></span>
+          <span class="listed-name">
+            <span>{student.name}</span><span class="badge warning">"Not joined yet"</span>
+          </span>
         } else {
           "{@table.cell_text(student, field)}"
         }

@@ -37,7 +37,7 @@ view PointsImportScreen(id: Text) at "/tests/{id}/import" in Shell {
   <h1>"Import points"</h1>
   <ImportForm text={edit @text} on.preview={await preview()}>
     number = @exam.setup.questions[0].label
-    "It needs a column headed Email, and one headed by each question's number, such as {number} or Q{number}. A blank cell leaves what's saved."
+    "It needs a column headed Email, and at least one headed by a question's number, such as {number} or Q{number}. A blank cell leaves what's saved."
   </ImportForm>
   if @previewed is some((source, found)) and source == @text {
     <section class="stack">
@@ -49,9 +49,9 @@ view PointsImportScreen(id: Text) at "/tests/{id}/import" in Shell {
       </dl>
       <ReviewNotes review={found.review}/>
       if not found.without_row.is_empty() {
-        <p class="alert without-row">
+        <div class="alert without-row">
           "No row for: {found.without_row.map(it => "{it.name} ({it.email})").join("; ")}"
-        </p>
+        </div>
       }
       if not found.effects.is_empty() { <EffectTable effects={found.effects}/> }
       <div class="row">
@@ -67,7 +67,7 @@ view PointsImportScreen(id: Text) at "/tests/{id}/import" in Shell {
   }
 }
 
-data Row { student: Student, cells: Text, score: Text }
+data Row { student: Student, cells: List<Text>, score: Text }
 
 Row is fields.Fields
 
@@ -75,7 +75,7 @@ fn Row.new(effect: Effect) -> Row {
   Effect { student, changed, before, after } = effect
   Row {
     student,
-    cells: changed.map(it => "Question {it.number}: {plain(it.was)} → {plain(it.now)}").join(", "),
+    cells: changed.map(it => "Question {it.number}: {plain(it.was)} → {plain(it.now)}"),
     score: if before == after { "No change" } else { "{shown(before)} → {shown(after)}" },
   }
 }
@@ -84,22 +84,29 @@ fn shown(score: Points?) -> Text { score.map(it => plain(it)) else "No score" }
 
 view EffectTable(effects: List<Effect>) {
   live columns = [
-    data_table.column("student.name", "Student"),
-    data_table.column("cells", "Changed cells", sortable: false, cell_class: "wrap"),
+    data_table.column("student.name", "Student", width: 280),
+    data_table.column("cells", "Changed cells", cell_class: "wrap", has_data: false),
     data_table.column("score", "Recovered score", sortable: false, width: 180),
   ]
   live rows = effects.map(effect => Row(effect))
-  live table = data_table.table(@rows, row => row.student.id, @columns, is_paged: false)
+  live table = data_table.table(@rows, row => row.student.id, @columns)
 
-  <div class="card">
+  <div class="card stack">
     <data_table.Table table={@table} label="What would change">
       view cell(row, field) {
         if field == "student.name" {
           <span class="two-lines">{row.student.name}<AddressLine student={row.student}/></span>
+        } else if field == "cells" {
+          if not row.cells.is_empty() {
+            <span class="changes">
+              for at, cell in row.cells key at { <span>{cell}</span> }
+            </span>
+          }
         } else {
-          "{@table.cell_text(row, field)}"
+          {row.score}
         }
       }
     </data_table.Table>
+    <data_table.Footer table={@table}/>
   </div>
 }

@@ -28,12 +28,9 @@ fn GridRow.new(row: SheetRow) -> GridRow {
 
 fn field_at(index: Int) -> Text { "cells.{score_cells.field_at(index)}" }
 
-fn columns_for(sheet: Sheet) -> List<data_table.Column> {
-  width: data_table.Width = if sheet.rows.any(row => row.student.is_listed) { 260 } else { 200 }
-  var columns: List<data_table.Column> = [
-    data_table.column("student.name", "Student", width: width),
-  ]
-  for index, question in sheet.questions {
+fn columns_for(questions: [Question]) -> List<data_table.Column> {
+  var columns: List<data_table.Column> = [data_table.column("student.name", "Student", width: 200)]
+  for index, question in questions {
     label = "Q{question.label} /{question.worth}"
     columns.push(
       data_table.column(field_at(index), label, sortable: false, width: 88, numeric: true)
@@ -79,7 +76,7 @@ pub view ScoreSheet(exam_id: Text, sheet: Sheet) {
     .flat_map(call => call.args.entries)
   live failed = sheet_entries.failures(exam_id, sheet)
   live rows = sheet.rows.map(row => GridRow(with_entries(row, sheet.questions, @unsaved)))
-  live columns = columns_for(sheet)
+  live columns = columns_for(sheet.questions)
   live table = data_table.table(@rows, row => row.student.first_id, @columns, is_paged: false)
   live cursor =
     grid.cursor(@table, can_edit: (_, field) => field.starts_with("cells."), on.edit: save(value))
