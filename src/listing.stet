@@ -10,7 +10,7 @@ import ./access
 import ./roles { Actor }
 import ./roster { Student }
 import ./spreadsheet { quoted }
-import ./state { Seat, State, UserName }
+import ./state { AnswerKey, Seat, State, UserName }
 
 // Only an address that's `new` can be listed.
 pub type Standing = new | on_roster | own | removed_with_points
@@ -18,11 +18,11 @@ pub type Standing = new | on_roster | own | removed_with_points
 pub fn standing(db: State, everyone: Members, user: User, class_id: Str, address: Str) -> Standing {
   proved require db.teaches(Actor(user), class_id)
 
-  if db.student_with_address(class_id, address) is not none { return :on_roster }
   if everyone.get(user.id) is some(own) and match_key(own.name) == match_key(address) {
     return :own
   }
 
+  if db.student_with_address(class_id, address) is not none { return :on_roster }
   member = everyone.by_name(address) else return :new
   exam_ids = db.exams.all_with_key(it => it.class, class_id).keys()
   if exam_ids.any(id => db.mark_count(user, id, member.id) > 0) {
@@ -46,9 +46,14 @@ export mutation add(
   class_id: Text,
   students: NewStudents,
 ) -> Int {
+  // Whoever was on a roster stays as they were, and anyone who is new is only listed.
+  claim db.only_added_listed(old db, class_id)
+
   _ = access.taught_class(db, user, class_id)
   var added = 0
   for student in students {
+    invariant db.only_added_listed(old db, class_id)
+
     NewStudent { name, email } = student
     check_address(email)
     if standing(db, tx.members, user, class_id, email) is not :new { continue }
@@ -81,15 +86,21 @@ export mutation change_address(
   student_id: Text,
   change: Edit<Text>,
 ) -> Text {
+  claim db.only_changed_seats(old db)
+    and db.seats.differs_only_at((old db).seats, (class_id, student_id))
+  claim if succeeds {
+    (old db).seats.get((class_id, student_id)) is some(was)
+      and was.is_listed
+      and db.seats.get((class_id, student_id)) == Seat { ..was, email: result }
+  }
+
   _ = access.taught_class(db, user, class_id)
   seat = listed_seat(db, class_id, student_id)
   email = Text(unicode.trim(change.over(seat.email)))
   check_address(email)
-  if not seat.has_address(email) {
-    if refusal(standing(db, tx.members, user, class_id, email)) is some(reason) {
-      fail calls.invalid(reason)
-    }
-  }
+  found = standing(db, tx.members, user, class_id, email)
+  is_this_rows = found is :on_roster and seat.has_address(email)
+  if not is_this_rows and refusal(found) is some(reason) { fail calls.invalid(reason) }
 
   db.seats.put((class_id, student_id), Seat { ..seat, email })
   email
@@ -110,6 +121,24 @@ export mutation merge(
   seen: Seen<Student>,
   joined_id: Text,
 ) {
+  spec shown = seen.value
+  claim if succeeds { db.has_moved_marks(old db, class_id, shown.id, joined_id) }
+  claim if succeeds {
+    db.seats.get((class_id, joined_id))?.name == shown.name
+      and not db.seats.has((class_id, shown.id))
+  }
+
+  claim db.keeps_joined_work(old db)
+
+  // It's refused if both have points on the same test.
+  claim if succeeds {
+    every key: AnswerKey, other_question: Int {
+      if (old db).is_work_of(key, class_id, shown.id) and (old db).saved_mark(key) is not none {
+        (old db).saved_mark((key.0, joined_id, other_question)) is none
+      }
+    }
+  }
+
   _ = access.taught_class(db, user, class_id)
   listed_id = seen.value.id
   email = listed_seat(db, class_id, listed_id).email
@@ -119,10 +148,11 @@ export mutation merge(
     fail calls.not_found("That student isn't in this class.")
   }
 
+  joined_name = db.name_in_class(class_id, joined_id)
   for (id, exam) in db.exams.all_with_key(it => it.class, class_id).to_list() {
     if db.mark_count(user, id, listed_id) > 0 and db.mark_count(user, id, joined_id) > 0 {
       fail calls.invalid(
-        "Both rows have points on {exam.setup.title}, so they can't become one. Clear one row's points there first."
+        "{name} and {joined_name} both have points on {exam.setup.title}, so their rows can't become one. Clear one row's points there first."
       )
     }
   }

@@ -180,7 +180,7 @@ test "rows that both have points on a test aren't merged, even if it's for diffe
     class.mend_anns(id, each(1, 4), none, 0)
     before = class.tess.send(Server.marks.sheet(id))
     expect class.tess.send(merging(class, "school@example.com", class.ann_id)) fails e
-      and e.message.starts_with("Both rows have points on Quadratics")
+      and e.message.starts_with("Annie and ann both have points on Quadratics")
     expect class.tess.send(Server.marks.sheet(id)) == before
   })
 }
@@ -232,7 +232,7 @@ test "Di joins with a home address, and Tess merges her rows" with test_tabs {
     tab.click("Merge the rows")
     names = tab.texts(css("tbody td:first-child"))
     if has_clash {
-      expect tab.has_text(css("dialog"), "Both rows have points on Quadratics")
+      expect tab.has_text(css("dialog"), "Di and home both have points on Quadratics")
       expect names == ["ann", "bo", "Di Not joined yet", "home"]
     } else {
       expect names == ["ann", "bo", "Di"] and di.send(Server.papers.mine(id)).score?.original == 30

@@ -35,6 +35,13 @@ export mutation enter(user: User, edit db: State, exam_id: Text, entries: List<E
   // Each cell ends up with the last points that were entered for it.
   claim if succeeds { are_saved(db, exam_id, entries, entries.size) }
 
+  // Nothing is saved that wasn't entered.
+  claim every key: AnswerKey {
+    db.saved_mark(key) == (old db).saved_mark(key) or any entry in entries {
+      key == (exam_id, entry.student_id, entry.question_id) and db.saved_mark(key) == entry.now
+    }
+  }
+
   // No other points change.
   claim every key: AnswerKey {
     db.saved_mark(key) == (old db).saved_mark(key)

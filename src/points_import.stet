@@ -4,8 +4,9 @@ import server/backend { User }
 import ../share/points { Mark }
 import ./access
 import ./marks { Entry }
+import ./roles { Actor }
 import ./setup { Label }
-import ./state { Exam, State }
+import ./state { AnswerKey, Exam, State }
 
 // `was` is what was saved at the preview.
 pub data PlannedCell { was: Mark?, now: Mark }
@@ -18,13 +19,64 @@ pub data PlannedColumn { question_id: Int, number: Label }
 pub data Plan { columns: List<PlannedColumn>, rows: List<PlannedRow> }
   where rows.all(row => row.cells.size == columns.size)
 
+// Whether this cell of the sheet is in the row with that address, under that question's number.
+spec fn is_cell_for(db: State, key: AnswerKey, row: PlannedRow, column: PlannedColumn) -> Bool {
+  db.seat_for(key.0, key.1) is some(seat)
+    and seat.has_address(row.address)
+    and key.2 == column.question_id
+    and db.exams.row(key.0)?.setup.question(key.2)?.label == column.number
+}
+
+// Whether the plan has these points for this cell, over those that are saved there.
+spec fn Plan.puts(self, db: State, key: AnswerKey, now: Mark?) -> Bool {
+  any row in @rows {
+    any at, column in @columns {
+      is_cell_for(db, key, row, column)
+        and row.cells[at] is some(cell)
+        and cell.was == db.saved_mark(key)
+        and cell.now == now
+    }
+  }
+}
+
 export mutation save(user: User, edit db: State, exam_id: Text, plan: Plan) {
+  // Points go only to the row with their address and the question with their number, and only over
+  // what the preview showed there.
+  claim if succeeds {
+    every key: AnswerKey {
+      db.saved_mark(key) == (old db).saved_mark(key)
+        or (key.0 == exam_id and plan.puts(old db, key, db.saved_mark(key)))
+    }
+  }
+
+  claim every key: AnswerKey { db.saved_correction(key) == (old db).saved_correction(key) }
+
   exam = access.taught_exam(db, user, exam_id)
+  entries = entries_in(plan, db, user, exam_id, exam)
+  marks.enter(user, edit db, exam_id, entries)
+}
+
+fn entries_in(plan: Plan, db: State, user: User, exam_id: Str, exam: Exam) -> List<Entry> {
+  proved require db.teaches_exam(Actor(user), exam_id) and db.exams.get(exam_id) == exam
+  claim if succeeds {
+    every it in result {
+      plan.puts(db, (exam_id, it.student_id, it.question_id), it.now)
+    }
+  }
+
   var entries = List<Entry>()
   for row in plan.rows {
+    invariant every it in entries {
+      plan.puts(db, (exam_id, it.student_id, it.question_id), it.now)
+    }
+
     student_id = db.student_with_address(exam.class_id, row.address)
       else fail out_of_date("{row.address} has left the roster")
     for at, column in plan.columns {
+      invariant every it in entries {
+        plan.puts(db, (exam_id, it.student_id, it.question_id), it.now)
+      }
+
       cell = row.cells[at] else continue
       PlannedColumn { question_id, number } = column
       if exam.setup.question(question_id)?.label != number {
@@ -40,7 +92,7 @@ export mutation save(user: User, edit db: State, exam_id: Text, plan: Plan) {
     }
   }
 
-  marks.enter(user, edit db, exam_id, entries)
+  entries
 }
 
 fn out_of_date(what: Str) -> calls.CallError {

@@ -5,6 +5,7 @@ import ./access
 import ./headings { questions_headed }
 import ./papers
 import ./points_import { Plan, PlannedCell, PlannedColumn, PlannedRow }
+import ./roles { Actor }
 import ./roster { Student }
 import ./setup { Label, Question }
 import ./spreadsheet { Review, Row, Spreadsheet, quoted }
@@ -28,6 +29,8 @@ pub data PointsPreview {
 }
 
 export query show(user: User, db: State, exam_id: Text, text: Text) -> PointsPreview {
+  claim succeeds == db.teaches_exam(Actor(user), exam_id)
+
   exam = access.taught_exam(db, user, exam_id)
   var sheet = Spreadsheet.read(text)
   columns = question_columns(edit sheet, exam.setup.questions)
@@ -136,6 +139,9 @@ fn effect(
   row: PlannedRow,
 ) -> Effect {
   proved require db.exams.get(exam_id) == exam
+  claim if db.teaches_exam(Actor(user), exam_id) {
+    result.before == papers.saved_score(db, exam_id, student.id)?.recovered
+  }
 
   var imported = copy db, changed = List<ChangedCell>()
   for at, column in columns {

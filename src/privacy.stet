@@ -3,10 +3,12 @@
 // the same thing of two stores, so add one for each new query.
 import server/backend { Now, User }
 import server/members { Members }
+import ./class_list
 import ./exams
 import ./home
 import ./marks
 import ./papers
+import ./points_preview
 import ./results
 import ./reviews
 import ./roles { Actor }
@@ -140,6 +142,41 @@ pub fn exam_results(one: State, other: State, user: User, exam_id: Text) -> Proo
   questions = outcome(() => results.by_question(user, one, exam_id))
   other_questions = outcome(() => results.by_question(user, other, exam_id))
   proof_only(identical(students, other_students) and identical(questions, other_questions))
+}
+
+pub fn points_to_import(
+  one: State,
+  other: State,
+  user: User,
+  exam_id: Text,
+  text: Text,
+) -> ProofOnly<Bool> fails nothing {
+  proved require one.differs_only_in_others_work(other, user)
+  proved require not one.teaches_exam(Actor(user), exam_id)
+  claim result
+
+  first = outcome(() => points_preview.show(user, one, exam_id, text))
+  second = outcome(() => points_preview.show(user, other, exam_id, text))
+  proof_only(identical(first, second))
+}
+
+// ## When anyone but the class's teacher asks
+
+pub fn list_to_import(
+  one: State,
+  other: State,
+  accounts: Members,
+  user: User,
+  class_id: Text,
+  text: Text,
+) -> ProofOnly<Bool> fails nothing {
+  proved require one.differs_only_in_others_work(other, user)
+  proved require not one.teaches(Actor(user), class_id)
+  claim result
+
+  first = outcome(() => class_list.preview_in(one, accounts, user, class_id, text))
+  second = outcome(() => class_list.preview_in(other, accounts, user, class_id, text))
+  proof_only(identical(first, second))
 }
 
 // ## When a student asks

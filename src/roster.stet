@@ -6,6 +6,7 @@ import server/backend { Tx, User }
 import server/rules
 import ./access
 import ./class_code
+import ./roles { Actor }
 import ./state { AnswerKey, Seat, State, UserName, database }
 
 // Anyone can give any name, so a teacher is also shown the address. A student who has joined has
@@ -26,6 +27,7 @@ pub data Roster { class_name: state.Title, code: Text, students: List<Student> }
 
 // Returns them in order of name, and those with equal names in order of address.
 pub fn students(db: State, user: User, class_id: Str) -> List<Student> {
+  claim succeeds == db.teaches(Actor(user), class_id)
   claim if succeeds {
     every student in result { student.is_seated(db, class_id) }
   }
@@ -67,6 +69,22 @@ export mutation join(user: User, edit db: State, edit tx: Tx, code: Text) {
       db.classes.get(key.0)?.code == class_code.from_typed(code)
     }
   }
+
+  // If the account's address is listed there, they get that row's name and all its points.
+  claim if succeeds {
+    every key: (Text, Text) {
+      if (old db).classes.get(key.0)?.code == class_code.from_typed(code)
+          and (old db).seats.get(key) is some(listed)
+          and (old tx).members.get(user.id) is some(account)
+          and listed.has_address(account.name) {
+        db.seats.get((key.0, user.id))?.name == listed.name
+          and not db.seats.has(key)
+          and db.has_moved_marks(old db, key.0, key.1, user.id)
+      }
+    }
+  }
+
+  claim db.keeps_joined_work(old db)
 
   class_id = access.class_to_join(db, user, class_code.from_typed(code))
   if db.seats.has((class_id, user.id)) {

@@ -56,7 +56,7 @@ pub data Seat {
   name: UserName? = none,  // none only in an old row, until `roster.name_old_seats` has run
   is_listed: Bool = false,
   listed_id: Text? = none,  // the id that they had, if they were listed when they joined
-}
+} where name is not none or not is_listed
 
 pub fn Seat.has_address(self, address: Str) -> Bool { match_key(@email) == match_key(address) }
 
@@ -144,6 +144,14 @@ pub fn State.is_listed(self, class_id: Str, student_id: Str) -> Bool {
 
 // Returns the id of whoever has this address on the roster, joined or listed.
 pub fn State.student_with_address(self, class_id: Str, address: Str) -> Text? {
+  claim if result is some(id) {
+    @seats.row((class_id, id)) is some(seat) and seat.has_address(address)
+  }
+
+  claim every id: Text {
+    if @seats.row((class_id, id)) is some(seat) and seat.has_address(address) { result == id }
+  }
+
   (key, _) = try @seats.find(it => it.address, (class_id, match_key(address)))
   key.1
 }

@@ -29,9 +29,53 @@ pub spec fn State.only_lost_marks(self, before: State, exam_id: Str) -> Bool {
   }
 }
 
+// Whether each of a listed student's marks in this class has gone to an empty cell of the other
+// student's, for the same test and question, and every other mark is as it was.
+pub spec fn State.has_moved_marks(
+  self,
+  before: State,
+  class_id: Str,
+  listed_id: Str,
+  student_id: Str,
+) -> Bool {
+  every key: AnswerKey {
+    if before.is_work_of(key, class_id, listed_id) {
+      @marks.row(key) is none
+    } else if before.is_work_of(key, class_id, student_id)
+        and before.marks.row((key.0, listed_id, key.2)) is some(was) {
+      before.marks.row(key) is none
+        and @marks.row(key) is some(now)
+        and now.owner == student_id
+        and contents(now) == contents(was)
+    } else {
+      identical(@marks.row(key), before.marks.row(key))
+    }
+  }
+}
+
+// Whether every correction is as it was, and so is every mark that wasn't a listed student's.
+pub spec fn State.keeps_joined_work(self, before: State) -> Bool {
+  identical(@corrections, before.corrections) and every key: AnswerKey {
+    if before.saved_mark(key) is some(mark) and before.seat_for(key.0, key.1)?.is_listed != true {
+      @saved_mark(key) == mark
+    }
+  }
+}
+
 pub spec fn State.only_changed_correction(self, before: State, key: AnswerKey) -> Bool {
   identical(self, State { ..before, corrections: @corrections })
     and @corrections.differs_only_at(before.corrections, key)
+}
+
+pub spec fn State.only_changed_seats(self, before: State) -> Bool {
+  identical(self, State { ..before, seats: @seats })
+}
+
+pub spec fn State.only_added_listed(self, before: State, class_id: Str) -> Bool {
+  @only_changed_seats(before) and every key: (Text, Text) {
+    identical(@seats.row(key), before.seats.row(key))
+      or (key.0 == class_id and before.seats.row(key) is none and @is_listed(class_id, key.1))
+  }
 }
 
 pub spec fn State.only_changed_class(self, before: State, id: Str) -> Bool {
@@ -71,6 +115,11 @@ pub fn State.may_see_work(self, user: User, exam_id: Str, student_id: Str) -> Bo
   claim result
     == (@teaches_exam(Actor(user), exam_id)
       or (student_id == user.id and @has_been_handed_back(exam_id, user.id)))
+
+  // A listed student's points are for the teacher alone.
+  claim if result and @seat_for(exam_id, student_id)?.is_listed == true {
+    @teaches_exam(Actor(user), exam_id)
+  }
 
   exam = @exams.get(exam_id) else return false
   @teaches(Actor(user), exam.class_id)
@@ -144,24 +193,88 @@ pub fn State.set_mark(edit self, key: AnswerKey, mark: Mark?) {
 // Gives a listed student's points to a student who has joined. They can't have any on the same
 // test.
 pub fn State.move_marks(edit self, class_id: Str, listed_id: Str, student_id: Str) {
-  proved require @is_listed(class_id, listed_id)
+  proved require @is_listed(class_id, listed_id) and listed_id != student_id
+  claim identical(self, State { ..old self, marks: @marks })
+  claim @has_moved_marks(old self, class_id, listed_id, student_id)
+  claim @has_no_corrections(class_id, listed_id)
 
-  for key in @listed_keys(class_id, listed_id) {
+  keys = @listed_keys(class_id, listed_id)
+  for done, key in keys {
+    invariant identical(self, State { ..old self, marks: @marks })
+    invariant every other: AnswerKey {
+      if keys[..done].has(other) {
+        @marks.row(other) is none
+      } else if other.1 == student_id and keys[..done].has((other.0, listed_id, other.2)) {
+        (old self).marks.row(other) is none
+          and (old self).marks.row((other.0, listed_id, other.2)) is some(was)
+          and @marks.row(other) is some(now)
+          and now.owner == student_id
+          and contents(now) == contents(was)
+      } else {
+        identical(@marks.row(other), (old self).marks.row(other))
+      }
+    }
+
     stored = @marks.get(key) else panic("each of these keys has a mark")
+    target: AnswerKey = (key.0, student_id, key.2)
+    if @marks.has(target) { panic("the two rows have no test in common") }
     @marks.remove(key)
-    @marks.insert((key.0, student_id, key.2), Private(student_id, contents(stored)))
+    @marks.put(target, Private(student_id, contents(stored)))
   }
 }
 
 pub fn State.erase_marks(edit self, class_id: Str, listed_id: Str) {
   proved require @is_listed(class_id, listed_id)
+  claim identical(self, State { ..old self, marks: @marks })
+  claim every key: AnswerKey {
+    if @is_work_of(key, class_id, listed_id) {
+      @marks.row(key) is none and @corrections.row(key) is none
+    } else {
+      identical(@marks.row(key), (old self).marks.row(key))
+    }
+  }
 
-  for key in @listed_keys(class_id, listed_id) { @marks.remove(key) }
+  keys = @listed_keys(class_id, listed_id)
+  for done, key in keys {
+    invariant identical(self, State { ..old self, marks: @marks })
+    invariant every other: AnswerKey {
+      if keys[..done].has(other) {
+        @marks.row(other) is none
+      } else {
+        identical(@marks.row(other), (old self).marks.row(other))
+      }
+    }
+
+    @marks.remove(key)
+  }
+}
+
+spec fn State.has_no_corrections(self, class_id: Str, student_id: Str) -> Bool {
+  every key: AnswerKey {
+    if @is_work_of(key, class_id, student_id) { @corrections.row(key) is none }
+  }
 }
 
 fn State.listed_keys(self, class_id: Str, listed_id: Str) -> List<AnswerKey> {
+  claim every key: AnswerKey {
+    result.has(key) == (@is_work_of(key, class_id, listed_id) and @marks.row(key) is not none)
+  }
+
+  claim @has_no_corrections(class_id, listed_id)
+
   var found = List<AnswerKey>()
-  for exam_id in @exams.all_with_key(it => it.class, class_id).keys() {
+  exam_ids = @exams.all_with_key(it => it.class, class_id).keys()
+  prove every id: Text { exam_ids.has(id) == (@exams.row(id)?.class_id == class_id) }
+  for done, exam_id in exam_ids {
+    invariant every key: AnswerKey {
+      found.has(key)
+        == (exam_ids[..done].has(key.0) and key.1 == listed_id and @marks.row(key) is not none)
+    }
+
+    invariant every key: AnswerKey {
+      if exam_ids[..done].has(key.0) and key.1 == listed_id { @corrections.row(key) is none }
+    }
+
     if @corrections.count_under((exam_id, listed_id)) > 0 {
       panic("only a student who has joined can send a correction")
     }
