@@ -35,6 +35,12 @@ export mutation enter(user: User, edit db: State, exam_id: Text, entries: List<E
   // Each cell ends up with the last points that were entered for it.
   claim if succeeds { are_saved(db, exam_id, entries, entries.size) }
 
+  claim if succeeds {
+    every entry in entries {
+      holds_an_entry(db, (exam_id, entry.student_id, entry.question_id), entries)
+    }
+  }
+
   // Nothing is saved that wasn't entered.
   claim every key: AnswerKey {
     db.saved_mark(key) == (old db).saved_mark(key) or any entry in entries {
@@ -51,9 +57,18 @@ export mutation enter(user: User, edit db: State, exam_id: Text, entries: List<E
   exam = access.taught_exam(db, user, exam_id)
   for done, entry in entries {
     invariant are_saved(db, exam_id, entries, done)
+    invariant every it in entries[..done] {
+      holds_an_entry(db, (exam_id, it.student_id, it.question_id), entries)
+    }
 
     check_entry(db, user, exam_id, exam, entry)
     db.set_mark((exam_id, entry.student_id, entry.question_id), entry.now)
+  }
+}
+
+spec fn holds_an_entry(db: State, key: AnswerKey, entries: [Entry]) -> Bool {
+  any it in entries {
+    it.student_id == key.1 and it.question_id == key.2 and db.saved_mark(key) == it.now
   }
 }
 

@@ -39,6 +39,20 @@ spec fn Plan.puts(self, db: State, key: AnswerKey, now: Mark?) -> Bool {
   }
 }
 
+spec fn PlannedRow.fills(self, db: State, key: AnswerKey, columns: [PlannedColumn]) -> Bool {
+  any at, column in columns {
+    is_cell_for(db, key, self, column) and @cells.get(at) is some(some(_))
+  }
+}
+
+spec fn Plan.fills(self, db: State, key: AnswerKey) -> Bool {
+  any row in @rows { row.fills(db, key, @columns) }
+}
+
+spec fn has_entry(entries: [Entry], key: AnswerKey) -> Bool {
+  any it in entries { it.student_id == key.1 and it.question_id == key.2 }
+}
+
 export mutation save(user: User, edit db: State, exam_id: Text, plan: Plan) {
   // Points go only to the row with their address and the question with their number, and only over
   // what the preview showed there.
@@ -46,6 +60,13 @@ export mutation save(user: User, edit db: State, exam_id: Text, plan: Plan) {
     every key: AnswerKey {
       db.saved_mark(key) == (old db).saved_mark(key)
         or (key.0 == exam_id and plan.puts(old db, key, db.saved_mark(key)))
+    }
+  }
+
+  // It's all saved, and none of its cells had changed since the preview.
+  claim if succeeds {
+    every key: AnswerKey {
+      if key.0 == exam_id and plan.fills(old db, key) { plan.puts(old db, key, db.saved_mark(key)) }
     }
   }
 
@@ -64,15 +85,37 @@ fn entries_in(plan: Plan, db: State, user: User, exam_id: Str, exam: Exam) -> Li
     }
   }
 
+  claim if succeeds {
+    every key: AnswerKey {
+      if key.0 == exam_id and plan.fills(db, key) { has_entry(result, key) }
+    }
+  }
+
   var entries = List<Entry>()
-  for row in plan.rows {
+  for done, row in plan.rows {
+    invariant every key: AnswerKey {
+      if key.0 == exam_id and plan.rows[..done].any(it => it.fills(db, key, plan.columns)) {
+        has_entry(entries, key)
+      }
+    }
+
     invariant every it in entries {
       plan.puts(db, (exam_id, it.student_id, it.question_id), it.now)
     }
 
     student_id = db.student_with_address(exam.class_id, row.address)
       else fail out_of_date("{row.address} has left the roster")
+    spec so_far = entries
     for at, column in plan.columns {
+      invariant every key: AnswerKey {
+        if has_entry(so_far, key) { has_entry(entries, key) }
+      }
+
+      invariant every earlier in 0..at {
+        row.cells[earlier] is none
+          or has_entry(entries, (exam_id, student_id, plan.columns[earlier].question_id))
+      }
+
       invariant every it in entries {
         plan.puts(db, (exam_id, it.student_id, it.question_id), it.now)
       }

@@ -340,6 +340,10 @@ test "whoever sends a correction is in the class, and has all their points enter
   expect not allows(removed, "ann", db => put(edit db, first_try()))
   expect not allows(removed_later, "ann", db => put(edit db, second_try(:sent_back)))
   expect not allows(unfinished, "ann", db => put(edit db, first_try()))
+
+  var only_listed = school()
+  only_listed.seats.put(("algebra", "ann"), Seat { ..anns_seat, is_listed: true })
+  expect not allows(only_listed, "ann", db => put(edit db, first_try()))
 }
 
 test "a paper that has a correction has all its points" {
