@@ -8,8 +8,8 @@ A test corrections desk. A teacher enters the points from a paper test and hands
 
 Open http://127.0.0.1:8081 and sign in. It needs Node 22.15 or later, and prints its mail instead of sending it. It also starts with no settings, but then nobody is a teacher.
 
-1. **Start a class.** Students create accounts and join with its code. The admin can teach. Under People, they make other teachers, disable accounts, and hand on the classes of a teacher who is disabled or has been made a student.
-2. **Add a test,** with its questions, share and ceiling. Type or paste the points, and hand it back. A paste goes by row, and not by name. The rows are in order of name, so they move when a student joins or is removed, or when you rename one on the roster. Check the order before you paste.
+1. **Start a class.** Students create accounts and join with its code. To enter their points before they've joined, import your class list, with columns headed Name and Email. If one joins with another address, change their listed address to that one, and the rows are merged. The admin can teach. Under People, they make other teachers, disable accounts, and hand on the classes of a teacher who is disabled or has been made a student.
+2. **Add a test,** with its questions, share and ceiling. Import, type or paste the points, and hand it back. An import goes by address and question number, and shows a preview first. A paste on the sheet goes by row, and not by name. The rows are in order of name, so they move when a student is listed, joins or is removed, or when you rename one on the roster. Check the order before you paste.
 3. **Review corrections** at the desk, oldest first or by question.
 4. **Read the results** by student or by question, and download them for your gradebook.
 
@@ -28,9 +28,11 @@ Open http://127.0.0.1:8081 and sign in. It needs Node 22.15 or later, and prints
 - A paper has no questions and no score until all its points are entered, and then has them all.
 
 **Every change,** which is checked again before it's saved (src/rules.stet and src/invariants.stet)
-- A class changes teacher only when an admin hands on a stranded one, to an enabled teacher or admin whose invitation isn't open, and who isn't one of its students.
-- Otherwise only a class's teacher changes it, removes its students, sets its tests, enters points or decides on corrections. Nobody is put in a class by someone else.
-- A student's name in a class begins as their account's, and while they're in it, only its teacher changes that name.
+- A class changes teacher only when an admin hands on a stranded one, to an enabled teacher or admin whose invitation isn't open, and who isn't one of its students, joined or listed.
+- Otherwise only a class's teacher changes it, lists or removes its students, sets its tests, enters points or decides on corrections. Nobody is put in a class by someone else.
+- The one exception is that a listed row is taken by the account with its address, as it joins. A mark that it moves keeps its test, question and points, leaves the listed row, and overwrites none.
+- Only a listed student's address changes, and only their teacher changes it.
+- A student's name in a class begins as the one that they were listed under, or else their account's, and while they're in it, only its teacher changes that name.
 - No two questions on a test have the same id, and a class that has tests isn't deleted.
 - Nobody has more points than a question is worth.
 - Only the student writes their correction, for a question on which they lost points, while the test is open. None is begun after the deadline.
@@ -42,43 +44,52 @@ Open http://127.0.0.1:8081 and sign in. It needs Node 22.15 or later, and prints
 - The roster, the sheet, the desk, the papers and the results are sent each student's name in that class. A teacher's rename changes no account's name, and no other name in any class.
 - Only one mutation disables or enables an account, and it refuses anyone but an admin.
 
+**Listed students and imports** (src/listing.stet, src/roster.stet and src/points_import.stet)
+- Importing a class list only adds listed students, and changes nothing that was saved. Changing an address changes nothing else.
+- Joining with a listed address, or a merge, moves each of that row's points in the class to the same question of the same test, and gives the student the listed name. No other points change, and no correction does. Rows that both have points on a test aren't merged.
+- Removing a listed student erases their points in that class, and no others.
+- A confirmed import saves each of the preview's cells in the row with its address, under the question with its number, and only over the points that the preview found there. No other points change, and no correction does. Making those cells from the spreadsheet's text is only tested.
+- A heading only ever matches a question with its number, and an exact number wins.
+
 **What isn't refused**
 - A class is handed on exactly when the rule above allows it, and nothing in any class changes but that one's teacher.
 - A correction or a decision is taken exactly when NOTES.md allows it and the screen was up to date. It's saved as it was sent, and no other points or corrections change.
 - When a teacher's points are taken, each cell ends up with the last that was entered for it, and no other cell changes.
-- Editing a test keeps all the points that still fit it, deleting one leaves other tests' points alone, and removing a student keeps theirs.
-- A student is given their paper exactly while they're in the class and it's handed back. Their first screen lists just the classes that they're in, so a removed student gets neither.
+- Editing a test keeps all the points that still fit it, deleting one leaves other tests' points alone, and removing a student who has joined keeps theirs.
+- A student is given their paper exactly while they're in the class and it's handed back. Their first screen lists just the classes that they're in, so a removed or listed student gets neither.
 
 **Privacy** (src/student_work.stet and src/privacy.stet)
 - Saved points and corrections are given to nobody but the student and the class's present teacher. Their keys, their counts and the index of what's waiting are only read for that teacher. The compiler keeps every other module from those tables.
+- A listed student's points are given to nobody but that teacher. Nobody else gets a preview of an import, or learns anything of anyone's work by asking for one.
 - Other students' points and corrections make no difference to what a student is told by any query about classes, tests, papers, results or the desk, even by a count, an order or a refusal.
 - The same goes for a teacher or an admin, and work in a class that isn't theirs. That leaves out the lists of what they teach themselves: their first screen, the desk's list and count, and their own tests' results.
 - Only an admin is given the list of stranded classes, and no other class is on it.
 - Joining only puts someone in the class whose code they typed.
-- The desk, a student's paper, the points sheet and the results by student have only students who are in the class.
+- The desk, a student's paper, the points sheet and the results by student have only students who are on the class's roster.
 
 **Where the proofs stop**
 - They end at what the server sends. They take Stet's store and sign-in on trust, and say nothing of timing, or of a call that panics.
 - A query that's added later can't reach the private tables, but needs its own function in src/privacy.stet. Names, classes, rosters and tests aren't private in that way.
 - They cover this build's changes. On rows that another build saved, a start tests src/invariants.stet, but not that points fit their questions, since that would widen what may read private rows.
 
-**Checked at run time, but not proved:** the limits on each type, such as that points aren't negative and that a test has 1 to 100 questions, and that its questions' numbers differ. So is that everyone in a class has a name in it.
+**Checked at run time, but not proved:** the limits on each type, such as that points aren't negative and that a test has 1 to 100 questions, and that its questions' numbers differ. So is that everyone in a class has a name in it, and that no two rows of a roster have the same address. A join checks that the student has no points where their listed row's are going, and saves nothing if they do. That can't happen while a removed student who has points is kept off the list, which is only tested.
 
 **Only tested,** by `stet test --scripts`
 - Everything that the page shows, including the wording of its advice and the download.
 - That points go to the cell that was clicked, that those which weren't saved are listed, and that unfinished writing is kept until a sign-out, and is then gone from its form. Only Chromium has been tried.
 - That a teacher's valid points and edits are taken, that the results and the desk list everyone they should, their counts, and the results by question. src/model.tests compares these with a plain model, on generated steps.
+- Reading a spreadsheet, and what a preview says: its problems, what's left out, its counts and the scores that would move. That an import with a problem can't be confirmed, and that a valid import, change of address or merge is taken. src/roster_model.tests compares listing, joining, merging and importing with a plain model.
 - That no mutation's reply tells a classmate or an admin about someone's work, that a student can't tell who else is in the class, and that classes are otherwise kept apart.
 - The order of the students, the names in refusals, and that those who joined under an earlier release keep their names.
 - The rest of accounts, roles and mail, and the ration on calls.
-- Calls made at the same moment, lost replies, crashes, and a class of 40 with a test of 100 questions.
+- Calls made at the same moment, lost replies, crashes, a class of 40 with a test of 100 questions, and an import of 200 students' points on such a test.
 
 ## Reading the code
 
 Start at share/scoring.stet, and then src/state.stet, src/rules.stet, src/access.stet and src/student_work.stet. Most other files in src/ export what the screens in site/src/ call. In the code, a test is an *exam*, one student's copy of it is a *paper*, and their points on a question are a *mark*.
 
-The page uses Stet's look, data tables, grid, dialogs, toasts, tabs and menus. It leaves out these parts:
-- **uploads and zoomable.** Solutions are typed. A photo can say where a child lives, and this copy of Stet lacks the package that removes that.
+The page uses Stet's look, data tables, grid, dialogs, toasts, tabs, menus and file button. It leaves out these parts:
+- **zoomable, and the rest of uploads.** An import's file is read in the page, so there's no upload to queue. Solutions are typed. A photo can say where a child lives, and this copy of Stet lacks the package that removes that.
 - **diff_view.** A revision is judged as a whole, so earlier attempts are shown in full, with their notes.
 - **sortable and panes.** Questions stay in the order of the paper, and the desk's two columns have to stack on a phone.
 - **shortcuts.** An acceptance is final, so it shouldn't be one stray key away.
@@ -93,8 +104,8 @@ For a hosting service, run `stet release --verify --target x86_64-linux-gnu` and
 - ADMIN_EMAIL and ADMIN_PASSWORD add an admin. Use an address that's yours, since its mail can reset the password. If no admin can sign in, a new address adds another.
 - SMTP is the mail relay's HOST:PORT, and SMTP_LOGIN is user:password@HOST if it needs a login. MAIL_FROM is the sender's address, and SITE_URL is where a mail's links lead.
 
-Each account may make 60 calls a second, in bursts of up to 300. Any more get 429 and are told that they're too quick, and the page tries those again by itself. A cell of the sheet costs up to 8 calls, and so does a paste of any size, which allows for typing seven cells a second without a pause. The rate is in src/routes.stet.
+Each account may make 60 calls a second, in bursts of up to 300. Any more get 429 and are told that they're too quick, and the page tries those again by itself. A cell of the sheet costs up to 8 calls, and so does a paste of any size, which allows for typing seven cells a second without a pause. The rate is in src/routes.stet. A call can have up to 2 MB, and the largest import takes less than half of that, not counting any columns that it leaves out.
 
 An admin can demote or disable any teacher or other admin, and then take their classes. Any teacher can see every account's name and address. So give those roles with care.
 
-The first start on data from before students had names in their classes saves those names. Going back to such a release then takes a backup.
+The first start on data from before students had names in their classes saves those names. Going back to such a release then takes a backup. So does going back to one from before imports.

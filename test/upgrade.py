@@ -23,3 +23,9 @@ with serving(Path(__file__).with_name("unnamed_seats.zip")):
     results = teacher.call("results/by_student", exam_id=exam_id)
     scores = [(row["student"]["name"], row["score"]["original"]) for row in results]
     assert scores == [("Ann", 36), ("Bo", 23)], scores
+
+    # Those who joined under that build can be found by address.
+    plan = teacher.call("points_preview/show", exam_id=exam_id, text="Email,4\nBO@example.com,7")["plan"]
+    teacher.call("points_import/save", exam_id=exam_id, plan=plan)
+    results = teacher.call("results/by_student", exam_id=exam_id)
+    assert [row["score"]["original"] for row in results] == [36, 24]
