@@ -78,6 +78,7 @@ Open http://127.0.0.1:8081 and sign in. It needs Node 22.15 or later, and prints
 - Everything that the page shows, including the wording of its advice and the download.
 - That points go to the cell that was clicked, that those which weren't saved are listed, and that unfinished writing is kept until a sign-out, and is then gone from its form. Only Chromium has been tried.
 - That a teacher's valid points and edits are taken, that the results and the desk list everyone they should, their counts, and the results by question. src/model.tests compares these with a plain model, on generated steps.
+- That addresses and headings match ignoring just case and surrounding spaces.
 - Reading a spreadsheet, and what a preview says: its problems, what's left out, its counts and the scores that would move. That an import with a problem can't be confirmed, and that a valid import, change of address or merge is taken. src/roster_model.tests compares listing, joining, merging and importing with a plain model.
 - That no mutation's reply tells a classmate or an admin about someone's work, that a student can't tell who else is in the class, and that classes are otherwise kept apart.
 - The order of the students, the names in refusals, and that those who joined under an earlier release keep their names.

@@ -10,7 +10,7 @@ import ./access
 import ./roles { Actor }
 import ./roster { Student }
 import ./spreadsheet { quoted }
-import ./state { AnswerKey, Seat, State, UserName }
+import ./state { Exam, Seat, State, UserName }
 
 // Only an address that's `new` can be listed.
 pub type Standing = new | on_roster | own | removed_with_points
@@ -130,14 +130,7 @@ export mutation merge(
 
   claim db.keeps_joined_work(old db)
 
-  // It's refused if both have points on the same test.
-  claim if succeeds {
-    every key: AnswerKey, other_question: Int {
-      if (old db).is_work_of(key, class_id, shown.id) and (old db).saved_mark(key) is not none {
-        (old db).saved_mark((key.0, joined_id, other_question)) is none
-      }
-    }
-  }
+  claim if succeeds { share_no_exam(old db, class_id, shown.id, joined_id) }
 
   _ = access.taught_class(db, user, class_id)
   listed_id = seen.value.id
@@ -149,15 +142,41 @@ export mutation merge(
   }
 
   joined_name = db.name_in_class(class_id, joined_id)
-  for (id, exam) in db.exams.all_with_key(it => it.class, class_id).to_list() {
-    if db.mark_count(user, id, listed_id) > 0 and db.mark_count(user, id, joined_id) > 0 {
-      fail calls.invalid(
-        "{name} and {joined_name} both have points on {exam.setup.title}, so their rows can't become one. Clear one row's points there first."
-      )
-    }
+  if exam_in_common(db, user, class_id, listed_id, joined_id) is some(exam) {
+    fail calls.invalid(
+      "{name} and {joined_name} both have points on {exam.setup.title}, so their rows can't become one. Clear one row's points there first."
+    )
   }
 
   db.move_marks(class_id, listed_id, joined_id)
   db.seats.remove((class_id, listed_id))
   _ = db.seats.update((class_id, joined_id), seat => { seat.name = name })
+}
+
+spec fn share_no_exam(db: State, class_id: Str, one_id: Str, other_id: Str) -> Bool {
+  every id: Text {
+    if db.exams.row(id)?.class_id == class_id {
+      not db.has_any_mark(id, one_id) or not db.has_any_mark(id, other_id)
+    }
+  }
+}
+
+// Returns a test on which both students have points, if there is one.
+fn exam_in_common(db: State, user: User, class_id: Str, one_id: Str, other_id: Str) -> Exam? {
+  proved require db.teaches(Actor(user), class_id)
+  claim (result is none) == share_no_exam(db, class_id, one_id, other_id)
+
+  ids = db.exams.all_with_key(it => it.class, class_id).keys()
+  prove every id: Text { ids.has(id) == (db.exams.row(id)?.class_id == class_id) }
+  for done, id in ids {
+    invariant every it in ids[..done] {
+      not db.has_any_mark(it, one_id) or not db.has_any_mark(it, other_id)
+    }
+
+    if db.mark_count(user, id, one_id) > 0 and db.mark_count(user, id, other_id) > 0 {
+      return db.exams.get(id)
+    }
+  }
+
+  none
 }

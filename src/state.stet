@@ -135,10 +135,14 @@ pub fn State.class_name(self, exam: Exam) -> Text {
 
 // A listed student is on the roster, but isn't in the class.
 pub fn State.has_joined(self, class_id: Str, student_id: Str) -> Bool {
+  claim result == (@seats.row((class_id, student_id)) is some(seat) and not seat.is_listed)
+
   @seats.get((class_id, student_id))?.is_listed == false
 }
 
 pub fn State.is_listed(self, class_id: Str, student_id: Str) -> Bool {
+  claim result == (@seats.row((class_id, student_id)) is some(seat) and seat.is_listed)
+
   @seats.get((class_id, student_id))?.is_listed == true
 }
 

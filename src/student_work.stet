@@ -17,6 +17,10 @@ pub spec fn State.has_every_mark(self, exam_id: Str, student_id: Str) -> Bool {
   }
 }
 
+pub spec fn State.has_any_mark(self, exam_id: Str, student_id: Str) -> Bool {
+  any key: AnswerKey { key.0 == exam_id and key.1 == student_id and @marks.has(key) }
+}
+
 pub spec fn State.is_work_of(self, key: AnswerKey, class_id: Str, student_id: Str) -> Bool {
   key.1 == student_id and @exams.row(key.0)?.class_id == class_id
 }
@@ -157,6 +161,7 @@ pub fn State.marked_keys(self, user: User, exam_id: Str) -> List<AnswerKey> {
 
 pub fn State.mark_count(self, user: User, exam_id: Str, student_id: Str) -> Int {
   proved require @teaches_exam(Actor(user), exam_id)
+  claim (result > 0) == @has_any_mark(exam_id, student_id)
 
   @marks.count_under((exam_id, student_id))
 }
