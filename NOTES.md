@@ -1,7 +1,7 @@
 # Notes
 
 ## Open questions
-- **Does someone who is only listed count as one of a class's students, when it's handed on?** Yes, so a class isn't handed to a teacher whose address is listed in it, since they'd see their classmates' work and set their own points. The alternative is to allow it, as listing puts nobody in the class.
+- **Should a listed student who hasn't joined be reminded?** They're in the results, but they get no reminder. It would give their points to an address that nobody has confirmed, and a listed student's points are for the teacher alone. The alternative is a mail with no scores, which asks them to join.
 
 ## Rules that must always hold
 
@@ -45,6 +45,11 @@
 - No correction is begun after the deadline, and none is sent while the test is closed.
 - Once a test has a correction, its share and ceiling can only go up, its questions keep their points, and it can't be hidden, moved to another class or deleted.
 
+### Reminders
+- A reminder's figures are those on that student's paper when the teacher confirms.
+- Only the class's teacher can send reminders, or see who would get one.
+- Reminding changes no points, corrections or scores.
+
 ## Other rules
 - A test has 1 to 100 questions, each worth 1 to 1,000 whole points. A student's points may have two decimal places.
 - A correction that would add nothing can still be sent, for practice.
@@ -83,3 +88,11 @@
 - A row whose address isn't on the roster is left out, and a blank cell leaves what's saved. Points that the sheet would refuse are a problem. It works at any stage, and leaves corrections as they are.
 - The points' preview counts new, changed and unchanged cells. It shows each changed cell and each recovered score that would move or appear, and names the students who have no row.
 - The points are refused if, since the preview, a cell that isn't blank in the import has changed, its address has left the roster, or its question has been removed or renumbered.
+
+### Reminders
+- A test's results have "Remind students" while it's handed back and not closed. It can be used any number of times.
+- It's for those who have joined, and could raise their score by sending or revising a correction, beyond what their waiting ones would give. A paper that isn't all entered gets none, and nor does a disabled account.
+- The teacher is shown their names and addresses, and confirms. Anyone who no longer qualifies is skipped, and nobody is added. The teacher is told how many were reminded, or that the site can't send email if its mail isn't set up.
+- Each gets one plain email at their row's address, with the subject "Corrections for" and the test's title. It has their name in the class, the class, their original and recovered scores, what the test is out of, the best score within reach and a link to their paper.
+- It gives a deadline that's ahead in the time zone of the teacher's device, which it names, or in UTC if that isn't known. After the deadline, it says that they can only revise what was sent back.
+- A reminder counts once it's confirmed. If the mail relay is down, it's tried for three days as it was written, and the teacher isn't told of one that never arrives. It's dropped if by then the student has been removed or disabled, or the test hidden or deleted.
