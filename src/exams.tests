@@ -97,6 +97,16 @@ test "a teacher hands a test back, closes it, hides it and deletes it" with test
   })
 }
 
+test "a test's back link is named for where it leads" with test_tabs {
+  play(() => {
+    class = Classroom()
+    tab = class.tess.open_tab("/tests/{class.add_quiz()}")
+    expect tab.texts(css(".back")) == ["Your classes"]
+    tab.click("Your classes")
+    expect tab.address() == "/" and tab.texts(css("h1")) == ["Your classes"]
+  })
+}
+
 test "a correction that arrives during an edit fixes the points, but the ceiling can still go up"
     with test_tabs {
   play(() => {

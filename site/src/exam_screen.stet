@@ -30,7 +30,7 @@ view ExamScreen(id: Text, edit part: Part? = none) at "/tests/{id}" in Shell {
   live shown: Part = @part else if @exam.stage is :draft { :points } else { :results }
 
   <title>{@exam.setup.title}</title>
-  <BackLink href="/">{@exam.class_name}</BackLink>
+  <BackLink href="/">"Your classes"</BackLink>
   <header>
     <hgroup>
       <div class="row"><h1>{@exam.setup.title}</h1><StageBadge stage={@exam.stage}/></div>
