@@ -100,6 +100,15 @@ pub fn taken_exam(db: State, user: User, id: Str) -> Exam {
   fail calls.not_found("That test hasn't been handed back to you.")
 }
 
+// A mail about a paper only goes to someone who could sign in and open it. So none goes to a listed
+// student, whose address nobody has confirmed.
+pub fn may_be_mailed(db: State, accounts: Members, exam_id: Str, student_id: Str) -> Bool {
+  exam = db.exams.get(exam_id) else return false
+  exam.stage is not :draft
+    and db.has_joined(exam.class_id, student_id)
+    and accounts.get(student_id)?.disabled == false
+}
+
 // Those of a class's tests that the user may see, by id, newest first.
 pub fn exams_in(db: State, user: User, class_id: Str) -> List<(Text, Exam)> {
   claim every id: Text {

@@ -18,6 +18,7 @@ import ./papers
 import ./people { invited }
 import ./points_import { Plan, PlannedCell, PlannedColumn, PlannedRow }
 import ./points_preview
+import ./reminders
 import ./results
 import ./reviews
 import ./roster
@@ -225,6 +226,7 @@ test "whatever the page keeps for a class's teacher is refused to everyone else"
         other.post_call(Server.papers.of_student(id, class.ann_id)),
         other.post_call(Server.results.by_student(id)),
         other.post_call(Server.results.by_question(id)),
+        other.post_call(Server.reminders.preview(id)),
         other.post_call(Server.reviews.show(id, class.ann_id, 2)),
         other.post_call(Server.reviews.decide(seen, :accepted, "")),
       ]

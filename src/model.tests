@@ -13,6 +13,7 @@ import ./marks { Entry }
 import ./papers
 import ./points_import
 import ./points_preview
+import ./reminders
 import ./results
 import ./reviews { Submission }
 import ./roster
@@ -82,6 +83,25 @@ fn Model.recovered(self, pupil: Pupil) -> Points? {
   }
 
   Points.units(score)
+}
+
+// The score if what's waiting were accepted, and with `sends_more`, all that could still be sent.
+fn Model.if_accepted(self, pupil: Pupil, sends_more: Bool) -> Points? {
+  var later = copy pupil
+  for edit cell in later.cells {
+    can_send = cell.progress is :sent_back or (cell.progress is :not_started and not @is_overdue)
+    if cell.progress is :waiting or (sends_more and can_send) { cell.progress = :accepted }
+  }
+
+  @recovered(later)
+}
+
+fn Model.to_remind(self) -> List<Who> {
+  Who.all.filter(who => {
+    pupil = @pupils[Int(who)]
+    pupil.is_in_class
+      and @if_accepted(pupil, sends_more: true) != @if_accepted(pupil, sends_more: false)
+  })
 }
 
 data Scene { class: Classroom, exam_id: Text, model: Model = Model {} }
@@ -278,6 +298,13 @@ fn Scene.compare_teacher(self) {
   }
 }
 
+fn Scene.compare_reminders(self) {
+  asking = Server.reminders.preview(@exam_id)
+  if agreed(@class.tess.post_call(asking).status(), @model.stage is :open) {
+    expect @class.tess.send(asking).map(it => it.id) == @model.to_remind().map(it => @id_of(it))
+  }
+}
+
 fn follow(steps: [Step]) {
   play(() => {
     class = Classroom()
@@ -286,6 +313,7 @@ fn follow(steps: [Step]) {
       scene.take_step(step)
       for who in Who.all { scene.compare_student(who) }
       scene.compare_teacher()
+      scene.compare_reminders()
     }
   })
 }

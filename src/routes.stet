@@ -14,6 +14,7 @@ import ./papers
 import ./people
 import ./points_import
 import ./points_preview
+import ./reminders
 import ./roster
 import ./reset
 import ./results
@@ -44,6 +45,7 @@ pub fn add(edit router: backend.Router) {
   people.add_routes(edit router)
   points_import.add_routes(edit router)
   points_preview.add_routes(edit router)
+  reminders.add_routes(edit router)
   roster.add_routes(edit router)
   reset.add_routes(edit router)
   results.add_routes(edit router)
