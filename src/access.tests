@@ -227,6 +227,7 @@ test "whatever the page keeps for a class's teacher is refused to everyone else"
         other.post_call(Server.results.by_student(id)),
         other.post_call(Server.results.by_question(id)),
         other.post_call(Server.reminders.preview(id)),
+        other.post_call(Server.reminders.send(id, [class.ann_id], "UTC")),
         other.post_call(Server.reviews.show(id, class.ann_id, 2)),
         other.post_call(Server.reviews.decide(seen, :accepted, "")),
       ]

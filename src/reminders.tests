@@ -1,5 +1,6 @@
+import calls { Edit, ExportCall }
 import time
-import server/scenarios { TestClient, wait }
+import server/scenarios { Checkpoint, OutgoingCall, TestClient, checkpoint, wait }
 import ./account { joined, signed_in }
 import ./classroom { Classroom, sending }
 import ./main { play }
@@ -98,5 +99,138 @@ test "a listed student isn't named until they've joined, even if they have an ac
     expect quiz.names() == ["ann", "cy"]
     eve.send(Server.roster.join(quiz.class.code()))
     expect quiz.names() == ["ann", "cy", "Eve Ray"]
+  })
+}
+
+// ## What's sent
+
+fn Quiz.confirming(self, shown: [Student]) -> ExportCall<Int> {
+  Server.reminders.send(@id, shown.map(it => it.id), "America/New_York")
+}
+
+// Gives the queue time to empty, and returns all the mail since then, in order of address.
+pub fn mail_since(since: Checkpoint) -> List<OutgoingCall> {
+  wait(30s)
+  since.outgoing_calls("MAIL").sorted_by(it => it.header("to"))
+}
+
+// Its address, and then its original, recovered and best scores.
+pub fn figures(sent: OutgoingCall) -> Text {
+  scores = sent.body.lines().filter_map(line => {
+    (before, some(_)) = line.cut_text(" out of ") else return none
+    Text(try before.cut_text(": ").1)
+  })
+
+  "{sent.header("to")} {scores.join(" ")}"
+}
+
+fn Quiz.confirm(self, shown: [Student]) -> List<OutgoingCall> {
+  since = checkpoint()
+  count = @class.tess.send(@confirming(shown))
+  sent = mail_since(since)
+  expect sent.size == count
+  sent
+}
+
+fn Quiz.remind(self) -> List<OutgoingCall> { @confirm(@preview()) }
+
+test "each gets one plain mail, with their name in the class and their own figures" {
+  play(() => {
+    quiz = Quiz()
+    renaming = Server.roster.rename(quiz.class.id, quiz.class.ann_id, Edit.of("ann", "Annie Li"))
+    _ = quiz.class.tess.send(renaming)
+    sent = quiz.remind()
+    expect sent.map(figures) == ["ann@example.com 23 23 31", "cy@example.com 30 30 34"]
+    expect sent[0].header("subject") == "Corrections for Quadratics"
+    expect sent[0].header("content-type").starts_with("text/plain")
+    expect sent[0].body.lines() == [
+      "Hello Annie Li,",
+      "",
+      "You can still earn points back on Quadratics, in Algebra.",
+      "",
+      "Original score: 23 out of 40",
+      "Recovered score: 23 out of 40",
+      "Best score still within reach: 31 out of 40",
+      "",
+      "The deadline is Monday, March 8, 2027 at 5:00 PM EST (America/New_York).",
+      "",
+      "Open your paper:",
+      "https://app.example/papers/{quiz.id}",
+    ]
+
+    // A mailbox would hide the second if it had the same id.
+    again = quiz.remind()
+    expect again.map(it => it.body) == sent.map(it => it.body)
+    expect again[0].header("message-id") != sent[0].header("message-id")
+  })
+}
+
+test "reminders follow a test from its handing back to its closing, and change no score" {
+  play(() => {
+    quiz = Quiz.under_way()
+    class = quiz.class
+    expect quiz.remind().map(figures) == ["ann@example.com 23 27 31"]
+
+    class.decide(:sent_back)
+    shown = quiz.preview()
+    expect shown.map(it => it.name) == ["ann", "cy"]
+    for question_id in [2, 3] { class.ann.send(sending(quiz.id, question_id)) }
+    class.import_points(quiz.id, "Email,2,3,4\ndi@example.com,5,5,5")
+    expect quiz.names() == ["cy", "di"]
+    expect quiz.confirm(shown).map(figures) == ["cy@example.com 30 30 34"]
+
+    quiz.pass_deadline()
+    late = quiz.remind()
+    expect late.map(figures) == ["cy@example.com 30 30 34"]
+    expect late[0].body.lines().filter(it => it.contains("deadline"))
+      == ["The deadline has passed, so you can only revise what was sent back."]
+    quiz.cy.send(sending(quiz.id, 4, seen_attempts: 1))
+    expect quiz.confirm(shown).is_empty()
+
+    class.set_stage(quiz.id, :closed)
+    expect quiz.confirm(shown) fails e and e.message == not_open
+    expect class.tess.send(Server.results.by_student(quiz.id)).map(it => it.score?.recovered)
+      == [27, 36, 30, 20]
+  })
+}
+
+test "a request for a test that isn't handed back is refused" {
+  play(() => {
+    (quiz, since) = (Quiz.draft(), checkpoint())
+    expect quiz.confirm(quiz.everyone()) fails e and e.message == not_open
+    expect mail_since(since).is_empty()
+  })
+}
+
+fn Quiz.everyone(self) -> List<Student> { @class.tess.send(Server.roster.show(@class.id)).students }
+
+test "a made-up list gets no mail to anyone who doesn't qualify, and only one to each who does" {
+  play(() => {
+    (quiz, other) = (Quiz(), Classroom.named("theo", "fay", "gus", "Biology"))
+    _ = other.hand_back_quiz()
+    quiz.class.enter(quiz.id, quiz.class.list("Fay", "fay"), [1, 2, 3, 4])
+    quiz.set_ann_disabled(true)
+    made_up = quiz.everyone() + quiz.everyone() + [other.student("fay@example.com")]
+    expect quiz.confirm(made_up).map(figures) == ["cy@example.com 30 30 34"]
+  })
+}
+
+test "after the deadline, the best score leaves out what it's too late to send" {
+  play(() => {
+    quiz = Quiz()
+    quiz.class.mend_anns(quiz.id, 2, 7, 7.25)
+    quiz.class.ann.send(sending(quiz.id, 3))
+    quiz.class.decide(:sent_back)
+    quiz.pass_deadline()
+    expect quiz.remind().map(figures) == ["ann@example.com 23.25 23.25 25"]
+  })
+}
+
+test "a title with a line break is still sent, and adds no header" {
+  play(() => {
+    quiz = Quiz.under_way()
+    quiz.class.change_setup(quiz.id, setup => { setup.title = "√2\nBcc: bo@example.com" })
+    expect quiz.remind().map(it => it.header("subject"))
+      == ["Corrections for √2 Bcc: bo@example.com"]
   })
 }

@@ -14,6 +14,7 @@ import ./papers
 import ./people
 import ./points_import
 import ./points_preview
+import ./reminder_mail
 import ./reminders
 import ./roster
 import ./reset
@@ -54,6 +55,7 @@ pub fn add(edit router: backend.Router) {
   backend.add_sign_out(edit router, database)
   router.background(() => account_mail.send_codes(database))
   router.background(() => account_mail.send_links(database))
+  router.background(() => reminder_mail.send_queued())
 }
 
 // Says who sent each request.
