@@ -122,6 +122,7 @@ fn pry(class: Classroom, exam_id: Str) {
   _ = class.bo.post_call(Server.papers.of_student(exam_id, class.ann_id))
   _ = class.bo.post_call(Server.reviews.show(exam_id, class.ann_id, 3))
   _ = class.bo.post_call(sending(exam_id, 3))
+  _ = class.bo.post_call(Server.reminders.send(exam_id, [class.ann_id], "UTC"))
   _ = class.bo.post_call(Server.points_preview.show(exam_id, "Email,4\nann@example.com,0"))
   _ = class.bo.post_call(Server.points_import.save(exam_id, plan_for_ann(was: 0)))
 }

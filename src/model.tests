@@ -1,9 +1,9 @@
 // Runs generated steps on the server and on a plain model of NOTES.md, and compares every screen's
 // data after each. The model calls none of the app's code.
 import calls { Edit, Seen }
-import server/scenarios { kill, start, wait }
+import server/scenarios { checkpoint, kill, start, wait }
 import ../share/correction { Verdict }
-import ../share/points { Mark, Points }
+import ../share/points { Mark, Points, plain }
 import ../share/scoring { Progress, Terms }
 import ./classroom { Classroom, sending }
 import ./exams { Stage }
@@ -13,7 +13,7 @@ import ./marks { Entry }
 import ./papers
 import ./points_import
 import ./points_preview
-import ./reminders
+import ./reminders { figures, mail_since }
 import ./results
 import ./reviews { Submission }
 import ./roster
@@ -39,6 +39,7 @@ type Step =
   | set_stage(Stage)
   | leave_or_join(Who)
   | pass_deadline
+  | remind
   | restart
 
 type Steps = List<Step> where 6 <= it.size <= 20
@@ -211,6 +212,19 @@ fn Scene.set_worth(edit self, at: Place, worth: NewWorth) {
   }
 }
 
+fn Scene.remind(self) {
+  since = checkpoint()
+  asking = Server.reminders.send(@exam_id, [@class.ann_id, @class.bo_id], "UTC")
+  is_sent = agreed(@class.tess.post_call(asking).status(), @model.stage is :open)
+  reminded: List<Who> = if is_sent { @model.to_remind() } else { [] }
+  expect mail_since(since).map(figures) == reminded.map(who => {
+    pupil = @model.pupils[Int(who)]
+    original = Points.units(pupil.cells.sum(it => it.mark else 0))
+    scores = [some(original), @model.recovered(pupil), @model.if_accepted(pupil, sends_more: true)]
+    "{who.name}@example.com {scores.map(it => plain(it else panic("it's all entered"))).join(" ")}"
+  })
+}
+
 fn Scene.take_step(edit self, step: Step) {
   match step {
     :enter(who, at, halves) => @enter(who, at, halves.map(it => Int(it) * 50))
@@ -244,6 +258,7 @@ fn Scene.take_step(edit self, step: Step) {
       wait(2m)
       @model.is_overdue = true
     }
+    :remind => @remind()
     :restart => {
       kill()
       start([])

@@ -34,7 +34,9 @@ fn recipients(
 }
 
 export query preview(user: User, now: Now, exam_id: Text) -> List<Student> {
-  preview_in(database.state(), database.members(), user, now, exam_id)
+  students = preview_in(database.state(), database.members(), user, now, exam_id)
+  account_mail.check_can_send()  // so that nobody is asked to confirm what can't be done
+  students
 }
 
 pub fn preview_in(

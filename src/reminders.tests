@@ -1,10 +1,16 @@
-import calls { Edit, ExportCall }
+import calls { Edit, ExportCall, Seen }
+import tasks
 import time
-import server/scenarios { Checkpoint, OutgoingCall, TestClient, checkpoint, wait }
+import server/scenarios {
+  Checkpoint, OutgoingCall, TestClient, checkpoint, power_loss, set_peer, start, wait,
+}
 import ./account { joined, signed_in }
 import ./classroom { Classroom, sending }
+import ./exams { Stage }
 import ./main { play }
 import ./people
+import ./setup { Question, Setup }
+import ./reviews
 
 with scenarios
 
@@ -232,5 +238,119 @@ test "a title with a line break is still sent, and adds no header" {
     quiz.class.change_setup(quiz.id, setup => { setup.title = "√2\nBcc: bo@example.com" })
     expect quiz.remind().map(it => it.header("subject"))
       == ["Corrections for √2 Bcc: bo@example.com"]
+  })
+}
+
+// ## When mail goes wrong
+
+const cannot_send = "This site can't send email yet."
+
+test "a site whose mail isn't set up says so, and keeps nothing to send later" {
+  missing = each("SMTP", "MAIL_FROM", "SITE_URL")
+  play(() => {
+    quiz = Quiz()
+    (shown, since) = (quiz.preview(), checkpoint())
+    start(["{missing}="])
+    expect quiz.preview() fails e and e.message == cannot_send
+    expect quiz.confirm(shown) fails e and e.message == cannot_send
+    start([
+      "SMTP={scenarios.mail_relay_address("smtp")}",
+      "MAIL_FROM=app@example.com",
+      "SITE_URL=https://app.example",
+    ])
+    expect quiz.names() == ["ann", "cy"] and mail_since(since).is_empty()
+  })
+}
+
+// Confirms while the relay is down, and returns what arrives once it's back.
+fn Quiz.remind_in_outage(self, meanwhile: fn()) -> List<OutgoingCall> {
+  set_peer("smtp", :down)
+  since = checkpoint()
+  expect @class.tess.send(@confirming(@preview())) == 2
+  wait(1m)
+  meanwhile()
+  set_peer("smtp", :ok)
+  wait(15m)
+  expect not since.was_logged("out of 40")
+  mail_since(since)
+}
+
+test "a reminder outlasts an outage and a crash, with the figures that it was confirmed with" {
+  play(() => {
+    quiz = Quiz()
+    sent = quiz.remind_in_outage(() => {
+      quiz.class.mend_anns(quiz.id, 4, 6, 10)
+      power_loss()
+      start([])
+    })
+
+    expect sent.map(figures) == ["ann@example.com 23 23 31", "cy@example.com 30 30 34"]
+  })
+}
+
+type Loss = removed | disabled | hidden | deleted
+
+test "a reminder that's held up isn't sent to someone who can no longer open their paper" {
+  loss = each(Loss.all)
+  play(() => {
+    quiz = Quiz()
+    Classroom { id, tess, ann_id, .. } = quiz.class
+    sent = quiz.remind_in_outage(() => match loss {
+      :removed => tess.send(Server.roster.remove(id, ann_id))
+      :disabled => quiz.set_ann_disabled(true)
+      :hidden => quiz.class.set_stage(quiz.id, :draft)
+      :deleted => tess.send(Server.exams.delete(quiz.id))
+    })
+
+    expect sent.size == (if loss is :removed | :disabled { 1 } else { 0 })
+    expect sent.all(it => figures(it) == "cy@example.com 30 30 34")
+  })
+}
+
+test "a reminder that races an acceptance and a closing has the figures of one moment" {
+  set_time_limit(2m)
+  play(() => {
+    quiz = Quiz()
+    tess = quiz.class.tess
+    quiz.class.ann.send(sending(quiz.id, 4))
+    waiting = Seen.of(tess.send(Server.reviews.list())[0].submission)
+    racing = [
+      tess.new_call(quiz.confirming(quiz.preview())),
+      tess.new_call(Server.reviews.decide(waiting, :accepted, "")),
+      quiz.cy.new_call(sending(quiz.id, 4)),
+      tess.new_call(Server.exams.set_stage(quiz.id, Seen.of(Stage.open), :closed)),
+    ]
+    simulate(only: [], () => {
+      since = checkpoint()
+      reply = tasks.map_index(4, at => racing[at].send())[0]
+      sent = mail_since(since).map(figures)
+      if reply.contains(not_open) {
+        expect sent.is_empty()
+      } else {
+        expect reply.status() == 200 and reply.body == "{sent.size}"
+        expect sent[0] is "ann@example.com 23 23 31" | "ann@example.com 23 27 31"
+        expect sent[1..] is [] | ["cy@example.com 30 30 34"]
+      }
+    })
+  })
+}
+
+test "one reminder to a class of 40 sends 40 mails, which mention no deadline" {
+  set_time_limit(2m)
+  play(() => {
+    class = Classroom()
+    joining = Server.roster.join(class.code())
+    for number in 0..38 { joined("student{number}").send(joining) }
+    setup = Setup { title: "Lines", questions: [Question { id: 1, label: "1", worth: 10 }] }
+    id = class.tess.send(Server.exams.add(class.id, setup))
+    students = class.tess.send(Server.roster.show(class.id)).students
+    for student in students { class.enter(id, student.id, [0]) }
+    class.set_stage(id, :open)
+
+    (shown, since) = (class.tess.send(Server.reminders.preview(id)), checkpoint())
+    expect class.tess.send(Server.reminders.send(id, shown.map(it => it.id), "UTC")) == 40
+    sent = mail_since(since)
+    expect sent.map(figures) == students.map(it => "{it.email} 0 0 5").sorted()
+    expect sent.all(it => not it.body.lower_ascii().contains("deadline"))
   })
 }
