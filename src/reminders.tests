@@ -1,10 +1,11 @@
 import calls { Edit, ExportCall, Seen }
 import tasks
+import test_tabs { css, open_blank_tab, open_tab }
 import time
 import server/scenarios {
-  Checkpoint, OutgoingCall, TestClient, checkpoint, power_loss, set_peer, start, wait,
+  Checkpoint, OutgoingCall, TestClient, becomes_true, checkpoint, power_loss, set_peer, start, wait,
 }
-import ./account { joined, signed_in }
+import ./account { joined, sign_in_by_form, signed_in }
 import ./classroom { Classroom, sending }
 import ./exams { Stage }
 import ./main { play }
@@ -352,5 +353,103 @@ test "one reminder to a class of 40 sends 40 mails, which mention no deadline" {
     sent = mail_since(since)
     expect sent.map(figures) == students.map(it => "{it.email} 0 0 5").sorted()
     expect sent.all(it => not it.body.lower_ascii().contains("deadline"))
+  })
+}
+
+// ## Through the page
+
+const names_shown = css(".recipients b")
+
+test "the button is there while a test is open, and cancelling sends nothing" with test_tabs {
+  set_time_limit(2m)
+  play(() => {
+    quiz = Quiz.draft()
+    (tab, since) = (quiz.class.tess.open_tab("/tests/{quiz.id}?part=results"), checkpoint())
+    expect tab.is_visible("Download CSV") and not tab.is_visible("Remind students")
+    tab.click("Hand back to students")
+    tab.click("Hand it back")
+    tab.click("Remind students")
+    expect tab.is_visible("Remind 2 students?") and tab.texts(names_shown) == ["ann", "cy"]
+    expect tab.texts(css(".recipients small")) == ["ann@example.com", "cy@example.com"]
+    expect not tab.has_text(css("dialog"), "haven't joined")
+    tab.click("Cancel")
+    expect tab.count(css("dialog")) == 0 and mail_since(since).is_empty()
+
+    tab.click("Close corrections")
+    expect tab.is_visible("Download CSV") and not tab.is_visible("Remind students")
+  })
+}
+
+test "a lost reply sends one mail each, in the teacher's zone, whose link opens the paper"
+    with test_tabs {
+  set_time_limit(2m)
+  play(() => {
+    quiz = Quiz()
+    (tab, since) = (open_blank_tab(), checkpoint())
+    tab.set_time_zone("Asia/Tokyo")
+    tab.visit("/tests/{quiz.id}")
+    sign_in_by_form(tab, "tess", "a-password")
+    tab.click("Remind students")
+    tab.set_network(:lost_reply(1))
+    tab.click("Send reminders")
+    expect becomes_true(10s, () => tab.is_visible("2 students were reminded"))
+    expect tab.count(css("dialog")) == 0
+    sent = mail_since(since)
+    expect sent.map(figures) == ["ann@example.com 23 23 31", "cy@example.com 30 30 34"]
+    expect sent[0].body.contains("Tuesday, March 9, 2027 at 7:00 AM JST (Asia/Tokyo)")
+
+    link = sent[0].body.lines().last()?.strip_prefix("https://app.example")
+    phone = open_tab(link else panic("the last line is a link"), browser: "phone")
+    sign_in_by_form(phone, "ann", "a-password")
+    expect phone.texts(css("h1")) == ["Quadratics"]
+    expect phone.texts(css(".figures b")) == ["23", "+0", "23"]
+  })
+}
+
+test "the names stay as they were shown, and the teacher is told how many were really reminded"
+    with test_tabs {
+  set_time_limit(2m)
+  play(() => {
+    quiz = Quiz.under_way()
+    quiz.class.decide(:sent_back)
+    (tab, since) = (quiz.class.tess.open_tab("/tests/{quiz.id}"), checkpoint())
+    tab.click("Remind students")
+    for question_id in [2, 3] { quiz.class.ann.send(sending(quiz.id, question_id)) }
+    quiz.class.import_points(quiz.id, "Email,2,3,4\ndi@example.com,5,5,5")
+    wait(3s)
+    expect tab.texts(names_shown) == ["ann", "cy"]
+    tab.click("Send reminders")
+    expect tab.is_visible("1 student was reminded")
+
+    quiz.pass_deadline()
+    tab.click("Remind students")
+    expect tab.is_visible("Remind 1 student?") and tab.texts(names_shown) == ["cy"]
+    quiz.cy.send(sending(quiz.id, 4, seen_attempts: 1))
+    tab.click("Send reminders")
+    expect tab.is_visible("Nobody was reminded, since they no longer qualify")
+
+    quiz.class.enter(quiz.id, quiz.class.list("Eve", "eve"), [1, 2, 3, 4])
+    wait(3s)
+    tab.click("Remind students")
+    expect tab.is_visible("There's nobody to remind") and not tab.is_visible("Send reminders")
+    expect tab.has_text(css("dialog"), "Students who haven't joined yet don't get one.")
+    expect mail_since(since).map(figures) == ["cy@example.com 30 30 34"]
+  })
+}
+
+test "the teacher is told that the site can't send email, and not that anyone was reminded"
+    with test_tabs {
+  set_time_limit(2m)
+  play(() => {
+    quiz = Quiz()
+    tab = quiz.class.tess.open_tab("/tests/{quiz.id}")
+    tab.click("Remind students")
+    start(["SMTP="])
+    tab.click("Send reminders")
+    expect tab.has_text(css("dialog"), cannot_send) and not tab.screen().contains("reminded")
+
+    tab.reload()
+    tab.click("Remind students")
+    expect tab.is_visible(cannot_send) and not tab.is_visible("Send reminders")
   })
 }

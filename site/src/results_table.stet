@@ -8,6 +8,7 @@ import ../../share/points { Points, as_percent, percent_of, plain }
 import ../../share/scoring { Score, Timing }
 import ../../src/exams { ExamDetails }
 import ../../src/results { StudentResult }
+import ./remind_button { RemindButton }
 import ./score_views { ScoreBar, ScoreLegend }
 import ./wording { AddressLine }
 
@@ -57,9 +58,14 @@ pub view ResultsTable(exam: ExamDetails, outcomes: List<StudentResult>) {
   if not @scores.is_empty() { <Averages scores={@scores} timing={exam.timing}/> }
   <div class="row">
     <data_table.Search table={@table} label="Find a student"/>
-    <button class="end" on.click={Files.download(gradebook(exam.setup.title, outcomes))}>
-      <Icon name={icons.download}/>"Download CSV"
-    </button>
+    <div class="row end">
+      if exam.stage is :open {
+        <RemindButton exam={exam} has_listed={outcomes.any(it => it.student.is_listed)}/>
+      }
+      <button on.click={Files.download(gradebook(exam.setup.title, outcomes))}>
+        <Icon name={icons.download}/>"Download CSV"
+      </button>
+    </div>
   </div>
   <div class="card">
     <data_table.Table table={@table} label="Results" empty="Nobody has joined this class yet.">
