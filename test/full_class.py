@@ -2,7 +2,7 @@
 """Takes a full class through the largest test on the built server, all from one address."""
 import time
 
-from built_server import serving, sign_up, signed_in
+from built_server import serving, sign_up, signed_in, wait_for
 
 STUDENTS = 40
 QUESTIONS = 100
@@ -48,6 +48,13 @@ def play(log):
 
     # 50,025 and 33% of 3 × 499.75 make 50,519.7525.
     assert [row["score"]["recovered"] for row in by_student] == [50519] * STUDENTS
+
+    # Correcting everything would give 50,025 and 33% of 49,975, which make 66,516.75.
+    started = time.monotonic()
+    shown = [student["id"] for student in teacher.call("reminders/preview", exam_id=exam_id)]
+    assert teacher.call("reminders/send", exam_id=exam_id, shown=shown, zone_name="UTC") == STUDENTS
+    wait_for("the reminders", lambda: log.read_text().count("66516 out of 100000") == STUDENTS)
+    print(f"The class was reminded in {time.monotonic() - started:.2f} s.")
 
 
 with serving() as log:
