@@ -97,6 +97,10 @@ pub data Score {
   credit: ExactPoints,   // what's been earned, before the ceiling and rounding
 }
 
+pub spec fn Score.is_in_order(self) -> Bool {
+  @original <= @recovered <= @hoped_for <= @if_revised <= @if_all_corrected <= @possible
+}
+
 spec fn lost_if_accepted(answer: Answer) -> Int {
   if answer.progress is :accepted { answer.worth * 100 - answer.mark.units } else { 0 }
 }

@@ -74,8 +74,16 @@ pub fn seats(db: State, user: User, class_id: Str) -> List<(Text, Seat)> {
     every seat in result { db.seats.get((class_id, seat.0)) == seat.1 }
   }
 
+  claim if succeeds {
+    every id: Text {
+      if db.seats.has((class_id, id)) { result.any(seat => seat.0 == id) }
+    }
+  }
+
+  claim if succeeds { result.all_distinct(seat => seat.0) }
+
   _ = taught_class(db, user, class_id)
-  db.seats.all().under(class_id).map(row => (row.key().1, row.value()))
+  db.seats.all().under(class_id).to_list().map(((key, seat)) => (key.1, seat))
 }
 
 // ## Tests
@@ -103,6 +111,11 @@ pub fn taken_exam(db: State, user: User, id: Str) -> Exam {
 // A mail about a paper only goes to someone who could sign in and open it. So none goes to a listed
 // student, whose address nobody has confirmed.
 pub fn may_be_mailed(db: State, accounts: Members, exam_id: Str, student_id: Str) -> Bool {
+  claim result
+    == (db.has_been_handed_back(exam_id, student_id)
+      and accounts.get(student_id) is some(account)
+      and not account.disabled)
+
   exam = db.exams.get(exam_id) else return false
   exam.stage is not :draft
     and db.has_joined(exam.class_id, student_id)

@@ -15,6 +15,8 @@ import server/private_rows
 import server/saved_state
 import ./people
 import ./privacy
+import ./reminder_mail
+import ./reminders
 import ./roster
 import ./routes
 import ./state { database }
@@ -30,6 +32,9 @@ claim never uses private_rows.read_as except [
 // That mutation is only for admins.
 claim never uses members.disable except [people.set_disabled]
 claim never uses members.enable except [people.set_disabled]
+
+// So the claims there cover every reminder.
+claim never uses reminder_mail.queue except [reminders.Mailing.save]
 
 fn main() {
   system.private_file_modes()  // so that this machine's other users can't read what it saves

@@ -9,6 +9,7 @@ import ./home
 import ./marks
 import ./papers
 import ./points_preview
+import ./reminders
 import ./results
 import ./reviews
 import ./roles { Actor }
@@ -157,6 +158,23 @@ pub fn points_to_import(
 
   first = outcome(() => points_preview.show(user, one, exam_id, text))
   second = outcome(() => points_preview.show(user, other, exam_id, text))
+  proof_only(identical(first, second))
+}
+
+pub fn students_to_remind(
+  one: State,
+  other: State,
+  accounts: Members,
+  user: User,
+  now: Now,
+  exam_id: Text,
+) -> ProofOnly<Bool> fails nothing {
+  proved require one.differs_only_in_others_work(other, user)
+  proved require not one.teaches_exam(Actor(user), exam_id)
+  claim result
+
+  first = outcome(() => reminders.preview_in(one, accounts, user, now, exam_id))
+  second = outcome(() => reminders.preview_in(other, accounts, user, now, exam_id))
   proof_only(identical(first, second))
 }
 

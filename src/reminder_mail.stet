@@ -86,6 +86,13 @@ pub fn send_queued() {
 
 // If this fails, it's called again later, when the student may have lost their place.
 fn send(mailer: Mailer, site_url: Href, job: jobs.Job<Reminder>) {
+  claim before mail.try_send_smtp(_, _, sent) {
+    last access.may_be_mailed(_, _, job.value.exam_id, job.value.student_id) returned true
+      and sent.to.size == 1
+      and sent.cc.is_empty()
+      and sent.bcc.is_empty()
+  }
+
   reminder = job.value
   Reminder { exam_id, student_id, .. } = reminder
   if not access.may_be_mailed(database.state(), database.members(), exam_id, student_id) { return }

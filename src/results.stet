@@ -31,6 +31,21 @@ export query by_student(user: User, db: State, exam_id: Text) -> List<StudentRes
       and every row in result { row.student.is_seated(db, it.class_id) }
   }
 
+  claim if succeeds {
+    every row in result {
+      if row.score is some(score) { score.is_in_order() }
+    }
+  }
+
+  // Everyone on the roster has one row.
+  claim if succeeds {
+    every id: Text {
+      if db.takes_exam(exam_id, id) { result.any(row => row.student.id == id) }
+    }
+  }
+
+  claim if succeeds { result.all_distinct(row => row.student.id) }
+
   exam = access.taught_exam(db, user, exam_id)
   roster.students(db, user, exam.class_id).map(student => {
     answers = papers.answers(db, user, exam_id, exam, student.id)

@@ -32,6 +32,14 @@ pub fn students(db: State, user: User, class_id: Str) -> List<Student> {
     every student in result { student.is_seated(db, class_id) }
   }
 
+  claim if succeeds {
+    every id: Text {
+      if db.seats.has((class_id, id)) { result.any(student => student.id == id) }
+    }
+  }
+
+  claim if succeeds { result.all_distinct(student => student.id) }
+
   access.seats(db, user, class_id)
     .map(((id, seat)) => Student {
       id,

@@ -44,7 +44,9 @@ pub view RemindButton(exam: ExamDetails, has_listed: Bool) {
         if not students.is_empty() {
           <ul class="list recipients" tabindex="0" aria-label="Students to remind">
             for student in students {
-              <li><span class="two-lines"><b>{student.name}</b><AddressLine student={student}/></span></li>
+              <li>
+                <span class="two-lines"><b>{student.name}</b><AddressLine student={student}/></span>
+              </li>
             }
           </ul>
         }
