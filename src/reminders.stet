@@ -140,6 +140,14 @@ Mailing is backend.Change {
         and is_as_saved(queued, old db, (old tx).now)
     }
 
+    claim if succeeds {
+      every id in @shown {
+        if qualifies(old db, (old tx).members, (old tx).now, @exam_id, id) {
+          any reminder_mail.queue(_, queued) returned _ { queued.student_id == id }
+        }
+      }
+    }
+
     // Nobody is sent scores that they couldn't open, or is chased for points that they can't get.
     claim before reminder_mail.queue(_, queued) {
       (old db).has_been_handed_back(queued.exam_id, queued.student_id)
