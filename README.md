@@ -12,6 +12,7 @@ Open http://127.0.0.1:8081 and sign in. It needs Node 22.15 or later, and prints
 2. **Add a test,** with its questions, share and ceiling. Import, type or paste the points, and hand it back. An import goes by address and question number, and shows a preview first. A paste on the sheet goes by row, and not by name. The rows are in order of name, so they move when a student is listed, joins or is removed, or when you rename one on the roster. Check the order before you paste.
 3. **Review corrections** at the desk, oldest first or by question.
 4. **Read the results** by student or by question, and download them for your gradebook.
+5. **Remind students** from the results, while the test is open. You're shown who could still gain, and once you confirm, each is emailed their scores, the deadline and a link to their paper. A listed student gets none until they've joined.
 
 ## What's proved, and what's tested
 
@@ -51,6 +52,13 @@ Open http://127.0.0.1:8081 and sign in. It needs Node 22.15 or later, and prints
 - A confirmed import saves each of the preview's cells in the row with its address, under the question with its number, and only over the points that the preview found there. No other points change, and no correction does. Making those cells from the spreadsheet's text is only tested.
 - A heading only ever matches a question with its number, and an exact number wins.
 
+**Reminders** (src/reminders.stet and src/reminder_mail.stet)
+- Only a class's teacher is told who would be reminded, or can remind them, and only while the test is handed back and not closed.
+- Those named are just the students who have joined, aren't disabled, have all their points entered and can reach a better score than their waiting corrections would give. So a listed student is never one.
+- Confirming queues one reminder for each of the students whom the page sent back who still qualifies, and for nobody else, and returns how many. No class, test, points or correction changes.
+- Each has the address and name on that student's row, the class, the title, and the scores that are on their paper at that moment. Its best score is above their recovered one. Putting those into the mail, and the deadline into words, is only tested.
+- Each try at sending has one recipient, and follows a check that the student is still enabled and in the class, and the test still handed back.
+
 **What isn't refused**
 - A class is handed on exactly when the rule above allows it, and nothing in any class changes but that one's teacher.
 - A correction or a decision is taken exactly when NOTES.md allows it and the screen was up to date. It's saved as it was sent, and no other points or corrections change.
@@ -69,7 +77,7 @@ Open http://127.0.0.1:8081 and sign in. It needs Node 22.15 or later, and prints
 
 **Where the proofs stop**
 - They end at what the server sends. They take Stet's store and sign-in on trust, and say nothing of timing, or of a call that panics.
-- A query that's added later can't reach the private tables, but needs its own function in src/privacy.stet. Names, classes, rosters and tests aren't private in that way.
+- A query that's added later can't reach the private tables, but needs its own function in src/privacy.stet. Names, classes, rosters and tests aren't private in that way, and nor is the copy of a student's scores in a reminder that's waiting to be sent.
 - They cover this build's changes. On rows that another build saved, a start tests src/invariants.stet, but not that points fit their questions, since that would widen what may read private rows.
 
 **Checked at run time, but not proved:** the limits on each type, such as that points aren't negative and that a test has 1 to 100 questions, and that its questions' numbers differ. So is that everyone in a class has a name in it, and that no two rows of a roster have the same address. A join checks that the student has no points where their listed row's are going, and saves nothing if they do. That can't happen while a removed student who has points is kept off the list, which is only tested.
@@ -82,6 +90,7 @@ Open http://127.0.0.1:8081 and sign in. It needs Node 22.15 or later, and prints
 - Reading a spreadsheet, and what a preview says: its problems, what's left out, its counts and the scores that would move. That an import with a problem can't be confirmed, and that a valid import, change of address or merge is taken. src/roster_model.tests compares listing, joining, merging and importing with a plain model.
 - That no mutation's reply tells a classmate or an admin about someone's work, that a student can't tell who else is in the class, and that classes are otherwise kept apart.
 - The order of the students, the names in refusals, and that those who joined under an earlier release keep their names.
+- What a reminder's mail says and where it goes, that the page confirms just the names that it showed, that it outlasts an outage or a crash, and the refusal when mail isn't set up.
 - The rest of accounts, roles and mail, and the ration on calls.
 - Calls made at the same moment, lost replies, crashes, a class of 40 with a test of 100 questions, and an import of 200 students' points on such a test.
 
@@ -103,7 +112,7 @@ For a hosting service, run `stet release --verify --target x86_64-linux-gnu` and
 - STET_BEHIND_PROXY=https says that a proxy in front of it handles TLS. With no proxy, as on a local network, set it to `none`. Passwords and cookies then travel unencrypted.
 - DATA is the folder that it saves in, which has to be on a disk that lasts. After the first start, set DATA_THERE=1, so that it won't start empty if that disk is missing. Back it up with `out/backup --from FOLDER --to NEW_FOLDER`, and never with cp.
 - ADMIN_EMAIL and ADMIN_PASSWORD add an admin. Use an address that's yours, since its mail can reset the password. If no admin can sign in, a new address adds another.
-- SMTP is the mail relay's HOST:PORT, and SMTP_LOGIN is user:password@HOST if it needs a login. MAIL_FROM is the sender's address, and SITE_URL is where a mail's links lead.
+- SMTP is the mail relay's HOST:PORT, and SMTP_LOGIN is user:password@HOST if it needs a login. MAIL_FROM is the sender's address, and SITE_URL is where a mail's links lead. Without them, nobody can join or be reminded. A reminder that the relay refuses, or that can't reach it for three days, is logged as an error. One can arrive twice if the server is killed as it's sent.
 
 Each account may make 60 calls a second, in bursts of up to 300. Any more get 429 and are told that they're too quick, and the page tries those again by itself. A cell of the sheet costs up to 8 calls, and so does a paste of any size, which allows for typing seven cells a second without a pause. The rate is in src/routes.stet. A call can have up to 2 MB, and the largest import takes less than half of that, not counting any columns that it leaves out.
 
