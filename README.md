@@ -55,7 +55,7 @@ Open http://127.0.0.1:8081 and sign in. It needs Node 22.15 or later, and prints
 **Reminders** (src/reminders.stet and src/reminder_mail.stet)
 - Only a class's teacher is told who would be reminded, or can remind them, and only while the test is handed back and not closed.
 - Those named are just the students who have joined, aren't disabled, have all their points entered and can reach a better score than their waiting corrections would give. So a listed student is never one.
-- Confirming queues one reminder for each of the students whom the page sent back who still qualifies, and for nobody else, and returns how many. No class, test, points or correction changes.
+- Confirming queues a reminder for each of the students whom the page sent back who still qualifies, and for nobody else, and returns how many. No class, test, points or correction changes.
 - Each has the address and name on that student's row, the class, the title, and the scores that are on their paper at that moment. Its best score is above their recovered one. Putting those into the mail, and the deadline into words, is only tested.
 - Each try at sending has one recipient, and follows a check that the student is still enabled and in the class, and the test still handed back.
 
@@ -90,7 +90,7 @@ Open http://127.0.0.1:8081 and sign in. It needs Node 22.15 or later, and prints
 - Reading a spreadsheet, and what a preview says: its problems, what's left out, its counts and the scores that would move. That an import with a problem can't be confirmed, and that a valid import, change of address or merge is taken. src/roster_model.tests compares listing, joining, merging and importing with a plain model.
 - That no mutation's reply tells a classmate or an admin about someone's work, that a student can't tell who else is in the class, and that classes are otherwise kept apart.
 - The order of the students, the names in refusals, and that those who joined under an earlier release keep their names.
-- What a reminder's mail says and where it goes, that the page confirms just the names that it showed, that it outlasts an outage or a crash, and the refusal when mail isn't set up.
+- What a reminder's mail says and where it goes, that nobody gets two, that the page confirms just the names that it showed, that it outlasts an outage or a crash, and the refusal when mail isn't set up.
 - The rest of accounts, roles and mail, and the ration on calls.
 - Calls made at the same moment, lost replies, crashes, a class of 40 with a test of 100 questions, and an import of 200 students' points on such a test.
 
