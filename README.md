@@ -16,22 +16,24 @@ Open http://127.0.0.1:8081 and sign in. It needs Node 22.15 or later, and prints
 
 ## What's proved, and what's tested
 
-`stet prove` proves these.
+`stet prove` proves these of the server. What the page sends and shows is only tested, and so is reading a spreadsheet. REVIEWS.md has the bugs that have been found there.
 
 **The arithmetic** (share/scoring.stet)
-- A recovered score is the original plus the share of what was lost on accepted questions, rounded down to a whole point, and then held to the exact ceiling. It's never lower than it was when the ceiling was rounded down too. The credit and the ceiling that come with it are exact, and work out to that score.
-- It's never below the original, and recovery never lifts it over the ceiling. Correcting more, or raising the share or the ceiling, never lowers it.
-- A paper counts as having nothing to gain exactly when its score can't be raised by the corrections that are waiting, or that there's still time to send, and the reason that's chosen is true. Otherwise, it counts as having enough sent exactly when those that are waiting would give the best score that's within reach. One that was sent back isn't waiting.
+- A recovered score is the original plus the share of what was lost on accepted questions, rounded down to a whole point, and then held to the exact ceiling. The ceiling isn't rounded, which never costs a student anything. The figures for a paper's "How it adds up" are exact, and come to that score.
+- A recovered score is never below the original, and recovery never lifts it over the ceiling. Correcting more, or raising the share or the ceiling, never lowers it.
+- A paper has "nothing to gain" exactly when no corrections can raise its score, counting those that are waiting and those that there's still time to send. The reason that's given for that is true.
+- Otherwise it has "enough sent" exactly when the waiting corrections would give the best score within reach. One that was sent back isn't waiting.
 
 **Where the scores come from** (src/papers.stet)
 - The score that's sent for a paper, a student's first screen, the desk and the results by student is that arithmetic on that student's own saved points and corrections, with each of the test's questions taken once.
-- Accepting a correction adds the share of what was lost on that one question, and gives the score that the desk works out beforehand. The desk is sent each correction with its own student, question and attempt.
+- Accepting a correction adds the share of what was lost on that one question, before rounding and the ceiling. It gives the score that the desk worked out, if the paper and the test haven't changed since.
+- The correction that's open at the desk comes with its own student, question and attempt.
 - A paper has no questions and no score until all its points are entered, and then has them all.
 
 **Every change,** which is checked again before it's saved (src/rules.stet and src/invariants.stet)
 - A class changes teacher only when an admin hands on a stranded one, to an enabled teacher or admin whose invitation isn't open, and who isn't one of its students, joined or listed.
 - Otherwise only a class's teacher changes it, lists or removes its students, sets its tests, enters points or decides on corrections. Nobody is put in a class by someone else.
-- The one exception is that a listed row is taken by the account with its address, as it joins. A mark that it moves keeps its test, question and points, leaves the listed row, and overwrites none.
+- The one exception is that a student who joins takes the listed row with their address. Its points move to them unchanged, and overwrite none.
 - Only a listed student's address changes, and only their teacher changes it.
 - A student's name in a class begins as the one that they were listed under, or else their account's, and while they're in it, only its teacher changes that name.
 - No two questions on a test have the same id, and a class that has tests isn't deleted.
@@ -43,21 +45,21 @@ Open http://127.0.0.1:8081 and sign in. It needs Node 22.15 or later, and prints
 
 **Names and accounts**
 - The roster, the sheet, the desk, the papers and the results are sent each student's name in that class. A teacher's rename changes no account's name, and no other name in any class.
-- Only one mutation disables or enables an account, and it refuses anyone but an admin.
+- Only an admin disables or enables an account. That a teacher can't get around this by withdrawing an invitation is only tested.
 
 **Listed students and imports** (src/listing.stet, src/roster.stet and src/points_import.stet)
 - Importing a class list only adds listed students, and changes nothing that was saved. Changing an address changes nothing else.
 - Joining with a listed address, or a merge, moves each of that row's points in the class to the same question of the same test, and gives the student the listed name. No other points change, and no correction does. Rows that both have points on a test aren't merged.
 - Removing a listed student erases their points in that class, and no others.
-- A confirmed import saves each of the preview's cells in the row with its address, under the question with its number, and only over the points that the preview found there. No other points change, and no correction does. Making those cells from the spreadsheet's text is only tested.
+- Confirming an import saves each cell that the page sends, in the row with its address and under the question with its number. It only replaces the points that the page says were there. No other points change, and no correction does. That those are the spreadsheet's cells, each with its own row's address, is only tested.
 - A heading only ever matches a question with its number, and an exact number wins.
 
 **Reminders** (src/reminders.stet and src/reminder_mail.stet)
 - Only a class's teacher is told who would be reminded, or can remind them, and only while the test is handed back and not closed.
 - Those named are just the students who have joined, aren't disabled, have all their points entered and can reach a better score than their waiting corrections would give. So a listed student is never one.
-- Confirming queues a reminder for each of the students whom the page sent back who still qualifies, and for nobody else, and returns how many. No class, test, points or correction changes.
+- When the teacher confirms some students, a reminder is queued for each who still qualifies, and for nobody else. The count that they're told is of those queued, and not of those delivered. No class, test, points or correction changes.
 - Each has the address and name on that student's row, the class, the title, and the scores that are on their paper at that moment. Its best score is above their recovered one. Putting those into the mail, and the deadline into words, is only tested.
-- Each try at sending has one recipient, and follows a check that the student is still enabled and in the class, and the test still handed back.
+- Each mail has one recipient. Before each try at sending it, there's a check that the student is still enabled and in the class, and that the test isn't hidden or deleted. The test may have been closed by then.
 
 **What isn't refused**
 - A class is handed on exactly when the rule above allows it, and nothing in any class changes but that one's teacher.
@@ -67,28 +69,28 @@ Open http://127.0.0.1:8081 and sign in. It needs Node 22.15 or later, and prints
 - A student is given their paper exactly while they're in the class and it's handed back. Their first screen lists just the classes that they're in, so a removed or listed student gets neither.
 
 **Privacy** (src/student_work.stet and src/privacy.stet)
-- Saved points and corrections are given to nobody but the student and the class's present teacher. Their keys, their counts and the index of what's waiting are only read for that teacher. The compiler keeps every other module from those tables.
-- A listed student's points are given to nobody but that teacher. Nobody else gets a preview of an import, or learns anything of anyone's work by asking for one.
+- Saved points and corrections are given to nobody but the student and the class's present teacher. Lists and counts of them, such as which corrections are waiting, are only read for that teacher. No other part of the code can reach them directly.
+- A listed student's points are given to nobody but that teacher. Nobody else gets a preview of imported points, or learns anything of anyone's work by asking for either kind of preview.
 - Other students' points and corrections make no difference to what a student is told by any query about classes, tests, papers, results or the desk, even by a count, an order or a refusal.
-- The same goes for a teacher or an admin, and work in a class that isn't theirs. That leaves out the lists of what they teach themselves: their first screen, the desk's list and count, and their own tests' results.
+- Nor does work in someone else's class make a difference to what a teacher or an admin is told. That isn't proved of the lists for their own classes: their first screen, the desk's list and count, their results, their previews of imports, and who would be reminded.
 - Only an admin is given the list of stranded classes, and no other class is on it.
 - Joining only puts someone in the class whose code they typed.
 - The desk, a student's paper, the points sheet and the results by student have only students who are on the class's roster.
 
 **Where the proofs stop**
-- They end at what the server sends. They take Stet's store and sign-in on trust, and say nothing of timing, or of a call that panics.
+- They end at what the server sends. They take Stet's store and sign-in on trust, and each account's role as it's saved. They say nothing of timing, or of a call that panics.
 - A query that's added later can't reach the private tables, but needs its own function in src/privacy.stet. Names, classes, rosters and tests aren't private in that way, and nor is the copy of a student's scores in a reminder that's waiting to be sent.
-- They cover this build's changes. On rows that another build saved, a start tests src/invariants.stet, but not that points fit their questions, since that would widen what may read private rows.
+- They cover what this version saves. At its start, the server tests another version's data against src/invariants.stet. It doesn't test that those points fit their questions, since more code would then have to read private rows.
 
 **Checked at run time, but not proved:** the limits on each type, such as that points aren't negative and that a test has 1 to 100 questions, and that its questions' numbers differ. So is that everyone in a class has a name in it, and that no two rows of a roster have the same address. A join checks that the student has no points where their listed row's are going, and saves nothing if they do. That can't happen while a removed student who has points is kept off the list, which is only tested.
 
 **Only tested,** by `stet test --scripts`
 - Everything that the page shows, including the wording of its advice and the download.
 - That points go to the cell that was clicked, that those which weren't saved are listed, and that unfinished writing is kept until a sign-out, and is then gone from its form. Only Chromium has been tried.
-- That a teacher's valid points and edits are taken, that the results and the desk list everyone they should, their counts, and the results by question. src/model.tests compares these with a plain model, on generated steps.
+- That a teacher's valid points and edits are taken, that the sheet shows the saved points, that the desk lists everyone it should, the counts there and in the results, and the results by question. src/model.tests compares these with a plain model, on generated steps.
 - That addresses and headings match ignoring just case and surrounding spaces.
 - Reading a spreadsheet, and what a preview says: its problems, what's left out, its counts and the scores that would move. That an import with a problem can't be confirmed, and that a valid import, change of address or merge is taken. src/roster_model.tests compares listing, joining, merging and importing with a plain model.
-- That no mutation's reply tells a classmate or an admin about someone's work, that a student can't tell who else is in the class, and that classes are otherwise kept apart.
+- That no reply to a change tells a classmate or an admin about someone's work, that a student can't tell who else is in the class, and that classes are otherwise kept apart.
 - The order of the students, the names in refusals, and that those who joined under an earlier release keep their names.
 - What a reminder's mail says and where it goes, that nobody gets two, that the page confirms just the names that it showed, that it outlasts an outage or a crash, and the refusal when mail isn't set up.
 - The rest of accounts, roles and mail, and the ration on calls.
