@@ -47,3 +47,37 @@ Each of these was seen. They look deliberate, or README.md or NOTES.md allows th
 - **Removing a question erases its points with no confirmation,** even after the test is handed back. The only warning is a line at the top of Settings.
 - **An extra cell is only a problem if it isn't blank,** though NOTES.md makes no such exception. Under `Email,1,2`, the row `ann@example.com,3,5,` is read as 3 and 5, though it may mean 3,5 and a blank.
 - **Letters that only look alike can match in an address.** An account for `ſam@example.com`, with a long s, was sent its code at that spelling, and then took the row listed as `sam@example.com`. That matters only if a school's mail treats those as two mailboxes.
+
+## 2027-01-08, at 74e46f6
+
+This second review looked where the one above didn't, and found one more bug. The code hasn't changed, so the two above are still open.
+
+**What was tried.** The built server was run, and its page in Chromium, with mouse, key and touch input.
+- 17 screens and dialogs at seven widths from 320 to 1,920 pixels, checking whether anything covers a control.
+- The test's forms: adding and removing questions, reloads, edits from two browsers, and half-typed or distant deadlines.
+- The sheet: blank rows in a paste, sorting, copying and clearing blocks, and an entry that's held up or cut off.
+- Choosing an import's file again, and previewing again after a refusal.
+- A shared device, two desks at once, nine tabs, a session that ends, and a restart with pages open.
+- Used and outdated password links, an invited address that signs up, and a new ADMIN_EMAIL.
+- A data file that's cut short, damaged or missing, and two servers on one folder. The server warned, refused to start or waited.
+- A desk of 2,000 corrections, which opened in about 1 s, and typing on a sheet of 200 by 100, at 0.15 s a cell.
+
+Backups, a deployed release and other browsers weren't tried.
+
+### Bugs
+
+**1. On a laptop or a desktop, "New test" hides its Remove buttons and its topic boxes.**
+
+As a teacher, in a window that's 896 pixels wide or more, press "New test". It begins with five questions. Try to make a test of four, and to give question 1 a topic.
+
+- *The right answer:* each question has a topic box and a Remove button that can be seen and clicked, as it does under Settings, and on this screen at 895 pixels or less. NOTES.md allows a test of 1 to 100 questions.
+- *What it did:* the questions' card was about 150 pixels wide, with half the window empty. All five Remove buttons were hidden under the "Earning points back" card, and a click where the fifth is removed nothing. Each topic box was almost wholly under its Points box, so clicking its middle and typing `Factor` made the points `Factor10`. Those two columns' headings overlapped. It was the same at 900, 1,024, 1,366 and 1,920 pixels.
+- Every teacher at a computer meets this on each new test. They can get around it with the keyboard, or by creating the test and then mending it under Settings.
+
+### For the owner to decide
+
+Each of these was seen. No rule forbids them, but they could hurt someone.
+
+- **Two keys erase a whole sheet, with no confirmation or undo.** On a test that was handed back and had no corrections yet, Ctrl+A and then Delete cleared everyone's points. It said "Changed 12 cells". Ctrl+Z did nothing, and Ann's paper had no score. Should clearing many cells be confirmed?
+- **A test can be handed back after its deadline, with no warning.** The confirmation said that each student "can start correcting". Ann was then told that the deadline had passed, and couldn't correct anything.
+- **Handing back ignores unsaved settings, which can then be too late to save.** With the share changed from 50 to 30 under Settings, but not saved, "Hand back to students" offered 50% while the form still showed 30. Its confirmation didn't mention the change. Once Ann had sent a correction, 30 was refused, since a share can only go up.
