@@ -101,6 +101,19 @@ test "each new student needs a name within the limits, under one heading" {
   })
 }
 
+test "ditto marks don't give one student another's address, or drop anyone" {
+  text = each(
+    "Name\tSection\tEmail\nEd\t\"\ted@example.com\nFi\t\"\tfi@example.com",
+    "Name\tEmail\tSection\nEd\ted@example.com\t\"\nFi\tfi@example.com\t\"",
+  )
+
+  play(() => {
+    class = Classroom()
+    found = class.tess.send(Server.class_list.preview(class.id, text))
+    expect found.review.problems.map(it => it.row) == [2] and found.to_add.is_empty()
+  })
+}
+
 test "someone who joins after the preview stays as they are" {
   play(() => {
     class = Classroom()

@@ -39,6 +39,13 @@ pub fn Classroom.named(teacher: Str, first: Str, second: Str, class_name: Str) -
   Classroom { id, tess, ann, ann_id: students[0].id, bo, bo_id: students[1].id }
 }
 
+// Cy has joined too.
+pub fn Classroom.of_three() -> Classroom {
+  class = Classroom()
+  joined("cy").send(Server.roster.join(class.code()))
+  class
+}
+
 pub fn Classroom.code(self) -> Text { @tess.send(Server.roster.show(@id)).code }
 
 // Lists someone under `name`, with the address that `joined(account)` has, and returns their id.

@@ -83,6 +83,53 @@ test "a score that wouldn't move, or wouldn't exist yet, isn't said to" {
   })
 }
 
+fn with_comments(anns: Str, bos: Str, cys: Str, separator: Str = "\t") -> Text {
+  """
+    Email|Comment|1|2|3|4
+    ann@example.com|{anns}|5|7|5|6
+    bo@example.com|{bos}|5|10|6|15
+    cy@example.com|{cys}|1|2|3|4
+    """.replace("|", separator)
+}
+
+test "a cell with a line break and the separator is a problem, in the row where it begins" {
+  play(() => {
+    class = Classroom.of_three()
+    id = class.add_quiz()
+    for (text, row) in [
+      (with_comments("late", `"`, `"`), 3),
+      (with_comments("late", `"`, `"`, ","), 3),
+      (with_comments("late", `"good`, `drew 5"`), 3),
+      (with_comments("\"late,\nagain\"", "", "", ","), 2),
+    ] {
+      found = preview(class, id, text)
+      expect found.review.problems.map(it => it.row) == [row] and found.plan is none
+
+      // Nor does the preview show a guess at whose points are whose.
+      expect found.effects.all(it => it.student.id != class.bo_id or it.after == 36)
+    }
+  })
+}
+
+test "ditto marks as Excel saves them are read, and so is a comment of two lines" {
+  text = each(with_comments("late", `""""`, `""""`, ","), with_comments("\"late\nagain\"", "", ""))
+  play(() => {
+    class = Classroom.of_three()
+    id = class.add_quiz()
+    class.import_points(id, text)
+    expect class.originals(id) == ["ann 23", "bo 36", "cy 10"]
+  })
+}
+
+test "two ditto marks in one row don't move its points to other questions" {
+  play(() => {
+    class = Classroom()
+    text = "Email\tSection\tComment\t1\t2\nann@example.com\t\"\t\"\t4\t5"
+    found = preview(class, class.add_quiz(), text)
+    expect found.review.problems.map(it => it.row) == [2] and found.plan is none
+  })
+}
+
 // ## Through the page
 
 const gradebook = """
@@ -205,6 +252,19 @@ test "every problem is shown at once, and nothing is saved or kept on the device
     expect tab.is_disabled("Confirm import") and class.originals(id)[1] == "bo 36"
     tab.reload()
     expect tab.value("Cells from a spreadsheet") == "" and not tab.screen().contains("7.125")
+  })
+}
+
+test "an import with ditto marks can't be confirmed" with test_tabs {
+  play(() => {
+    class = Classroom.of_three()
+    id = class.add_quiz()
+    tab = open_preview(class, id, with_comments("late", `"`, `"`))
+    expect tab.texts(css(".problems li")) == [
+      "Row 3: The cell “5 10 6 15 cy@example.com” has a line break and a tab, so it may be several rows run together. Look for quotation marks, such as ditto marks.",
+    ]
+
+    expect tab.is_disabled("Confirm import") and class.originals(id) == ["ann -", "bo -", "cy -"]
   })
 }
 
