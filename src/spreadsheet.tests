@@ -75,6 +75,39 @@ test "whatever Excel writes is read back" (names: List<Text>) {
   }
 }
 
+const notes: List<Text> = ["", "late", `"`, `"good`, `drew 5"`]
+
+// Writes a row as some programs copy one, with no quoting. Its two notes go in at `places`.
+fn noted_line(take cells: List<Text>, two: (Text, Text), places: (Int, Int), between: Str) -> Text {
+  cells.insert(places.1, two.1)
+  cells.insert(places.0, two.0)
+  cells.join(between) + "\n"
+}
+
+test "whatever quotes its notes have, each row keeps its own points or there's a problem" {
+  (between, line_end) = (each("\t", ",", ";"), each("\n", "\r\n", "\r"))
+  places = each((0, 0), (0, 3), (1, 1), (1, 2), (2, 3), (3, 3))
+  given: List<List<Text>> = [["a@b.cd", "1", "2"], ["e@b.cd", "3", "4"], ["f@b.cd", "5", "6"]]
+
+  // Between commas, that pair is just how a cell such as "Diaz, Cy" is written.
+  pairs = notes
+    .flat_map(left => notes.map(right => (left, right)))
+    .filter(pair => between == "\t" or pair != (`"good`, `drew 5"`))
+  for first in pairs {
+    for last in pairs {
+      text = noted_line(["Email", "1", "2"], ("Section", "Comment"), places, between)
+        + noted_line(given[0], first, places, between)
+        + noted_line(given[1], ("", ""), places, between)
+        + noted_line(given[2], last, places, between)
+      sheet = Spreadsheet.read(text.replace("\n", line_end))
+      if text.has('"') and not sheet.problems.is_empty() { continue }
+      columns = ["Email", "1", "2"].flat_map(heading => sheet.columns_headed(heading))
+      expect sheet.rows.map(row => columns.map(at => row.cell(at))) == given
+      expect sheet.problems.is_empty()
+    }
+  }
+}
+
 test "any text gives rows or problems" (text: Text) {
   sheet = Spreadsheet.read("Email,Name\n{text}")
   expect sheet.rows.all(
