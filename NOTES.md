@@ -82,6 +82,7 @@
 - An import is pasted cells or a CSV file in UTF-8, with a row of headings and up to 200 more. Tabs, commas or semicolons separate its cells. Empty rows are skipped, but count in a row's number, as in a spreadsheet.
 - Headings and addresses match ignoring case and surrounding spaces, in any order. The preview names the rows and columns that are left out, and gives every problem with its row's number.
 - A missing, malformed or repeated address is a problem, even in a row that would be left out. So is a needed heading that's missing or repeated, and a row with more cells than there are headings, since its cells may have slipped a column.
+- A cell that holds both a line break and the separator is a problem, in the row where it begins. So is a row with fewer cells than there are headings, if one of them begins or ends with the separator, or holds a tab where tabs separate them. The preview shows nothing else of such a row.
 - What's confirmed is what was previewed. A row that was left out stays out, even if its student has joined since. What's pasted for an import isn't kept on the device.
 - A class list needs Name and Email, and lists each new address. Anyone on the roster stays as they are. The teacher's own address is left out, and so is a removed student who has points in the class. Only a new student's name has to be valid.
 - A test's points need Email, and a column headed by a question's number, with or without a Q. An exact number wins, and then one in the same case. Two columns for one question are a problem, and so is a heading that fits two questions equally.

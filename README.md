@@ -14,6 +14,11 @@ Open http://127.0.0.1:8081 and sign in. It needs Node 22.15 or later, and prints
 4. **Read the results** by student or by question, and download them for your gradebook.
 5. **Remind students** from the results, while the test is open. You're shown who could still gain, and once you confirm, each is emailed their scores, the deadline and a link to their paper. A listed student gets none until they've joined.
 
+### Limits on pasting and importing
+
+Two quotation marks, such as ditto marks, make one cell of everything between them, and the app doesn't guess what was meant.
+- **In either import,** a cell can't hold both a line break and the text's separator, which is a tab, a comma or a semicolon. So a comment of two lines can be pasted, but in a comma file it can't have a comma too. Two ditto marks in one row are a problem as well, since they leave it short of cells. But in a comma file, `"good,drew 5"` is one cell, just as `"Diaz, Cy"` is.
+
 ## What's proved, and what's tested
 
 `stet prove` proves these of the server. What the page sends and shows is only tested, and so is reading a spreadsheet. REVIEWS.md has the bugs that have been found there.

@@ -6,10 +6,10 @@ import server/account as accounts
 import server/backend { Tx, User }
 import server/members { Members }
 import ../share/matching { match_key }
+import ../share/pasted_cells { quoted }
 import ./access
 import ./roles { Actor }
 import ./roster { Student }
-import ./spreadsheet { quoted }
 import ./state { Exam, Seat, State, UserName }
 
 // Only an address that's `new` can be listed.

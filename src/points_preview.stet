@@ -1,5 +1,6 @@
 // What importing a test's points would do.
 import server/backend { User }
+import ../share/pasted_cells { quoted }
 import ../share/points { Mark, Points, read_mark, whole }
 import ./access
 import ./headings { questions_headed }
@@ -8,7 +9,7 @@ import ./points_import { Plan, PlannedCell, PlannedColumn, PlannedRow }
 import ./roles { Actor }
 import ./roster { Student }
 import ./setup { Label, Question }
-import ./spreadsheet { Review, Row, Spreadsheet, quoted }
+import ./spreadsheet { Review, Row, Spreadsheet }
 import ./state { Exam, State }
 
 pub data ChangedCell { number: Label, was: Mark, now: Mark }

@@ -3,6 +3,7 @@ import csv
 import unicode
 import server/account as accounts
 import ../share/matching { match_key }
+import ../share/pasted_cells { has_line_break, quoted }
 
 pub const most_rows = 200
 
@@ -49,7 +50,7 @@ fn separator_in(text: Str) -> csv.Separator {
 fn split(text: Str, separator: csv.Separator, row_limit: Int) -> Spreadsheet {
   // A pasted cell's quotes may be just as they were typed, as in `Robert "Bo" Li`.
   repaired = csv.repair(text, separator, csv.Leniency { quotes: :allow_stray })
-  var reader = csv.reader(repaired, separator), sheet = Spreadsheet {}
+  var reader = csv.reader(repaired, separator), sheet = Spreadsheet {}, row_count = 0
   loop {
     has_row = reader.next() catch error {
       sheet.add_problem(reader.row_number, "It can't be read, since {error.kind.message()}.")
@@ -58,19 +59,25 @@ fn split(text: Str, separator: csv.Separator, row_limit: Int) -> Spreadsheet {
 
     if not has_row { break }
     row = Row { number: reader.row_number, cells: reader.row.map(it => Text(unicode.trim(it))) }
-    last_filled = row.cells.find_last_where(cell => not cell.is_empty()) else continue
+    doubt = run_together(reader.row, separator, sheet.headings.cells.size)
+    if doubt is none and row.cells.all(cell => cell.is_empty()) { continue }
+    if doubt is some(message) { sheet.add_problem(row.number, message) }
     if sheet.headings.cells.is_empty() {
       sheet.headings = row
       continue
     }
 
-    if sheet.rows.size == row_limit {
+    if row_count == row_limit {
       sheet.add_problem(row.number, "An import can have up to {row_limit} rows under its headings.")
       break
     }
 
+    row_count += 1
+    if doubt is not none { continue }  // so that the preview doesn't guess whose its cells are
+
     // A comma that's meant as part of a cell has moved the cells after it.
-    if last_filled >= sheet.headings.cells.size {
+    if row.cells.find_last_where(cell => not cell.is_empty()) is some(last_filled)
+        and last_filled >= sheet.headings.cells.size {
       sheet.add_problem(row.number, "It has more cells than there are headings.")
     }
 
@@ -78,6 +85,32 @@ fn split(text: Str, separator: csv.Separator, row_limit: Int) -> Spreadsheet {
   }
 
   sheet
+}
+
+// Returns the problem, if one of a row's cells may be several that stray quotes have joined. The
+// cells mustn't be trimmed, since that takes off tabs and line breaks.
+fn run_together(cells: [Text], separator: csv.Separator, heading_count: Int) -> Text? {
+  advice = "Look for quotation marks, such as ditto marks."
+  (mark, name) = ("{Char(separator)}", separator_name(separator))
+  joined = cells.filter(cell => cell.contains(mark))
+  if joined.first_where(cell => has_line_break(cell)) is some(cell) {
+    return "The cell {quoted(unicode.trim(cell))} has a line break and {name}, so it may be several rows run together. {advice}"
+  }
+
+  // Two quotes in one row leave it short. But a short row may well have a name such as "Diaz, Cy".
+  is_odd = joined.any(cell => separator == '\t' or cell.starts_with(mark) or cell.ends_with(mark))
+  if is_odd and cells.size < heading_count {
+    return "It has fewer cells than there are headings, and one with {name} in it may be several run together. {advice}"
+  }
+
+  none
+}
+
+table separator_name(separator: csv.Separator) -> Text {
+  '\t' => "a tab"
+  ','  => "a comma"
+  ';'  => "a semicolon"
+  else => "the separator"
 }
 
 pub fn Spreadsheet.add_problem(edit self, row: Int, message: Str) {
@@ -148,9 +181,4 @@ fn Spreadsheet.columns_left_out(self, is_read: fn(Str) -> Bool) -> List<Text> {
   }
 
   names
-}
-
-// A cell may hold a whole comment, which would swamp a message.
-pub fn quoted(cell: Str) -> Text {
-  if cell.size > 60 { "“{cell.first_bytes(60)}…”" } else { "“{cell}”" }
 }

@@ -49,6 +49,22 @@ test "a quote that isn't closed is a problem in its own row" {
     == ["4: It can't be read, since a quote isn't closed."]
 }
 
+test "every cell that could be rows run together is a problem, even a heading or a blank one" {
+  text = "Email;\"A;\nB\"\n\";\n\"\na@b.cd;\"x\ny\"\ne@b.cd;\"x;\ny\"\nf@b.cd;\"x,\ny\""
+  expect problems_in(text).map(it => it.cut_text(", so").0) == [
+    "1: The cell “A;\nB” has a line break and a semicolon",
+    "2: The cell “;” has a line break and a semicolon",
+    "4: The cell “x;\ny” has a line break and a semicolon",
+  ]
+}
+
+test "a short row may have a separator in a name, but not between ditto marks" {
+  expect rows_in("Name,Email,Year\n\"Diaz, Cy\",a@b.cd") == ["2: Diaz, Cy|a@b.cd"]
+  expect problems_in("Email,Section,Comment,1\na@b.cd,\",\",4") == [
+    "2: It has fewer cells than there are headings, and one with a comma in it may be several run together. Look for quotation marks, such as ditto marks.",
+  ]
+}
+
 test "there can be 200 rows, not counting empty ones" {
   text = "Email\n" + List.filled_by(200, at => "s{at}@b.cd\n\n").join("")
   expect rows_in(text).size == 200
@@ -62,17 +78,28 @@ test "a column that's left out is named, unless it's empty" {
     == ["Year", "Column 2, which has no heading"]
 }
 
-test "whatever Excel writes is read back" (names: List<Text>) {
+test "whatever Excel writes is read back, unless a cell could be rows run together" (
+  names: List<Text>,
+) {
   separators: [csv.Separator] = ['\t', ',', ';']
-  var writer = csv.Writer.for_programs(each(separators))
+  separator = each(separators)
+  var writer = csv.Writer.for_programs(separator)
   writer.write_row(["Name", "Email"])
   for at, name in names { writer.write_row([name, "s{at}@b.cd"]) }
   sheet = Spreadsheet.read("\u{feff}{writer.take_text()}")
-  expect sheet.problems.is_empty() == (names.size <= most_rows)
-  for at, row in sheet.rows {
-    expect row.number == at + 2 and row.address == "s{at}@b.cd"
-    expect row.cell(0) == unicode.trim(names[at])
+  var expected = List<Row>(), refused = List<Int>()
+  for at, name in names[..min(names.size, most_rows)] {
+    if name.has(separator) and (name.has('\n') or name.has('\r')) {
+      refused.push(at + 2)
+    } else {
+      address = "s{at}@b.cd"
+      expected.push(Row { number: at + 2, cells: [unicode.trim(name), address], address })
+    }
   }
+
+  expect sheet.rows == expected
+  expect sheet.problems.map(it => it.row).filter(row => row < most_rows + 2) == refused
+  expect sheet.problems.any(it => it.row == most_rows + 2) == (names.size > most_rows)
 }
 
 const notes: List<Text> = ["", "late", `"`, `"good`, `drew 5"`]
