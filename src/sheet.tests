@@ -1,0 +1,76 @@
+// What's typed, pasted or cleared on the sheet is saved where it was meant, or not at all.
+import test_tabs { BrowserTab, css }
+import server/scenarios
+import ../share/points { plain }
+import ./classroom { Classroom }
+import ./main { play }
+import ./marks
+
+with scenarios, test_tabs
+
+// The sheet of Quadratics, for Ann, Bo and Cy.
+data OpenSheet { class: Classroom, exam_id: Text, tab: BrowserTab }
+
+fn OpenSheet.new(class: Classroom, exam_id: Str) -> OpenSheet {
+  OpenSheet { class, exam_id, tab: class.tess.open_tab("/tests/{exam_id}?part=points") }
+}
+
+fn empty_sheet() -> OpenSheet {
+  class = Classroom.of_three()
+  OpenSheet(class, class.add_quiz())
+}
+
+// Both count from 0, and the first column has the names.
+fn OpenSheet.click(self, row: Int, column: Int) { @tab.click(css("td[id$='-{row}-{column}']")) }
+
+// `rows` have a bar for each tab.
+fn OpenSheet.paste(self, rows: [Text]) {
+  @tab.paste(css("[role=grid]"), rows.join("\n").replace("|", "\t") + "\n")
+}
+
+// Each student's points on the server, with a bar between questions.
+fn OpenSheet.saved(self) -> List<Text> {
+  rows = @class.tess.send(Server.marks.sheet(@exam_id)).rows
+  rows.map(row => row.marks.map(mark => mark.map(it => plain(it)) else "").join("|"))
+}
+
+// What the sheet says under the grid.
+fn OpenSheet.news(self) -> List<Text> { @tab.texts(css(".card > p")).filter(it => it != "") }
+
+const nothing: List<Text> = ["|||", "|||", "|||"]
+
+// ## Stray quotes
+
+test "a paste with ditto marks is refused whole, and says why" {
+  play(() => {
+    sheet = empty_sheet()
+    sheet.click(0, 1)
+    sheet.paste(["1|2", `"|3`, `"|4`])
+    expect sheet.saved() == nothing
+    expect sheet.news() == [
+      "Nothing was pasted. A cell has a line break and a tab, so it may be several rows run together. Look for quotation marks, such as ditto marks.",
+    ]
+  })
+}
+
+test "ditto marks down one column, or side by side, don't move the points after them" {
+  rows: List<Text> = each([`"`, `"`, "3"], [`"|"|3`])
+  play(() => {
+    sheet = empty_sheet()
+    sheet.click(0, 1)
+    sheet.paste(rows)
+    expect sheet.saved() == nothing
+    expect sheet.news() == [
+      "Nothing was pasted. A cell of points has a line break or a tab, so it may be several run together. Look for quotation marks, such as ditto marks.",
+    ]
+  })
+}
+
+test "quoted points are pasted, and so is a row whose total is a comment of two lines" {
+  play(() => {
+    sheet = empty_sheet()
+    sheet.click(0, 1)
+    sheet.paste(["\"5\"|7|5|6|\"late\nagain\"", "5|10|6|15|"])
+    expect sheet.saved() == ["5|7|5|6", "5|10|6|15", "|||"]
+  })
+}
