@@ -74,3 +74,22 @@ test "quoted points are pasted, and so is a row whose total is a comment of two 
     expect sheet.saved() == ["5|7|5|6", "5|10|6|15", "|||"]
   })
 }
+
+test "wherever a paste has ditto marks, none of it is saved" {
+  set_time_limit(3m)
+  (height, width) = each((3, 1), (1, 4), (3, 2))
+  play(() => {
+    sheet = empty_sheet()
+    sheet.click(0, 1)
+
+    // Each bit says whether a cell is a ditto mark.
+    for dittos in 1..1 << (height * width) {
+      cells = List.filled_by(height * width, at => if (dittos >> at) & 1 == 1 { `"` } else { "4" })
+      sheet.paste(cells.chunks(width).map(row => row.join("|")))
+      expect sheet.saved() == nothing and sheet.news()[0].starts_with("Nothing was")
+    }
+
+    sheet.paste(["1|2", "3|4"])
+    expect sheet.saved() == ["1|2||", "3|4||", "|||"] and sheet.news() == ["Changed 4 cells"]
+  })
+}
