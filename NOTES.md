@@ -71,6 +71,9 @@
 - Each account's calls are rationed, at a rate that fast typing and the largest paste never meet.
 - In the results, a student who began at or above the ceiling, has lost points and has sent no correction has "Nothing to gain".
 
+### The sheet
+- A paste is refused whole, with the reason, if any cell holds both a line break and a tab, or if one that lies over a question holds either.
+
 ### Listed students
 - They're on the roster, the sheet and the results, marked "Not joined yet", and are renamed, marked, counted and downloaded like anyone else.
 - The account with that confirmed address takes the row by joining, with its name and all its points.

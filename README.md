@@ -18,6 +18,7 @@ Open http://127.0.0.1:8081 and sign in. It needs Node 22.15 or later, and prints
 
 Two quotation marks, such as ditto marks, make one cell of everything between them, and the app doesn't guess what was meant.
 - **In either import,** a cell can't hold both a line break and the text's separator, which is a tab, a comma or a semicolon. So a comment of two lines can be pasted, but in a comma file it can't have a comma too. Two ditto marks in one row are a problem as well, since they leave it short of cells. But in a comma file, `"good,drew 5"` is one cell, just as `"Diaz, Cy"` is.
+- **On the sheet,** a paste is refused whole if a cell holds both a line break and a tab, or if a cell of points holds either.
 
 ## What's proved, and what's tested
 

@@ -1,10 +1,11 @@
 // What's typed, pasted or cleared on the sheet is saved where it was meant, or not at all.
 import test_tabs { BrowserTab, css }
-import server/scenarios
+import server/scenarios { wait }
 import ../share/points { plain }
 import ./classroom { Classroom }
 import ./main { play }
 import ./marks
+import ./setup { Question }
 
 with scenarios, test_tabs
 
@@ -72,6 +73,20 @@ test "quoted points are pasted, and so is a row whose total is a comment of two 
     sheet.click(0, 1)
     sheet.paste(["\"5\"|7|5|6|\"late\nagain\"", "5|10|6|15|"])
     expect sheet.saved() == ["5|7|5|6", "5|10|6|15", "|||"]
+  })
+}
+
+test "a paste is judged by the questions that the test has by then" {
+  play(() => {
+    sheet = empty_sheet()
+    sheet.class.change_setup(sheet.exam_id, setup => {
+      setup.questions.push(Question { id: 5, label: "5", worth: 10 })
+    })
+
+    wait(3s)
+    sheet.click(0, 5)
+    sheet.paste([`"`, `"`, "3"])
+    expect sheet.saved() == ["||||", "||||", "||||"]
   })
 }
 

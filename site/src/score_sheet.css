@@ -6,3 +6,6 @@
 /* The grid is scrolled into view as it gets the focus, which would put another student's row under
    a pressed pointer. With margins past both ends of the window, it counts as in view already. */
 .score-sheet :global(table:active) { scroll-margin-block: 100vh }
+
+.has-notice :global(.grid-news) { display: none }
+#sheet-notice { margin-top: 0.75rem; scroll-margin-bottom: 5rem }

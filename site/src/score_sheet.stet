@@ -1,6 +1,8 @@
 // The spreadsheet where a teacher enters points. Each cell is saved as it's entered.
+import browser
 import fields
 import extra/data_table
+import extra/data_table/clipboard_text
 import extra/data_table/grid
 import ../../share/points { Mark, Points, plain }
 import ../../src/marks { Entry, Sheet, SheetRow }
@@ -8,6 +10,7 @@ import ../../src/roster { Student }
 import ../../src/setup { Question }
 import ./score_cells { Cells }
 import ./sheet_entries { FailedEntries }
+import ./sheet_paste
 import ./wording { AddressLine }
 
 // `total` is none until every cell is filled in.
@@ -81,7 +84,37 @@ pub view ScoreSheet(exam_id: Text, sheet: Sheet) {
   live cursor =
     grid.cursor(@table, can_edit: (_, field) => field.starts_with("cells."), on.edit: save(value))
 
+  // This is shown in place of the grid's own news, until the grid has more.
+  var notice: Text? = none
+
+  task forget_notice {
+    restart on @cursor.news
+
+    @notice = none
+  }
+
+  fn tell(text: Str) {
+    @notice = text
+    Window.scroll_into_view("sheet-notice")
+  }
+
+  // This hears a paste before the grid does, which only reports the cells that it has changed.
+  fn check_paste(event: ClipboardEvent) {
+    if event.target?.as<HTMLInputElement>() is not none { return }
+    text = event.clipboard_data?.get_data("text/plain") else return
+    block = @cursor.block else return
+    reason = sheet_paste.refusal(clipboard_text.read(text), block, sheet.questions.size) else {
+      @notice = none
+      return
+    }
+
+    event.prevent_default()
+    event.stop_propagation()
+    tell("Nothing was pasted. {reason}")
+  }
+
   fn save(changes: [grid.Edit<GridRow>]) {
+    @notice = none
     entries = changes.flat_map(change => entries_in(change, sheet.questions))
     if not entries.is_empty() { sheet_entries.send(exam_id, sheet, entries) }
   }
@@ -99,7 +132,11 @@ pub view ScoreSheet(exam_id: Text, sheet: Sheet) {
       }
     </p>
   </div>
-  <div class="card">
+  <div
+    class="card"
+    class.has-notice={@notice is not none}
+    on.mount={element.on_paste(event => check_paste(event), capture: true)}
+  >
     <grid.Grid
       table={@table}
       cursor={@cursor}
@@ -122,6 +159,7 @@ pub view ScoreSheet(exam_id: Text, sheet: Sheet) {
         }
       }
     </grid.Grid>
+    if @notice is some(text) { <p id="sheet-notice" class="alert warning" role="alert">{text}</p> }
   </div>
 
   // This goes below the grid, so that it can't move a cell that's about to be clicked.
