@@ -1,4 +1,4 @@
-import test_tabs { css }
+import test_tabs { BrowserTab, css }
 import server/scenarios { wait }
 import ./classroom { Classroom, sending }
 import ./main { play }
@@ -74,6 +74,50 @@ test "a teacher sets up a test, and sees what its terms would give" with test_ta
     expect tab.texts(css("h1")) == ["Circles"]
     expect tab.is_visible("25% of lost points back, up to a score of 75%")
   })
+}
+
+// This fails if anything else is at that point, where `click` would look for another.
+fn click_middle(tab: BrowserTab, target: Str) {
+  box = tab.bounding_box(target)
+  tab.point_at(target, box.width / 2, box.height / 2)
+  tab.pointer_down()
+  tab.pointer_up()
+}
+
+test "in any window, a teacher can make a test of four questions with the mouse" with test_tabs {
+  set_time_limit(2m)
+  width = each(320, 390, 896, 1_366, 1_920)
+  play(() => {
+    class = Classroom()
+    tab = class.tess.open_tab("/classes/{class.id}")
+    tab.resize(width, 800)
+    tab.click("New test")
+    tab.type("Test name", "Circles")
+    click_middle(tab, "Remove row 5")
+    click_middle(tab, "Topic in row 1")
+    for key in "Factoring".chars { tab.press("{key}") }
+    tab.click("Create test")
+    id = tab.address().strip_prefix("/tests/") else panic("the test wasn't created")
+    questions = class.tess.send(Server.exams.show(id)).setup.questions
+    expect questions.map(it => "{it.worth} {it.topic}") == ["10 Factoring", "10 ", "10 ", "10 "]
+  })
+}
+
+test "a new test is laid out as its settings are" with test_tabs {
+  set_time_limit(2m)
+  play(() => {
+    class = Classroom()
+    new = class.tess.open_tab("/classes/{class.id}/new-test")
+    settings = class.tess.open_tab("/tests/{class.add_quiz()}?part=settings")
+    for width in [320, 390, 600, 895, 896, 1_366, 1_920] {
+      expect sides_of_cards(new, width) == sides_of_cards(settings, width)
+    }
+  })
+}
+
+fn sides_of_cards(tab: BrowserTab, width: Int) -> List<(F64, F64)> {
+  tab.resize(width, 800)
+  tab.bounding_boxes(css("form .card")).map(box => (box.x, box.x + box.width))
 }
 
 test "a teacher hands a test back, closes it, hides it and deletes it" with test_tabs {
