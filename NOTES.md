@@ -50,6 +50,9 @@
 - Only the class's teacher can send reminders, or see who would get one.
 - Reminding changes no points, corrections or scores.
 
+### Screens
+- At any width from 320 to 1,920 pixels, no control is hidden under another part of its screen.
+
 ## Other rules
 - A test has 1 to 100 questions, each worth 1 to 1,000 whole points. A student's points may have two decimal places.
 - A correction that would add nothing can still be sent, for practice.

@@ -1,3 +1,6 @@
+/* The look keeps a screen's own form narrow, and these have two columns. */
+form { max-width: none }
+
 .question-fields { display: grid; gap: 0.5rem }
 .question-fields > div { display: grid; grid-template-columns: 3.5rem minmax(0, 1fr) 4.25rem 2.25rem; gap: 0.5rem; align-items: start }
 .question-fields input { width: 100% }
