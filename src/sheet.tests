@@ -108,3 +108,49 @@ test "wherever a paste has ditto marks, none of it is saved" {
     expect sheet.saved() == ["1|2||", "3|4||", "|||"] and sheet.news() == ["Changed 4 cells"]
   })
 }
+
+// ## Names
+
+fn wrong_name(pasted: Str, student: Str) -> List<Text> {
+  [
+    "Nothing was pasted. It has {pasted} in the row of {student} ({student}@example.com). To match rows by their addresses, use “Import points”.",
+  ]
+}
+
+test "a paste with someone else's name in a row is refused whole" {
+  play(() => {
+    sheet = empty_sheet()
+    sheet.click(0, 0)
+    sheet.paste(["Cy|1|2|3|4", "Ann|5|7|5|6"])
+    expect sheet.saved() == nothing and sheet.news() == wrong_name("“Cy”", "ann")
+    sheet.paste(["Ann|5|7|5|6", "Cy|1|2|3|4"])
+    expect sheet.saved() == nothing and sheet.news() == wrong_name("“Cy”", "bo")
+    sheet.paste(["Ann|5|7|5|6", " |5|10|6|15"])
+    expect sheet.saved() == nothing and sheet.news() == wrong_name("no name", "bo")
+  })
+}
+
+test "a paste is taken with each row's name or address, or with points alone" {
+  (column, rows): (Int, List<Text>) = each(
+    (0, ["ANN|5|7|5|6", "bo@example.com|5|10|6|15"]),
+    (0, [" Ann@Example.com |5|7|5|6", "Bo\u{a0}|5|10|6|15"]),
+    (1, ["5|7|5|6", "5|10|6|15"]),
+  )
+
+  play(() => {
+    sheet = empty_sheet()
+    sheet.click(0, column)
+    sheet.paste(rows)
+    expect sheet.class.originals(sheet.exam_id) == ["ann 23", "bo 36", "cy -"]
+  })
+}
+
+test "a single value that would fill some names too has to be each of them" {
+  play(() => {
+    sheet = empty_sheet()
+    sheet.click(1, 2)
+    sheet.tab.press("ctrl+a")
+    sheet.paste(["4"])
+    expect sheet.saved() == nothing and sheet.news() == wrong_name("“4”", "ann")
+  })
+}
