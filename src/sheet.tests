@@ -154,3 +154,32 @@ test "a single value that would fill some names too has to be each of them" {
     expect sheet.saved() == nothing and sheet.news() == wrong_name("“4”", "ann")
   })
 }
+
+test "in either order of the sheet, a paste is taken just if its names are those of its rows" {
+  set_time_limit(3m)
+  is_reversed = each(false, true)
+  play(() => {
+    sheet = empty_sheet()
+    names: List<Text> = ["ann", "bo", "cy"]
+    if is_reversed {
+      for _ in 0..2 { sheet.tab.click("Student") }
+    }
+
+    shown = if is_reversed { names.reversed() } else { names }
+    var expected = copy nothing
+    for top in 0..2 {
+      sheet.click(top, 0)
+      for first in 0..3 {
+        for second in 0..3 {
+          (a, b) = ("{top}.{first}{second + 1}", "{top + 2}.{first}{second + 1}")  // new each time
+          sheet.paste(["{names[first]}|{a}", "{names[second]}@example.com|{b}"])
+          if [names[first], names[second]] == shown[top..top + 2] {
+            (expected[first], expected[second]) = ("{a}|||", "{b}|||")
+          }
+
+          expect sheet.saved() == expected
+        }
+      }
+    }
+  })
+}
