@@ -76,6 +76,7 @@
 
 ### The sheet
 - A paste is refused whole, with the reason, if any cell holds both a line break and a tab, or if one that lies over a question holds either.
+- Each cell that's pasted over the Student column has to be that row's name in the class or its address, ignoring case and surrounding spaces. That includes a blank one, and a single value that fills a selection. Otherwise the paste is refused whole, and the message gives the first name that differs and whose row it is, and points to "Import points".
 
 ### Listed students
 - They're on the roster, the sheet and the results, marked "Not joined yet", and are renamed, marked, counted and downloaded like anyone else.

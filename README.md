@@ -9,12 +9,16 @@ A test corrections desk. A teacher enters the points from a paper test and hands
 Open http://127.0.0.1:8081 and sign in. It needs Node 22.15 or later, and prints its mail instead of sending it. It also starts with no settings, but then nobody is a teacher.
 
 1. **Start a class.** Students create accounts and join with its code. To enter their points before they've joined, import your class list, with columns headed Name and Email. If one joins with another address, change their listed address to that one, and the rows are merged. The admin can teach. Under People, they make other teachers, disable accounts, and hand on the classes of a teacher who is disabled or has been made a student.
-2. **Add a test,** with its questions, share and ceiling. Import, type or paste the points, and hand it back. An import goes by address and question number, and shows a preview first. A paste on the sheet goes by row, and not by name. The rows are in order of name, so they move when a student is listed, joins or is removed, or when you rename one on the roster. Check the order before you paste.
+2. **Add a test,** with its questions, share and ceiling. Import, type or paste the points, and hand it back. An import goes by address and question number, and shows a preview first. A paste on the sheet goes by row, as the limits below explain.
 3. **Review corrections** at the desk, oldest first or by question.
 4. **Read the results** by student or by question, and download them for your gradebook.
 5. **Remind students** from the results, while the test is open. You're shown who could still gain, and once you confirm, each is emailed their scores, the deadline and a link to their paper. A listed student gets none until they've joined.
 
 ### Limits on pasting and importing
+
+A paste on the sheet goes by row. The rows are in order of name, so they move when a student is listed, joins or is removed, or when you rename one on the roster.
+- **A paste of points alone** still goes by row with no check, so look at the order first.
+- **A paste that covers the Student column** is refused unless each cell there is its row's name in the class or its address. Equal names can't be told apart, so paste addresses if two students share one, or use "Import points".
 
 Two quotation marks, such as ditto marks, make one cell of everything between them, and the app doesn't guess what was meant.
 - **In either import,** a cell can't hold both a line break and the text's separator, which is a tab, a comma or a semicolon. So a comment of two lines can be pasted, but in a comma file it can't have a comma too. Two ditto marks in one row are a problem as well, since they leave it short of cells. But in a comma file, `"good,drew 5"` is one cell, just as `"Diaz, Cy"` is.

@@ -100,10 +100,16 @@ pub view ScoreSheet(exam_id: Text, sheet: Sheet) {
 
   // This hears a paste before the grid does, which only reports the cells that it has changed.
   fn check_paste(event: ClipboardEvent) {
-    if event.target?.as<HTMLInputElement>() is not none { return }
     text = event.clipboard_data?.get_data("text/plain") else return
+    if text.is_empty() or event.target?.as<HTMLInputElement>() is not none { return }
     block = @cursor.block else return
-    reason = sheet_paste.refusal(clipboard_text.read(text), block, sheet.questions.size) else {
+    students = @table.matching_rows().map(row => row.student)
+    reason = sheet_paste.refusal(
+      clipboard_text.read(text),
+      block,
+      students,
+      sheet.questions.size,
+    ) else {
       @notice = none
       return
     }
@@ -159,7 +165,9 @@ pub view ScoreSheet(exam_id: Text, sheet: Sheet) {
         }
       }
     </grid.Grid>
-    if @notice is some(text) { <p id="sheet-notice" class="alert warning" role="alert">{text}</p> }
+    if @notice is some(text) {
+      <p id="sheet-notice" class="alert warning" role="alert">{text}</p>
+    }
   </div>
 
   // This goes below the grid, so that it can't move a cell that's about to be clicked.

@@ -1,10 +1,56 @@
 // Decides whether a paste may go on the sheet, where the grid lays it out by position alone.
+import unicode
 import extra/data_table/cells { Block }
-import ../../share/pasted_cells { has_line_break }
+import ../../share/matching { match_key }
+import ../../share/pasted_cells { has_line_break, quoted }
+import ../../src/roster { Student }
 
-// Returns why it can't. `values` would go in from the corner of `block`. The sheet's columns are
-// the names, then `question_count` of points, and then the totals.
-pub fn refusal(values: [List<Text>], block: Block, question_count: Int) -> Text? {
+// Returns why it can't. `values` would go in from the corner of `block`. The sheet has a row for
+// each of `students`, with their name, then `question_count` cells of points, and then a total.
+pub fn refusal(
+  values: [List<Text>],
+  block: Block,
+  students: [Student],
+  question_count: Int,
+) -> Text? {
+  // Points that come with a name are never let into another student's row.
+  claim if result is none and block.left == 0 {
+    every at, row in values {
+      if row is [name, _, ..] and students.get(block.top + at) is some(student) {
+        match_key(name) == match_key(student.name) or match_key(name) == match_key(student.email)
+      }
+    }
+  }
+
+  if run_together(values, block.left, question_count) is some(reason) { return reason }
+  if block.left > 0 { return none }
+
+  // A single value fills the block. The grid itself refuses rows that would go past the last.
+  names: List<Text> = if values is [[only]] {
+    List.filled(block.bottom - block.top + 1, only)
+  } else {
+    values.map(row => row.first() else "")
+  }
+
+  for at, name in names {
+    student = students.get(block.top + at) else break
+    if not is_named(student, name) { return wrong_name(student, unicode.trim(name)) }
+  }
+
+  none
+}
+
+fn is_named(student: Student, name: Str) -> Bool {
+  key = match_key(name)
+  key == match_key(student.name) or key == match_key(student.email)
+}
+
+fn wrong_name(student: Student, name: Str) -> Text {
+  pasted = if name.is_empty() { "no name" } else { quoted(name) }
+  "It has {pasted} in the row of {student.name} ({student.email}). To match rows by their addresses, use “Import points”."
+}
+
+fn run_together(values: [List<Text>], first_column: Int, question_count: Int) -> Text? {
   advice = "Look for quotation marks, such as ditto marks."
   if values.any(row => row.any(cell => has_line_break(cell) and cell.has('\t'))) {
     return "A cell has a line break and a tab, so it may be several rows run together. {advice}"
@@ -13,7 +59,7 @@ pub fn refusal(values: [List<Text>], block: Block, question_count: Int) -> Text?
   // Ditto marks down one column, or side by side, take in just one of the two.
   for row in values {
     for at, cell in row {
-      if 1 <= block.left + at <= question_count and (has_line_break(cell) or cell.has('\t')) {
+      if 1 <= first_column + at <= question_count and (has_line_break(cell) or cell.has('\t')) {
         return "A cell of points has a line break or a tab, so it may be several run together. {advice}"
       }
     }
