@@ -183,3 +183,96 @@ test "in either order of the sheet, a paste is taken just if its names are those
     }
   })
 }
+
+// ## Blanking
+
+// The test is handed back, with no corrections.
+fn filled_sheet() -> OpenSheet {
+  class = Classroom.of_three()
+  OpenSheet(class, class.hand_back_quiz())
+}
+
+const filled: List<Text> = ["5|7|5|6", "5|10|6|15", "|||"]
+
+fn OpenSheet.press(self, keys: Str) {
+  for key in keys.words() { @tab.press(key) }
+}
+
+fn OpenSheet.question(self) -> List<Text> { @tab.texts(css("dialog h2")) }
+
+test "clearing the whole sheet is asked about, and can be cancelled" {
+  key = each("delete", "backspace")
+  play(() => {
+    sheet = filled_sheet()
+    sheet.click(0, 1)
+    sheet.press("ctrl+a {key}")
+    expect sheet.saved() == filled and sheet.question() == ["Erase the points in 8 cells?"]
+    expect not sheet.tab.has_text(css("main"), "Changed")
+    sheet.tab.click("Cancel")
+    expect sheet.class.originals(sheet.exam_id) == ["ann 23", "bo 36", "cy -"]
+    expect sheet.news() == ["Nothing was changed."] and sheet.tab.texts(css("td b")) == ["23", "36"]
+
+    sheet.press("ctrl+a {key}")
+    sheet.tab.click("Erase them")
+    expect sheet.saved() == nothing and sheet.tab.is_visible("0 of 3 entered · Saved")
+    expect sheet.tab.has_text(css("main"), "Changed 8 cells")
+  })
+}
+
+test "a paste that blanks two cells is cancelled whole, and one cell is cleared with no question" {
+  play(() => {
+    sheet = filled_sheet()
+    sheet.click(0, 1)
+    sheet.paste(["4|||7"])
+    expect sheet.saved() == filled and sheet.question() == ["Erase the points in 2 cells?"]
+    sheet.tab.click("Cancel")
+    expect sheet.saved() == filled and sheet.tab.is_visible("2 of 3 entered · Saved")
+
+    sheet.click(1, 4)
+    sheet.press("delete")
+    expect sheet.saved() == ["5|7|5|6", "5|10|6|", "|||"] and sheet.question().is_empty()
+
+    // Cells that are blank already don't count.
+    sheet.click(1, 3)
+    sheet.paste(["|", "|1"])
+    expect sheet.saved() == ["5|7|5|6", "5|10||", "|||1"] and sheet.question().is_empty()
+
+    sheet.click(0, 1)
+    sheet.paste(["4|||7"])
+    sheet.tab.click("Erase them")
+    expect sheet.saved()[0] == "4|||7"
+  })
+}
+
+test "a yes erases only what was asked about, whatever has changed meanwhile" {
+  is_mended = each(false, true)
+  play(() => {
+    sheet = filled_sheet()
+    sheet.click(0, 2)
+    sheet.press("shift+right delete")
+    _ = sheet.class.list("Al", "al")
+    sheet.class.change_setup(sheet.exam_id, setup => { _ = setup.questions.remove(0) })
+    if is_mended { sheet.class.mend_anns(sheet.exam_id, 2, 7, 8) }
+    wait(3s)
+    sheet.tab.click("Erase them")
+    expect sheet.saved() == ["||", if is_mended { "8|5|6" } else { "||6" }, "10|6|15", "||"]
+  })
+}
+
+test "trying again is asked about too, if it would blank several cells at once" {
+  play(() => {
+    sheet = filled_sheet()
+    sheet.click(0, 1)
+    sheet.tab.set_network(:offline)
+    sheet.press("delete right delete")
+    wait(35s)
+    sheet.tab.set_network(:ok)
+    sheet.tab.click("Try again")
+    expect sheet.saved() == filled and sheet.question() == ["Erase the points in 2 cells?"]
+    sheet.tab.click("Cancel")
+    expect sheet.saved() == filled and sheet.tab.is_visible("2 of 3 entered · 2 not saved")
+    sheet.tab.click("Try again")
+    sheet.tab.click("Erase them")
+    expect sheet.saved()[0] == "||5|6"
+  })
+}
