@@ -2,6 +2,7 @@
 // import that file here.
 import calls { CallError }
 import site
+import ../../src/marks
 import ./layout { Layout }
 import ./account_screen
 import ./class_screen
@@ -14,10 +15,14 @@ import ./people_screen
 import ./points_import_screen
 import ./reset_screens
 import ./setup_form
+import ./sheet_entries
 import ./welcome { Welcome }
 
 // A school's devices are shared, and the next person could read a draft that was left on one.
 const config = site.Config { erase_unsent_at_sign_out: true }
+
+// So the claim in `send` covers every way that a screen can blank a cell.
+claim never uses marks.enter except [sheet_entries.send, sheet_entries.on_their_way]
 
 // This takes a screen's place if there's no such address, or if a query that the screen awaits is
 // refused.

@@ -74,9 +74,7 @@ fn entries_in(change: grid.Edit<GridRow>, questions: [Question]) -> List<Entry> 
 }
 
 pub view ScoreSheet(exam_id: Text, sheet: Sheet) {
-  live unsaved = Server.marks.enter.pending
-    .filter(call => call.args.exam_id == exam_id)
-    .flat_map(call => call.args.entries)
+  live unsaved = sheet_entries.on_their_way(exam_id)
   live failed = sheet_entries.failures(exam_id, sheet)
   live rows = sheet.rows.map(row => GridRow(with_entries(row, sheet.questions, @unsaved)))
   live columns = columns_for(sheet.questions)

@@ -1,5 +1,6 @@
 // Sends the points that a teacher types, and lists any that weren't saved. A failure's own notice
 // doesn't say which cells it cost, and can go as soon as the next entry works.
+import widgets/dialog
 import ../../share/points { Mark, plain }
 import ../../src/marks { Entry, Sheet }
 
@@ -12,6 +13,12 @@ var not_saved = Map<Cell, Mark?>()
 pub action send(exam_id: Text, sheet: Sheet, entries: List<Entry>) {
   overlap if running
 
+  // Several cells never lose their points at once, unless the teacher has just said yes.
+  claim before Server.marks.enter(_, sent) {
+    sent.count(entry => entry.was is not none and entry.now is none) <= 1
+      or dialog.confirm returned true
+  }
+
   cells = cells_of(exam_id, sheet, entries)
   await Server.marks.enter(exam_id, entries) catch error {
     for at, cell in cells { @not_saved[cell] = entries[at].now }
@@ -19,6 +26,12 @@ pub action send(exam_id: Text, sheet: Sheet, entries: List<Entry>) {
   }
 
   forget(cells)
+}
+
+pub fn on_their_way(exam_id: Str) -> List<Entry> {
+  Server.marks.enter.pending
+    .filter(call => call.args.exam_id == exam_id)
+    .flat_map(call => call.args.entries)
 }
 
 fn cells_of(exam_id: Str, sheet: Sheet, entries: [Entry]) -> List<Cell> {
