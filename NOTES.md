@@ -26,6 +26,9 @@
 - An import saves nothing until it's confirmed, or while it has a problem. Then it's all saved, or none is.
 - Joining or merging never loses, doubles or overwrites anyone's points or corrections.
 
+### The sheet
+- The sheet never blanks several cells at once without asking.
+
 ### Scores
 - Nobody gets more points on a question than it's worth, or fewer than none.
 - An accepted correction earns back the test's share of the points lost on that question. Any other correction earns nothing.
@@ -74,9 +77,10 @@
 - Each account's calls are rationed, at a rate that fast typing and the largest paste never meet.
 - In the results, a student who began at or above the ceiling, has lost points and has sent no correction has "Nothing to gain".
 
-### The sheet
+### Entering points on the sheet
 - A paste is refused whole, with the reason, if any cell holds both a line break and a tab, or if one that lies over a question holds either.
 - Each cell that's pasted over the Student column has to be that row's name in the class or its address, ignoring case and surrounding spaces. That includes a blank one, and a single value that fills a selection. Otherwise the paste is refused whole, and the message gives the first name that differs and whose row it is, and points to "Import points".
+- If a clearing, a paste or "Try again" would blank more than one cell that has points, the teacher is asked first, and told how many. Cancelling changes nothing, including the rest of that paste.
 
 ### Listed students
 - They're on the roster, the sheet and the results, marked "Not joined yet", and are renamed, marked, counted and downloaded like anyone else.

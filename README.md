@@ -9,7 +9,7 @@ A test corrections desk. A teacher enters the points from a paper test and hands
 Open http://127.0.0.1:8081 and sign in. It needs Node 22.15 or later, and prints its mail instead of sending it. It also starts with no settings, but then nobody is a teacher.
 
 1. **Start a class.** Students create accounts and join with its code. To enter their points before they've joined, import your class list, with columns headed Name and Email. If one joins with another address, change their listed address to that one, and the rows are merged. The admin can teach. Under People, they make other teachers, disable accounts, and hand on the classes of a teacher who is disabled or has been made a student.
-2. **Add a test,** with its questions, share and ceiling. Import, type or paste the points, and hand it back. An import goes by address and question number, and shows a preview first. A paste on the sheet goes by row, as the limits below explain.
+2. **Add a test,** with its questions, share and ceiling. Import, type or paste the points, and hand it back. An import goes by address and question number, and shows a preview first. A paste on the sheet goes by row, as the limits below explain, and the sheet asks before it blanks more than one cell that has points.
 3. **Review corrections** at the desk, oldest first or by question.
 4. **Read the results** by student or by question, and download them for your gradebook.
 5. **Remind students** from the results, while the test is open. You're shown who could still gain, and once you confirm, each is emailed their scores, the deadline and a link to their paper. A listed student gets none until they've joined.

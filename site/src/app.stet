@@ -21,7 +21,7 @@ import ./welcome { Welcome }
 // A school's devices are shared, and the next person could read a draft that was left on one.
 const config = site.Config { erase_unsent_at_sign_out: true }
 
-// So the claim in `send` covers every way that a screen can blank a cell.
+// So no screen can send points that haven't been through blanking.stet.
 claim never uses marks.enter except [sheet_entries.send, sheet_entries.on_their_way]
 
 // This takes a screen's place if there's no such address, or if a query that the screen awaits is

@@ -8,6 +8,7 @@ import ../../share/points { Mark, Points, plain }
 import ../../src/marks { Entry, Sheet, SheetRow }
 import ../../src/roster { Student }
 import ../../src/setup { Question }
+import ./blanking
 import ./score_cells { Cells }
 import ./sheet_entries { FailedEntries }
 import ./sheet_paste
@@ -117,10 +118,14 @@ pub view ScoreSheet(exam_id: Text, sheet: Sheet) {
     tell("Nothing was pasted. {reason}")
   }
 
-  fn save(changes: [grid.Edit<GridRow>]) {
+  action save(changes: List<grid.Edit<GridRow>>) {
+    overlap if running
+
     @notice = none
     entries = changes.flat_map(change => entries_in(change, sheet.questions))
-    if not entries.is_empty() { sheet_entries.send(exam_id, sheet, entries) }
+    if entries.is_empty() { return }
+    agreed = await blanking.ask_if_needed(entries) else return tell("Nothing was changed.")
+    sheet_entries.send(exam_id, sheet, agreed)
   }
 
   <div class="row muted">
@@ -138,7 +143,7 @@ pub view ScoreSheet(exam_id: Text, sheet: Sheet) {
   </div>
   <div
     class="card"
-    class.has-notice={@notice is not none}
+    class.without-news={@notice is not none or blanking.is_asking}
     on.mount={element.on_paste(event => check_paste(event), capture: true)}
   >
     <grid.Grid

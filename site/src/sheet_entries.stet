@@ -1,8 +1,8 @@
 // Sends the points that a teacher types, and lists any that weren't saved. A failure's own notice
 // doesn't say which cells it cost, and can go as soon as the next entry works.
-import widgets/dialog
 import ../../share/points { Mark, plain }
 import ../../src/marks { Entry, Sheet }
+import ./blanking { Agreed }
 
 // The test's id, the student's `first_id` and the question's id.
 type Cell = (Text, Text, Int)
@@ -10,15 +10,10 @@ type Cell = (Text, Text, Int)
 // This outlasts the sheet, but not a reload.
 var not_saved = Map<Cell, Mark?>()
 
-pub action send(exam_id: Text, sheet: Sheet, entries: List<Entry>) {
+pub action send(exam_id: Text, sheet: Sheet, agreed: Agreed) {
   overlap if running
 
-  // Several cells never lose their points at once, unless the teacher has just said yes.
-  claim before Server.marks.enter(_, sent) {
-    sent.count(entry => entry.was is not none and entry.now is none) <= 1
-      or dialog.confirm returned true
-  }
-
+  entries = agreed.entries
   cells = cells_of(exam_id, sheet, entries)
   await Server.marks.enter(exam_id, entries) catch error {
     for at, cell in cells { @not_saved[cell] = entries[at].now }
@@ -72,6 +67,10 @@ const most_listed = 8
 pub view FailedEntries(exam_id: Text, sheet: Sheet, failed: List<FailedEntry>) {
   live entries = failed.map(it => it.entry)
 
+  fn try_again() {
+    if await blanking.ask_if_needed(@entries) is some(agreed) { send(exam_id, sheet, agreed) }
+  }
+
   <div class="alert warning stack" role="alert">
     <b>"These points weren't saved"</b>
     <ul>
@@ -79,7 +78,7 @@ pub view FailedEntries(exam_id: Text, sheet: Sheet, failed: List<FailedEntry>) {
       if failed.size > most_listed { <li>"and {failed.size - most_listed} more"</li> }
     </ul>
     <div class="row">
-      <button on.click={send(exam_id, sheet, @entries)}>"Try again"</button>
+      <button on.click={await try_again()}>"Try again"</button>
       <button class="ghost" on.click={forget(cells_of(exam_id, sheet, @entries))}>
         "Discard them"
       </button>
