@@ -6,6 +6,7 @@ import ./classroom { Classroom }
 import ./main { play }
 import ./marks
 import ./setup { Question }
+import ./roster
 
 with scenarios, test_tabs
 
@@ -274,5 +275,71 @@ test "trying again is asked about too, if it would blank several cells at once" 
     sheet.tab.click("Try again")
     sheet.tab.click("Erase them")
     expect sheet.saved()[0] == "||5|6"
+  })
+}
+
+// ## Typing while the sheet changes
+
+fn OpenSheet.remove_question(self, id: Int) {
+  @class.change_setup(@exam_id, setup => { setup.questions.retain(it => it.id != id) })
+  wait(3s)
+}
+
+test "points that are being typed stay with their question when an earlier one is removed" {
+  (column, expected) = each((2, "4||"), (4, "||4"))
+  play(() => {
+    sheet = empty_sheet()
+    sheet.click(0, column)
+    sheet.press("4")
+    sheet.remove_question(1)
+    sheet.press("enter 4 enter")
+    expect sheet.saved() == [expected, expected, "||"]
+  })
+}
+
+test "if they're refused, it's that question which is offered to try again" {
+  play(() => {
+    sheet = filled_sheet()
+    sheet.click(0, 2)
+    sheet.press("9")
+    sheet.remove_question(1)
+    sheet.class.mend_anns(sheet.exam_id, 2, 7, 8)
+    sheet.press("enter")
+    expect sheet.tab.texts(css(".alert li")) == ["ann, question 2: 9"]
+    sheet.tab.click("Try again")
+    expect sheet.saved() == ["9|5|6", "10|6|15", "||"]
+  })
+}
+
+test "if their own question is removed they're saved nowhere, and the teacher is told" {
+  play(() => {
+    sheet = empty_sheet()
+    sheet.click(0, 2)
+    sheet.press("4")
+    sheet.remove_question(2)
+    sheet.press("enter 3 enter")
+    expect sheet.saved() == ["||", "||", "||"]
+    expect sheet.news() == [
+      "The “4” that you were typing wasn't saved. Question 2 is no longer on this test. Choose a cell to go on.",
+    ]
+
+    sheet.click(1, 2)
+    sheet.press("3 enter")
+    expect sheet.saved() == ["||", "|3|", "||"] and sheet.news() == []
+  })
+}
+
+test "if their student is removed, the rest of them don't go to the next" {
+  play(() => {
+    sheet = empty_sheet()
+    sheet.click(0, 4)
+    sheet.press("1")
+    sheet.class.tess.send(Server.roster.remove(sheet.class.id, sheet.class.ann_id))
+    wait(3s)
+    sheet.press("2 enter")
+    expect sheet.saved() == ["|||", "|||"]
+    expect sheet.news() == [
+      "The “1” that you were typing wasn't saved. The row of ann is no longer on the sheet. Choose a cell to go on.",
+    ]
   })
 }
