@@ -1,10 +1,12 @@
 // What's typed, pasted or cleared on the sheet is saved where it was meant, or not at all.
+import calls { Edit }
 import test_tabs { BrowserTab, css }
 import server/scenarios { wait }
 import ../share/points { plain }
+import ./account { joined }
 import ./classroom { Classroom }
 import ./main { play }
-import ./marks
+import ./marks { Sheet }
 import ./setup { Question }
 import ./roster
 
@@ -341,5 +343,84 @@ test "if their student is removed, the rest of them don't go to the next" {
     expect sheet.news() == [
       "The “1” that you were typing wasn't saved. The row of ann is no longer on the sheet. Choose a cell to go on.",
     ]
+  })
+}
+
+type Change =
+  | earlier_question_removed
+  | last_question_removed
+  | question_added_first
+  | questions_reversed
+  | own_question_removed
+  | own_question_replaced
+  | earlier_student_listed
+  | earlier_student_removed
+  | own_student_renamed
+  | own_student_joins
+  | own_student_removed
+
+// The teacher's own cell is question 3 of Bea, who is listed.
+fn OpenSheet.change_elsewhere(self, change: Change, bea_id: Str) {
+  (class, added) = (@class, Question { id: 9, label: "9", worth: 10 })
+  class.change_setup(@exam_id, setup => {
+    match change {
+      :earlier_question_removed => _ = setup.questions.remove(0)
+      :last_question_removed => _ = setup.questions.remove(3)
+      :question_added_first => setup.questions.insert(0, added)
+      :questions_reversed => setup.questions.reverse()
+      :own_question_removed => _ = setup.questions.remove(2)
+      :own_question_replaced => setup.questions[2] = added
+      else => {}
+    }
+  })
+
+  match change {
+    :earlier_student_listed => _ = class.list("Al", "al")
+    :earlier_student_removed => class.tess.send(Server.roster.remove(class.id, class.ann_id))
+    :own_student_renamed =>
+      _ = class.tess.send(Server.roster.rename(class.id, bea_id, Edit.of("Bea", "Zoe")))
+    :own_student_joins => joined("bea").send(Server.roster.join(class.code()))
+    :own_student_removed => class.tess.send(Server.roster.remove(class.id, bea_id))
+    else => {}
+  }
+
+  wait(3s)
+}
+
+// Each cell that has points on the server, by address and question number.
+fn OpenSheet.filled_cells(self) -> List<Text> {
+  Sheet { questions, rows } = @class.tess.send(Server.marks.sheet(@exam_id))
+  var found = List<Text>()
+  for row in rows {
+    for at, mark in row.marks {
+      if mark is some(it) {
+        found.push("{row.student.email} {questions[at].label}: {plain(it)}")
+      }
+    }
+  }
+
+  found
+}
+
+test "whatever changes elsewhere, points go to the cell that was chosen, or it's gone and none do" {
+  set_time_limit(5m)
+  change = each(Change.all)
+  (keys_before, keys_after) = each(("", "2 . 5 enter"), ("2", ". 5 enter"))
+  play(() => {
+    class = Classroom()
+    bea_id = class.list("Bea", "bea")
+    sheet = OpenSheet(class, class.add_quiz())
+    sheet.click(1, 3)
+    sheet.press(keys_before)
+    sheet.change_elsewhere(change, bea_id)
+    sheet.press(keys_after)
+
+    // A student's id changes as they join, so the server refuses an entry that was begun before.
+    if change is :own_student_joins and keys_before != "" { sheet.tab.click("Try again") }
+    if change is :own_question_removed | :own_question_replaced | :own_student_removed {
+      expect sheet.filled_cells().is_empty() and sheet.news()[0].contains("is no longer on")
+    } else {
+      expect sheet.filled_cells() == ["bea@example.com 3: 2.5"]
+    }
   })
 }
