@@ -27,6 +27,7 @@
 - Joining or merging never loses, doubles or overwrites anyone's points or corrections.
 
 ### The sheet
+- Points that a teacher types, pastes or imports are saved for the student and the question that they were given to, or not at all.
 - The sheet never blanks several cells at once without asking.
 
 ### Scores
@@ -81,6 +82,7 @@
 - A paste is refused whole, with the reason, if any cell holds both a line break and a tab, or if one that lies over a question holds either.
 - Each cell that's pasted over the Student column has to be that row's name in the class or its address, ignoring case and surrounding spaces. That includes a blank one, and a single value that fills a selection. Otherwise the paste is refused whole, and the message gives the first name that differs and whose row it is, and points to "Import points".
 - If a clearing, a paste or "Try again" would blank more than one cell that has points, the teacher is asked first, and told how many. Cancelling changes nothing, including the rest of that paste.
+- The cursor, and what's being typed, stay with their student and question when the rows or the questions change. If that student or question goes, the teacher is told, and no more keys are taken until they choose a cell.
 
 ### Listed students
 - They're on the roster, the sheet and the results, marked "Not joined yet", and are renamed, marked, counted and downloaded like anyone else.

@@ -331,6 +331,18 @@ test "if their own question is removed they're saved nowhere, and the teacher is
   })
 }
 
+test "the teacher is told even if the sheet was explaining a slip in that cell" {
+  play(() => {
+    sheet = empty_sheet()
+    sheet.click(0, 2)
+    sheet.press("x enter")
+    sheet.remove_question(2)
+    sheet.press("backspace 3 enter")
+    expect sheet.saved() == ["||", "||", "||"]
+      and sheet.news()[0].contains("“x” that you were typing wasn't saved")
+  })
+}
+
 test "if their student is removed, the rest of them don't go to the next" {
   play(() => {
     sheet = empty_sheet()

@@ -2,6 +2,7 @@
 // ten tens of fields, which is one for each question that a test can have.
 import fields
 import ../../share/points { Mark, plain, read_mark }
+import ../../src/setup { Question }
 
 pub type Cell = Text
   where it.is_blank() or read_mark(it) is not none, "Enter points such as 4 or 3.5."
@@ -31,8 +32,27 @@ fn items<T: Owned + Copy>(ten: Ten<T>) -> List<T> {
 
 pub type Cells = Ten<Ten<Cell>>
 
-pub fn from_marks(marks: [Mark?]) -> Cells {
-  ten_of(tens => ten_of(ones => cell_for(marks.get(tens * 10 + ones) else none)))
+// Which of those fields holds a question's points.
+pub data Slot { question: Question, index: Int }
+
+// The grid's cursor, and what's being typed, stay with a field. So a question keeps the one that it
+// had in `earlier`, wherever it has moved to.
+pub fn slots_for(questions: [Question], earlier: [Slot]) -> List<Slot> {
+  kept = questions.map(question => earlier.first_where(it => it.question.id == question.id)?.index)
+  var slots = List<Slot>(), free = List.filled_by(100, at => 99 - at).filter(it => not kept.has(it))
+  for at, question in questions {
+    index = kept[at] else (free.pop() else panic("a test has up to 100 questions"))
+    slots.push(Slot { question, index })
+  }
+
+  slots
+}
+
+// `marks` is in the order of `slots`.
+pub fn from_marks(marks: [Mark?], slots: [Slot]) -> Cells {
+  var placed = List<Mark?>.filled(100, none)
+  for at, slot in slots { placed[slot.index] = marks[at] }
+  ten_of(tens => ten_of(ones => cell_for(placed[tens * 10 + ones])))
 }
 
 fn cell_for(mark: Mark?) -> Cell {
@@ -49,9 +69,25 @@ pub fn field_at(index: Int) -> Text {
   "{Char(letters[index / 10])}.{Char(letters[index % 10])}"
 }
 
+fn numbered(ids: [Int]) -> List<Question> {
+  ids.map(id => Question { id, label: "{id}", worth: 10 })
+}
+
 test "each question has a field of its own" {
   index = each(0..100)
-  cells = from_marks(List.filled_by(100, at => if at == index { Mark.of(2.5) } else { none }))
+  slots = slots_for(numbered(List.filled_by(100, at => at)), [])
+  cells =
+    from_marks(List.filled_by(100, at => if at == index { Mark.of(2.5) } else { none }), slots)
   expect mark_at(cells, index) == Mark.of(2.5)
   expect fields.values(cells).filter(it => it.text == "2.5").map(it => it.name) == [field_at(index)]
+}
+
+test "a question keeps its field as others are replaced, even on the largest test" (
+  replaced: Set<u8>,
+) {
+  before = slots_for(numbered(List.filled_by(100, at => at)), [])
+  ids = List.filled_by(100, at => if replaced.has(u8(at)) { at + 100 } else { at })
+  after = slots_for(numbered(ids.reversed()), before)
+  expect after.map(it => it.index).sorted() == List.filled_by(100, at => at)
+  expect after.all(it => it.question.id >= 100 or before.has(it))
 }

@@ -9,7 +9,8 @@ import ../../src/marks { Entry, Sheet, SheetRow }
 import ../../src/roster { Student }
 import ../../src/setup { Question }
 import ./blanking
-import ./score_cells { Cells }
+import ./lost_cell { LostCellWatch }
+import ./score_cells { Cells, Slot }
 import ./sheet_entries { FailedEntries }
 import ./sheet_paste
 import ./wording { AddressLine }
@@ -19,7 +20,7 @@ data GridRow { student: Student, cells: Cells, total: Points? }
 
 GridRow is fields.Fields { writes_null = true }
 
-fn GridRow.new(row: SheetRow) -> GridRow {
+fn GridRow.new(row: SheetRow, slots: [Slot]) -> GridRow {
   entered = row.marks.filter_map(mark => mark)
   total: Points? = if entered.size == row.marks.size {
     Points.units(entered.sum(mark => mark.units))
@@ -27,14 +28,14 @@ fn GridRow.new(row: SheetRow) -> GridRow {
     none
   }
 
-  GridRow { student: row.student, cells: score_cells.from_marks(row.marks), total }
+  GridRow { student: row.student, cells: score_cells.from_marks(row.marks, slots), total }
 }
 
 fn field_at(index: Int) -> Text { "cells.{score_cells.field_at(index)}" }
 
-fn columns_for(questions: [Question]) -> List<data_table.Column> {
+fn columns_for(slots: [Slot]) -> List<data_table.Column> {
   var columns: List<data_table.Column> = [data_table.column("student.name", "Student", width: 200)]
-  for index, question in questions {
+  for Slot { question, index } in slots {
     label = "Q{question.label} /{question.worth}"
     columns.push(
       data_table.column(field_at(index), label, sortable: false, width: 88, numeric: true)
@@ -56,9 +57,9 @@ fn with_entries(take row: SheetRow, questions: [Question], entries: [Entry]) -> 
   row
 }
 
-fn entries_in(change: grid.Edit<GridRow>, questions: [Question]) -> List<Entry> {
+fn entries_in(change: grid.Edit<GridRow>, slots: [Slot]) -> List<Entry> {
   var entries = List<Entry>()
-  for index, question in questions {
+  for Slot { question, index } in slots {
     was = score_cells.mark_at(change.before.cells, index)
     now = score_cells.mark_at(change.after.cells, index)
     if now != was {
@@ -74,26 +75,35 @@ fn entries_in(change: grid.Edit<GridRow>, questions: [Question]) -> List<Entry> 
   entries
 }
 
+// What the sheet says in place of the grid's own `news`, until that changes or an edit begins.
+data Notice { text: Text, news: Text }
+
 pub view ScoreSheet(exam_id: Text, sheet: Sheet) {
   live unsaved = sheet_entries.on_their_way(exam_id)
   live failed = sheet_entries.failures(exam_id, sheet)
-  live rows = sheet.rows.map(row => GridRow(with_entries(row, sheet.questions, @unsaved)))
-  live columns = columns_for(sheet.questions)
+  var earlier_slots = List<Slot>()
+  live slots = score_cells.slots_for(sheet.questions, @earlier_slots)
+  live rows = sheet.rows.map(row => GridRow(with_entries(row, sheet.questions, @unsaved), @slots))
+  live columns = columns_for(@slots)
   live table = data_table.table(@rows, row => row.student.first_id, @columns, is_paged: false)
   live cursor =
     grid.cursor(@table, can_edit: (_, field) => field.starts_with("cells."), on.edit: save(value))
+  var notice: Notice? = none
 
-  // This is shown in place of the grid's own news, until the grid has more.
-  var notice: Text? = none
+  task keep_slots {
+    restart on @slots
+
+    @earlier_slots = @slots
+  }
 
   task forget_notice {
-    restart on @cursor.news
+    restart on @cursor.news, @cursor.editing is none
 
-    @notice = none
+    if @cursor.editing is not none or @notice?.news != @cursor.news { @notice = none }
   }
 
   fn tell(text: Str) {
-    @notice = text
+    @notice = Notice { text, news: @cursor.news }
     Window.scroll_into_view("sheet-notice")
   }
 
@@ -122,7 +132,7 @@ pub view ScoreSheet(exam_id: Text, sheet: Sheet) {
     overlap if running
 
     @notice = none
-    entries = changes.flat_map(change => entries_in(change, sheet.questions))
+    entries = changes.flat_map(change => entries_in(change, @slots))
     if entries.is_empty() { return }
     agreed = await blanking.ask_if_needed(entries) else return tell("Nothing was changed.")
     sheet_entries.send(exam_id, sheet, agreed)
@@ -168,8 +178,16 @@ pub view ScoreSheet(exam_id: Text, sheet: Sheet) {
         }
       }
     </grid.Grid>
-    if @notice is some(text) {
-      <p id="sheet-notice" class="alert warning" role="alert">{text}</p>
+    <LostCellWatch
+      cursor={@cursor}
+      sheet={sheet}
+      on.lost={
+        tell(value)
+        Window.focus("sheet-notice")
+      }
+    />
+    if @notice is some(notice) {
+      <p id="sheet-notice" class="alert warning" role="alert" tabindex="-1">{notice.text}</p>
     }
   </div>
 
