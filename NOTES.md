@@ -1,7 +1,7 @@
 # Notes
 
 ## Open questions
-- **Should a listed student who hasn't joined be reminded?** They're in the results, but they get no reminder. It would give their points to an address that nobody has confirmed, and a listed student's points are for the teacher alone. The alternative is a mail with no scores, which asks them to join.
+- **In a comma file, should every short row with a comma in a quoted cell be a problem?** A row may leave off its last cells, so one with `"Diaz, Cy"` is read as it always was. But two bare comments in one row, `"good` and `drew 5"`, look just the same, and the points after them would slip a column. Excel never writes such a row, and pasted cells are safe from it.
 
 ## Rules that must always hold
 
@@ -95,7 +95,7 @@
 - An import is pasted cells or a CSV file in UTF-8, with a row of headings and up to 200 more. Tabs, commas or semicolons separate its cells. Empty rows are skipped, but count in a row's number, as in a spreadsheet.
 - Headings and addresses match ignoring case and surrounding spaces, in any order. The preview names the rows and columns that are left out, and gives every problem with its row's number.
 - A missing, malformed or repeated address is a problem, even in a row that would be left out. So is a needed heading that's missing or repeated, and a row with more cells than there are headings, since its cells may have slipped a column.
-- A cell that holds both a line break and the separator is a problem, in the row where it begins. So is a row with fewer cells than there are headings, if one of them begins or ends with the separator, or holds a tab where tabs separate them. The preview shows nothing else of such a row.
+- A cell that holds both a line break and the separator is a problem, in the row where it begins. So is a row with fewer cells than there are headings, if a cell begins or ends with the separator, or if the separator is a tab and a cell holds one. The preview shows nothing else of such a row.
 - What's confirmed is what was previewed. A row that was left out stays out, even if its student has joined since. What's pasted for an import isn't kept on the device.
 - A class list needs Name and Email, and lists each new address. Anyone on the roster stays as they are. The teacher's own address is left out, and so is a removed student who has points in the class. Only a new student's name has to be valid.
 - A test's points need Email, and a column headed by a question's number, with or without a Q. An exact number wins, and then one in the same case. Two columns for one question are a problem, and so is a heading that fits two questions equally.
@@ -105,7 +105,7 @@
 
 ### Reminders
 - A test's results have "Remind students" while it's handed back and not closed. It can be used any number of times.
-- It's for those who have joined, and could raise their score by sending or revising a correction, beyond what their waiting ones would give. A paper that isn't all entered gets none, and nor does a disabled account.
+- It's for those who have joined, and could raise their score by sending or revising a correction, beyond what their waiting ones would give. A paper that isn't all entered gets none, and nor does a disabled account or a listed student who hasn't joined.
 - The teacher is shown their names and addresses, and confirms. Anyone who no longer qualifies is skipped, and nobody is added. The teacher is told how many were reminded, or that the site can't send email if its mail isn't set up.
 - Each gets one plain email at their row's address, with the subject "Corrections for" and the test's title. It has their name in the class, the class, their original and recovered scores, what the test is out of, the best score within reach and a link to their paper.
 - It gives a deadline that's ahead in the time zone of the teacher's device, which it names, or in UTC if that isn't known. After the deadline, it says that they can only revise what was sent back.

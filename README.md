@@ -26,7 +26,7 @@ Two quotation marks, such as ditto marks, make one cell of everything between th
 
 ## What's proved, and what's tested
 
-`stet prove` proves these of the server. What the page sends and shows is only tested, and so is reading a spreadsheet. REVIEWS.md has the bugs that have been found there.
+`stet prove` proves these of the server, and two things of the sheet. The rest of what the page sends and shows is only tested, and so is reading a spreadsheet. REVIEWS.md has the bugs that reviews have found there.
 
 **The arithmetic** (share/scoring.stet)
 - A recovered score is the original plus the share of what was lost on accepted questions, rounded down to a whole point, and then held to the exact ceiling. The ceiling isn't rounded, which never costs a student anything. The figures for a paper's "How it adds up" are exact, and come to that score.
@@ -87,8 +87,12 @@ Two quotation marks, such as ditto marks, make one cell of everything between th
 - Joining only puts someone in the class whose code they typed.
 - The desk, a student's paper, the points sheet and the results by student have only students who are on the class's roster.
 
+**The sheet** (site/src/blanking.stet and site/src/sheet_paste.stet)
+- Entries that blank more than one cell with points are only passed for sending once the teacher has said yes, and the compiler keeps the page from sending any that weren't passed. The question's wording and its count are only tested.
+- The check on a paste never passes points that come with a name, unless that's their row's name or address. That it hears every paste, and is given the rows in the order shown, is only tested. So is that it passes good ones.
+
 **Where the proofs stop**
-- They end at what the server sends. They take Stet's store and sign-in on trust, and each account's role as it's saved. They say nothing of timing, or of a call that panics.
+- Apart from those two, they end at what the server sends. They take Stet's store and sign-in on trust, and each account's role as it's saved. They say nothing of timing, or of a call that panics.
 - A query that's added later can't reach the private tables, but needs its own function in src/privacy.stet. Names, classes, rosters and tests aren't private in that way, and nor is the copy of a student's scores in a reminder that's waiting to be sent.
 - They cover what this version saves. At its start, the server tests another version's data against src/invariants.stet. It doesn't test that those points fit their questions, since more code would then have to read private rows.
 
@@ -96,7 +100,9 @@ Two quotation marks, such as ditto marks, make one cell of everything between th
 
 **Only tested,** by `stet test --scripts`
 - Everything that the page shows, including the wording of its advice and the download.
-- That points go to the cell that was clicked, that those which weren't saved are listed, and that unfinished writing is kept until a sign-out, and is then gone from its form. Only Chromium has been tried.
+- That a pointer can reach the middle of each control, on each screen, at six widths from 320 to 1,920 pixels.
+- That stray quotes in an import or a paste move nobody's points, within the limits above.
+- That points go to the cell that was clicked, even if the questions or the roster change meanwhile, that those which weren't saved are listed, and that unfinished writing is kept until a sign-out, and is then gone from its form. Only Chromium has been tried.
 - That a teacher's valid points and edits are taken, that the sheet shows the saved points, that the desk lists everyone it should, the counts there and in the results, and the results by question. src/model.tests compares these with a plain model, on generated steps.
 - That addresses and headings match ignoring just case and surrounding spaces.
 - Reading a spreadsheet, and what a preview says: its problems, what's left out, its counts and the scores that would move. That an import with a problem can't be confirmed, and that a valid import, change of address or merge is taken. src/roster_model.tests compares listing, joining, merging and importing with a plain model.
