@@ -88,7 +88,7 @@ Two quotation marks, such as ditto marks, make one cell of everything between th
 - The desk, a student's paper, the points sheet and the results by student have only students who are on the class's roster.
 
 **The sheet** (site/src/blanking.stet and site/src/sheet_paste.stet)
-- Entries that blank more than one cell with points are only passed for sending once the teacher has said yes, and the compiler keeps the page from sending any that weren't passed. The question's wording and its count are only tested.
+- Entries that blank more than one cell with points are only passed for sending once the teacher has said yes. The compiler checks that just one function sends the sheet's points, and that it's only given entries that were passed. That it sends just those, and the question's wording and count, are only tested.
 - The check on a paste never passes points that come with a name, unless that's their row's name or address. That it hears every paste, and is given the rows in the order shown, is only tested. So is that it passes good ones.
 
 **Where the proofs stop**
@@ -100,11 +100,11 @@ Two quotation marks, such as ditto marks, make one cell of everything between th
 
 **Only tested,** by `stet test --scripts`
 - Everything that the page shows, including the wording of its advice and the download.
-- That a pointer can reach the middle of each control, on each screen, at six widths from 320 to 1,920 pixels.
+- That a pointer can reach the middle of each enabled control, on each screen, at six widths from 320 to 1,920 pixels.
 - That stray quotes in an import or a paste move nobody's points, within the limits above.
 - That points go to the cell that was clicked, even if the questions or the roster change meanwhile, that those which weren't saved are listed, and that unfinished writing is kept until a sign-out, and is then gone from its form. Only Chromium has been tried.
 - That a teacher's valid points and edits are taken, that the sheet shows the saved points, that the desk lists everyone it should, the counts there and in the results, and the results by question. src/model.tests compares these with a plain model, on generated steps.
-- That addresses and headings match ignoring just case and surrounding spaces.
+- That addresses, headings and pasted names match ignoring just case and surrounding spaces.
 - Reading a spreadsheet, and what a preview says: its problems, what's left out, its counts and the scores that would move. That an import with a problem can't be confirmed, and that a valid import, change of address or merge is taken. src/roster_model.tests compares listing, joining, merging and importing with a plain model.
 - That no reply to a change tells a classmate or an admin about someone's work, that a student can't tell who else is in the class, and that classes are otherwise kept apart.
 - The order of the students, the names in refusals, and that those who joined under an earlier release keep their names.
