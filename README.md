@@ -17,16 +17,19 @@ Open http://127.0.0.1:8081 and sign in. It needs Node 22.15 or later, and prints
 ### Limits on pasting and importing
 
 A paste on the sheet goes by row. The rows are in order of name, so they move when a student is listed, joins or is removed, or when you rename one on the roster.
-- **A paste of points alone** still goes by row with no check, so look at the order first.
-- **A paste that covers the Student column** is refused unless each cell there is its row's name in the class or its address. Equal names can't be told apart, so paste addresses if two students share one, or use "Import points".
+- **A paste of points alone isn't checked against the names,** so look at the order first.
+- **A paste that covers the Student column** is refused whole unless each cell there is its row's name in the class or its address, ignoring case and surrounding spaces. That goes for a blank cell too, and for a single value that fills a selection. The message gives the first name that differs, and whose row it is.
+- **Equal names can't be told apart.** If two students share one, paste their addresses, or use "Import points", which goes by address and question number.
 
-Two quotation marks, such as ditto marks, make one cell of everything between them, and the app doesn't guess what was meant.
-- **In either import,** a cell can't hold both a line break and the text's separator, which is a tab, a comma or a semicolon. So a comment of two lines can be pasted, but in a comma file it can't have a comma too. Two ditto marks in one row are a problem as well, since they leave it short of cells. But in a comma file, `"good,drew 5"` is one cell, just as `"Diaz, Cy"` is.
-- **On the sheet,** a paste is refused whole if a cell holds both a line break and a tab, or if a cell of points holds either.
+Two stray quotation marks, such as ditto marks, make one cell of everything between them, and the app doesn't guess what was meant.
+- **On the sheet,** a paste is refused whole, with the reason, if a cell holds both a line break and a tab, or if a cell of points holds either.
+- **In an import,** a cell can't hold both a line break and the text's separator, which is a tab, a comma or a semicolon. So a comment of two lines can be pasted, but in a comma file it can't have a comma too.
+- **An import's row that's short of cells** is a problem too, if one of its cells begins or ends with the separator, or if the separator is a tab and a cell holds one.
+- **Any other short row is read as it stands.** In a comma file, `"good,drew 5"` is one cell, just as `"Diaz, Cy"` is. If it was meant as two comments, the points after it slip a column.
 
 ## What's proved, and what's tested
 
-`stet prove` proves these of the server, and two things of the sheet. The rest of what the page sends and shows is only tested, and so is reading a spreadsheet. REVIEWS.md has the bugs that reviews have found there.
+`stet prove` proves these of the server, and two things of the sheet. The rest of what the page sends and shows is only tested, and so is reading a spreadsheet.
 
 **The arithmetic** (share/scoring.stet)
 - A recovered score is the original plus the share of what was lost on accepted questions, rounded down to a whole point, and then held to the exact ceiling. The ceiling isn't rounded, which never costs a student anything. The figures for a paper's "How it adds up" are exact, and come to that score.
