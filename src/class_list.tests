@@ -114,6 +114,19 @@ test "ditto marks don't give one student another's address, or drop anyone" {
   })
 }
 
+test "a row that may be several run together counts toward the limit of 200" {
+  good = List.filled_by(199, at => "S{at},s{at}@example.com\n").join("")
+  text = "Name,Email\n{good}\"a,\nb\",ab@example.com\nLast,last@example.com\n"
+  play(() => {
+    class = Classroom.of_three()
+    expect class.tess.send(Server.class_list.preview(class.id, text)).to_add.size == 199
+    expect problems_in(class, text) == [
+      "201: The cell “a,\nb” has a line break and a comma, so it may be several rows run together. Look for quotation marks, such as ditto marks.",
+      "202: An import can have up to 200 rows under its headings.",
+    ]
+  })
+}
+
 test "someone who joins after the preview stays as they are" {
   play(() => {
     class = Classroom()

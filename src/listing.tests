@@ -87,6 +87,22 @@ test "removing a listed student erases their points, while one who had joined ge
   })
 }
 
+test "a student has the teacher's name for their listed row, but their account's if they rejoin" {
+  play(() => {
+    (class, dee) = (Classroom.of_three(), joined("di"))
+    _ = dee.send(Server.account.rename(Edit.of("di", "Dee")))
+    (id, listed_id) = (class.add_quiz(), class.list("Di", "di"))
+    class.enter(id, listed_id, [5, 10, 10, 5])
+    _ = class.tess.send(Server.roster.rename(class.id, listed_id, Edit.of("Di", "Diana Ray")))
+    dee.send(Server.roster.join(class.code()))
+    expect class.originals(id) == ["ann -", "bo -", "cy -", "Diana Ray 30"]
+
+    class.tess.send(Server.roster.remove(class.id, class.student("di@example.com").id))
+    dee.send(Server.roster.join(class.code()))
+    expect class.originals(id) == ["ann -", "bo -", "cy -", "Dee 30"]
+  })
+}
+
 test "a removed student who has no points here can be listed, and takes that row" {
   play(() => {
     class = Classroom()

@@ -231,6 +231,22 @@ test "an import moves a recovered score as it said it would, unless the cell has
   })
 }
 
+test "a preview can only be confirmed while the text is as it was previewed" with test_tabs {
+  play(() => {
+    class = Classroom.of_three()
+    id = class.add_quiz()
+    tab = open_preview(class, id, "Email,1\nann@example.com,4")
+    for (points, is_offered) in [(3, false), (4, true), (3, false)] {
+      tab.type("Cells from a spreadsheet", "Email,1\nann@example.com,{points}")
+      expect tab.is_visible("Confirm import") == is_offered
+    }
+
+    tab.click("Preview")
+    tab.click("Confirm import")
+    expect class.tess.send(Server.marks.sheet(id)).rows[0].marks == [Mark.of(3), none, none, none]
+  })
+}
+
 test "every problem is shown at once, and nothing is saved or kept on the device" with test_tabs {
   play(() => {
     class = Classroom()

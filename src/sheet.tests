@@ -4,7 +4,7 @@ import test_tabs { BrowserTab, css }
 import server/scenarios { wait }
 import ../share/points { plain }
 import ./account { joined }
-import ./classroom { Classroom }
+import ./classroom { Classroom, sending }
 import ./main { play }
 import ./marks { Sheet }
 import ./setup { Question }
@@ -43,17 +43,56 @@ fn OpenSheet.news(self) -> List<Text> { @tab.texts(css(".card > p")).filter(it =
 
 const nothing: List<Text> = ["|||", "|||", "|||"]
 
+// ## Where a paste lands
+
+test "cells that are pasted over Total are ignored" {
+  play(() => {
+    sheet = empty_sheet()
+    sheet.click(0, 0)
+    sheet.paste(["Ann|5|7|5|6|99", "Bo|5|10|6|15|0"])
+    expect sheet.class.originals(sheet.exam_id) == ["ann 23", "bo 36", "cy -"]
+    expect sheet.tab.texts(css("td b")) == ["23", "36"]
+  })
+}
+
+test "a paste that runs past the last row is refused whole" {
+  play(() => {
+    sheet = empty_sheet()
+    sheet.click(1, 0)
+    sheet.paste(["Bo|5|10|6|15", "Cy|1|2|3|4", "Di|1|1|1|1"])
+    expect sheet.saved() == nothing
+    expect sheet.news() == ["Nothing was pasted, since it doesn't fit here."]
+  })
+}
+
+test "a paste goes by the columns that are shown, after questions are removed and added" {
+  play(() => {
+    sheet = empty_sheet()
+    sheet.class.change_setup(sheet.exam_id, setup => {
+      _ = setup.questions.remove(1)
+      setup.questions.push(Question { id: 5, label: "5", worth: 10 })
+    })
+
+    wait(3s)
+    sheet.click(0, 1)
+    sheet.paste(["1|2|3|4"])
+    expect sheet.filled_cells()
+      == ["1: 1", "3: 2", "4: 3", "5: 4"].map(it => "ann@example.com {it}")
+  })
+}
+
 // ## Stray quotes
+
+const rows_run_together: List<Text> = [
+  "Nothing was pasted. A cell has a line break and a tab, so it may be several rows run together. Look for quotation marks, such as ditto marks.",
+]
 
 test "a paste with ditto marks is refused whole, and says why" {
   play(() => {
     sheet = empty_sheet()
     sheet.click(0, 1)
     sheet.paste(["1|2", `"|3`, `"|4`])
-    expect sheet.saved() == nothing
-    expect sheet.news() == [
-      "Nothing was pasted. A cell has a line break and a tab, so it may be several rows run together. Look for quotation marks, such as ditto marks.",
-    ]
+    expect sheet.saved() == nothing and sheet.news() == rows_run_together
   })
 }
 
@@ -130,6 +169,21 @@ test "a paste with someone else's name in a row is refused whole" {
     expect sheet.saved() == nothing and sheet.news() == wrong_name("“Cy”", "bo")
     sheet.paste(["Ann|5|7|5|6", " |5|10|6|15"])
     expect sheet.saved() == nothing and sheet.news() == wrong_name("no name", "bo")
+  })
+}
+
+test "ditto marks are reported before a wrong name, and that stays until an edit begins" {
+  play(() => {
+    sheet = empty_sheet()
+    sheet.click(0, 0)
+    sheet.paste(["Cy|1|2", `Bo|"|3`, `Cy|"|4`])
+    expect sheet.news() == rows_run_together
+    sheet.click(0, 1)
+    expect sheet.news() == rows_run_together
+    sheet.press("4")
+    expect sheet.news() == []
+    sheet.press("enter")
+    expect sheet.saved() == ["4|||", "|||", "|||"]
   })
 }
 
@@ -247,6 +301,19 @@ test "a paste that blanks two cells is cancelled whole, and one cell is cleared 
   })
 }
 
+test "a yes erases nothing if one of the papers has a correction" {
+  play(() => {
+    sheet = filled_sheet()
+    sheet.class.ann.send(sending(sheet.exam_id, 4))
+    sheet.click(0, 1)
+    sheet.press("ctrl+a delete")
+    expect sheet.question() == ["Erase the points in 8 cells?"]
+    sheet.tab.click("Erase them")
+    expect sheet.class.originals(sheet.exam_id) == ["ann 23", "bo 36", "cy -"]
+    expect sheet.tab.is_visible("2 of 3 entered · 8 not saved")
+  })
+}
+
 test "a yes erases only what was asked about, whatever has changed meanwhile" {
   is_mended = each(false, true)
   play(() => {
@@ -270,9 +337,12 @@ test "trying again is asked about too, if it would blank several cells at once" 
     sheet.press("delete right delete")
     wait(35s)
     sheet.tab.set_network(:ok)
+    news = sheet.news()
     sheet.tab.click("Try again")
     expect sheet.saved() == filled and sheet.question() == ["Erase the points in 2 cells?"]
+    expect not news.is_empty() and not sheet.tab.has_text(css("main"), news[0])
     sheet.tab.click("Cancel")
+    expect sheet.news() == news and sheet.tab.has_text(css("main"), news[0])
     expect sheet.saved() == filled and sheet.tab.is_visible("2 of 3 entered · 2 not saved")
     sheet.tab.click("Try again")
     sheet.tab.click("Erase them")
