@@ -7,6 +7,7 @@ import ../../share/pasted_cells { quoted }
 import ../../src/marks { Sheet }
 import ../../src/roster { Student }
 import ../../src/setup { Question }
+import ./sheet_columns
 
 // The cell that the cursor is on, and what's being typed there. A name or a total has no question.
 data Place { student: Student, question: Question?, typed: Text? }
@@ -27,17 +28,20 @@ pub view LostCellWatch<T: fields.Fields + Owned + Copy>(
   sheet: Sheet,
   on.lost: Text,
 ) {
+  live columns = sheet_columns.in_order(sheet.questions.size)
   live place = current_place()
   var earlier_place: Place? = none
 
   fn current_place() -> Place? {
     cell = try cursor.cell
     row = try sheet.rows.get(try cursor.lines.get(cell.line)?.position())
-    Place {
-      student: row.student,
-      question: sheet.questions.get(cell.column - 1),
-      typed: cursor.editing?.text,
+    question = if @columns.get(cell.column) is some(:points(at)) {
+      sheet.questions.get(at)
+    } else {
+      none
     }
+
+    Place { student: row.student, question, typed: cursor.editing?.text }
   }
 
   task watch {

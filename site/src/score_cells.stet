@@ -4,7 +4,7 @@ import fields
 import ../../share/points { Mark, plain, read_mark }
 import ../../src/setup { Question }
 
-pub type Cell = Text
+pub type CellText = Text
   where it.is_blank() or read_mark(it) is not none, "Enter points such as 4 or 3.5."
 
 pub data Ten<T: Owned> { a: T, b: T, c: T, d: T, e: T, f: T, g: T, h: T, i: T, j: T }
@@ -30,7 +30,7 @@ fn items<T: Owned + Copy>(ten: Ten<T>) -> List<T> {
   [ten.a, ten.b, ten.c, ten.d, ten.e, ten.f, ten.g, ten.h, ten.i, ten.j]
 }
 
-pub type Cells = Ten<Ten<Cell>>
+pub type Cells = Ten<Ten<CellText>>
 
 // Which of those fields holds a question's points.
 pub data Slot { question: Question, index: Int }
@@ -55,7 +55,7 @@ pub fn from_marks(marks: [Mark?], slots: [Slot]) -> Cells {
   ten_of(tens => ten_of(ones => cell_for(placed[tens * 10 + ones])))
 }
 
-fn cell_for(mark: Mark?) -> Cell {
+fn cell_for(mark: Mark?) -> CellText {
   if mark is some(points) { plain(points) } else { "" }
 }
 

@@ -1,79 +1,17 @@
 // The spreadsheet where a teacher enters points. Each cell is saved as it's entered.
 import browser
-import fields
 import extra/data_table
 import extra/data_table/clipboard_text
 import extra/data_table/grid
-import ../../share/points { Mark, Points, plain }
-import ../../src/marks { Entry, Sheet, SheetRow }
-import ../../src/roster { Student }
-import ../../src/setup { Question }
+import ../../share/points { plain }
+import ../../src/marks { Sheet }
 import ./blanking
 import ./lost_cell { LostCellWatch }
-import ./score_cells { Cells, Slot }
+import ./score_cells { Slot }
 import ./sheet_entries { FailedEntries }
 import ./sheet_paste
+import ./sheet_rows { GridRow, columns_for, entries_in, holds_points, rows_for }
 import ./wording { AddressLine }
-
-// `total` is none until every cell is filled in.
-data GridRow { student: Student, cells: Cells, total: Points? }
-
-GridRow is fields.Fields { writes_null = true }
-
-fn GridRow.new(row: SheetRow, slots: [Slot]) -> GridRow {
-  entered = row.marks.filter_map(mark => mark)
-  total: Points? = if entered.size == row.marks.size {
-    Points.units(entered.sum(mark => mark.units))
-  } else {
-    none
-  }
-
-  GridRow { student: row.student, cells: score_cells.from_marks(row.marks, slots), total }
-}
-
-fn field_at(index: Int) -> Text { "cells.{score_cells.field_at(index)}" }
-
-fn columns_for(slots: [Slot]) -> List<data_table.Column> {
-  var columns: List<data_table.Column> = [data_table.column("student.name", "Student", width: 200)]
-  for Slot { question, index } in slots {
-    label = "Q{question.label} /{question.worth}"
-    columns.push(
-      data_table.column(field_at(index), label, sortable: false, width: 88, numeric: true)
-    )
-  }
-
-  columns.push(data_table.column("total", "Total", sortable: false, width: 110))
-  columns
-}
-
-// Entries show before they're saved, so that typing never waits for the server.
-fn with_entries(take row: SheetRow, questions: [Question], entries: [Entry]) -> SheetRow {
-  for entry in entries {
-    if entry.student_id != row.student.id { continue }
-    index = questions.find_where(question => question.id == entry.question_id) else continue
-    row.marks[index] = entry.now
-  }
-
-  row
-}
-
-fn entries_in(change: grid.Edit<GridRow>, slots: [Slot]) -> List<Entry> {
-  var entries = List<Entry>()
-  for Slot { question, index } in slots {
-    was = score_cells.mark_at(change.before.cells, index)
-    now = score_cells.mark_at(change.after.cells, index)
-    if now != was {
-      entries.push(Entry {
-        student_id: change.before.student.id,
-        question_id: question.id,
-        was,
-        now,
-      })
-    }
-  }
-
-  entries
-}
 
 // What the sheet says in place of the grid's own `news`, until that changes or an edit begins.
 data Notice { text: Text, news: Text }
@@ -83,11 +21,11 @@ pub view ScoreSheet(exam_id: Text, sheet: Sheet) {
   live failed = sheet_entries.failures(exam_id, sheet)
   var earlier_slots = List<Slot>()
   live slots = score_cells.slots_for(sheet.questions, @earlier_slots)
-  live rows = sheet.rows.map(row => GridRow(with_entries(row, sheet.questions, @unsaved), @slots))
+  live rows = rows_for(sheet, @unsaved, @slots)
   live columns = columns_for(@slots)
   live table = data_table.table(@rows, row => row.student.first_id, @columns, is_paged: false)
   live cursor =
-    grid.cursor(@table, can_edit: (_, field) => field.starts_with("cells."), on.edit: save(value))
+    grid.cursor(@table, can_edit: (_, field) => holds_points(field), on.edit: save(value))
   var notice: Notice? = none
 
   task keep_slots {

@@ -5,22 +5,22 @@ import ../../src/marks { Entry, Sheet }
 import ./blanking { Agreed }
 
 // The test's id, the student's `first_id` and the question's id.
-type Cell = (Text, Text, Int)
+type CellKey = (Text, Text, Int)
 
 // This outlasts the sheet, but not a reload.
-var not_saved = Map<Cell, Mark?>()
+var not_saved = Map<CellKey, Mark?>()
 
 pub action send(exam_id: Text, sheet: Sheet, agreed: Agreed) {
   overlap if running
 
   entries = agreed.entries
-  cells = cells_of(exam_id, sheet, entries)
+  keys = keys_of(exam_id, sheet, entries)
   await Server.marks.enter(exam_id, entries) catch error {
-    for at, cell in cells { @not_saved[cell] = entries[at].now }
+    for at, key in keys { @not_saved[key] = entries[at].now }
     fail error
   }
 
-  forget(cells)
+  forget(keys)
 }
 
 pub fn on_their_way(exam_id: Str) -> List<Entry> {
@@ -29,15 +29,15 @@ pub fn on_their_way(exam_id: Str) -> List<Entry> {
     .flat_map(call => call.args.entries)
 }
 
-fn cells_of(exam_id: Str, sheet: Sheet, entries: [Entry]) -> List<Cell> {
+fn keys_of(exam_id: Str, sheet: Sheet, entries: [Entry]) -> List<CellKey> {
   first_ids = Map.of(sheet.rows, row => (row.student.id, row.student.first_id))
   entries.map(entry => {
     (exam_id, first_ids.get(entry.student_id) else entry.student_id, entry.question_id)
   })
 }
 
-fn forget(cells: [Cell]) {
-  for cell in cells { _ = @not_saved.swap_remove(cell) }
+fn forget(keys: [CellKey]) {
+  for key in keys { _ = @not_saved.swap_remove(key) }
 }
 
 // `entry` would put what was typed over what the sheet now shows.
@@ -79,7 +79,7 @@ pub view FailedEntries(exam_id: Text, sheet: Sheet, failed: List<FailedEntry>) {
     </ul>
     <div class="row">
       <button on.click={await try_again()}>"Try again"</button>
-      <button class="ghost" on.click={forget(cells_of(exam_id, sheet, @entries))}>
+      <button class="ghost" on.click={forget(keys_of(exam_id, sheet, @entries))}>
         "Discard them"
       </button>
     </div>

@@ -4,9 +4,10 @@ import extra/data_table/cells { Block }
 import ../../share/matching { match_key }
 import ../../share/pasted_cells { has_line_break, quoted }
 import ../../src/roster { Student }
+import ./sheet_columns
 
 // Returns why it can't. `values` would go in from the corner of `block`. The sheet has a row for
-// each of `students`, with their name, then `question_count` cells of points, and then a total.
+// each of `students`.
 pub fn refusal(
   values: [List<Text>],
   block: Block,
@@ -22,8 +23,13 @@ pub fn refusal(
     }
   }
 
-  if run_together(values, block.left, question_count) is some(reason) { return reason }
-  if block.left > 0 { return none }
+  columns = sheet_columns.in_order(question_count)
+  if run_together(values, at => columns.get(block.left + at) is some(:points(_))) is some(reason) {
+    return reason
+  }
+
+  // The names are at the left, so only a paste that begins there can cover them.
+  if columns.get(block.left) is not some(:name) { return none }
 
   // A single value fills the block. The grid itself refuses rows that would go past the last.
   names: List<Text> = if values is [[only]] {
@@ -50,7 +56,7 @@ fn wrong_name(student: Student, name: Str) -> Text {
   "It has {pasted} in the row of {student.name} ({student.email}). To match rows by their addresses, use “Import points”."
 }
 
-fn run_together(values: [List<Text>], first_column: Int, question_count: Int) -> Text? {
+fn run_together(values: [List<Text>], is_points: fn(Int) -> Bool) -> Text? {
   advice = "Look for quotation marks, such as ditto marks."
   if values.any(row => row.any(cell => has_line_break(cell) and cell.has('\t'))) {
     return "A cell has a line break and a tab, so it may be several rows run together. {advice}"
@@ -59,7 +65,7 @@ fn run_together(values: [List<Text>], first_column: Int, question_count: Int) ->
   // Ditto marks down one column, or side by side, take in just one of the two.
   for row in values {
     for at, cell in row {
-      if 1 <= first_column + at <= question_count and (has_line_break(cell) or cell.has('\t')) {
+      if is_points(at) and (has_line_break(cell) or cell.has('\t')) {
         return "A cell of points has a line break or a tab, so it may be several run together. {advice}"
       }
     }
