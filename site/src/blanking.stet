@@ -5,8 +5,6 @@ import ../../src/marks { Entry }
 // Entries that may be sent. Only `ask_if_needed` makes these.
 pub type Agreed { pub readonly entries: List<Entry> }
 
-pub var is_asking = false
-
 // Returns none if the teacher cancels. The server refuses an entry whose `was` is out of date, so
 // no more is erased than they were asked about.
 pub fn ask_if_needed(entries: List<Entry>) -> Agreed? {
@@ -18,7 +16,6 @@ pub fn ask_if_needed(entries: List<Entry>) -> Agreed? {
   blanked = entries.count(entry => entry.was is not none and entry.now is none)
   if blanked <= 1 { return Agreed { entries } }
 
-  @is_asking = true
   is_wanted = await dialog.confirm(
     "Erase the points in {blanked.with_noun("cell", "cells")}?",
     "This can't be undone. If you cancel, nothing on the sheet will change.",
@@ -26,6 +23,5 @@ pub fn ask_if_needed(entries: List<Entry>) -> Agreed? {
     is_destructive: true,
   )
 
-  @is_asking = false
   if is_wanted { Agreed { entries } } else { none }
 }

@@ -37,7 +37,7 @@ pub data Slot { question: Question, index: Int }
 
 // The grid's cursor, and what's being typed, stay with a field. So a question keeps the one that it
 // had in `earlier`, wherever it has moved to.
-pub fn slots_for(questions: [Question], earlier: [Slot]) -> List<Slot> {
+fn slots_for(questions: [Question], earlier: [Slot]) -> List<Slot> {
   kept = questions.map(question => earlier.first_where(it => it.question.id == question.id)?.index)
   var slots = List<Slot>(), free = List.filled_by(100, at => 99 - at).filter(it => not kept.has(it))
   for at, question in questions {
@@ -46,6 +46,18 @@ pub fn slots_for(questions: [Question], earlier: [Slot]) -> List<Slot> {
   }
 
   slots
+}
+
+// Follows a test's questions as they're added, moved and removed.
+pub helper question_slots(questions: [Question]) {
+  var earlier = List<Slot>()
+  pub live current = slots_for(questions, @earlier)
+
+  task remember {
+    restart on @current
+
+    @earlier = @current
+  }
 }
 
 // `marks` is in the order of `slots`.

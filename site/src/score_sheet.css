@@ -7,6 +7,4 @@
    a pressed pointer. With margins past both ends of the window, it counts as in view already. */
 .score-sheet :global(table:active) { scroll-margin-block: 100vh }
 
-/* The grid says that it has changed cells before the teacher has agreed. */
 .without-news :global(.grid-news) { display: none }
-#sheet-notice { margin-top: 0.75rem; scroll-margin-bottom: 5rem }

@@ -1,98 +1,55 @@
-// The spreadsheet where a teacher enters points. Each cell is saved as it's entered.
+// The spreadsheet where a teacher enters points. Each cell is saved as it's entered. This file lays
+// it out and connects its parts, each of which has a file of its own.
 import browser
 import extra/data_table
-import extra/data_table/clipboard_text
 import extra/data_table/grid
 import ../../share/points { plain }
 import ../../src/marks { Sheet }
-import ./blanking
 import ./lost_cell { LostCellWatch }
-import ./score_cells { Slot }
-import ./sheet_entries { FailedEntries }
-import ./sheet_paste
+import ./score_cells { question_slots }
+import ./sheet_entries { FailedEntries, SaveStatus, sheet_saver }
+import ./sheet_notice { NoticeLine, notices }
+import ./sheet_paste { paste_guard }
 import ./sheet_rows { GridRow, columns_for, entries_in, holds_points, rows_for }
 import ./wording { AddressLine }
 
-// What the sheet says in place of the grid's own `news`, until that changes or an edit begins.
-data Notice { text: Text, news: Text }
-
 pub view ScoreSheet(exam_id: Text, sheet: Sheet) {
-  live unsaved = sheet_entries.on_their_way(exam_id)
-  live failed = sheet_entries.failures(exam_id, sheet)
-  var earlier_slots = List<Slot>()
-  live slots = score_cells.slots_for(sheet.questions, @earlier_slots)
-  live rows = rows_for(sheet, @unsaved, @slots)
-  live columns = columns_for(@slots)
+  live saver = sheet_saver(exam_id, sheet)
+  live slots = question_slots(sheet.questions)
+  live rows = rows_for(sheet, @saver.unsaved, @slots.current)
+  live columns = columns_for(@slots.current)
   live table = data_table.table(@rows, row => row.student.first_id, @columns, is_paged: false)
   live cursor =
-    grid.cursor(@table, can_edit: (_, field) => holds_points(field), on.edit: save(value))
-  var notice: Notice? = none
+    grid.cursor(@table, can_edit: (_, field) => holds_points(field), on.edit: enter(value))
+  live notice = notices(@cursor, @saver.is_asking)
+  live pastes = paste_guard(
+    @table,
+    @cursor,
+    sheet.questions.size,
+    on.allow: @notice.clear(),
+    on.refuse: @notice.tell(value),
+  )
 
-  task keep_slots {
-    restart on @slots
-
-    @earlier_slots = @slots
-  }
-
-  task forget_notice {
-    restart on @cursor.news, @cursor.editing is none
-
-    if @cursor.editing is not none or @notice?.news != @cursor.news { @notice = none }
-  }
-
-  fn tell(text: Str) {
-    @notice = Notice { text, news: @cursor.news }
-    Window.scroll_into_view("sheet-notice")
-  }
-
-  // This hears a paste before the grid does, which only reports the cells that it has changed.
-  fn check_paste(event: ClipboardEvent) {
-    text = event.clipboard_data?.get_data("text/plain") else return
-    if text.is_empty() or event.target?.as<HTMLInputElement>() is not none { return }
-    block = @cursor.block else return
-    students = @table.matching_rows().map(row => row.student)
-    reason = sheet_paste.refusal(
-      clipboard_text.read(text),
-      block,
-      students,
-      sheet.questions.size,
-    ) else {
-      @notice = none
-      return
-    }
-
-    event.prevent_default()
-    event.stop_propagation()
-    tell("Nothing was pasted. {reason}")
-  }
-
-  action save(changes: List<grid.Edit<GridRow>>) {
+  action enter(changes: List<grid.Edit<GridRow>>) {
     overlap if running
 
-    @notice = none
-    entries = changes.flat_map(change => entries_in(change, @slots))
+    @notice.clear()
+    entries = changes.flat_map(change => entries_in(change, @slots.current))
     if entries.is_empty() { return }
-    agreed = await blanking.ask_if_needed(entries) else return tell("Nothing was changed.")
-    sheet_entries.send(exam_id, sheet, agreed)
+    if not await @saver.save(entries) { @notice.tell("Nothing was changed.") }
   }
 
   <div class="row muted">
     <p>"Type the points that each student earned, or paste them from a spreadsheet."</p>
     <p class="end" role="status">
       "{@rows.count(row => row.total is not none)} of {@rows.size} entered · "
-      if not @unsaved.is_empty() {
-        "Saving…"
-      } else if @failed.is_empty() {
-        "Saved"
-      } else {
-        "{@failed.size} not saved"
-      }
+      <SaveStatus saver={@saver}/>
     </p>
   </div>
   <div
     class="card"
-    class.without-news={@notice is not none or blanking.is_asking}
-    on.mount={element.on_paste(event => check_paste(event), capture: true)}
+    class.without-news={@notice.hides_news}
+    on.mount={element.on_paste(event => @pastes.check(event), capture: true)}
   >
     <grid.Grid
       table={@table}
@@ -116,21 +73,10 @@ pub view ScoreSheet(exam_id: Text, sheet: Sheet) {
         }
       }
     </grid.Grid>
-    <LostCellWatch
-      cursor={@cursor}
-      sheet={sheet}
-      on.lost={
-        tell(value)
-        Window.focus("sheet-notice")
-      }
-    />
-    if @notice is some(notice) {
-      <p id="sheet-notice" class="alert warning" role="alert" tabindex="-1">{notice.text}</p>
-    }
+    <LostCellWatch cursor={@cursor} sheet={sheet} on.lost={@notice.interrupt(value)}/>
+    <NoticeLine notice={@notice}/>
   </div>
 
   // This goes below the grid, so that it can't move a cell that's about to be clicked.
-  if not @failed.is_empty() {
-    <FailedEntries exam_id={exam_id} sheet={sheet} failed={@failed}/>
-  }
+  <FailedEntries saver={@saver}/>
 }

@@ -10,6 +10,27 @@ type CellKey = (Text, Text, Int)
 // This outlasts the sheet, but not a reload.
 var not_saved = Map<CellKey, Mark?>()
 
+// All that one sheet saves goes through this.
+pub helper sheet_saver(exam_id: Text, sheet: Sheet) {
+  pub live unsaved = on_their_way(exam_id)
+  pub live failed = failures(exam_id, sheet)
+  var unanswered = 0
+  pub live is_asking = @unanswered > 0
+
+  // This only waits for the teacher, and not for the server. It returns false if they cancel.
+  pub fn save(entries: List<Entry>) -> Bool {
+    @unanswered += 1
+    answer = await blanking.ask_if_needed(entries)
+    @unanswered -= 1
+    if answer is some(agreed) { send(exam_id, sheet, agreed) }
+    answer is not none
+  }
+
+  pub fn retry_failed() { _ = await save(@failed.map(it => it.entry)) }
+
+  pub fn discard_failed() { forget(keys_of(exam_id, sheet, @failed.map(it => it.entry))) }
+}
+
 pub action send(exam_id: Text, sheet: Sheet, agreed: Agreed) {
   overlap if running
 
@@ -43,7 +64,7 @@ fn forget(keys: [CellKey]) {
 // `entry` would put what was typed over what the sheet now shows.
 pub data FailedEntry { entry: Entry, description: Text }
 
-pub fn failures(exam_id: Str, sheet: Sheet) -> List<FailedEntry> {
+fn failures(exam_id: Str, sheet: Sheet) -> List<FailedEntry> {
   var found = List<FailedEntry>()
   for row in sheet.rows {
     for index, question in sheet.questions {
@@ -61,15 +82,23 @@ pub fn failures(exam_id: Str, sheet: Sheet) -> List<FailedEntry> {
   found
 }
 
+pub view SaveStatus(saver: sheet_saver) {
+  if not saver.unsaved.is_empty() {
+    "Saving…"
+  } else if saver.failed.is_empty() {
+    "Saved"
+  } else {
+    "{saver.failed.size} not saved"
+  }
+}
+
 // A paste that's refused can fail thousands at once.
 const most_listed = 8
 
-pub view FailedEntries(exam_id: Text, sheet: Sheet, failed: List<FailedEntry>) {
-  live entries = failed.map(it => it.entry)
+pub view FailedEntries(saver: sheet_saver) {
+  failed = saver.failed
 
-  fn try_again() {
-    if await blanking.ask_if_needed(@entries) is some(agreed) { send(exam_id, sheet, agreed) }
-  }
+  if failed.is_empty() { return }
 
   <div class="alert warning stack" role="alert">
     <b>"These points weren't saved"</b>
@@ -78,10 +107,8 @@ pub view FailedEntries(exam_id: Text, sheet: Sheet, failed: List<FailedEntry>) {
       if failed.size > most_listed { <li>"and {failed.size - most_listed} more"</li> }
     </ul>
     <div class="row">
-      <button on.click={await try_again()}>"Try again"</button>
-      <button class="ghost" on.click={forget(keys_of(exam_id, sheet, @entries))}>
-        "Discard them"
-      </button>
+      <button on.click={await saver.retry_failed()}>"Try again"</button>
+      <button class="ghost" on.click={saver.discard_failed()}>"Discard them"</button>
     </div>
   </div>
 }

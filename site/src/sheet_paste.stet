@@ -1,10 +1,37 @@
 // Decides whether a paste may go on the sheet, where the grid lays it out by position alone.
+import browser
 import unicode
+import extra/data_table
 import extra/data_table/cells { Block }
+import extra/data_table/clipboard_text
+import extra/data_table/grid
 import ../../share/matching { match_key }
 import ../../share/pasted_cells { has_line_break, quoted }
 import ../../src/roster { Student }
 import ./sheet_columns
+import ./sheet_rows { GridRow }
+
+// `check` has to hear a paste before the grid does, which only reports the cells that it has
+// changed. `on.refuse` has what to tell the teacher.
+pub helper paste_guard(
+  table: data_table.table<GridRow>,
+  cursor: grid.cursor<GridRow>,
+  question_count: Int,
+  on.allow,
+  on.refuse: Text,
+) {
+  pub fn check(event: ClipboardEvent) {
+    text = event.clipboard_data?.get_data("text/plain") else return
+    if text.is_empty() or event.target?.as<HTMLInputElement>() is not none { return }
+    block = cursor.block else return
+    students = table.matching_rows().map(row => row.student)
+    reason =
+      refusal(clipboard_text.read(text), block, students, question_count) else return on.allow()
+    event.prevent_default()
+    event.stop_propagation()
+    on.refuse("Nothing was pasted. {reason}")
+  }
+}
 
 // Returns why it can't. `values` would go in from the corner of `block`. The sheet has a row for
 // each of `students`.

@@ -1,0 +1,1 @@
+#sheet-notice { margin-top: 0.75rem; scroll-margin-bottom: 5rem }
