@@ -68,6 +68,12 @@ pub fn Classroom.originals(self, exam_id: Str) -> List<Text> {
   })
 }
 
+// Each row's points, with a bar between questions.
+pub fn Classroom.saved_points(self, exam_id: Str) -> List<Text> {
+  rows = @tess.send(Server.marks.sheet(exam_id)).rows
+  rows.map(row => row.marks.map(mark => mark.map(it => plain(it)) else "").join("|"))
+}
+
 // It's out of 40, and gives half back up to 85%, which is 34.
 pub fn quiz() -> Setup {
   Setup {

@@ -5,12 +5,12 @@ import ./account { joined }
 import ./classroom { Classroom, sending }
 import ./home
 import ./main { play }
+import ./open_sheet { OpenSheet }
 import ./papers
 import ./people
 import ./roster
 import ./classes
 import ./marks
-import ../share/points { Mark }
 
 with scenarios
 
@@ -228,11 +228,12 @@ test "Di joins with a home address, and Tess merges her rows" with test_tabs {
   play(() => {
     class = Classroom()
     (id, _) = (class.hand_back_quiz(), class.list("Di", "di"))
-    tab = class.tess.open_tab("/tests/{id}?part=points")
+    sheet = OpenSheet(class, id)
+    tab = sheet.tab
     expect tab.texts(css("tbody small"))
       == ["ann@example.com", "bo@example.com", "Not joined yet · di@example.com"]
-    tab.click(css("td[id$='-2-1']"))
-    for key in "5 tab 1 0 tab 1 0 tab 5 enter".words() { tab.press(key) }
+    sheet.click(2, 1)
+    sheet.press("5 tab 1 0 tab 1 0 tab 5 enter")
     tab.click("Results")
     expect tab.texts(css("tbody td:first-child"))[2] == "Di Not joined yet · di@example.com"
 
@@ -282,17 +283,18 @@ test "points that are being typed or sent as their student joins aren't lost" wi
   play(() => {
     (class, cy) = (Classroom(), joined("cy"))
     (id, _, joining) = (class.add_quiz(), class.list("Cy", "cy"), Server.roster.join(class.code()))
-    tab = class.tess.open_tab("/tests/{id}")
-    tab.click(css("td[id$='-2-1']"))
+    sheet = OpenSheet(class, id)
+    tab = sheet.tab
+    sheet.click(2, 1)
     tab.set_network(:late_request(5s))
-    for key in "4 tab 7".words() { tab.press(key) }
+    sheet.press("4 tab 7")
     cy.send(joining)
     tab.set_network(:ok)
     wait(20s)
     expect tab.is_visible("Cy, question 1: 4") and not tab.is_visible("Not joined yet")
-    tab.press("enter")
+    sheet.press("enter")
     tab.click("Try again")
-    expect class.tess.send(Server.marks.sheet(id)).rows[2].marks[..2] == [Mark.of(4), Mark.of(7)]
+    expect sheet.saved()[2] == "4|7||"
     expect tab.is_visible("0 of 3 entered · Saved")
   })
 }

@@ -4,6 +4,7 @@ import ./account { joined }
 import ./classroom { Classroom, sending }
 import ./main { play }
 import ./marks { Entry }
+import ./open_sheet { OpenSheet }
 import ./setup { Setup }
 import ./classes
 import ./exams
@@ -167,7 +168,7 @@ test "a teacher imports her gradebook, whose rows and columns are in another ord
       == ["No score → 29.5", "No score → 36", "No score → 23"]
 
     tab.click("Confirm import")
-    expect tab.texts(css("[role=grid] td[id*='-0-']"))[1..] == ["4", "8", "8", "9.5", "29.5"]
+    expect OpenSheet { class, exam_id: id, tab }.row(0)[1..] == ["4", "8", "8", "9.5", "29.5"]
     tab.click("Results")
     expect tab.texts(css(".stats dd"))[0] == "73.8%"
     expect tab.texts(css("tbody td:nth-child(6)"))[1] == "Nothing to gain"
@@ -243,7 +244,7 @@ test "a preview can only be confirmed while the text is as it was previewed" wit
 
     tab.click("Preview")
     tab.click("Confirm import")
-    expect class.tess.send(Server.marks.sheet(id)).rows[0].marks == [Mark.of(3), none, none, none]
+    expect class.saved_points(id) == ["3|||", "|||", "|||"]
   })
 }
 

@@ -1,10 +1,11 @@
 // The ration on each account's calls.
 import tasks
-import test_tabs { css }
+import test_tabs
 import server/scenarios { TestClient, now, wait }
 import ./account { joined }
 import ./classroom { Classroom }
 import ./main { play }
+import ./open_sheet { OpenSheet }
 import ./setup { Question, Setup }
 
 with scenarios
@@ -34,12 +35,11 @@ test "someone who guesses codes is told to slow down, while others join and past
       if at == 0 { guess_until_stopped(guesser) } else { cy.send(joining) }
     })
 
-    tab = class.tess.open_tab("/tests/{id}")
-    tab.click(css("td[id$='-0-1']"))
+    sheet = OpenSheet(class, id)
+    sheet.click(0, 1)
     guess_until_stopped(guesser)
-    row = "7\t".repeat(99) + "7\n"
-    tab.paste(css("[role=grid]"), row.repeat(40))
-    expect tab.is_visible("40 of 40 entered · Saved")
+    sheet.paste(List.filled(40, "7|".repeat(99) + "7"))
+    expect sheet.tab.is_visible("40 of 40 entered · Saved")
     saved = class.tess.send(Server.results.by_student(id))
     expect saved.count(it => it.score?.original == 700) == 40
 
@@ -52,15 +52,15 @@ test "typing six cells a second doesn't eat into the ration" with test_tabs {
   set_time_limit(5m)
   play(() => {
     class = Classroom()
-    tab = class.tess.open_tab("/tests/{class.add_quiz()}")
-    tab.click(css("td[id$='-0-1']"))
+    sheet = OpenSheet(class, class.add_quiz())
+    sheet.click(0, 1)
     began = now()
     for cell in 0..6 * 6 {
-      tab.press("{cell % 5}")
-      tab.press(if cell % 2 == 0 { "tab" } else { "shift+tab" })
+      sheet.press("{cell % 5}")
+      sheet.press(if cell % 2 == 0 { "tab" } else { "shift+tab" })
     }
 
-    expect now() - began <= 6_000 and tab.is_visible("0 of 2 entered · Saved")
+    expect now() - began <= 6_000 and sheet.tab.is_visible("0 of 2 entered · Saved")
 
     // A full ration is 300 calls at once, and all that's missing is the last second's typing.
     replies =

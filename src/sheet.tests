@@ -1,49 +1,202 @@
-// What's typed, pasted or cleared on the sheet is saved where it was meant, or not at all.
+// What's typed, pasted or cleared on the sheet is saved where it was meant, or not at all. These
+// tests go through the page. Those that call the server directly are in marks.tests.
 import calls { Edit }
-import test_tabs { BrowserTab, css }
+import test_tabs { css }
 import server/scenarios { wait }
-import ../share/points { plain }
 import ./account { joined }
 import ./classroom { Classroom, sending }
 import ./main { play }
-import ./marks { Sheet }
+import ./open_sheet { OpenSheet, cell, grid }
 import ./setup { Question }
 import ./roster
 
 with scenarios, test_tabs
 
-// The sheet of Quadratics, for Ann, Bo and Cy.
-data OpenSheet { class: Classroom, exam_id: Text, tab: BrowserTab }
+fn quiz_sheet(class: Classroom) -> OpenSheet { OpenSheet(class, class.add_quiz()) }
 
-fn OpenSheet.new(class: Classroom, exam_id: Str) -> OpenSheet {
-  OpenSheet { class, exam_id, tab: class.tess.open_tab("/tests/{exam_id}?part=points") }
-}
-
-fn empty_sheet() -> OpenSheet {
-  class = Classroom.of_three()
-  OpenSheet(class, class.add_quiz())
-}
-
-// Both count from 0, and the first column has the names.
-fn OpenSheet.click(self, row: Int, column: Int) { @tab.click(css("td[id$='-{row}-{column}']")) }
-
-// `rows` have a bar for each tab.
-fn OpenSheet.paste(self, rows: [Text]) {
-  @tab.paste(css("[role=grid]"), rows.join("\n").replace("|", "\t") + "\n")
-}
-
-// Each student's points on the server, with a bar between questions.
-fn OpenSheet.saved(self) -> List<Text> {
-  rows = @class.tess.send(Server.marks.sheet(@exam_id)).rows
-  rows.map(row => row.marks.map(mark => mark.map(it => plain(it)) else "").join("|"))
-}
-
-// What the sheet says under the grid.
-fn OpenSheet.news(self) -> List<Text> { @tab.texts(css(".card > p")).filter(it => it != "") }
+// It has rows for Ann, Bo and Cy.
+fn empty_sheet() -> OpenSheet { quiz_sheet(Classroom.of_three()) }
 
 const nothing: List<Text> = ["|||", "|||", "|||"]
 
+// ## Typing
+
+test "a teacher types across a row without waiting for a slow network" {
+  play(() => {
+    sheet = quiz_sheet(Classroom())
+    sheet.tab.visit("/tests/{sheet.exam_id}")  // A test that isn't handed back opens at its sheet.
+    sheet.tab.click(css("small", text: "ann@example.com"))
+    sheet.press("right")
+    sheet.tab.set_network(:late_request(2s))
+    sheet.press("4 tab 7 . 5 tab 0 tab 1 2 enter")
+    expect sheet.totals() == ["23.5"] and sheet.tab.is_visible("1 of 2 entered · Saving…")
+    wait(20s)
+    expect sheet.tab.is_visible("1 of 2 entered · Saved")
+    expect sheet.saved() == ["4|7.5|0|12", "|||"]
+  })
+}
+
+test "a slip in a cell is explained, and isn't saved" {
+  play(() => {
+    sheet = quiz_sheet(Classroom())
+    sheet.click(0, 1)
+    sheet.press("6 tab")
+    expect sheet.tab.has_text(css("body"), "ann can't have 6 on question 1, which is worth 5.")
+    sheet.press("x enter")
+    expect sheet.tab.has_text(css("body"), "Enter points such as 4 or 3.5.")
+    expect sheet.saved() == ["|||", "|||"]
+  })
+}
+
+test "quick presses of Enter down a column aren't taken for a double press" {
+  play(() => {
+    sheet = quiz_sheet(Classroom())
+    sheet.click(0, 1)
+    sheet.press("4 enter 3 enter")
+    expect sheet.saved() == ["4|||", "3|||"]
+  })
+}
+
+// Ann and Bo are still the first two.
+fn class_of_sixteen() -> Classroom {
+  class = Classroom()
+  for number in 0..14 {
+    joined("student{number}").send(Server.roster.join(class.code()))
+  }
+
+  class
+}
+
+test "on a sheet that's taller than the window, points go to the student who was clicked" {
+  play(() => {
+    sheet = quiz_sheet(class_of_sixteen())
+    sheet.click(0, 1)
+    sheet.press("4 enter")
+    expect sheet.filled_cells() == ["ann@example.com 1: 4"]
+  })
+}
+
+test "in any window, a cell stays under the pointer that presses it" {
+  set_time_limit(2m)
+  play(() => {
+    tab = quiz_sheet(class_of_sixteen()).tab
+    for (width, height) in [(1920, 1000), (1366, 650), (500, 800)] {
+      tab.resize(width, height)
+      for row in [0, 3] {
+        tab.click(css("h1"))  // This takes the focus from the grid, and scrolls to the top.
+        pressed = cell(row, 1)
+        place = tab.bounding_box(pressed)
+        tab.point_at(pressed, 10, 10)
+        tab.pointer_down()
+        tab.pointer_up()
+        expect tab.bounding_box(pressed) == place
+        expect tab.attribute(grid(), "aria-activedescendant") == tab.attribute(pressed, "id")
+      }
+    }
+
+    // The keys still bring a cell into view.
+    for _ in 0..12 { tab.press("down") }
+    expect tab.bounding_box(cell(15, 1)).y < 780
+  })
+}
+
+// ## Points that aren't saved
+
+test "points that are lost in an outage aren't called saved once the next ones are" {
+  play(() => {
+    class = Classroom()
+    id = class.add_quiz()
+    class.enter(id, class.ann_id, [1, 1, 1, 1])
+    sheet = OpenSheet(class, id)
+    sheet.click(0, 1)
+    sheet.tab.set_network(:offline)
+    sheet.press("4 tab 5 tab")
+    wait(35s)
+    sheet.tab.set_network(:ok)
+    sheet.press("7 tab")
+    expect sheet.saved()[0] == "1|1|7|1"
+    expect sheet.tab.is_visible("1 of 2 entered · 2 not saved")
+
+    sheet.tab.click("Try again")
+    expect sheet.saved()[0] == "4|5|7|1"
+    expect sheet.tab.is_visible("1 of 2 entered · Saved") and not sheet.tab.is_visible("Try again")
+  })
+}
+
+type Trouble = no_trouble | too_many_points | outage | lost_replies | changed_elsewhere
+
+test "whatever goes wrong, each entry is either saved or listed as not saved" {
+  set_time_limit(3m)
+  trouble = each(Trouble.all)
+  play(() => {
+    sheet = quiz_sheet(Classroom())
+    sheet.click(0, 1)
+    typed = if trouble is :too_many_points { "6" } else { "4" }
+    sheet.tab.set_network(match trouble {
+      :outage => :offline
+      :lost_replies => :lost_reply(3)
+      :changed_elsewhere => :lost_request(1)
+      else => :ok
+    })
+
+    sheet.press("{typed} tab")
+    if trouble is :changed_elsewhere { sheet.class.mend_anns(sheet.exam_id, 1, none, 2) }
+    wait(35s)
+    sheet.tab.set_network(:ok)
+
+    // Neither a later entry nor a look at another part of the screen may hide what happened.
+    sheet.press("7 tab")
+    sheet.tab.click("Results")
+    sheet.tab.click("Enter points")
+    is_saved = sheet.saved()[0].starts_with("{typed}|")
+    expect is_saved == (trouble is :no_trouble | :lost_replies)
+    expect sheet.tab.is_visible("0 of 2 entered · Saved") == is_saved
+    expect sheet.tab.is_visible("ann, question 1: {typed}") != is_saved
+  })
+}
+
+test "a paste with one slip can be mended and tried again, or discarded" {
+  play(() => {
+    sheet = quiz_sheet(Classroom())
+    sheet.click(0, 1)
+    sheet.paste(["55|2|3|4"])
+    expect sheet.tab.is_visible("0 of 2 entered · 4 not saved")
+    sheet.press("enter backspace 5 enter")
+    expect sheet.tab.is_visible("0 of 2 entered · 3 not saved")
+    is_wanted = each(true, false)
+    sheet.tab.click(if is_wanted { "Try again" } else { "Discard them" })
+    expect sheet.saved()[0] == (if is_wanted { "5|2|3|4" } else { "5|||" })
+    expect not sheet.tab.has_text(css("main"), "not saved")
+  })
+}
+
 // ## Where a paste lands
+
+test "a teacher pastes the whole class from a spreadsheet" {
+  play(() => {
+    sheet = quiz_sheet(Classroom())
+    sheet.click(0, 1)
+    sheet.paste(["1|2|3|4", "5|10|10|14.25"])
+    sheet.tab.reload()
+    expect sheet.tab.texts(css("thead th"))
+      == ["Student", "Q1 /5", "Q2 /10", "Q3 /10", "Q4 /15", "Total"]
+    expect sheet.totals() == ["10", "39.25"]
+  })
+}
+
+test "a student who renames their account doesn't get a classmate's pasted points" {
+  play(() => {
+    class = Classroom()
+    _ = class.bo.send(Server.account.rename(Edit.of("bo", "Aa")))
+    sheet = quiz_sheet(class)
+    sheet.click(0, 1)
+    sheet.paste(["5|10|6|15", "5|7|5|6"])
+    sheet.tab.click("Results")
+    sheet.tab.click("Download CSV")
+    expect sheet.tab.downloads()[0].text().replace("\"", "").lines()[1..]
+      == ["ann,ann@example.com,36,0,36,40", "bo,bo@example.com,23,0,23,40"]
+  })
+}
 
 test "cells that are pasted over Total are ignored" {
   play(() => {
@@ -51,7 +204,7 @@ test "cells that are pasted over Total are ignored" {
     sheet.click(0, 0)
     sheet.paste(["Ann|5|7|5|6|99", "Bo|5|10|6|15|0"])
     expect sheet.class.originals(sheet.exam_id) == ["ann 23", "bo 36", "cy -"]
-    expect sheet.tab.texts(css("td b")) == ["23", "36"]
+    expect sheet.totals() == ["23", "36"]
   })
 }
 
@@ -251,12 +404,6 @@ fn filled_sheet() -> OpenSheet {
 
 const filled: List<Text> = ["5|7|5|6", "5|10|6|15", "|||"]
 
-fn OpenSheet.press(self, keys: Str) {
-  for key in keys.words() { @tab.press(key) }
-}
-
-fn OpenSheet.question(self) -> List<Text> { @tab.texts(css("dialog h2")) }
-
 test "clearing the whole sheet is asked about, and can be cancelled" {
   key = each("delete", "backspace")
   play(() => {
@@ -267,7 +414,7 @@ test "clearing the whole sheet is asked about, and can be cancelled" {
     expect not sheet.tab.has_text(css("main"), "Changed")
     sheet.tab.click("Cancel")
     expect sheet.class.originals(sheet.exam_id) == ["ann 23", "bo 36", "cy -"]
-    expect sheet.news() == ["Nothing was changed."] and sheet.tab.texts(css("td b")) == ["23", "36"]
+    expect sheet.news() == ["Nothing was changed."] and sheet.totals() == ["23", "36"]
 
     sheet.press("ctrl+a {key}")
     sheet.tab.click("Erase them")
@@ -469,21 +616,6 @@ fn OpenSheet.change_elsewhere(self, change: Change, bea_id: Str) {
   wait(3s)
 }
 
-// Each cell that has points on the server, by address and question number.
-fn OpenSheet.filled_cells(self) -> List<Text> {
-  Sheet { questions, rows } = @class.tess.send(Server.marks.sheet(@exam_id))
-  var found = List<Text>()
-  for row in rows {
-    for at, mark in row.marks {
-      if mark is some(it) {
-        found.push("{row.student.email} {questions[at].label}: {plain(it)}")
-      }
-    }
-  }
-
-  found
-}
-
 test "whatever changes elsewhere, points go to the cell that was chosen, or it's gone and none do" {
   set_time_limit(5m)
   change = each(Change.all)
@@ -491,7 +623,7 @@ test "whatever changes elsewhere, points go to the cell that was chosen, or it's
   play(() => {
     class = Classroom()
     bea_id = class.list("Bea", "bea")
-    sheet = OpenSheet(class, class.add_quiz())
+    sheet = quiz_sheet(class)
     sheet.click(1, 3)
     sheet.press(keys_before)
     sheet.change_elsewhere(change, bea_id)
