@@ -4,6 +4,7 @@ import ./account { joined }
 import ./classroom { Classroom }
 import ./main { play }
 import ./roster
+import ./spreadsheet { numbered }
 
 with scenarios
 
@@ -78,9 +79,8 @@ test "the teacher's own address is left out, and so is a removed student who has
   })
 }
 
-fn problems_in(class: Classroom, text: Str) -> List<Text> {
-  found = class.tess.send(Server.class_list.preview(class.id, text))
-  found.review.problems.map(it => "{it.row}: {it.message}")
+fn list_problems(class: Classroom, text: Str) -> List<Text> {
+  numbered(class.tess.send(Server.class_list.preview(class.id, text)).review.problems)
 }
 
 test "each new student needs a name within the limits, under one heading" {
@@ -88,16 +88,16 @@ test "each new student needs a name within the limits, under one heading" {
     class = Classroom()
     (longest, too_long) = ("é".repeat(100), "é".repeat(101))
     text = "Name,Email\n,ann@example.com\n ,a@b.cd\n{longest},b@b.cd\n{too_long},c@b.cd\n,di"
-    expect problems_in(class, text) == [
+    expect list_problems(class, text) == [
       "3: It needs a name of up to 100 characters.",
       "5: It needs a name of up to 100 characters.",
       "6: “di” isn't an email address.",
       "6: It needs a name of up to 100 characters.",
     ]
 
-    expect problems_in(class, "Student,Email\nDi,di")
+    expect list_problems(class, "Student,Email\nDi,di")
       == ["1: No column is headed Name.", "2: “di” isn't an email address."]
-    expect problems_in(class, "Name,Email,name") == ["1: More than one column is headed Name."]
+    expect list_problems(class, "Name,Email,name") == ["1: More than one column is headed Name."]
   })
 }
 
@@ -120,7 +120,7 @@ test "a row that may be several run together counts toward the limit of 200" {
   play(() => {
     class = Classroom.of_three()
     expect class.tess.send(Server.class_list.preview(class.id, text)).to_add.size == 199
-    expect problems_in(class, text) == [
+    expect list_problems(class, text) == [
       "201: The cell “a,\nb” has a line break and a comma, so it may be several rows run together. Look for quotation marks, such as ditto marks.",
       "202: An import can have up to 200 rows under its headings.",
     ]

@@ -141,8 +141,10 @@ pub fn sending(
   Server.corrections.send(exam_id, question_id, Seen.of(seen_attempts), work)
 }
 
-// Decides on the correction that has waited longest.
-pub fn Classroom.decide(self, verdict: Verdict) {
+// Returns the call that decides on the correction that has waited longest, as it is now.
+pub fn Classroom.deciding(self, verdict: Verdict) -> calls.ExportCall<()> {
   seen = Seen.of(@tess.send(Server.reviews.list())[0].submission)
-  @tess.send(Server.reviews.decide(seen, verdict, "Show each step."))
+  Server.reviews.decide(seen, verdict, "Show each step.")
 }
+
+pub fn Classroom.decide(self, verdict: Verdict) { @tess.send(@deciding(verdict)) }

@@ -6,6 +6,7 @@ import ./main { play }
 import ./marks { Entry }
 import ./open_sheet { OpenSheet }
 import ./setup { Setup }
+import ./spreadsheet { numbered }
 import ./classes
 import ./exams
 
@@ -15,10 +16,10 @@ fn preview(class: Classroom, exam_id: Str, text: Str) -> PointsPreview {
   class.tess.send(Server.points_preview.show(exam_id, text))
 }
 
-fn problems_in(class: Classroom, exam_id: Str, text: Str) -> List<Text> {
+fn points_problems(class: Classroom, exam_id: Str, text: Str) -> List<Text> {
   found = preview(class, exam_id, text)
   expect (found.plan is none) != found.review.problems.is_empty()
-  found.review.problems.map(it => "{it.row}: {it.message}")
+  numbered(found.review.problems)
 }
 
 test "a heading that's missing, repeated or unclear is a problem" {
@@ -35,7 +36,7 @@ test "a heading that's missing, repeated or unclear is a problem" {
       ("Email,Total,5", "1: No column is headed by a question's number, such as 1."),
       ("Email,1,3Ab", "1: “3Ab” could be more than one question."),
     ] {
-      expect problems_in(class, id, "{headings}\nann@example.com,1,1") == [problem]
+      expect points_problems(class, id, "{headings}\nann@example.com,1,1") == [problem]
     }
   })
 }
@@ -45,15 +46,18 @@ test "points are a problem just when the sheet would refuse them, unless their r
     class = Classroom()
     id = class.add_quiz()
     for cell in ["0", " 5 ", "4.99", ""] {
-      expect problems_in(class, id, "Email\t1\nann@example.com\t{cell}").is_empty()
+      expect points_problems(class, id, "Email\t1\nann@example.com\t{cell}").is_empty()
     }
 
     for cell in ["5.01", "-1", "1.125", "abs", "1,5", "50%", "99999999999999999999"] {
-      expect problems_in(class, id, "Email\t1\nann@example.com\t{cell}\nzed@example.com\t{cell}")
-        == ["2: Question 1 takes 0 to 5 points, with up to two decimal places, and not “{cell}”."]
+      expect points_problems(
+        class,
+        id,
+        "Email\t1\nann@example.com\t{cell}\nzed@example.com\t{cell}",
+      ) == ["2: Question 1 takes 0 to 5 points, with up to two decimal places, and not “{cell}”."]
     }
 
-    expect problems_in(class, id, "Email,1,2\n,6,11").size == 3
+    expect points_problems(class, id, "Email,1,2\n,6,11").size == 3
   })
 }
 

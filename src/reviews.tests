@@ -12,17 +12,12 @@ fn anns_score(class: Classroom, exam_id: Str) -> Score {
   class.ann.send(Server.papers.mine(exam_id)).score else panic("her points are all entered")
 }
 
-fn deciding_on_first(class: Classroom, verdict: Verdict) -> calls.ExportCall<()> {
-  seen = Seen.of(class.tess.send(Server.reviews.list())[0].submission)
-  Server.reviews.decide(seen, verdict, "A note")
-}
-
 test "a question earns points back once" {
   play(() => {
     class = Classroom()
     id = class.hand_back_quiz()
     class.ann.send(sending(id, 4))
-    accepting = deciding_on_first(class, :accepted)
+    accepting = class.deciding(:accepted)
     class.tess.send(accepting)
     kill()
     start([])
@@ -40,7 +35,7 @@ test "an acceptance is saved once, even if the server crashes or its disk fails"
     id = class.hand_back_quiz()
     class.ann.send(sending(id, 4))
     (same_call, accepting) =
-      (class.tess.with_header("idempotency-key", "k1"), deciding_on_first(class, :accepted))
+      (class.tess.with_header("idempotency-key", "k1"), class.deciding(:accepted))
     _ = simulate(() => same_call.post_call(accepting))
     same_call.send(accepting)
     expect anns_score(class, id).recovered == 27
@@ -52,7 +47,7 @@ test "of two decisions at once, one stands, and the score follows that one" {
     class = Classroom()
     id = class.hand_back_quiz()
     class.ann.send(sending(id, 4))
-    decisions = [deciding_on_first(class, :accepted), deciding_on_first(class, :sent_back)]
+    decisions = [class.deciding(:accepted), class.deciding(:sent_back)]
     simulate(only: [], () => {
       saved = tasks.map_index(2, index => class.tess.post_call(decisions[index]).status() == 200)
       expect saved[0] != saved[1]
@@ -66,7 +61,7 @@ test "a screen that's out of date can't accept a revision unread, or answer a no
     class = Classroom()
     id = class.hand_back_quiz()
     class.ann.send(sending(id, 4))
-    stale = deciding_on_first(class, :accepted)
+    stale = class.deciding(:accepted)
     class.decide(:sent_back)
     expect class.ann.send(sending(id, 4, seen_attempts: 0)) fails e
       and e.code == "changed_elsewhere"
@@ -107,7 +102,7 @@ test "a removed student's work leaves the desk, and comes back with them" {
     class = Classroom()
     id = class.hand_back_quiz()
     class.ann.send(sending(id, 4))
-    accepting = deciding_on_first(class, :accepted)
+    accepting = class.deciding(:accepted)
     class.tess.send(Server.roster.remove(class.id, class.ann_id))
     expect class.tess.send(Server.reviews.count()) == 0
     expect class.tess.send(Server.reviews.show(id, class.ann_id, 4)) fails e

@@ -1,5 +1,8 @@
+// Writes each problem after its row's number. The tests of both previews use this too.
+pub fn numbered(problems: [Problem]) -> List<Text> { problems.map(it => "{it.row}: {it.message}") }
+
 fn problems_in(text: Str) -> List<Text> {
-  Spreadsheet.read(text).review(_ => true).problems.map(it => "{it.row}: {it.message}")
+  numbered(Spreadsheet.read(text).review(_ => true).problems)
 }
 
 fn rows_in(text: Str) -> List<Text> {
