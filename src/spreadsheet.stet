@@ -3,7 +3,7 @@ import csv
 import unicode
 import server/account as accounts
 import ../share/matching { match_key }
-import ../share/pasted_cells { has_line_break, quoted }
+import ../share/pasted_cells { problem_in_row, quoted }
 
 pub const most_rows = 200
 
@@ -59,7 +59,7 @@ fn split(text: Str, separator: csv.Separator, row_limit: Int) -> Spreadsheet {
 
     if not has_row { break }
     row = Row { number: reader.row_number, cells: reader.row.map(it => Text(unicode.trim(it))) }
-    doubt = run_together(reader.row, separator, sheet.headings.cells.size)
+    doubt = problem_in_row(reader.row, separator, sheet.headings.cells.size)
     if doubt is none and row.cells.all(cell => cell.is_empty()) { continue }
     if doubt is some(message) { sheet.add_problem(row.number, message) }
     if sheet.headings.cells.is_empty() {
@@ -85,32 +85,6 @@ fn split(text: Str, separator: csv.Separator, row_limit: Int) -> Spreadsheet {
   }
 
   sheet
-}
-
-// Returns the problem, if one of a row's cells may be several that stray quotes have joined. The
-// cells mustn't be trimmed, since that takes off tabs and line breaks.
-fn run_together(cells: [Text], separator: csv.Separator, heading_count: Int) -> Text? {
-  advice = "Look for quotation marks, such as ditto marks."
-  (mark, name) = ("{Char(separator)}", separator_name(separator))
-  joined = cells.filter(cell => cell.contains(mark))
-  if joined.first_where(cell => has_line_break(cell)) is some(cell) {
-    return "The cell {quoted(unicode.trim(cell))} has a line break and {name}, so it may be several rows run together. {advice}"
-  }
-
-  // Two quotes in one row leave it short. But a short row may well have a name such as "Diaz, Cy".
-  is_odd = joined.any(cell => separator == '\t' or cell.starts_with(mark) or cell.ends_with(mark))
-  if is_odd and cells.size < heading_count {
-    return "It has fewer cells than there are headings, and one with {name} in it may be several run together. {advice}"
-  }
-
-  none
-}
-
-table separator_name(separator: csv.Separator) -> Text {
-  '\t' => "a tab"
-  ','  => "a comma"
-  ';'  => "a semicolon"
-  else => "the separator"
 }
 
 pub fn Spreadsheet.add_problem(edit self, row: Int, message: Str) {

@@ -6,7 +6,7 @@ import extra/data_table/cells { Block }
 import extra/data_table/clipboard_text
 import extra/data_table/grid
 import ../../share/matching { match_key }
-import ../../share/pasted_cells { has_line_break, quoted }
+import ../../share/pasted_cells { problem_in_paste, quoted }
 import ../../src/roster { Student }
 import ./sheet_columns
 import ./sheet_rows { GridRow }
@@ -51,7 +51,7 @@ pub fn refusal(
   }
 
   columns = sheet_columns.in_order(question_count)
-  if run_together(values, at => columns.get(block.left + at) is some(:points(_))) is some(reason) {
+  if problem_in_paste(values, at => columns.get(block.left + at) is some(:points(_))) is some(reason) {
     return reason
   }
 
@@ -81,22 +81,4 @@ fn is_named(student: Student, name: Str) -> Bool {
 fn wrong_name(student: Student, name: Str) -> Text {
   pasted = if name.is_empty() { "no name" } else { quoted(name) }
   "It has {pasted} in the row of {student.name} ({student.email}). To match rows by their addresses, use “Import points”."
-}
-
-fn run_together(values: [List<Text>], is_points: fn(Int) -> Bool) -> Text? {
-  advice = "Look for quotation marks, such as ditto marks."
-  if values.any(row => row.any(cell => has_line_break(cell) and cell.has('\t'))) {
-    return "A cell has a line break and a tab, so it may be several rows run together. {advice}"
-  }
-
-  // Ditto marks down one column, or side by side, take in just one of the two.
-  for row in values {
-    for at, cell in row {
-      if is_points(at) and (has_line_break(cell) or cell.has('\t')) {
-        return "A cell of points has a line break or a tab, so it may be several run together. {advice}"
-      }
-    }
-  }
-
-  none
 }
