@@ -34,57 +34,79 @@ pub data Spreadsheet {
 }
 
 pub fn Spreadsheet.read(text: Str) -> Spreadsheet {
-  var sheet = split(text, separator_in(text), most_rows)
+  // That's the headings, the rows that are allowed, and one more if there are too many.
+  (lines, problems) = first_lines(text, separator_in(text), most_rows + 2)
+  var sheet = Spreadsheet { problems }
+  for at, line in take lines {
+    if at == 0 {
+      sheet.headings = line.row
+    } else if at <= most_rows {
+      sheet.add_row(line)
+    } else {
+      sheet.add_problem(
+        line.row.number,
+        "An import can have up to {most_rows} rows under its headings.",
+      )
+    }
+  }
+
   sheet.email_column = sheet.needed_column("Email")
   if sheet.email_column is some(column) { sheet.read_addresses(column) }
   sheet
 }
 
 // Pasted cells have tabs between them. Excel's files have commas, or in some countries semicolons.
+// The right one is the one that leaves a heading of Email.
 fn separator_in(text: Str) -> csv.Separator {
   usual: [csv.Separator] = ['\t', ',', ';']
-  usual.first_where(it => not split(text, it, 0).columns_headed("Email").is_empty())
-    else csv.guess_separator(text)
+  usual.first_where(it => has_email_heading(text, it)) else csv.guess_separator(text)
 }
 
-fn split(text: Str, separator: csv.Separator, row_limit: Int) -> Spreadsheet {
+fn has_email_heading(text: Str, separator: csv.Separator) -> Bool {
+  (lines, _) = first_lines(text, separator, 1)
+  lines.first() is some(headings) and headings.row.cells.any(cell => match_key(cell) == "email")
+}
+
+// A row as it was read. It's run together if stray quotes may have joined some of its cells.
+data Line { row: Row, is_run_together: Bool }
+
+// Returns up to `count` rows that aren't empty, and the problems with how they're quoted.
+fn first_lines(text: Str, separator: csv.Separator, count: Int) -> (List<Line>, List<Problem>) {
   // A pasted cell's quotes may be just as they were typed, as in `Robert "Bo" Li`.
   repaired = csv.repair(text, separator, csv.Leniency { quotes: :allow_stray })
-  var reader = csv.reader(repaired, separator), sheet = Spreadsheet {}, row_count = 0
-  loop {
+  var reader = csv.reader(repaired, separator), lines = List<Line>(), problems = List<Problem>()
+  while lines.size < count {
     has_row = reader.next() catch error {
-      sheet.add_problem(reader.row_number, "It can't be read, since {error.kind.message()}.")
+      message = "It can't be read, since {error.kind.message()}."
+      problems.push(Problem { row: reader.row_number, message })
       break
     }
 
     if not has_row { break }
     row = Row { number: reader.row_number, cells: reader.row.map(it => Text(unicode.trim(it))) }
-    doubt = problem_in_row(reader.row, separator, sheet.headings.cells.size)
-    if doubt is none and row.cells.all(cell => cell.is_empty()) { continue }
-    if doubt is some(message) { sheet.add_problem(row.number, message) }
-    if sheet.headings.cells.is_empty() {
-      sheet.headings = row
-      continue
+    heading_count = lines.first()?.row.cells.size else 0
+    if problem_in_row(reader.row, separator, heading_count) is some(message) {
+      problems.push(Problem { row: row.number, message })
+      lines.push(Line { row, is_run_together: true })
+    } else if row.cells.any(cell => not cell.is_empty()) {
+      lines.push(Line { row, is_run_together: false })
     }
-
-    if row_count == row_limit {
-      sheet.add_problem(row.number, "An import can have up to {row_limit} rows under its headings.")
-      break
-    }
-
-    row_count += 1
-    if doubt is not none { continue }  // so that the preview doesn't guess whose its cells are
-
-    // A comma that's meant as part of a cell has moved the cells after it.
-    if row.cells.find_last_where(cell => not cell.is_empty()) is some(last_filled)
-        and last_filled >= sheet.headings.cells.size {
-      sheet.add_problem(row.number, "It has more cells than there are headings.")
-    }
-
-    sheet.rows.push(row)
   }
 
-  sheet
+  (lines, problems)
+}
+
+fn Spreadsheet.add_row(edit self, take line: Line) {
+  Line { row, is_run_together } = take line
+  if is_run_together { return }  // so that the preview doesn't guess whose its cells are
+
+  // A comma that's meant as part of a cell has moved the cells after it.
+  if row.cells.find_last_where(cell => not cell.is_empty()) is some(last_filled)
+      and last_filled >= @headings.cells.size {
+    @add_problem(row.number, "It has more cells than there are headings.")
+  }
+
+  @rows.push(row)
 }
 
 pub fn Spreadsheet.add_problem(edit self, row: Int, message: Str) {
