@@ -31,7 +31,9 @@ pub fn problem_in_paste(rows: [List<Text>], is_points: fn(Int) -> Bool) -> Text?
   for row in rows {
     for at, cell in row {
       if (has_line_break(cell) or may_be_cells(cell, '\t')) and is_points(at) {
-        return with_advice("A cell of points has a line break or a tab, so it may be several run together.")
+        return with_advice(
+          "A cell of points has a line break or a tab, so it may be several run together."
+        )
       }
     }
   }
@@ -51,7 +53,9 @@ fn may_be_cells(cell: Str, separator: Ascii) -> Bool {
 }
 
 fn rows_run_together(which_cell: Str, separator: Ascii) -> Text {
-  with_advice("{which_cell} has a line break and {name_of(separator)}, so it may be several rows run together.")
+  with_advice(
+    "{which_cell} has a line break and {name_of(separator)}, so it may be several rows run together."
+  )
 }
 
 fn with_advice(problem: Str) -> Text { "{problem} Look for quotation marks, such as ditto marks." }

@@ -51,7 +51,8 @@ pub fn refusal(
   }
 
   columns = sheet_columns.in_order(question_count)
-  if problem_in_paste(values, at => columns.get(block.left + at) is some(:points(_))) is some(reason) {
+  if problem_in_paste(values, at => columns.get(block.left + at) is some(:points(_)))
+      is some(reason) {
     return reason
   }
 
