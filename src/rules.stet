@@ -14,44 +14,88 @@ inline fn changes_own_classes(
 ) -> Bool {
   after.classes.all_changes(before.classes, (id, old_class, new_class) => {
     if old_class is some(was) and new_class is some(now) and now.teacher_id != was.teacher_id {
-      return actor.is_admin()
-        and is_handed_on(was, now, accounts)
-        and not after.seats.has((id, now.teacher_id))
-        and accounts.get(now.teacher_id) is some(heir)
-        and after.student_with_address(id, heir.name) is none
+      return may_hand_on(after, actor, accounts, id, was, now)
     }
 
     old_class?.is_taught_by(actor) != false and new_class?.is_taught_by(actor) != false
   })
 }
 
-fn is_handed_on(was: Class, now: Class, accounts: Members) -> Bool {
-  was.is_stranded(accounts)
+// An admin gives a stranded class, as it was, to someone who may teach it and isn't on its roster.
+fn may_hand_on(
+  after: State,
+  actor: Actor,
+  accounts: Members,
+  id: Str,
+  was: Class,
+  now: Class,
+) -> Bool {
+  actor.is_admin()
+    and was.is_stranded(accounts)
     and now == Class { ..was, teacher_id: now.teacher_id }
     and accounts.get(now.teacher_id) is some(heir)
     and roles.may_take_class(heir)
+    and not after.seats.has((id, now.teacher_id))
+    and after.student_with_address(id, heir.name) is none
+}
+
+inline fn changes_own_exams(before: State, after: State, actor: Actor) -> Bool {
+  after.exams.all_old_rows(before.exams, exam => before.teaches(actor, exam.class_id))
+    and after.exams.all_new_values(
+      before.exams,
+      exam => exam.class_id,
+      id => after.teaches(actor, id),
+    )
+}
+
+// ## Seats
+
+// What has happened to one row of a roster. When a student takes a listed row, that row is
+// `removed`, and the new one under their account's id is `took_listed_row`.
+type SeatChange =
+  | listed(now: Seat)
+  | joined(now: Seat)
+  | took_listed_row(now: Seat, listed_id: Text)
+  | edited(was: Seat, now: Seat)
+  | removed
+
+fn seat_change(old_seat: Seat?, new_seat: Seat?) -> SeatChange {
+  match (old_seat, new_seat) {
+    (_, none) => :removed
+    (some(was), some(now)) => :edited(was, now)
+    (none, some(now)) if now.is_listed => :listed(now)
+    (none, some(now)) => if now.listed_id is some(id) {
+      :took_listed_row(now, id)
+    } else {
+      :joined(now)
+    }
+  }
 }
 
 inline fn seats_are_chosen(before: State, after: State, actor: Actor, accounts: Members) -> Bool {
   after.seats.all_changes(before.seats, (key, old_seat, new_seat) => {
     (class_id, student_id) = key
-    is_teacher = before.teaches(actor, class_id)
-    now = new_seat else return is_teacher or taken_row(before, after, actor, class_id) == student_id
-    if old_seat is some(was) {
-      if now.is_listed != was.is_listed or now.listed_id != was.listed_id { return false }
-      if now.email == was.email { return true }
+    match seat_change(old_seat, new_seat) {
+      :listed(now) => may_list(before, actor, accounts, class_id, now)
+      :joined(_) | :took_listed_row(_, _) =>
+        student_id == actor.id and may_join(after, actor, class_id)
+      :edited(was, now) => now.is_listed == was.is_listed
+        and now.listed_id == was.listed_id
+        and (now.email == was.email or may_list(before, actor, accounts, class_id, now))
+      :removed =>
+        before.teaches(actor, class_id) or taken_row(before, after, actor, class_id) == student_id
     }
-
-    if now.is_listed {
-      return is_teacher and not is_address_of(accounts, actor.id, now)
-    }
-
-    // A teacher with a seat in their own class could accept their own corrections.
-    old_seat is none
-      and student_id == actor.id
-      and after.classes.get(class_id) is some(class)
-      and class.teacher_id != actor.id
   })
+}
+
+// Only the teacher chooses a listed row's address, and it can't be their own.
+fn may_list(before: State, actor: Actor, accounts: Members, class_id: Str, seat: Seat) -> Bool {
+  seat.is_listed and before.teaches(actor, class_id) and not is_address_of(accounts, actor.id, seat)
+}
+
+// A teacher with a seat in their own class could accept their own corrections.
+fn may_join(after: State, actor: Actor, class_id: Str) -> Bool {
+  after.classes.get(class_id) is some(class) and class.teacher_id != actor.id
 }
 
 fn is_address_of(accounts: Members, id: Str, seat: Seat) -> Bool {
@@ -66,38 +110,47 @@ fn taken_row(before: State, after: State, actor: Actor, class_id: Str) -> Text? 
 
 inline fn listed_rows_go_to_their_owners(before: State, after: State, accounts: Members) -> Bool {
   after.seats.all_changes(before.seats, (key, old_seat, new_seat) => {
-    (class_id, student_id) = key
-    now = new_seat else return true
-    listed_id = now.listed_id else return true
-    if old_seat is not none { return true }
-    before.seats.get((class_id, listed_id)) is some(listed)
-      and listed.is_listed
-      and is_address_of(accounts, student_id, listed)
-      and not after.seats.has((class_id, listed_id))
+    match seat_change(old_seat, new_seat) {
+      :took_listed_row(_, listed_id) => goes_to_its_owner(before, after, accounts, key, listed_id)
+
+      // Calling the new row listed is no way around this.
+      :listed(now) => now.listed_id is not some(listed_id)
+        or goes_to_its_owner(before, after, accounts, key, listed_id)
+      :joined(_) | :edited(_, _) | :removed => true
+    }
   })
+}
+
+// Whether a listed row has given way to the seat at `key`, whose account has that row's address.
+fn goes_to_its_owner(
+  before: State,
+  after: State,
+  accounts: Members,
+  key: (Text, Text),
+  listed_id: Str,
+) -> Bool {
+  (class_id, student_id) = key
+  before.seats.get((class_id, listed_id)) is some(listed)
+    and listed.is_listed
+    and is_address_of(accounts, student_id, listed)
+    and not after.seats.has((class_id, listed_id))
 }
 
 inline fn teachers_change_seat_names(before: State, after: State, actor: Actor) -> Bool {
   after.seats.all_changes(before.seats, (key, old_seat, new_seat) => {
     (class_id, student_id) = key
-    now = new_seat else return true
-    if old_seat is none and now.is_listed { return now.name is not none }
-    if old_seat is none and now.listed_id is some(listed_id) {
-      return now.name == before.seats.get((class_id, listed_id))?.name
+    match seat_change(old_seat, new_seat) {
+      :listed(now) => now.name is not none
+      :joined(now) => now.name == before.names.get(student_id)
+      :took_listed_row(now, listed_id) => now.name == before.seats.get((class_id, listed_id))?.name
+
+      // This was saved before seats had names, and `roster.name_old_seats` gives it the account's.
+      :edited(was, now) if was.name is none => now.name == before.names.get(student_id)
+      :edited(was, now) =>
+        now.name is not none and (now.name == was.name or before.teaches(actor, class_id))
+      :removed => true
     }
-
-    old_name = old_seat?.name else return now.name == before.names.get(student_id)
-    now.name is some(name) and (name == old_name or before.teaches(actor, class_id))
   })
-}
-
-inline fn changes_own_exams(before: State, after: State, actor: Actor) -> Bool {
-  after.exams.all_old_rows(before.exams, exam => before.teaches(actor, exam.class_id))
-    and after.exams.all_new_values(
-      before.exams,
-      exam => exam.class_id,
-      id => after.teaches(actor, id),
-    )
 }
 
 // ## Marks

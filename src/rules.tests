@@ -144,6 +144,15 @@ test "a name in a class begins as the account's, and only its teacher changes it
   }))
 }
 
+test "a seat that was saved with no name can only be given its account's" {
+  anns = ("algebra", "ann")
+  who = each("", "tess")
+  var unnamed = school()
+  unnamed.seats.put(anns, Seat { ..anns_seat, name: none })
+  expect allows(unnamed, who, db => db.seats.put(anns, anns_seat))
+  expect not allows(unnamed, who, db => db.seats.put(anns, Seat { ..anns_seat, name: "Aa" }))
+}
+
 fn with_listed_cy(take db: State) -> State {
   db.seats.insert(("algebra", "listed"), listed_cy)
   db.set_mark(("quiz", "listed", 1), 7)
@@ -214,6 +223,13 @@ test "nobody takes a listed row without an account that has its address" {
   expect not allows(with_listed_cy(school()), "bo", db => {
     db.seats.remove(("algebra", "listed"))
     db.seats.put(("algebra", "bo"), Seat { ..seat, name: "Cy", listed_id: "listed" })
+  })
+}
+
+test "a listed row doesn't take the place of another" {
+  expect not allows(with_listed_cy(school()), "tess", db => {
+    db.seats.remove(("algebra", "listed"))
+    db.seats.put(("algebra", "other"), Seat { ..listed_cy, listed_id: "listed" })
   })
 }
 
