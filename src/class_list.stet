@@ -4,11 +4,11 @@ import server/members { Members }
 import ../share/matching { match_key }
 import ./access
 import ./listing { NewStudent }
-import ./spreadsheet { Review, Spreadsheet }
+import ./spreadsheet { Findings, Spreadsheet }
 import ./state { State, UserName, database }
 
 // `already_there` has their addresses.
-pub data ListPreview { to_add: List<NewStudent>, already_there: List<Text>, review: Review }
+pub data ListPreview { to_add: List<NewStudent>, already_there: List<Text>, review: Findings }
 
 export query preview(user: User, class_id: Text, text: Text) -> ListPreview {
   preview_in(database.state(), database.members(), user, class_id, text)
@@ -49,5 +49,5 @@ pub fn preview_in(
     if row.address is some(email) { to_add.push(NewStudent { name, email }) }
   }
 
-  ListPreview { to_add, already_there, review: sheet.review(it => match_key(it) == "name") }
+  ListPreview { to_add, already_there, review: sheet.findings(it => match_key(it) == "name") }
 }

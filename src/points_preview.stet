@@ -9,7 +9,7 @@ import ./points_import { Plan, PlannedCell, PlannedColumn, PlannedRow }
 import ./roles { Actor }
 import ./roster { Student }
 import ./setup { Label, Question }
-import ./spreadsheet { Review, Row, Spreadsheet }
+import ./spreadsheet { Findings, Row, Spreadsheet }
 import ./state { Exam, State }
 
 pub data ChangedCell { number: Label, was: Mark, now: Mark }
@@ -25,7 +25,7 @@ pub data PointsPreview {
   unchanged: Int,
   effects: List<Effect>,
   without_row: List<Student>,
-  review: Review,
+  review: Findings,
   plan: Plan?,
 }
 
@@ -76,7 +76,7 @@ export query show(user: User, db: State, exam_id: Text, text: Text) -> PointsPre
     unchanged: filled.count(cell => cell.was == cell.now),
     effects: effects.filter(it => not it.changed.is_empty() or it.before != it.after),
     without_row: students.filter(student => not rows.has(student.id)),
-    review: sheet.review(heading => not questions_headed(exam.setup.questions, heading).is_empty()),
+    review: sheet.findings(heading => not questions_headed(exam.setup.questions, heading).is_empty()),
     plan: if sheet.problems.is_empty() { plan } else { none },
   }
 }

@@ -13,7 +13,7 @@ pub data Problem { row: Int, message: Text }
 pub data LeftOut { row: Int, address: Text, reason: Text }
 
 // What any preview says of the spreadsheet itself, in order of row.
-pub data Review {
+pub data Findings {
   problems: List<Problem>,
   rows_left_out: List<LeftOut>,
   columns_left_out: List<Text>,
@@ -156,8 +156,8 @@ fn Spreadsheet.read_addresses(edit self, column: Int) {
 }
 
 // `is_read` says whether the import has a use for the column with that heading.
-pub fn Spreadsheet.review(self, is_read: fn(Str) -> Bool) -> Review {
-  Review {
+pub fn Spreadsheet.findings(self, is_read: fn(Str) -> Bool) -> Findings {
+  Findings {
     problems: @problems.sorted_by(it => it.row),
     rows_left_out: @rows_left_out,
     columns_left_out: @columns_left_out(is_read),

@@ -2,7 +2,7 @@
 pub fn numbered(problems: [Problem]) -> List<Text> { problems.map(it => "{it.row}: {it.message}") }
 
 fn problems_in(text: Str) -> List<Text> {
-  numbered(Spreadsheet.read(text).review(_ => true).problems)
+  numbered(Spreadsheet.read(text).findings(_ => true).problems)
 }
 
 fn rows_in(text: Str) -> List<Text> {

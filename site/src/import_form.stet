@@ -1,7 +1,7 @@
 // What both imports' screens share.
 import icons { Icon }
 import uploads
-import ../../src/spreadsheet { Review }
+import ../../src/spreadsheet { Findings }
 
 // `children` says which columns are needed. What's pasted is a copy of the teacher's spreadsheet,
 // with a whole class in it, so it isn't kept on the device as a draft is.
@@ -48,27 +48,27 @@ pub view ImportForm(edit text: Text, children: view(), on.preview) {
   </form>
 }
 
-pub view ReviewNotes(review: Review) {
-  if not review.problems.is_empty() {
+pub view FindingLists(findings: Findings) {
+  if not findings.problems.is_empty() {
     <div class="alert danger stack problems" role="alert">
       <b>
-        "Nothing can be saved until {review.problems.size.with_noun("problem is", "problems are")} mended"
+        "Nothing can be saved until {findings.problems.size.with_noun("problem is", "problems are")} mended"
       </b>
       <ul>
-        for at, problem in review.problems key at {
+        for at, problem in findings.problems key at {
           <li>"Row {problem.row}: {problem.message}"</li>
         }
       </ul>
     </div>
   }
-  if not review.rows_left_out.is_empty() or not review.columns_left_out.is_empty() {
+  if not findings.rows_left_out.is_empty() or not findings.columns_left_out.is_empty() {
     <div class="alert warning stack left-out">
       <b>"Left out"</b>
       <ul>
-        if not review.columns_left_out.is_empty() {
-          <li>"Columns: {review.columns_left_out.join("; ")}"</li>
+        if not findings.columns_left_out.is_empty() {
+          <li>"Columns: {findings.columns_left_out.join("; ")}"</li>
         }
-        for it in review.rows_left_out key it.row {
+        for it in findings.rows_left_out key it.row {
           <li>"Row {it.row}, {it.address}: {it.reason}"</li>
         }
       </ul>

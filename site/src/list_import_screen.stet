@@ -5,7 +5,7 @@ import widgets/toasts
 import ../../src/class_list { ListPreview }
 import ../../src/listing { NewStudent }
 import ../../src/roster
-import ./import_form { ImportForm, ReviewNotes }
+import ./import_form { ImportForm, FindingLists }
 import ./layout { BackLink, Shell }
 
 view ListImportScreen(id: Text) at "/classes/{id}/import" in Shell {
@@ -39,7 +39,7 @@ view ListImportScreen(id: Text) at "/classes/{id}/import" in Shell {
         <div><dt>"To add"</dt><dd>"{found.to_add.size}"</dd></div>
         <div><dt>"Already there"</dt><dd>"{found.already_there.size}"</dd></div>
       </dl>
-      <ReviewNotes review={found.review}/>
+      <FindingLists findings={found.review}/>
       if not found.to_add.is_empty() { <NewStudentTable students={found.to_add}/> }
       if not found.already_there.is_empty() {
         <p class="muted">

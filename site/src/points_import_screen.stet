@@ -8,7 +8,7 @@ import ../../src/exams
 import ../../src/points_import { Plan }
 import ../../src/points_preview { Effect, PointsPreview }
 import ../../src/roster { Student }
-import ./import_form { ImportForm, ReviewNotes }
+import ./import_form { ImportForm, FindingLists }
 import ./layout { BackLink, Shell }
 import ./wording { AddressLine }
 
@@ -47,7 +47,7 @@ view PointsImportScreen(id: Text) at "/tests/{id}/import" in Shell {
         <div><dt>"Changed cells"</dt><dd>{found.changed.with_commas()}</dd></div>
         <div><dt>"Unchanged cells"</dt><dd>{found.unchanged.with_commas()}</dd></div>
       </dl>
-      <ReviewNotes review={found.review}/>
+      <FindingLists findings={found.review}/>
       if not found.without_row.is_empty() {
         <div class="alert without-row">
           "No row for: {found.without_row.map(it => "{it.name} ({it.email})").join("; ")}"
