@@ -76,7 +76,9 @@ export query show(user: User, db: State, exam_id: Text, text: Text) -> PointsPre
     unchanged: filled.count(cell => cell.was == cell.now),
     effects: effects.filter(it => not it.changed.is_empty() or it.before != it.after),
     without_row: students.filter(student => not rows.has(student.id)),
-    review: sheet.findings(heading => not questions_headed(exam.setup.questions, heading).is_empty()),
+    review: sheet.findings(
+      heading => not questions_headed(exam.setup.questions, heading).is_empty()
+    ),
     plan: if sheet.problems.is_empty() { plan } else { none },
   }
 }

@@ -1,22 +1,40 @@
 // What both imports' screens share.
+import calls { CallError }
 import icons { Icon }
 import uploads
 import ../../src/spreadsheet { Findings }
 
-// `children` says which columns are needed. What's pasted is a copy of the teacher's spreadsheet,
-// with a whole class in it, so it isn't kept on the device as a draft is.
-pub view ImportForm(edit text: Text, children: view(), on.preview) {
+// Takes a spreadsheet, has `fetch` get its preview, and draws that with `preview`. `children` says
+// which columns are needed. What's pasted is a copy of the teacher's spreadsheet, with a whole
+// class in it, so it isn't kept on the device as a draft is.
+pub view ImportForm<T: Owned + Copy>(
+  fetch: later fn(Text) -> T fails CallError,
+  children: view(),
+  preview: view(T),
+) {
+  var text = ""
   var is_unreadable = false
+
+  // What's confirmed has to be what the teacher read. So this isn't a live query, and it's only
+  // shown while the text is the one that it was made from.
+  var previewed: (Text, T)? = none
+
+  fn show_preview() {
+    sent = copy @text
+    @previewed = none
+    found = await fetch(sent)
+    @previewed = (sent, found)
+  }
 
   fn choose(files: [File]) {
     file = files.first() else return
     contents = await Files.read_text(file)
     @is_unreadable = contents is none
     @text = contents else ""
-    if not @is_unreadable { await on.preview() }
+    if not @is_unreadable { await show_preview() }
   }
 
-  <form class="card" data-never-store="" on.submit={await on.preview()}>
+  <form class="card" data-never-store="" on.submit={await show_preview()}>
     <p class="muted">children()</p>
     <label>
       "Cells from a spreadsheet"
@@ -46,6 +64,16 @@ pub view ImportForm(edit text: Text, children: view(), on.preview) {
       </uploads.FileButton>
     </div>
   </form>
+  if @previewed is some((source, found)) and source == @text {
+    <section class="stack">
+      <h2>"Preview"</h2>
+      preview(found)
+    </section>
+  }
+}
+
+pub view ConfirmButton(...button) {
+  <div class="row"><button class="primary" ...>"Confirm import"</button></div>
 }
 
 pub view FindingLists(findings: Findings) {

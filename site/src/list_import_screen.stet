@@ -2,23 +2,14 @@
 import router
 import extra/data_table
 import widgets/toasts
-import ../../src/class_list { ListPreview }
+import ../../src/class_list
 import ../../src/listing { NewStudent }
 import ../../src/roster
-import ./import_form { ImportForm, FindingLists }
+import ./import_form { ConfirmButton, FindingLists, ImportForm }
 import ./layout { BackLink, Shell }
 
 view ListImportScreen(id: Text) at "/classes/{id}/import" in Shell {
   live class = await Server.roster.show(id)
-  var text = ""
-  var previewed: (Text, ListPreview)? = none
-
-  fn preview() {
-    sent = copy @text
-    @previewed = none
-    found = await Server.class_list.preview(id, sent)
-    @previewed = (sent, found)
-  }
 
   fn save(students: List<NewStudent>) {
     added = await Server.listing.add(id, copy students)
@@ -29,12 +20,9 @@ view ListImportScreen(id: Text) at "/classes/{id}/import" in Shell {
   <title>"Import a class list"</title>
   <BackLink href="/classes/{id}">{@class.class_name}</BackLink>
   <h1>"Import a class list"</h1>
-  <ImportForm text={edit @text} on.preview={await preview()}>
+  <ImportForm fetch={text => await Server.class_list.preview(id, text)}>
     "It needs columns headed Name and Email, and can have up to 200 students. No mail is sent, and they still join with the class code."
-  </ImportForm>
-  if @previewed is some((source, found)) and source == @text {
-    <section class="stack">
-      <h2>"Preview"</h2>
+    view preview(found) {
       <dl class="stats">
         <div><dt>"To add"</dt><dd>"{found.to_add.size}"</dd></div>
         <div><dt>"Already there"</dt><dd>"{found.already_there.size}"</dd></div>
@@ -46,17 +34,12 @@ view ListImportScreen(id: Text) at "/classes/{id}/import" in Shell {
           "Already on the roster, and staying as they are: {found.already_there.join(", ")}"
         </p>
       }
-      <div class="row">
-        <button
-          class="primary"
-          disabled={found.to_add.is_empty() or not found.review.problems.is_empty()}
-          on.click={await save(found.to_add)}
-        >
-          "Confirm import"
-        </button>
-      </div>
-    </section>
-  }
+      <ConfirmButton
+        disabled={found.to_add.is_empty() or not found.review.problems.is_empty()}
+        on.click={await save(found.to_add)}
+      />
+    }
+  </ImportForm>
 }
 
 view NewStudentTable(students: List<NewStudent>) {

@@ -6,25 +6,14 @@ import widgets/toasts
 import ../../share/points { Points, plain }
 import ../../src/exams
 import ../../src/points_import { Plan }
-import ../../src/points_preview { Effect, PointsPreview }
+import ../../src/points_preview { Effect }
 import ../../src/roster { Student }
-import ./import_form { ImportForm, FindingLists }
+import ./import_form { ConfirmButton, FindingLists, ImportForm }
 import ./layout { BackLink, Shell }
 import ./wording { AddressLine }
 
 view PointsImportScreen(id: Text) at "/tests/{id}/import" in Shell {
   live exam = await Server.exams.show(id)
-  var text = ""
-
-  // This isn't a live query, since what's confirmed has to be what the teacher read.
-  var previewed: (Text, PointsPreview)? = none
-
-  fn preview() {
-    sent = copy @text
-    @previewed = none
-    found = await Server.points_preview.show(id, sent)
-    @previewed = (sent, found)
-  }
 
   fn save(plan: Plan?) {
     await Server.points_import.save(id, plan else return)
@@ -35,13 +24,10 @@ view PointsImportScreen(id: Text) at "/tests/{id}/import" in Shell {
   <title>"Import points"</title>
   <BackLink href="/tests/{id}">{@exam.setup.title}</BackLink>
   <h1>"Import points"</h1>
-  <ImportForm text={edit @text} on.preview={await preview()}>
+  <ImportForm fetch={text => await Server.points_preview.show(id, text)}>
     number = @exam.setup.questions[0].label
     "It needs a column headed Email, and at least one headed by a question's number, such as {number} or Q{number}. A blank cell leaves what's saved."
-  </ImportForm>
-  if @previewed is some((source, found)) and source == @text {
-    <section class="stack">
-      <h2>"Preview"</h2>
+    view preview(found) {
       <dl class="stats">
         <div><dt>"New cells"</dt><dd>{found.new.with_commas()}</dd></div>
         <div><dt>"Changed cells"</dt><dd>{found.changed.with_commas()}</dd></div>
@@ -54,17 +40,12 @@ view PointsImportScreen(id: Text) at "/tests/{id}/import" in Shell {
         </div>
       }
       if not found.effects.is_empty() { <EffectTable effects={found.effects}/> }
-      <div class="row">
-        <button
-          class="primary"
-          disabled={found.plan?.rows.is_empty() else true}
-          on.click={await save(found.plan)}
-        >
-          "Confirm import"
-        </button>
-      </div>
-    </section>
-  }
+      <ConfirmButton
+        disabled={found.plan?.rows.is_empty() else true}
+        on.click={await save(found.plan)}
+      />
+    }
+  </ImportForm>
 }
 
 data Row { student: Student, cells: List<Text>, score: Text }
