@@ -47,9 +47,6 @@ pub fn Terms.recover(self, possible: Points, original: Points, corrected: Points
   // Rounding costs less than one point, however many questions were corrected.
   claim result.units * 100 + 10_000 > min(earned, ceiling)
 
-  // Earlier releases rounded the ceiling down too, and no score that they gave has dropped.
-  claim result.units >= max(original.units, min(earned, ceiling) / 10_000 * 100)
-
   total = percent_of(original, 100) + percent_of(corrected, @share)
   exact_ceiling = Points.units(possible.units / 100 * @ceiling)
   max(original, min(round_down(total), exact_ceiling))

@@ -41,17 +41,11 @@ export mutation enter(user: User, edit db: State, exam_id: Text, entries: List<E
     }
   }
 
-  // Nothing is saved that wasn't entered.
+  // Nothing is saved that wasn't entered, so no other points change.
   claim every key: AnswerKey {
     db.saved_mark(key) == (old db).saved_mark(key) or any entry in entries {
       key == (exam_id, entry.student_id, entry.question_id) and db.saved_mark(key) == entry.now
     }
-  }
-
-  // No other points change.
-  claim every key: AnswerKey {
-    db.saved_mark(key) == (old db).saved_mark(key)
-      or any entry in entries { key == (exam_id, entry.student_id, entry.question_id) }
   }
 
   exam = access.taught_exam(db, user, exam_id)
