@@ -15,7 +15,7 @@ import ./reviews
 
 with scenarios
 
-// The ticket's class. Ann has 23 and Bo 36. Cy has 30, and only Di's first question is entered.
+// A class of four. Ann has 23, Bo 36 and Cy 30, and only Di's first question is entered.
 data Quiz { class: Classroom, id: Text, cy: TestClient, di_id: Text }
 
 fn Quiz.draft() -> Quiz {

@@ -71,22 +71,6 @@ pub spec fn State.only_changed_correction(self, before: State, key: AnswerKey) -
     and @corrections.differs_only_at(before.corrections, key)
 }
 
-pub spec fn State.only_changed_seats(self, before: State) -> Bool {
-  identical(self, State { ..before, seats: @seats })
-}
-
-pub spec fn State.only_added_listed(self, before: State, class_id: Str) -> Bool {
-  @only_changed_seats(before) and every key: (Text, Text) {
-    identical(@seats.row(key), before.seats.row(key))
-      or (key.0 == class_id and before.seats.row(key) is none and @is_listed(class_id, key.1))
-  }
-}
-
-pub spec fn State.only_changed_class(self, before: State, id: Str) -> Bool {
-  identical(self, State { ..before, classes: @classes })
-    and @classes.differs_only_at(before.classes, id)
-}
-
 // Any marks and corrections may differ, or be missing, unless they're the user's own or on a test
 // of theirs. This doesn't call `may_see_work`, or a mistake there would change both.
 pub spec fn State.differs_only_in_others_work(self, other: State, user: User) -> Bool {
@@ -100,18 +84,6 @@ pub spec fn State.differs_only_in_others_work(self, other: State, user: User) ->
 }
 
 // ## For the student and their teacher
-
-pub spec fn State.takes_exam(self, exam_id: Str, student_id: Str) -> Bool {
-  @exams.get(exam_id) is some(exam) and @seats.has((exam.class_id, student_id))
-}
-
-pub spec fn State.seat_for(self, exam_id: Str, student_id: Str) -> Seat? {
-  @seats.row(((try @exams.row(exam_id)).class_id, student_id))
-}
-
-pub spec fn State.has_been_handed_back(self, exam_id: Str, student_id: Str) -> Bool {
-  @seat_for(exam_id, student_id)?.is_listed == false and @exams.get(exam_id)?.stage != :draft
-}
 
 pub fn State.may_see_work(self, user: User, exam_id: Str, student_id: Str) -> Bool {
   // Nobody sees another's work, unless they're a teacher and the class is theirs. Students see
@@ -195,6 +167,10 @@ pub fn State.set_mark(edit self, key: AnswerKey, mark: Mark?) {
   if mark is some(given) { @marks.put(key, Private(key.1, given)) } else { @marks.remove(key) }
 }
 
+pub fn State.set_correction(edit self, key: AnswerKey, take sent: Correction) {
+  @corrections.put(key, Private(key.1, sent))
+}
+
 // Gives a listed student's points to a student who has joined. They can't have any on the same
 // test.
 pub fn State.move_marks(edit self, class_id: Str, listed_id: Str, student_id: Str) {
@@ -254,6 +230,9 @@ pub fn State.erase_marks(edit self, class_id: Str, listed_id: Str) {
   }
 }
 
+// ## Finding a listed student's work
+// These don't ask who the user is, so they're private to this module.
+
 spec fn State.has_no_corrections(self, class_id: Str, student_id: Str) -> Bool {
   every key: AnswerKey {
     if @is_work_of(key, class_id, student_id) { @corrections.row(key) is none }
@@ -288,8 +267,4 @@ fn State.listed_keys(self, class_id: Str, listed_id: Str) -> List<AnswerKey> {
   }
 
   found
-}
-
-pub fn State.set_correction(edit self, key: AnswerKey, take sent: Correction) {
-  @corrections.put(key, Private(key.1, sent))
 }
