@@ -9,7 +9,6 @@ import server/jobs
 import server/mail
 import ../share/points { Points, plain }
 import ./access
-import ./account_mail
 import ./mail_settings { Mailer }
 import ./state { database }
 
@@ -80,7 +79,7 @@ pub fn queue(edit tx: Tx, reminder: Reminder) { Outbox {}.add(edit tx, reminder.
 
 // Sends them until the server stops. `account_mail.send_links` logs what's wrong with the settings.
 pub fn send_queued() {
-  (mailer, site_url) = account_mail.read_settings() catch _ { return }
+  (mailer, site_url) = mail_settings.read_all() catch _ { return }
   Outbox {}.run_calls(database, :one_peer, job => send(mailer, site_url, job))
 }
 

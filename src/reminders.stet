@@ -4,7 +4,7 @@ import server/backend { After, Now, Tx, User }
 import server/members { Members }
 import ../share/scoring { Score }
 import ./access
-import ./account_mail
+import ./mail_settings
 import ./papers
 import ./reminder_mail { Deadline, Reminder }
 import ./results
@@ -89,7 +89,7 @@ fn recipients(
 
 export query preview(user: User, now: Now, exam_id: Text) -> List<Student> {
   students = preview_in(database.state(), database.members(), user, now, exam_id)
-  account_mail.check_can_send()  // so that nobody is asked to confirm what can't be done
+  mail_settings.check_can_send()  // so that nobody is asked to confirm what can't be done
   students
 }
 
@@ -121,7 +121,7 @@ export mutation send(
   shown: List<Text>,
   zone_name: Text,
 ) -> After<Mailing, Int> {
-  account_mail.check_can_send()
+  mail_settings.check_can_send()
   After(Mailing { exam_id, shown, zone_name })
 }
 
