@@ -12,7 +12,7 @@ pub data Problem { row: Int, message: Text }
 
 pub data LeftOut { row: Int, address: Text, reason: Text }
 
-// What any preview says of the spreadsheet itself, in order of row.
+// What any preview says of the spreadsheet itself, in order of row. A reply has it as `review`.
 pub data Findings {
   problems: List<Problem>,
   rows_left_out: List<LeftOut>,
